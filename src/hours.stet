@@ -1,0 +1,22 @@
+// Amounts of time. They're whole hundredths of an hour everywhere, so that every sum is exact.
+
+// One amount in a file. The limit is over a century of work, and keeps sums far from overflow.
+pub type Hours = Int where 0 <= it <= 1_000_000_00
+
+type Written = Decimal(2)
+
+// Reads hours such as "7.5". It never rounds, so it refuses "7.125".
+pub fn parse(text: Str) -> Hours? { Hours.of((try Written.read(text)).units) }
+
+// Writes hundredths as hours, such as "1,207.5".
+pub fn show(hundredths: Int) -> Text {
+  Written.units(hundredths).text().without_trailing_zeros().with_commas()
+}
+
+expect parse("7.5") == 7_50 and parse("0") == 0 and parse("1000000") == 1_000_000_00
+expect parse(each("", "-1", "7.125", "7,5", "7:30", "1000000.01")) is none
+expect show(1207_50) == "1,207.5" and show(100_00) == "100" and show(1) == "0.01" and show(0) == "0"
+
+test "what's shown reads back the same" (amount: Hours) {
+  expect parse(show(amount).replace(",", "")) == amount
+}
