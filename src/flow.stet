@@ -88,5 +88,7 @@ fn fill(program: Program, edit grid: Grid, search: Search, target: Size) {
 }
 
 fn room(program: Program, grid: Grid, requirement: Size) -> Size {
-  program.requirements[requirement].hours - grid.sum(row => row[requirement])
+  program.requirements[requirement].hours - credited_to(grid, requirement)
 }
+
+pub fn credited_to(grid: Grid, requirement: Size) -> Size { grid.sum(row => row[requirement]) }
