@@ -23,7 +23,7 @@ pub fn Allocation.is_complete(self) -> Bool { @lacking.all(hours => hours == 0) 
 pub fn allocate(program: Program, records: [Work]) -> Allocation {
   require records.all(work => work.kind < program.kinds.size)
 
-  grid = flow.share_out(program, creditable_by_kind(program, records))
+  grid = flow.share_out(program, creditable_by_kind(program, records)).grid
   (credits, unused) = draw_from_records(program, records, grid)
   credited = List.filled_by(program.requirements.size, at => flow.credited_to(grid, at))
   lacking = List.filled_by(credited.size, at => Size(program.requirements[at].hours - credited[at]))
