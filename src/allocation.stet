@@ -1,6 +1,7 @@
 // Decides where each hour of one apprentice's work counts.
-import ./flow { Grid }
+import ./flow { Grid, column_total }
 import ./program { Program }
+import ./rules { from_record, is_permitted, kind_of, of_kind, signed_hours, total, toward }
 
 // What the rules need to know about a work record.
 pub data Work { kind: Size, hours: Size, is_signed: Bool }
@@ -22,6 +23,23 @@ pub fn Allocation.is_complete(self) -> Bool { @lacking.all(hours => hours == 0) 
 // Allocates for the greatest total credit. Among records of one kind, the earlier are used first.
 pub fn allocate(program: Program, records: [Work]) -> Allocation {
   require records.all(work => work.kind < program.kinds.size)
+  claim is_permitted(program, records, result.credits)
+
+  // No hour is credited twice, and none goes missing.
+  claim result.unused.size == records.size
+  claim every at, work in records {
+    from_record(result.credits, at) + result.unused[at] == signed_hours(work)
+  }
+
+  // Unsigned hours are never credited.
+  claim every credit in result.credits { records[credit.record].is_signed }
+
+  // Each requirement's figures are those of its credits.
+  claim result.credited.size == result.lacking.size == program.requirements.size
+  claim every at, requirement in program.requirements {
+    result.credited[at] == toward(result.credits, at)
+      and result.lacking[at] == requirement.hours - result.credited[at]
+  }
 
   grid = flow.share_out(program, creditable_by_kind(program, records)).grid
   (credits, unused) = draw_from_records(program, records, grid)
@@ -30,14 +48,71 @@ pub fn allocate(program: Program, records: [Work]) -> Allocation {
   Allocation { credits, unused, credited, lacking }
 }
 
+spec fn signed_of_kind(records: [Work], kind: Int) -> Int {
+  claim result >= 0
+
+  records.sum(work => if work.kind == kind { signed_hours(work) } else { 0 })
+}
+
+spec fn creditable(program: Program, records: [Work], kind: Int) -> Int {
+  signed = signed_of_kind(records, kind)
+  if program.kinds.get(kind)?.cap is some(cap) { min(signed, cap) } else { signed }
+}
+
+// The credits and what's still owed add up to the grid, by kind and by requirement.
+spec fn adds_up(
+  program: Program,
+  records: [Work],
+  credits: [Credit],
+  owed: [List<Size>],
+  grid: [List<Size>],
+) -> Bool {
+  flow.has_shape(program, owed)
+    and flow.has_shape(program, grid)
+    and (every kind, row in owed {
+      of_kind(records, credits, kind) + row.sum() == grid[kind].sum()
+    })
+    and (every at in 0..program.requirements.size {
+      toward(credits, at) + column_total(owed, at) == column_total(grid, at)
+    })
+    and every kind, row in owed {
+      every at, hours in row { hours <= grid[kind][at] }
+    }
+}
+
+// The credit is for signed hours that the grid has.
+spec fn is_drawn(records: [Work], grid: [List<Size>], credit: Credit) -> Bool {
+  credit.record < records.size
+    and records[credit.record].is_signed
+    and kind_of(records, credit) < grid.size
+    and credit.requirement < grid[kind_of(records, credit)].size
+    and grid[kind_of(records, credit)][credit.requirement] > 0
+}
+
 // The signed hours of each kind, up to its cap.
 fn creditable_by_kind(program: Program, records: [Work]) -> List<Size> {
+  claim result.size == program.kinds.size
+  claim every at, hours in result { hours == creditable(program, records, at) }
+
   var totals = List.filled(program.kinds.size, Size(0))
-  for work in records {
+  for record, work in records {
+    invariant totals.size == program.kinds.size
+    invariant every at, hours in totals { hours == signed_of_kind(records[..record], at) }
+
     if work.is_signed { totals[work.kind] += work.hours }
   }
 
   for at, kind in program.kinds {
+    invariant totals.size == program.kinds.size
+    invariant every other, hours in totals {
+      hours
+        == if other < at {
+          creditable(program, records, other)
+        } else {
+          signed_of_kind(records, other)
+        }
+    }
+
     if kind.cap is some(cap) { totals[at] = min(totals[at], cap) }
   }
 
@@ -47,14 +122,47 @@ fn creditable_by_kind(program: Program, records: [Work]) -> List<Size> {
 // Finds the records that the grid's hours come from. Returns the credits, and what's left of each
 // record.
 fn draw_from_records(program: Program, records: [Work], grid: Grid) -> (List<Credit>, List<Size>) {
+  proved require flow.has_shape(program, grid) and records.all(work => work.kind < grid.size)
+  proved require every kind, row in grid { row.sum() <= signed_of_kind(records, kind) }
+  claim every credit in result.0 { is_drawn(records, grid, credit) }
+  claim every kind, row in grid { of_kind(records, result.0, kind) == row.sum() }
+  claim every at in 0..program.requirements.size { toward(result.0, at) == column_total(grid, at) }
+  claim result.1.size == records.size
+  claim every at, work in records {
+    from_record(result.0, at) + result.1[at] == signed_hours(work)
+  }
+
   var owed = grid, credits = List<Credit>(), unused = List<Size>()
   for record, work in records {
+    invariant adds_up(program, records, credits, owed, grid)
+    invariant every credit in credits { is_drawn(records, grid, credit) }
+    invariant every at, hours in unused {
+      from_record(credits, at) + hours == signed_hours(records[at])
+    }
+
+    invariant unused.size == record and every credit in credits { credit.record < record }
+    invariant every kind, row in owed { row.sum() <= signed_of_kind(records[record..], kind) }
+
     var left: Size = if work.is_signed { work.hours } else { 0 }
     for requirement in 0..program.requirements.size {
+      invariant adds_up(program, records, credits, owed, grid)
+      invariant every credit in credits { is_drawn(records, grid, credit) }
+      invariant every at, hours in unused {
+        from_record(credits, at) + hours == signed_hours(records[at])
+      }
+
+      invariant every credit in credits { credit.record <= record }
+      invariant from_record(credits, record) + left == signed_hours(work)
+      invariant left == 0 or every at in 0..requirement { owed[work.kind][at] == 0 }
+      invariant every kind, row in owed {
+        row.sum()
+          <= signed_of_kind(records[record + 1..], kind) + if kind == work.kind { left } else { 0 }
+      }
+
       hours = min(left, owed[work.kind][requirement])
       if hours == 0 { continue }
       credits.push(Credit { record, requirement, hours })
-      owed[work.kind][requirement] -= hours
+      flow.set_cell(edit owed, work.kind, requirement, owed[work.kind][requirement] - hours)
       left -= hours
     }
 

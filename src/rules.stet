@@ -1,0 +1,48 @@
+// What it means for an allocation to be permitted, in the spec's terms. These definitions are only
+// for claims, and call none of the code that they judge.
+import ./allocation { Credit, Work }
+import ./program { Program }
+
+pub spec fn signed_hours(work: Work) -> Int {
+  if work.is_signed { work.hours } else { 0 }
+}
+
+pub spec fn total(credits: [Credit]) -> Int { credits.sum(credit => credit.hours) }
+
+pub spec fn from_record(credits: [Credit], record: Int) -> Int {
+  credits.sum(credit => if credit.record == record { credit.hours } else { 0 })
+}
+
+pub spec fn toward(credits: [Credit], requirement: Int) -> Int {
+  credits.sum(credit => if credit.requirement == requirement { credit.hours } else { 0 })
+}
+
+// The kind of work that a credit is for, or -1 if there's no such record.
+pub spec fn kind_of(records: [Work], credit: Credit) -> Int {
+  if credit.record < records.size { records[credit.record].kind } else { -1 }
+}
+
+pub spec fn of_kind(records: [Work], credits: [Credit], kind: Int) -> Int {
+  credits.sum(credit => if kind_of(records, credit) == kind { credit.hours } else { 0 })
+}
+
+pub spec fn qualifies(program: Program, records: [Work], credit: Credit) -> Bool {
+  0 <= kind_of(records, credit) < program.kinds.size
+    and credit.requirement < program.requirements.size
+    and program.kinds[kind_of(records, credit)].counts_toward.has(credit.requirement)
+}
+
+// Hours count only where they qualify, and no more of them than a record has signed, a cap allows
+// or a requirement asks for.
+pub spec fn is_permitted(program: Program, records: [Work], credits: [Credit]) -> Bool {
+  (every credit in credits { qualifies(program, records, credit) })
+    and (every at, work in records { from_record(credits, at) <= signed_hours(work) })
+    and (every at, kind in program.kinds {
+      if kind.cap is some(cap) { of_kind(records, credits, at) <= cap }
+    })
+    and every at, requirement in program.requirements { toward(credits, at) <= requirement.hours }
+}
+
+pub spec fn meets_every_requirement(program: Program, credits: [Credit]) -> Bool {
+  every at, requirement in program.requirements { toward(credits, at) >= requirement.hours }
+}
