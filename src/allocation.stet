@@ -1,4 +1,6 @@
 // Decides where each hour of one apprentice's work counts.
+part proofs/greatest_total
+
 import ./flow { Grid, column_total }
 import ./program { Program }
 import ./rules { from_record, is_permitted, kind_of, of_kind, signed_hours, total, toward }
@@ -41,10 +43,29 @@ pub fn allocate(program: Program, records: [Work]) -> Allocation {
       and result.lacking[at] == requirement.hours - result.credited[at]
   }
 
-  grid = flow.share_out(program, creditable_by_kind(program, records)).grid
+  claim result.credited.sum() == total(result.credits)
+
+  // No permitted allocation credits more.
+  claim every other: List<Credit> {
+    if is_permitted(program, records, other) { total(other) <= total(result.credits) }
+  }
+
+  supplies = creditable_by_kind(program, records)
+  sharing = flow.share_out(program, supplies)
+  grid = sharing.grid
   (credits, unused) = draw_from_records(program, records, grid)
   credited = List.filled_by(program.requirements.size, at => flow.credited_to(grid, at))
   lacking = List.filled_by(credited.size, at => Size(program.requirements[at].hours - credited[at]))
+
+  proof total_by_requirement(credits, credited, credited.size)
+  prove every other: List<Credit> {
+    if is_permitted(program, records, other) { total(other) <= total(credits) }
+  } by {
+    if is_permitted(program, records, other) {
+      none_credits_more(program, records, supplies, grid, sharing.last_search, credits, other)
+    }
+  }
+
   Allocation { credits, unused, credited, lacking }
 }
 
