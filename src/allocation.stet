@@ -1,5 +1,5 @@
 // Decides where each hour of one apprentice's work counts.
-part proofs/greatest_total
+part proofs/greatest_total, proofs/totals
 
 import ./flow { Grid, column_total }
 import ./program { Program }
@@ -33,6 +33,8 @@ pub fn allocate(program: Program, records: [Work]) -> Allocation {
     from_record(result.credits, at) + result.unused[at] == signed_hours(work)
   }
 
+  claim result.credited.sum() + result.unused.sum() == records.sum(work => signed_hours(work))
+
   // Unsigned hours are never credited.
   claim every credit in result.credits { records[credit.record].is_signed }
 
@@ -50,6 +52,16 @@ pub fn allocate(program: Program, records: [Work]) -> Allocation {
     if is_permitted(program, records, other) { total(other) <= total(result.credits) }
   }
 
+  // Nobody is short if some permitted allocation would meet every requirement.
+  claim every other: List<Credit> {
+    if is_permitted(program, records, other) and rules.meets_every_requirement(program, other) {
+      result.is_complete()
+    }
+  }
+
+  // Nobody is passed who hasn't met them all.
+  claim if result.is_complete() { rules.meets_every_requirement(program, result.credits) }
+
   supplies = creditable_by_kind(program, records)
   sharing = flow.share_out(program, supplies)
   grid = sharing.grid
@@ -57,12 +69,23 @@ pub fn allocate(program: Program, records: [Work]) -> Allocation {
   credited = List.filled_by(program.requirements.size, at => flow.credited_to(grid, at))
   lacking = List.filled_by(credited.size, at => Size(program.requirements[at].hours - credited[at]))
 
+  proof total_by_record(records, credits, unused, records.size)
   proof total_by_requirement(credits, credited, credited.size)
   prove every other: List<Credit> {
     if is_permitted(program, records, other) { total(other) <= total(credits) }
   } by {
     if is_permitted(program, records, other) {
       none_credits_more(program, records, supplies, grid, sharing.last_search, credits, other)
+    }
+  }
+
+  prove every other: List<Credit> {
+    if is_permitted(program, records, other) and rules.meets_every_requirement(program, other) {
+      lacking.all(hours => hours == 0)
+    }
+  } by {
+    if is_permitted(program, records, other) and rules.meets_every_requirement(program, other) {
+      as_much_is_enough(program, records, credited, other)
     }
   }
 

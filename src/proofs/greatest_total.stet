@@ -115,14 +115,3 @@ proof fn within_signed_hours(records: [Work], credits: [Credit], kind: Int, coun
     )
   }
 }
-
-// The credits' total can be added up requirement by requirement.
-proof fn total_by_requirement(credits: [Credit], credited: [Size], count: Int) {
-  require 0 <= count <= credited.size
-  require every at, hours in credited { hours == toward(credits, at) }
-  decreases count
-  claim credits.sum(credit => if credit.requirement < count { credit.hours } else { 0 })
-    == credited[..count].sum()
-
-  if count > 0 { total_by_requirement(credits, credited, count - 1) }
-}
