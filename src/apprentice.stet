@@ -1,0 +1,19 @@
+// An apprentice, and the work that she has logged.
+import time { Date }
+import ./allocation { Work }
+
+// `line` is where the record is in its file, for a coordinator who wants to correct it.
+pub data Record { line: Size, date: Date, employer: Text, work: Work }
+
+// The records are in order of date.
+pub data Apprentice { name: Text, start: Date, due: Date, records: List<Record> = [] }
+
+pub fn Apprentice.work(self) -> List<Work> { @records.map(record => record.work) }
+
+pub fn Apprentice.signed_hours(self) -> Size {
+  @records.sum(record => if record.work.is_signed { record.work.hours } else { 0 })
+}
+
+pub fn Apprentice.unsigned_hours(self) -> Size {
+  @records.sum(record => if record.work.is_signed { 0 } else { record.work.hours })
+}

@@ -1,0 +1,72 @@
+import ./apprentice { Record }
+import ./program { Kind, Requirement }
+
+const electrical = Program {
+  requirements: [
+    Requirement { name: "Wiring", hours: 100 },
+    Requirement { name: "Safety", hours: 20 },
+  ],
+  kinds: [
+    Kind { name: "Conduit", counts_toward: [0] },
+    Kind { name: "Inspection", counts_toward: [0, 1], cap: 30 },
+  ],
+}
+
+fn day(number: Int) -> Date {
+  Date.read("2025-12-31")?.plus_days(number) else panic("that's a date")
+}
+
+fn logged(on: Int, kind: Size, hours: Size, is_signed: Bool = true) -> Record {
+  Record { line: 2, date: day(on), employer: "Volt", work: Work { kind, hours, is_signed } }
+}
+
+// Her apprenticeship runs from day 1 to day 20.
+fn progress_on(today: Int, records: List<Record>) -> Progress {
+  assess(electrical, Apprentice { name: "Ana", start: day(1), due: day(20), records }, day(today))
+}
+
+test "exactly half of the work at halfway is on track, and less is behind" {
+  expect progress_on(10, [logged(1, 0, 50), logged(10, 1, 10)]).standing is :on_track
+  behind = progress_on(10, [logged(1, 0, 49), logged(10, 1, 10)])
+  expect behind.standing is :behind and behind.lacking_when_due == [0, 2]
+}
+
+test "plenty of hours of the wrong kind is behind" {
+  expect progress_on(10, [logged(1, 0, 500)]).lacking_when_due == [0, 20]
+}
+
+test "the forecast keeps to the caps" {
+  expect progress_on(2, [logged(1, 1, 25)]).lacking_when_due == [70, 20]
+}
+
+test "hours from before the start are credited, but don't set the pace" {
+  found = progress_on(10, [logged(0, 0, 60), logged(5, 1, 10)])
+  expect found.now.credited == [70, 0] and found.lacking_when_due == [20, 20]
+}
+
+test "unsigned hours don't set the pace, but their worth is known" {
+  found = progress_on(10, [logged(1, 0, 90), logged(2, 1, 45, is_signed: false)])
+  expect found.standing is :behind and found.gain_if_signed == 30
+}
+
+test "she's overdue only after the due date, and not started only before the start" {
+  expect progress_on(each(1, 20), []).standing is :behind
+  expect progress_on(21, []).standing is :overdue and progress_on(0, []).standing is :not_started
+}
+
+test "complete is complete on any day" {
+  records = [logged(-1, 0, 90), logged(-1, 1, 30)]
+  expect progress_on(each(0, 10, 99), records).standing is :complete
+}
+
+test "a huge pace and a distant due date don't overflow" {
+  records = List.filled(40_000, logged(1, 0, 1_000_000_00))
+  person = Apprentice { name: "Ana", start: day(1), due: day(2_900_000), records }
+  expect assess(electrical, person, day(1)).lacking_when_due == [0, 20]
+}
+
+test "the forecast never lacks what she has already" (entries: List<(Bool, u8)>, today: u8) {
+  records = entries.map(((is_conduit, hours)) => logged(1, if is_conduit { 0 } else { 1 }, hours))
+  found = progress_on(1 + today % 25, records)
+  for at, hours in found.lacking_when_due { expect hours <= found.now.lacking[at] }
+}
