@@ -1,0 +1,43 @@
+fn rows_of(text: Str) -> List<Text> {
+  var rows = List<Text>()
+  Sheet { name: "a.csv", text }.each_row(["who", "day", "hours", "signed"], row => {
+    rows.push(
+      "{row.line}: {row.name("who")} {row.date("day")} {row.hours("hours")} {row.is_yes("signed")}"
+    )
+  })
+
+  rows
+}
+
+fn mistake_in(text: Str) -> Text {
+  _ = rows_of(text) catch e { return "{e.line}: {e.message}" }
+  "none"
+}
+
+const header = "who,day,hours,signed\n"
+
+test "a spreadsheet's export is read as it comes" {
+  text =
+    "\u{feff}Signed, Hours ,Note,WHO,Day,,\r\nYes,7.5,\"two\nlines\",\" Ito, Ana\",2026-03-01,,\r\n"
+      + ",,,,,,\r\n\r\n,8,,Bo,2026-03-02,,\r\n"
+  expect rows_of(text) == ["2: Ito, Ana 2026-03-01 750 true", "6: Bo 2026-03-02 800 false"]
+}
+
+test "a bad cell is reported with its line and column" {
+  expect mistake_in("{header} ,2026-03-01,8,yes") == `2: "who" is blank`
+  expect mistake_in("{header}Bo,2026-02-30,8,yes")
+    == `2: "day" should be a date such as 2026-03-31, but is "2026-02-30"`
+  expect mistake_in("{header}Bo,2026-03-01,-8,yes").starts_with(`2: "hours" should be hours from 0`)
+  expect mistake_in("{header}Bo,2026-03-01,8,pending")
+    == `2: "signed" should be yes, no or blank, but is "pending"`
+}
+
+test "a file of the wrong shape is refused" {
+  expect mistake_in("who,day,hours\n") == `1: there's no column called "signed"`
+  expect mistake_in("") == `1: there's no column called "who"`
+  expect mistake_in("who,day,hours,signed,Signed\n").starts_with("1: ")
+  expect mistake_in("{header}Bo,2026-03-01,7,5,yes").starts_with("2: ")
+  expect mistake_in("{header}\"Bo").starts_with("2: ")
+}
+
+test "no text makes it panic" (text: Text) { _ = mistake_in(header + text) }
