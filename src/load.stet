@@ -1,0 +1,134 @@
+// Turns the coordinator's sheets into a program and its apprentices. A name that isn't known is
+// refused, since skipping a misspelled one would show someone as short when she isn't.
+import time { Date }
+import unicode
+import ./allocation { Work }
+import ./apprentice { Apprentice, Record }
+import ./program { Kind, Program, Requirement }
+import ./sheet { Row, Sheet }
+
+// The positions of the names in one list. Names match in any case.
+type Names { noun: Text, positions: Map<Text, Size> = Map() }
+
+fn Names.add(edit self, row: Row, name: Str) {
+  key = unicode.name_key(name)
+  if @positions.has(key) { fail row.mistake("the {@noun} \"{name}\" is listed twice") }
+  @positions[key] = @positions.size
+}
+
+fn Names.find(self, row: Row, name: Str) -> Size {
+  @positions.get(unicode.name_key(name))
+    else fail row.mistake("there's no {@noun} called \"{name}\"")
+}
+
+pub fn read_program(requirement_sheet: Sheet, kind_sheet: Sheet) -> Program {
+  var requirements = List<Requirement>(), requirement_names = Names { noun: "requirement" }
+  requirement_sheet.each_row(["requirement", "hours"], row => {
+    name = row.name("requirement")
+    requirement_names.add(row, name)
+    requirements.push(Requirement { name, hours: row.hours("hours") })
+  })
+
+  // Everyone would be complete.
+  if requirements.is_empty() {
+    fail requirement_sheet.mistake(1, "there are no requirements")
+  }
+
+  var kinds = List<Kind>(), kind_names = Names { noun: "kind of work" }
+  kind_sheet.each_row(["kind", "counts toward", "cap"], row => {
+    var kind = Kind { name: row.name("kind"), counts_toward: [] }
+    kind_names.add(row, kind.name)
+    for heading in row.text("counts toward").split(';') {
+      if heading.is_blank() { continue }
+      kind.counts_toward.push_unique(requirement_names.find(row, unicode.trim(heading)))
+    }
+
+    if not row.text("cap").is_empty() { kind.cap = row.hours("cap") }
+    kinds.push(kind)
+  })
+
+  Program { requirements, kinds }
+}
+
+// Reads sheets of work records, and remembers what it has seen in all of them.
+pub type RecordReader {
+  today: Date,
+  kinds: Names,
+  // How each employer was first spelled, by its key.
+  employers: Map<Text, Text> = Map(),
+  // Where each record was first seen.
+  seen: Map<Identity, (Text, Size)> = Map(),
+}
+
+// Two rows that agree on all of this are one record, even if only one of them is signed.
+data Identity { apprentice: Text, date: Date, employer: Text, kind: Size, hours: Size }
+
+const record_columns: [Str] = ["apprentice", "date", "employer", "kind", "hours", "signed"]
+
+pub fn RecordReader.new(program: Program, today: Date) -> RecordReader {
+  var kinds = Names { noun: "kind of work" }
+  for at, kind in program.kinds { kinds.positions[unicode.name_key(kind.name)] = at }
+  RecordReader { today, kinds }
+}
+
+pub fn RecordReader.read_class(edit self, roster: Sheet, records: Sheet) -> List<Apprentice> {
+  var apprentices = List<Apprentice>(), names = Names { noun: "apprentice" }
+  roster.each_row(["apprentice", "start", "due"], row => {
+    person = Apprentice {
+      name: row.name("apprentice"),
+      start: row.date("start"),
+      due: row.date("due"),
+    }
+
+    names.add(row, person.name)
+    if person.due < person.start { fail row.mistake("the due date is before the start") }
+    apprentices.push(person)
+  })
+
+  records.each_row(record_columns, row => {
+    owner = names.find(row, row.name("apprentice"))
+    apprentices[owner].records.push(@read_record(records, row))
+  })
+
+  for edit person in apprentices { person.records.sort_by(record => record.date) }
+  apprentices
+}
+
+// Reads the records of earlier classes, whose apprentices aren't on the roster.
+pub fn RecordReader.read_past(edit self, records: Sheet) -> List<Record> {
+  var past = List<Record>()
+  records.each_row(record_columns, row => past.push(@read_record(records, row)))
+  past
+}
+
+fn RecordReader.read_record(edit self, records: Sheet, row: Row) -> Record {
+  date = row.date("date")
+  if date > @today {
+    fail row.mistake("the work is dated {date}, but today is {@today}")
+  }
+
+  spelled = row.name("employer")
+  employer = @employers.get_or_insert(unicode.name_key(spelled), spelled)
+  work = Work {
+    kind: @kinds.find(row, row.name("kind")),
+    hours: row.hours("hours"),
+    is_signed: row.is_yes("signed"),
+  }
+
+  identity = Identity {
+    apprentice: unicode.name_key(row.name("apprentice")),
+    date,
+    employer,
+    kind: work.kind,
+    hours: work.hours,
+  }
+
+  if @seen.get(identity) is some((file, line)) {
+    fail row.mistake(
+      "this repeats line {line} of {file}. Remove one, or if they're separate shifts, add them into one row"
+    )
+  }
+
+  @seen[identity] = (records.name, row.line)
+  Record { line: row.line, date, employer, work }
+}

@@ -1,0 +1,102 @@
+const requirements = "Wiring,10\nSafety,2.5"
+const kinds = "Conduit,Wiring,\nInspection,safety; WIRING;Safety;,8\nSweeping,,0"
+const roster = "Ana,2026-01-01,2026-12-31\nBo,2026-01-01,2026-01-01"
+
+fn record_sheet(name: Str, rows: Str) -> Sheet {
+  Sheet { name, text: "apprentice,date,employer,kind,hours,signed\n{rows}" }
+}
+
+fn program_from(requirement_rows: Str = requirements, kind_rows: Str = kinds) -> Program {
+  read_program(
+    Sheet { name: "requirements.csv", text: "requirement,hours\n{requirement_rows}" },
+    Sheet { name: "kinds.csv", text: "kind,counts toward,cap\n{kind_rows}" },
+  )
+}
+
+fn class_from(rows: Str, roster_rows: Str = roster, past_rows: Str = "") -> List<Apprentice> {
+  var reader = RecordReader.new(program_from(), Date.of(2026, 6, 30) else panic("that's a date"))
+  people = Sheet { name: "apprentices.csv", text: "apprentice,start,due\n{roster_rows}" }
+  apprentices = reader.read_class(people, record_sheet("records.csv", rows))
+  _ = reader.read_past(record_sheet("past.csv", past_rows))
+  apprentices
+}
+
+fn mistake_of<T>(attempt: fn() -> T fails sheet.Mistake) -> Text {
+  _ = attempt() catch e { return "{e.file}:{e.line}: {e.message}" }
+  "none"
+}
+
+test "a program has requirements, and kinds with their headings and caps" {
+  expect program_from() == Program {
+    requirements: [
+      Requirement { name: "Wiring", hours: 10_00 },
+      Requirement { name: "Safety", hours: 2_50 },
+    ],
+    kinds: [
+      Kind { name: "Conduit", counts_toward: [0] },
+      Kind { name: "Inspection", counts_toward: [1, 0], cap: 8_00 },
+      Kind { name: "Sweeping", counts_toward: [], cap: 0 },
+    ],
+  }
+}
+
+test "a program with a mistake is refused" {
+  expect mistake_of(() => program_from("")) == "requirements.csv:1: there are no requirements"
+  expect mistake_of(() => program_from("A,1\na,2"))
+    == `requirements.csv:3: the requirement "a" is listed twice`
+  expect mistake_of(() => program_from(kind_rows: "A,,\nA,,"))
+    == `kinds.csv:3: the kind of work "A" is listed twice`
+  expect mistake_of(() => program_from(kind_rows: "A,Wiring; Safty,"))
+    == `kinds.csv:2: there's no requirement called "Safty"`
+  expect mistake_of(() => program_from(kind_rows: "A,Wiring,none"))
+    .starts_with(`kinds.csv:2: "cap" should be`)
+}
+
+test "records go to their apprentices in order of date, with one spelling for an employer" {
+  found = class_from(
+    "ana,2026-06-30,Volt,Inspection,8,yes\nBo,2026-01-01,Amp,Conduit,1,yes\nANA,2025-02-01,VOLT,conduit,7.25,"
+  )
+  expect found.map(person => person.records.map(record => record.line)) == [[4, 2], [3]]
+  expect found[0].records.all(record => record.employer == "Volt")
+  expect found[0].work() == [
+    Work { kind: 0, hours: 7_25, is_signed: false },
+    Work { kind: 1, hours: 8_00, is_signed: true },
+  ]
+}
+
+const shift = "Ana,2026-02-01,Volt,Conduit,8,yes"
+
+test "a record that's entered twice is refused, however it's spelled" {
+  again = each(shift, "ANA ,2026-02-01,volt,conduit,8.00,YES", "Ana,2026-02-01,Volt,Conduit,8,no")
+  expect mistake_of(() => class_from("{shift}\n{again}"))
+    .starts_with("records.csv:3: this repeats line 2 of records.csv")
+  expect mistake_of(() => class_from(shift, past_rows: again))
+    .starts_with("past.csv:2: this repeats line 2 of records.csv")
+}
+
+test "records that differ in any one way are both kept" {
+  (was, now) =
+    each(("Ana", "Bo"), ("02-01", "02-02"), ("Volt", "Amp"), ("Conduit", "Sweeping"), ("8", "7"))
+  expect class_from("{shift}\n{shift.replace(was, now)}").sum(person => person.records.size) == 2
+}
+
+test "a record of an unknown person, an unknown kind or a later day is refused" {
+  expect mistake_of(() => class_from(shift.replace("Ana", "Anna")))
+    == `records.csv:2: there's no apprentice called "Anna"`
+  expect mistake_of(() => class_from(shift.replace("Conduit", "Pipe")))
+    == `records.csv:2: there's no kind of work called "Pipe"`
+  expect mistake_of(() => class_from(shift.replace("02-01", "07-01")))
+    == "records.csv:2: the work is dated 2026-07-01, but today is 2026-06-30"
+}
+
+test "past records may be anyone's, and are credited to nobody" {
+  found = class_from("", past_rows: "{shift}\n{shift.replace("Ana", "Zed")}")
+  expect found.all(person => person.records.is_empty())
+}
+
+test "a roster with a mistake is refused" {
+  expect mistake_of(() => class_from("", "{roster}\nana,2026-01-01,2026-12-31"))
+    == `apprentices.csv:4: the apprentice "ana" is listed twice`
+  expect mistake_of(() => class_from("", "Ana,2026-01-02,2026-01-01"))
+    == "apprentices.csv:2: the due date is before the start"
+}
