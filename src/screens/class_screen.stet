@@ -1,0 +1,96 @@
+// The whole class: who will finish on time, and what the others will lack.
+import extra/term_ui as ui
+import extra/tui { Run }
+import ../app { App }
+import ../class { Class, Member }
+import ../hours
+import ../program { Program }
+import ../progress { Standing }
+import ./look
+
+pub fn show(class: Class, edit app: App) {
+  if class.members.is_empty() {
+    ui.text("There are no apprentices in apprentices.csv.")
+    return ui.spacer()
+  }
+
+  ui.styled_text(head_count(class))
+  columns = [
+    ui.TableColumn { title: "Apprentice" },
+    ui.TableColumn { title: "Standing", width: :fixed(11) },
+    ui.TableColumn { title: "Due", width: :fixed(10) },
+    look.number_column("Done", 4),
+    ui.TableColumn { title: "Hours short when due", width: :weighted(2) },
+  ]
+  app.member_row = ui.table_list(
+    "members",
+    columns,
+    class.members.size,
+    app.member_row,
+    (row, column) => { cell(class.program, app.member_at(class, row), column) },
+  )
+
+  ui.text(outlook(class.program, app.member_at(class, app.member_row)))
+  if ui.is_pressed(
+    :char('s'),
+    help: if app.is_by_name { "sort by urgency" } else { "sort by name" },
+  ) {
+    app.switch_order(class)
+  }
+}
+
+fn head_count(class: Class) -> List<Run> {
+  var runs =
+    [look.run(class.members.size.with_noun("apprentice", "apprentices"), look.strong)].list()
+  for standing in Standing.all {
+    count = class.members.count(member => member.progress.standing == standing)
+    if count == 0 { continue }
+    runs.push(look.run(" · ", look.muted))
+    runs.push(
+      look.run(
+        "{count.with_commas()} {standing.title.lower_ascii()}",
+        look.standing_style(standing),
+      )
+    )
+  }
+
+  runs
+}
+
+fn cell(program: Program, member: Member, column: Size) {
+  standing = member.progress.standing
+  match column {
+    0 => ui.label(member.person.name)
+    1 => ui.label(standing.title, style: look.standing_style(standing))
+    2 => ui.label("{member.person.due}")
+    3 => ui.label(
+      look.percent(member.progress.now.credited.sum(), program.required_hours()),
+      align: :right,
+    )
+    else => ui.label(if standing is :overdue | :behind { shortfalls(program, member) } else { "" })
+  }
+}
+
+// What she'll lack on her due date, with the largest shortfall first.
+fn shortfalls(program: Program, member: Member) -> Text {
+  lacking = member.progress.lacking_when_due
+  List
+    .filled_by(lacking.size, at => at)
+    .filter(at => lacking[at] > 0)
+    .sorted_by(at => -lacking[at])
+    .map(at => "{program.requirements[at].name} {hours.show(lacking[at])}")
+    .join(", ")
+}
+
+// The selected row in full, since the table may have cut it short.
+fn outlook(program: Program, member: Member) -> Text {
+  name = member.person.name
+  match member.progress.standing {
+    :overdue =>
+      "{name} is past the due date, and is short of these hours: {shortfalls(program, member)}."
+    :behind => "At this pace, {name} will be short of these hours: {shortfalls(program, member)}."
+    :not_started => "{name} starts on {member.person.start}."
+    :on_track => "At this pace, {name} will meet every requirement by {member.person.due}."
+    :complete => "{name} has met every requirement."
+  }
+}

@@ -1,0 +1,32 @@
+// The styles and wording that the screens share.
+import extra/term_ui as ui
+import extra/tui { Run, Style }
+import ../progress { Standing }
+
+pub const plain = Style {}
+pub const muted = Style { dim: true }
+pub const strong = Style { bold: true }
+pub const good = Style { color: :green }
+pub const warning = Style { color: :yellow }
+pub const bad = Style { color: :red }
+
+pub table standing_style(standing: Standing) -> Style {
+  :overdue     => bad
+  :behind      => warning
+  :not_started => muted
+  :on_track    => Style { color: :cyan }
+  :complete    => good
+}
+
+pub fn run(text: Str, style: Style = plain) -> Run { Run { text, style } }
+
+// It rounds down, so that only someone who is complete is at 100%.
+pub fn percent(done: Size, total: Size) -> Text {
+  if total == 0 { "100%" } else { "{done * 100 / total}%" }
+}
+
+pub fn number_column(title: Str, width: Size = 9) -> ui.TableColumn {
+  ui.TableColumn { title, width: :fixed(width), align: :right }
+}
+
+expect percent(199_999, 200_000) == "99%" and percent(5, 5) == "100%" and percent(0, 0) == "100%"
