@@ -1,10 +1,34 @@
 // Where the coordinator is in the class. This module knows nothing about the screen.
 import ./class { Class, Member }
 
-pub data App { is_by_name: Bool = false, member_row: Size = 0 }
+pub type Level = class | apprentice
+
+// There's a selected row at each level, and those above the current level say what's open.
+pub data App {
+  level: Level = :class,
+  is_by_name: Bool = false,
+  member_row: Size = 0,
+  section_row: Size = 0,
+}
 
 pub fn App.member_at(self, class: Class, row: Size) -> read Member {
   class.members[if @is_by_name { row } else { class.by_urgency[row] }]
+}
+
+pub fn App.member(self, class: Class) -> read Member { @member_at(class, @member_row) }
+
+// Opens the selected row. The caller has to know that there is one.
+pub fn App.descend(edit self) {
+  match @level {
+    :class => (@level, @section_row) = (:apprentice, 0)
+    :apprentice => {}
+  }
+}
+
+pub fn App.go_back(edit self) {
+  @level = match @level {
+    :class | :apprentice => :class
+  }
 }
 
 // Switches between the two orders, and keeps the same apprentice selected.

@@ -2,6 +2,7 @@
 import extra/term_ui as ui
 import ./app { App }
 import ./class { Class }
+import ./screens/apprentice_screen
 import ./screens/class_screen
 import ./screens/look
 
@@ -9,14 +10,31 @@ import ./screens/look
 pub fn show(class: Class, edit app: App) {
   ui.column(height: :fill, padding: (1, 0), () => {
     ui.row(gap: 2, () => {
-      ui.label("Class", style: look.strong, width: :fill)
+      ui.label(trail(class, app), style: look.strong, width: :fill)
       ui.label("Today is {class.today}", style: look.muted)
     })
 
     ui.separator()
-    ui.column(height: :fill, gap: 1, () => class_screen.show(class, edit app))
+    ui.column(height: :fill, gap: 1, () => match app.level {
+      :class => class_screen.show(class, edit app)
+      :apprentice => apprentice_screen.show(class, edit app)
+    })
+
     ui.separator()
+    if app.level is not :class and is_back_pressed() { app.go_back() }
     if ui.is_pressed(:char('q'), help: "quit") { ui.quit() }
     ui.key_help()
   })
+}
+
+fn is_back_pressed() -> Bool {
+  ui.is_pressed(:escape, help: "back") or ui.is_pressed(:left) or ui.is_pressed(:backspace)
+}
+
+// The way down to what's open.
+fn trail(class: Class, app: App) -> Text {
+  var trail = "Class"
+  if app.level is :class { return trail }
+  trail.add(" › {app.member(class).person.name}")
+  trail
 }

@@ -3,6 +3,14 @@ import extra/tui { Frame }
 import ./example { example_class }
 
 const down = "\x1b[B"
+const right = "\x1b[C"
+const left = "\x1b[D"
+const escape = "\x1b"
+
+// The keys that open these apprentices.
+const dev = "\r"
+const carla = "{down}\r"
+const elin = "{down}{down}\r"
 
 fn render(edit session: ui.Session, class: Class, edit app: App) -> Frame {
   session.render((edit provider) => with ui.View = edit provider { show(class, edit app) })
@@ -55,4 +63,36 @@ test "s changes the order, and keeps the selection" {
 test "a class with nobody in it says so" {
   empty = Class.new(example_class().program, [], [], example_class().today)
   expect lines_after("s\r", empty).has("There are no apprentices in apprentices.csv.")
+}
+
+// The table's rows, without their progress bars.
+fn rows_after(keys: Str) -> List<Text> {
+  lines_after(keys).map(line => line.words().filter(word => word.is_ascii()).join(" "))
+}
+
+test "an apprentice opens into her requirements" {
+  expect shows(carla, "Class › Carla Reyes")
+    and shows(carla, "Behind · from 2026-01-05 to 2027-06-30")
+  expect shows(carla, "1,816 signed hours = 1,470 credited + 346 unused")
+  expect rows_after(carla)[5..13] == [
+    "Requirement Hours Required Short now Short when due",
+    "Residential wiring 600 600 met",
+    "Commercial wiring 420 600 180",
+    "Motor controls 150 300 150 150",
+    "Troubleshooting 300 300 met",
+    "Safety and code 0 200 200 200",
+    "Unused hours 346",
+    "Unsigned hours",
+  ]
+}
+
+test "she's told what signatures would add" {
+  expect shows(dev, "signed would add 36 to the credit")
+    and rows_after(dev).has("Unsigned hours 40")
+  expect not shows(carla, "would add")
+}
+
+test "going back returns to the same row" {
+  expect selected_after(down + each("\r", right) + each(escape, left, "\x7f"))
+    .starts_with("Carla Reyes")
 }

@@ -30,7 +30,8 @@ pub fn show(class: Class, edit app: App) {
     (row, column) => { cell(class.program, app.member_at(class, row), column) },
   )
 
-  ui.text(outlook(class.program, app.member_at(class, app.member_row)))
+  ui.text(outlook(class.program, app.member(class)))
+  if look.is_open_pressed() { app.descend() }
   if ui.is_pressed(
     :char('s'),
     help: if app.is_by_name { "sort by urgency" } else { "sort by name" },

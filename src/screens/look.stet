@@ -1,6 +1,7 @@
 // The styles and wording that the screens share.
 import extra/term_ui as ui
 import extra/tui { Run, Style }
+import ../hours
 import ../progress { Standing }
 
 pub const plain = Style {}
@@ -28,5 +29,12 @@ pub fn percent(done: Size, total: Size) -> Text {
 pub fn number_column(title: Str, width: Size = 9) -> ui.TableColumn {
   ui.TableColumn { title, width: :fixed(width), align: :right }
 }
+
+// A zero is left out, so that the figures that matter stand out.
+pub fn hours_cell(amount: Size, style: Style = plain) {
+  ui.label(if amount == 0 { "" } else { hours.show(amount) }, style: style, align: :right)
+}
+
+pub fn is_open_pressed() -> Bool { ui.is_pressed(:enter, help: "open") or ui.is_pressed(:right) }
 
 expect percent(199_999, 200_000) == "99%" and percent(5, 5) == "100%" and percent(0, 0) == "100%"

@@ -1,0 +1,89 @@
+// One apprentice: her credit under each requirement, and the hours that aren't credited.
+import extra/term_ui as ui
+import ../app { App }
+import ../class { Class, Member }
+import ../hours
+import ../program { Program }
+import ../section { Section }
+import ./look
+
+pub fn show(class: Class, edit app: App) {
+  member = app.member(class)
+  summary(member)
+
+  sections = section.all(class.program)
+  columns = [
+    ui.TableColumn { title: "Requirement", width: :weighted(2) },
+    ui.TableColumn { title: "" },
+    look.number_column("Hours"),
+    look.number_column("Required", 8),
+    look.number_column("Short now"),
+    look.number_column("Short when due", 14),
+  ]
+  app.section_row = ui.table_list(
+    "sections",
+    columns,
+    sections.size,
+    app.section_row,
+    (row, column) => { cell(class.program, member, sections[row], column) },
+  )
+}
+
+fn summary(member: Member) {
+  person = member.person
+  progress = member.progress
+  ui.column(() => {
+    ui.styled_text([
+      look.run(progress.standing.title, look.standing_style(progress.standing)),
+      look.run(" · from {person.start} to {person.due}"),
+    ])
+
+    credited = hours.show(progress.now.credited.sum())
+    unused = hours.show(progress.now.unused.sum())
+    ui.text(
+      "{hours.show(person.signed_hours())} signed hours = {credited} credited + {unused} unused"
+    )
+    if progress.gain_if_signed > 0 {
+      gain = hours.show(progress.gain_if_signed)
+      ui.text(
+        "Getting the unsigned records signed would add {gain} to the credit.",
+        style: look.warning,
+      )
+    }
+  })
+}
+
+fn cell(program: Program, member: Member, part: Section, column: Size) {
+  match (part, column) {
+    (:requirement(at), _) => requirement_cell(program, member, at, column)
+    (_, 0) => ui.label(part.title(program), style: look.muted)
+    (:unused, 2) => look.hours_cell(member.progress.now.unused.sum(), look.muted)
+    (:unsigned, 2) => look.hours_cell(member.person.unsigned_hours(), look.muted)
+    else => ui.label("")
+  }
+}
+
+fn requirement_cell(program: Program, member: Member, at: Size, column: Size) {
+  requirement = program.requirements[at]
+  progress = member.progress
+  credited = progress.now.credited[at]
+  style = if progress.now.lacking[at] == 0 {
+    look.good
+  } else if progress.lacking_when_due[at] == 0 {
+    look.standing_style(:on_track)
+  } else {
+    look.standing_style(progress.standing)
+  }
+
+  match column {
+    0 => ui.label(requirement.name)
+    1 => ui.progress_bar(credited, requirement.hours, style: style)
+    2 => ui.label(hours.show(credited), align: :right)
+    3 => ui.label(hours.show(requirement.hours), align: :right)
+    4 if progress.now.lacking[at] == 0 => ui.label("met", style: style, align: :right)
+    4 => look.hours_cell(progress.now.lacking[at], style)
+    // Before she starts, there's no pace to go by.
+    _ if progress.standing is :not_started => ui.label("")
+    else => look.hours_cell(progress.lacking_when_due[at], style)
+  }
+}
