@@ -1,7 +1,8 @@
 // Where the coordinator is in the class. This module knows nothing about the screen.
 import ./class { Class, Member }
+import ./section { Section }
 
-pub type Level = class | apprentice
+pub type Level = class | apprentice | section
 
 // There's a selected row at each level, and those above the current level say what's open.
 pub data App {
@@ -9,6 +10,7 @@ pub data App {
   is_by_name: Bool = false,
   member_row: Size = 0,
   section_row: Size = 0,
+  record_row: Size = 0,
 }
 
 pub fn App.member_at(self, class: Class, row: Size) -> read Member {
@@ -17,17 +19,21 @@ pub fn App.member_at(self, class: Class, row: Size) -> read Member {
 
 pub fn App.member(self, class: Class) -> read Member { @member_at(class, @member_row) }
 
+pub fn App.section(self, class: Class) -> Section { section.all(class.program)[@section_row] }
+
 // Opens the selected row. The caller has to know that there is one.
 pub fn App.descend(edit self) {
   match @level {
     :class => (@level, @section_row) = (:apprentice, 0)
-    :apprentice => {}
+    :apprentice => (@level, @record_row) = (:section, 0)
+    :section => {}
   }
 }
 
 pub fn App.go_back(edit self) {
   @level = match @level {
     :class | :apprentice => :class
+    :section => :apprentice
   }
 }
 

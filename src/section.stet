@@ -1,4 +1,5 @@
 // The parts that an apprentice's hours are divided into.
+import ./class { Member }
 import ./program { Program }
 
 pub type Section = requirement(Size) | unused | unsigned
@@ -13,4 +14,21 @@ pub fn Section.title(self, program: Program) -> Text {
     :unused => "Unused hours"
     :unsigned => "Unsigned hours"
   }
+}
+
+// The positions of the member's records that belong here. A requirement has all that qualify for
+// it, so that the coordinator can see where the others went.
+pub fn Section.records(self, program: Program, member: Member) -> List<Size> {
+  var found = List<Size>()
+  for at, record in member.person.records {
+    belongs = match self {
+      :requirement(requirement) => program.qualifies(record.work.kind, requirement)
+      :unused => member.progress.now.unused[at] > 0
+      :unsigned => not record.work.is_signed
+    }
+
+    if belongs { found.push(at) }
+  }
+
+  found
 }

@@ -5,6 +5,7 @@ import ./class { Class }
 import ./screens/apprentice_screen
 import ./screens/class_screen
 import ./screens/look
+import ./screens/section_screen
 
 // This runs again after every key, so the state is only changed in handlers.
 pub fn show(class: Class, edit app: App) {
@@ -18,6 +19,7 @@ pub fn show(class: Class, edit app: App) {
     ui.column(height: :fill, gap: 1, () => match app.level {
       :class => class_screen.show(class, edit app)
       :apprentice => apprentice_screen.show(class, edit app)
+      :section => section_screen.show(class, edit app)
     })
 
     ui.separator()
@@ -36,5 +38,7 @@ fn trail(class: Class, app: App) -> Text {
   var trail = "Class"
   if app.level is :class { return trail }
   trail.add(" › {app.member(class).person.name}")
+  if app.level is :apprentice { return trail }
+  trail.add(" › {app.section(class).title(class.program)}")
   trail
 }

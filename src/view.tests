@@ -2,9 +2,11 @@
 import extra/tui { Frame }
 import ./example { example_class }
 
+const up = "\x1b[A"
 const down = "\x1b[B"
 const right = "\x1b[C"
 const left = "\x1b[D"
+const end = "\x1b[F"
 const escape = "\x1b"
 
 // The keys that open these apprentices.
@@ -95,4 +97,39 @@ test "she's told what signatures would add" {
 test "going back returns to the same row" {
   expect selected_after(down + each("\r", right) + each(escape, left, "\x7f"))
     .starts_with("Carla Reyes")
+}
+
+test "a requirement lists each qualifying record, and where its hours went" {
+  keys = "{carla}\r"
+  expect shows(keys, "Class › Carla Reyes › Residential wiring")
+    and shows(keys, "600 of 600 hours · met")
+  expect shows(keys, "House rough-in, Panel installs, Service calls (cap of 400 reached)")
+  expect frame_after(keys).text().lines()[6..12] == [
+    " Date       Employer       Work              Hours     Here Elsewhere   Unused",
+    " 2026-03-13 Hearth Electr… House rough-in      380      380",
+    " 2026-05-29 Hearth Electr… Service calls       260                260",
+    " 2026-07-24 Hearth Electr… House rough-in      310      220                 90",
+    " 2026-09-04 Hearth Electr… Service calls       230                 40      190",
+    " 2026-11-13 Hearth Electr… Panel installs      280                280",
+  ]
+}
+
+test "a short requirement gives its forecast, and marks unsigned records" {
+  keys = "{elin}{down}{down}{down}\r"
+  expect shows(keys, "110 of 300 hours · 190 short · at this pace, 77.15 short when due")
+  expect shows(keys, "Service calls (cap of 400),") and shows(keys, "Motor starters 160 unsigned")
+}
+
+test "unused hours are listed with their reasons" {
+  keys = "{carla}{end}{up}\r"
+  expect shows(keys, "346 signed hours aren't credited.")
+  expect shows(
+    keys,
+    each("310 90 not needed", "230 190 not needed", "60 30 over the cap", "36 36 counts nowhere"),
+  )
+}
+
+test "unsigned hours are listed" {
+  expect shows("{dev}{end}\r", "2026-12-18 Brightline Contracting Inspections 40")
+  expect shows("{carla}{end}\r\r", "There are no records here.")
 }

@@ -27,6 +27,7 @@ pub fn show(class: Class, edit app: App) {
     app.section_row,
     (row, column) => { cell(class.program, member, sections[row], column) },
   )
+  if look.is_open_pressed() { app.descend() }
 }
 
 fn summary(member: Member) {
