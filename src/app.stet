@@ -2,7 +2,7 @@
 import ./class { Class, Member }
 import ./section { Section }
 
-pub type Level = class | apprentice | section
+pub type Level = class | apprentice | section | record
 
 // There's a selected row at each level, and those above the current level say what's open.
 pub data App {
@@ -21,12 +21,17 @@ pub fn App.member(self, class: Class) -> read Member { @member_at(class, @member
 
 pub fn App.section(self, class: Class) -> Section { section.all(class.program)[@section_row] }
 
+// The selected record's position among its apprentice's records.
+pub fn App.record(self, class: Class) -> Size {
+  @section(class).records(class.program, @member(class))[@record_row]
+}
+
 // Opens the selected row. The caller has to know that there is one.
 pub fn App.descend(edit self) {
   match @level {
     :class => (@level, @section_row) = (:apprentice, 0)
     :apprentice => (@level, @record_row) = (:section, 0)
-    :section => {}
+    :section | :record => @level = :record
   }
 }
 
@@ -34,6 +39,7 @@ pub fn App.go_back(edit self) {
   @level = match @level {
     :class | :apprentice => :class
     :section => :apprentice
+    :record => :section
   }
 }
 

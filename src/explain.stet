@@ -2,10 +2,10 @@
 import ./allocation { Allocation, Credit, Work }
 import ./program { Kind }
 
-pub table WhyUnused | title: Str {
-  counts_nowhere    | "counts nowhere"
-  not_needed        | "not needed"
-  over_cap          | "over the cap"
+pub table WhyUnused | title: Str       | reason: Str {
+  counts_nowhere    | "counts nowhere" | "this work qualifies for no requirement"
+  not_needed        | "not needed"     | "all that this work qualifies for is met"
+  over_cap          | "over the cap"   | "the cap on this work is reached"
 }
 
 // Why some signed hours of this kind are unused.

@@ -5,6 +5,7 @@ import ./class { Class }
 import ./screens/apprentice_screen
 import ./screens/class_screen
 import ./screens/look
+import ./screens/record_screen
 import ./screens/section_screen
 
 // This runs again after every key, so the state is only changed in handlers.
@@ -20,6 +21,7 @@ pub fn show(class: Class, edit app: App) {
       :class => class_screen.show(class, edit app)
       :apprentice => apprentice_screen.show(class, edit app)
       :section => section_screen.show(class, edit app)
+      :record => record_screen.show(class.program, app.member(class), app.record(class))
     })
 
     ui.separator()
@@ -40,5 +42,6 @@ fn trail(class: Class, app: App) -> Text {
   trail.add(" › {app.member(class).person.name}")
   if app.level is :apprentice { return trail }
   trail.add(" › {app.section(class).title(class.program)}")
+  if app.level is :record { trail.add(" › Record") }
   trail
 }

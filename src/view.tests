@@ -133,3 +133,26 @@ test "unsigned hours are listed" {
   expect shows("{dev}{end}\r", "2026-12-18 Brightline Contracting Inspections 40")
   expect shows("{carla}{end}\r\r", "There are no records here.")
 }
+
+test "a record shows where each of its hours went" {
+  keys = "{carla}\r{down}{down}{down}\r"
+  expect lines_after(keys)[2..13] == [
+    "Date 2026-09-04",
+    "Employer Hearth Electric",
+    "Work Service calls",
+    "Qualifies for Residential wiring, Troubleshooting",
+    "Cap 400 hours of this work in all",
+    "Hours 230",
+    "Signed yes",
+    "Source records.csv, line 31",
+    "",
+    "40 credited to Troubleshooting",
+    "190 unused: all that this work qualifies for is met",
+  ]
+  expect selected_after(keys + left).starts_with("2026-09-04")
+}
+
+test "an unsigned record is credited nowhere" {
+  expect shows("{dev}{end}\r\r", "40 not credited: the record isn't signed")
+  expect not shows("{dev}{end}\r\r", "credited to")
+}

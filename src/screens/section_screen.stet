@@ -39,6 +39,7 @@ pub fn show(class: Class, edit app: App) {
     app.record_row,
     (row, column) => { cell(class.program, member, records[row], fields[column]) },
   )
+  if look.is_open_pressed() { app.descend() }
 }
 
 fn requirement_summary(program: Program, member: Member, at: Size) {
