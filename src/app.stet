@@ -11,6 +11,7 @@ pub data App {
   member_row: Size = 0,
   section_row: Size = 0,
   record_row: Size = 0,
+  employer_row: Size = 0,
 }
 
 pub fn App.member_at(self, class: Class, row: Size) -> read Member {
@@ -30,7 +31,7 @@ pub fn App.record(self, class: Class) -> Size {
 pub fn App.descend(edit self) {
   match @level {
     :class => (@level, @section_row) = (:apprentice, 0)
-    :apprentice => (@level, @record_row) = (:section, 0)
+    :apprentice => (@level, @record_row, @employer_row) = (:section, 0, 0)
     :section | :record => @level = :record
   }
 }

@@ -16,6 +16,11 @@ pub fn Section.title(self, program: Program) -> Text {
   }
 }
 
+// The requirement that this is, if the member is short of it.
+pub fn Section.shortfall(self, member: Member) -> Size? {
+  if self is :requirement(at) and member.progress.now.lacking[at] > 0 { at } else { none }
+}
+
 // The positions of the member's records that belong here. A requirement has all that qualify for
 // it, so that the coordinator can see where the others went.
 pub fn Section.records(self, program: Program, member: Member) -> List<Size> {

@@ -156,3 +156,34 @@ test "an unsigned record is credited nowhere" {
   expect shows("{dev}{end}\r\r", "40 not credited: the record isn't signed")
   expect not shows("{dev}{end}\r\r", "credited to")
 }
+
+test "a shortfall lists the employers that offered the work, with those that can't help last" {
+  motor_controls = "{carla}{down}{down}"
+  expect shows(
+    motor_controls,
+    "Offered by Cascade Controls, Delta Pump Works, Northside Trade School (cap reached)",
+  )
+  expect lines_after("{motor_controls}\r")[18..22] == [
+    "Offered by Work Hours Latest",
+    "Cascade Controls Motor starters 965.5 2026-12-18",
+    "Delta Pump Works Motor starters 620 2025-03-14",
+    "Northside Trade School Classroom lab (cap reached) 725 2026-09-18",
+  ]
+}
+
+test "a requirement that's met lists no employers" {
+  expect not shows(carla + each("", "\r"), "Offered by")
+}
+
+test "e and r move between the employers and the records" {
+  keys = "{carla}{down}{down}\re{down}"
+  expect selected_after("{keys}\r").starts_with("Delta Pump Works")
+  expect shows("{keys}r\r", "› Record")
+}
+
+test "a shortfall that nobody has offered says so" {
+  known = example_class()
+  newcomers = known.members.map(member => member.person).filter(person => person.records.is_empty())
+  lines = lines_after(each("\r", "\r\r"), Class.new(known.program, newcomers, [], known.today))
+  expect lines.has("No past placement has offered this work.")
+}

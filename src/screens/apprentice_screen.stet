@@ -5,6 +5,7 @@ import ../class { Class, Member }
 import ../hours
 import ../program { Program }
 import ../section { Section }
+import ./employers
 import ./look
 
 pub fn show(class: Class, edit app: App) {
@@ -27,6 +28,8 @@ pub fn show(class: Class, edit app: App) {
     app.section_row,
     (row, column) => { cell(class.program, member, sections[row], column) },
   )
+
+  if app.section(class).shortfall(member) is some(at) { employers.show_line(class, member, at) }
   if look.is_open_pressed() { app.descend() }
 }
 

@@ -7,6 +7,7 @@ import ../explain
 import ../hours
 import ../program { Program }
 import ../section { Section }
+import ./employers
 import ./look
 
 // What a column of the table of records shows.
@@ -24,6 +25,13 @@ pub fn show(class: Class, edit app: App) {
     )
   }
 
+  record_table(class, edit app)
+  if part.shortfall(member) is some(at) { employers.show_table(class, edit app, at) }
+}
+
+fn record_table(class: Class, edit app: App) {
+  member = app.member(class)
+  part = app.section(class)
   records = part.records(class.program, member)
   if records.is_empty() {
     ui.text("There are no records here.", style: look.muted)
@@ -39,7 +47,11 @@ pub fn show(class: Class, edit app: App) {
     app.record_row,
     (row, column) => { cell(class.program, member, records[row], fields[column]) },
   )
-  if look.is_open_pressed() { app.descend() }
+  if ui.has_focus("records") {
+    if look.is_open_pressed() { app.descend() }
+  } else if ui.is_pressed(:char('r'), help: "records") {
+    ui.focus("records")
+  }
 }
 
 fn requirement_summary(program: Program, member: Member, at: Size) {
