@@ -1,6 +1,8 @@
 // A Session runs the view with no terminal.
 import extra/tui { Frame }
+import ./apprentice { Apprentice }
 import ./example { example_class }
+import ./program { Kind, Program, Requirement }
 
 const up = "\x1b[A"
 const down = "\x1b[B"
@@ -186,4 +188,36 @@ test "a shortfall that nobody has offered says so" {
   newcomers = known.members.map(member => member.person).filter(person => person.records.is_empty())
   lines = lines_after(each("\r", "\r\r"), Class.new(known.program, newcomers, [], known.today))
   expect lines.has("No past placement has offered this work.")
+}
+
+test "any keys and clicks can be handled, on a screen of any size" (
+  choices: List<u8>,
+  size: (u8, u8),
+) {
+  class = example_class()
+  var app = App {}, session = ui.Session.new((Int(size.0), Int(size.1) % 60))
+  _ = render(edit session, class, edit app)
+  for choice in choices.first_items(40) {
+    events = session.active_events()
+    session.send_event(events[choice % events.size])
+    _ = render(edit session, class, edit app)
+    expect app.member_row < class.members.size
+  }
+}
+
+test "long lists of names don't push the tables off the screen" {
+  requirements = List.filled_by(90, at => Requirement { name: "Requirement {at}", hours: 9000_00 })
+  kinds = List.filled_by(90, at => Kind { name: "Kind of work {at}", counts_toward: [0] })
+  known = example_class()
+  people = known.members.map(member => member.person)
+  class = Class.new(Program { requirements, kinds }, people, [], known.today)
+  expect lines_after("", class).count(line => line.contains("%")) == 7
+  expect lines_after("\r\r", class).count(line => line.starts_with("202")) == 8
+}
+
+test "a name can't send codes to the terminal" {
+  known = example_class()
+  person = Apprentice { name: "Eve\x1b[2J\n", start: known.today, due: known.today }
+  class = Class.new(known.program, [person], [], known.today)
+  expect not frame_after(each("", "\r"), class).text().has('\x1b')
 }

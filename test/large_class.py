@@ -13,6 +13,9 @@ import termios
 APPRENTICES, DAYS, KINDS, REQUIREMENTS = 200, 1000, 60, 30
 START = datetime.date(2024, 1, 1)
 
+# Only the cells that change are sent, so Ctrl-L follows, to have each word drawn whole.
+ENTER = b"\r\x0c"
+
 
 def write(name, header, rows):
     with open(f"class/{name}.csv", "w") as file:
@@ -53,6 +56,9 @@ program = subprocess.Popen(command, stdin=terminal, stdout=terminal)
 os.close(terminal)
 try:
     expect(b"", b"200 apprentices")
+    expect(ENTER, b"Required")
+    expect(ENTER, b"Elsewhere")
+    expect(ENTER, b"records.csv")
     expect(b"q", b"\x1b[?1049l")  # It leaves the full screen.
     assert program.wait(60) == 0
 finally:

@@ -30,7 +30,7 @@ pub fn show(class: Class, edit app: App) {
     (row, column) => { cell(class.program, app.member_at(class, row), column) },
   )
 
-  ui.text(outlook(class.program, app.member(class)))
+  look.short_paragraph(outlook(class.program, app.member(class)))
   if look.is_open_pressed() { app.descend() }
   if ui.is_pressed(
     :char('s'),
@@ -83,7 +83,7 @@ fn shortfalls(program: Program, member: Member) -> Text {
     .join(", ")
 }
 
-// The selected row in full, since the table may have cut it short.
+// The selected row at more length, since the table may have cut it short.
 fn outlook(program: Program, member: Member) -> Text {
   name = member.person.name
   match member.progress.standing {

@@ -39,10 +39,7 @@ fn cap_note(is_capped: Bool) -> Str {
 pub fn show_line(class: Class, member: Member, requirement: Size) {
   names = options(class, member, requirement)
     .map(option => "{option.lead.employer}{cap_note(not option.can_help)}")
-  ui.column(
-    height: :at_most(2),
-    () => ui.text(if names.is_empty() { nobody } else { "Offered by {names.join(", ")}" }),
-  )
+  look.short_paragraph(if names.is_empty() { nobody } else { "Offered by {names.join(", ")}" })
 }
 
 pub fn show_table(class: Class, edit app: App, requirement: Size) {

@@ -35,6 +35,9 @@ pub fn hours_cell(amount: Size, style: Style = plain) {
   ui.label(if amount == 0 { "" } else { hours.show(amount) }, style: style, align: :right)
 }
 
+// Wraps text that names many things, but not so far that it crowds out a table.
+pub fn short_paragraph(text: Str) { ui.column(height: :at_most(3), () => ui.text(text)) }
+
 pub fn is_open_pressed() -> Bool { ui.is_pressed(:enter, help: "open") or ui.is_pressed(:right) }
 
 expect percent(199_999, 200_000) == "99%" and percent(5, 5) == "100%" and percent(0, 0) == "100%"

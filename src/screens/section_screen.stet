@@ -71,7 +71,7 @@ fn requirement_summary(program: Program, member: Member, at: Size) {
 
   ui.column(() => {
     ui.styled_text(runs)
-    ui.text(qualifying_work(program, member, at))
+    look.short_paragraph(qualifying_work(program, member, at))
   })
 }
 
