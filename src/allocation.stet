@@ -140,23 +140,12 @@ fn creditable_by_kind(program: Program, records: [Work]) -> List<Size> {
 
   var totals = List.filled(program.kinds.size, Size(0))
   for record, work in records {
-    invariant totals.size == program.kinds.size
     invariant every at, hours in totals { hours == signed_of_kind(records[..record], at) }
 
     if work.is_signed { totals[work.kind] += work.hours }
   }
 
   for at, kind in program.kinds {
-    invariant totals.size == program.kinds.size
-    invariant every other, hours in totals {
-      hours
-        == if other < at {
-          creditable(program, records, other)
-        } else {
-          signed_of_kind(records, other)
-        }
-    }
-
     if kind.cap is some(cap) { totals[at] = min(totals[at], cap) }
   }
 

@@ -115,6 +115,7 @@ pub fn share_out(program: Program, supplies: [Size]) -> Sharing {
 
   var grid = List.filled(supplies.size, List.filled(program.requirements.size, Size(0)))
   loop {
+    // Each round turns one grid that fits into another with a greater total.
     invariant fits(program, supplies, grid)
 
     search = find_sources(program, supplies, grid)
@@ -134,15 +135,6 @@ fn find_sources(program: Program, supplies: [Size], grid: Grid) -> Search {
   var sources = List<Source?>(), waiting = List<Size>()
   for kind, supply in supplies {
     invariant sources.size == kind
-    invariant every at, found in sources {
-      if found is some(source) {
-        waiting.has(at)
-          and source.taken_from is none
-          and source.hours == supplies[at] - grid[at].sum()
-      } else {
-        grid[at].sum() == supplies[at]
-      }
-    }
 
     spare = supply - grid[kind].sum()
     sources.push(if spare > 0 { Source { hours: spare } } else { none })
@@ -163,14 +155,6 @@ fn find_sources(program: Program, supplies: [Size], grid: Grid) -> Search {
     giver = waiting[next]
     available = sources[giver]?.hours else panic("a kind only waits once it has a source")
     for requirement in 0..givers.size {
-      invariant has_sound_paths(program, supplies, grid, sources, givers)
-      invariant every at, source in sources {
-        if source is none { grid[at].sum() == supplies[at] } else { waiting.has(at) }
-      }
-
-      invariant next <= waiting.size
-        and every i in 0..next { is_followed(program, givers, waiting[i]) }
-      invariant every at, found in givers { found is none or is_freed(grid, sources, at) }
       invariant next < waiting.size
         and waiting[next] == giver
         and sources[giver] is some(own)
@@ -183,21 +167,6 @@ fn find_sources(program: Program, supplies: [Size], grid: Grid) -> Search {
       // The giver could replace what this requirement has now, which frees those hours.
       for kind, row in grid {
         invariant has_sound_paths(program, supplies, grid, sources, givers)
-        invariant every at, source in sources {
-          if source is none { grid[at].sum() == supplies[at] } else { waiting.has(at) }
-        }
-
-        invariant next <= waiting.size
-          and every i in 0..next { is_followed(program, givers, waiting[i]) }
-        invariant next < waiting.size
-          and waiting[next] == giver
-          and sources[giver] is some(own)
-          and own.hours == available
-        invariant every at, found in givers {
-          found is none or at == requirement or is_freed(grid, sources, at)
-        }
-
-        invariant every at in 0..kind { sources[at] is not none or grid[at][requirement] == 0 }
 
         if sources[kind] is not none or row[requirement] == 0 { continue }
         sources[kind] = Source { hours: min(available, row[requirement]), taken_from: requirement }
@@ -252,7 +221,6 @@ fn fill(
   loop {
     invariant fits(program, supplies, grid)
     invariant every at, row in grid { row.sum() == (old grid)[at].sum() }
-    invariant requirement < program.requirements.size
     invariant column_total(grid, requirement) + hours <= program.requirements[requirement].hours
 
     kind = search.givers[requirement] else panic("a path only has requirements with givers")

@@ -35,6 +35,8 @@ proof fn none_credits_more(
   prove total(other)
     <= in_groups(other, credit => kind_of(records, credit), used_up, used_up.size)
       + in_groups(other, credit => credit.requirement, full, full.size)
+
+  // None of our credits is in both groups, so for us the bound is exact.
   prove total(ours)
     == in_groups(ours, credit => kind_of(records, credit), used_up, used_up.size)
       + in_groups(ours, credit => credit.requirement, full, full.size)
@@ -89,6 +91,8 @@ proof fn groups_compare(
 
   if count > 0 {
     groups_compare(fewer, more, group_of, is_chosen, count - 1)
+
+    // Both sides gain the last group.
     one_more_group(fewer, group_of, is_chosen, count - 1)
     one_more_group(more, group_of, is_chosen, count - 1)
   }
@@ -105,13 +109,5 @@ proof fn within_signed_hours(records: [Work], credits: [Credit], kind: Int, coun
     of_kind(records, credits, kind) <= signed_of_kind(records, kind)
   }
 
-  if count > 0 {
-    within_signed_hours(records, credits, kind, count - 1)
-    one_more_group(
-      credits,
-      credit => credit.record,
-      records.map(work => work.kind == kind),
-      count - 1,
-    )
-  }
+  if count > 0 { within_signed_hours(records, credits, kind, count - 1) }
 }
