@@ -1,3 +1,5 @@
+import graph
+import random
 import ./program { Kind, Requirement }
 
 fn program_of(needs: [Int], counts_toward: [List<Size>]) -> Program {
@@ -28,4 +30,41 @@ test "a program may be empty" {
   expect share_out(program_of([], []), []).grid.is_empty()
   expect share_out(program_of([5], []), []).grid.is_empty()
   expect share_out(program_of([], [[]]), [5]).grid == [[]]
+}
+
+// The greatest total for the first `count` requirements alone, by the library's algorithm.
+fn reference_total(program: Program, supplies: [Size], count: Size) -> Int {
+  (source, sink) = (supplies.size + count, supplies.size + count + 1)
+  var edges = List<(Int, Int)>(), capacities = List<u32>()
+  for kind, supply in supplies {
+    edges.push((source, kind))
+    capacities.push(u32(supply))
+  }
+
+  for at in 0..count {
+    edges.push((supplies.size + at, sink))
+    capacities.push(u32(program.requirements[at].hours))
+    for kind, details in program.kinds {
+      if not details.counts_toward.has(at) { continue }
+      edges.push((kind, supplies.size + at))
+      capacities.push(u32.max_value())
+    }
+  }
+
+  network = graph.Network.from_edges(sink + 1, edges) else panic("the nodes are all there")
+  network.max_flow(source, sink, capacities).edge_flows[..supplies.size].sum(hours => Int(hours))
+}
+
+// The proofs don't say that the search ends, or which requirement is filled first.
+test "with large amounts and long paths, each requirement gets all that the earlier ones leave" (
+  seed: u32,
+) {
+  var rng = random.new(seed)
+  needs = List.filled_by(12, _ => rng.below(1_000_000_00))
+  tangled = program_of(needs, List.filled_by(16, _ => List.filled_by(2, _ => Size(rng.below(12)))))
+  supplies = List.filled_by(16, _ => Size(rng.below(750_000_00)))
+  grid = share_out(tangled, supplies).grid
+  for count in 1..=12 {
+    expect grid.sum(row => row[..count].sum()) == reference_total(tangled, supplies, count)
+  }
 }
