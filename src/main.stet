@@ -33,8 +33,11 @@ fn local_date() -> Date { zone.local(system.time_zone()).to_local(Clock.now()).d
 fn explore(class: Class) -> ui.Ending {
   // The class is kept out of the state, which is copied at every key.
   var app = App {}
+
+  // No key uses Alt, so Esc and a quick second key are two keys.
+  options = ui.Options { uses_alt: false }
   (ending, received) = terminal.full_screen(time_to_stop, screen => with ScreenIo = screen.io() {
-    ui.run(edit app, (edit draft, edit provider) => with ui.View = edit provider {
+    ui.run(edit app, options, (edit draft, edit provider) => with ui.View = edit provider {
       view.show(class, edit draft)
     })
   })

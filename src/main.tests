@@ -70,3 +70,9 @@ test "a mistake is reported before the screen opens" {
   expect main() == 1 and Stdout.out.is_empty()
   expect Log.lines == [`hours: kinds.csv, line 2: there's no requirement called "Plumbing"`]
 }
+
+test "a key that comes right after Esc isn't lost" {
+  run_as_written()
+  Stdin.after(1s, "\r\x1bq")
+  expect main() == 0
+}
