@@ -1,10 +1,10 @@
 // Everything that the screens show, worked out once when the files are read.
 import time { Date }
-import unicode
 import ./apprentice { Apprentice, Record }
 import ./leads { Lead }
 import ./program { Program }
 import ./progress { Progress }
+import ./spelling
 
 pub data Member { person: Apprentice, progress: Progress }
 
@@ -29,7 +29,7 @@ pub fn Class.new(
   for person in apprentices { placements.extend(person.records) }
   found = List.filled_by(program.requirements.size, at => leads.find(program, placements, at))
 
-  apprentices.sort_by(person => unicode.name_key(person.name))
+  apprentices.sort_by(person => spelling.key(person.name))
   var members = List<Member>()
   for person in take apprentices {
     members.push(Member { progress: progress.assess(program, person, today), person })

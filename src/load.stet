@@ -6,19 +6,19 @@ import ./allocation { Work }
 import ./apprentice { Apprentice, Record }
 import ./program { Kind, Program, Requirement }
 import ./sheet { Row, Sheet }
+import ./spelling
 
-// The positions of the names in one list. Names match in any case.
+// The positions of the names in one list, by their keys.
 type Names { noun: Text, positions: Map<Text, Size> = Map() }
 
 fn Names.add(edit self, row: Row, name: Str) {
-  key = unicode.name_key(name)
+  key = spelling.key(name)
   if @positions.has(key) { fail row.mistake("the {@noun} \"{name}\" is listed twice") }
   @positions[key] = @positions.size
 }
 
 fn Names.find(self, row: Row, name: Str) -> Size {
-  @positions.get(unicode.name_key(name))
-    else fail row.mistake("there's no {@noun} called \"{name}\"")
+  @positions.get(spelling.key(name)) else fail row.mistake("there's no {@noun} called \"{name}\"")
 }
 
 pub fn read_program(requirement_sheet: Sheet, kind_sheet: Sheet) -> Program {
@@ -67,7 +67,7 @@ const record_columns: [Str] = ["apprentice", "date", "employer", "kind", "hours"
 
 pub fn RecordReader.new(program: Program, today: Date) -> RecordReader {
   var kinds = Names { noun: "kind of work" }
-  for at, kind in program.kinds { kinds.positions[unicode.name_key(kind.name)] = at }
+  for at, kind in program.kinds { kinds.positions[spelling.key(kind.name)] = at }
   RecordReader { today, kinds }
 }
 
@@ -108,7 +108,7 @@ fn RecordReader.read_record(edit self, records: Sheet, row: Row) -> Record {
   }
 
   spelled = row.name("employer")
-  employer = @employers.get_or_insert(unicode.name_key(spelled), spelled)
+  employer = @employers.get_or_insert(spelling.key(spelled), spelled)
   work = Work {
     kind: @kinds.find(row, row.name("kind")),
     hours: row.hours("hours"),
@@ -116,7 +116,7 @@ fn RecordReader.read_record(edit self, records: Sheet, row: Row) -> Record {
   }
 
   identity = Identity {
-    apprentice: unicode.name_key(row.name("apprentice")),
+    apprentice: spelling.key(row.name("apprentice")),
     date,
     employer,
     kind: work.kind,

@@ -74,6 +74,24 @@ test "a record that's entered twice is refused, however it's spelled" {
     .starts_with("past.csv:2: this repeats line 2 of records.csv")
 }
 
+test "odd spaces inside a name hide no repeat, and make no second employer or apprentice" {
+  gap = each("  ", "\u{a0}", "\t", " \u{200b}")
+  first = shift.replace("Volt", "Hearth Electric")
+  again = shift.replace("Volt", "Hearth{gap}Electric")
+  expect mistake_of(() => class_from("{first}\n{again}"))
+    .starts_with("records.csv:3: this repeats line 2")
+
+  found = class_from("{first}\n{again.replace("02-01", "02-02")}")
+  expect found[0].records.map(record => record.employer) == ["Hearth Electric", "Hearth Electric"]
+
+  past_rows = "{shift.replace("Ana", "Zed Ito")}\n{shift.replace("Ana", "Zed{gap}Ito")}"
+  expect mistake_of(() => class_from("", past_rows: past_rows))
+    .starts_with("past.csv:3: this repeats line 2")
+  expect mistake_of(
+    () => class_from("", "A B,2026-01-01,2026-12-31\nA{gap}B,2026-01-01,2026-12-31")
+  ).ends_with("is listed twice")
+}
+
 test "records that differ in any one way are both kept" {
   (was, now) =
     each(("Ana", "Bo"), ("02-01", "02-02"), ("Volt", "Amp"), ("Conduit", "Sweeping"), ("8", "7"))

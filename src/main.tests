@@ -71,6 +71,15 @@ test "a mistake is reported before the screen opens" {
   expect Log.lines == [`hours: kinds.csv, line 2: there's no requirement called "Plumbing"`]
 }
 
+test "a repeated record with a doubled space in its employer is refused" {
+  run_as_written()
+  Fs.files["class/records.csv"].extend(
+    "Ana Ito,2025-11-14,Hearth  Electric,Panel installs,320,yes\n"
+  )
+  expect main() == 1 and Stdout.out.is_empty()
+  expect Log.lines[0].starts_with("hours: records.csv, line 53: this repeats line 3 of records.csv")
+}
+
 test "a key that comes right after Esc isn't lost" {
   run_as_written()
   Stdin.after(1s, "\r\x1bq")

@@ -3,6 +3,7 @@ import csv
 import time { Date }
 import unicode
 import ./hours { Hours }
+import ./spelling
 
 pub data Sheet { name: Text, text: Text }
 
@@ -14,7 +15,7 @@ pub type Row { file: Str, pub readonly line: Size, reader: read csv.Reader }
 pub fn Sheet.each_row(self, columns: [Str], handle: fn(Row) fails Mistake) {
   {
     var reader = csv.named_reader(@text, ',')
-    reader.rename_columns(heading => unicode.name_key(heading))
+    reader.rename_columns(heading => spelling.key(heading))
     for column in columns {
       if not reader.names.has(column) { fail @mistake(1, "there's no column called \"{column}\"") }
     }
