@@ -25,6 +25,12 @@ pub fn Allocation.is_complete(self) -> Bool { @lacking.all(hours => hours == 0) 
 // Allocates for the greatest total credit. Among records of one kind, the earlier are used first.
 pub fn allocate(program: Program, records: [Work]) -> Allocation {
   require records.all(work => work.kind < program.kinds.size)
+  require records.sum(work => work.hours) <= Size.largest()
+
+  // There's always an answer.
+  claim terminates
+  claim never panics
+
   claim is_permitted(program, records, result.credits)
 
   // No hour is credited twice, and none goes missing.
@@ -67,6 +73,7 @@ pub fn allocate(program: Program, records: [Work]) -> Allocation {
   grid = sharing.grid
   (credits, unused) = draw_from_records(program, records, grid)
   credited = List.filled_by(program.requirements.size, at => flow.credited_to(grid, at))
+  prove every at, hours in credited { hours <= program.requirements[at].hours }
   lacking = List.filled_by(credited.size, at => Size(program.requirements[at].hours - credited[at]))
 
   proof total_by_record(records, credits, unused, records.size)

@@ -11,7 +11,12 @@ pub type Grid = List<List<Size>>
 
 // How many hours of a kind can be had without lowering any requirement's credit. They're spare
 // unless they have to be taken from a requirement.
-pub data Source { hours: Size, taken_from: Size? = none }
+pub data Source {
+  hours: Size,
+  taken_from: Size? = none,
+  // How many sources were found before this one. It falls along a path, so no path is a circle.
+  rank: ProofOnly<Size>,
+}
 
 pub data Search {
   // For each kind, where more of it can be had.
@@ -78,6 +83,8 @@ pub spec fn is_stuck(program: Program, grid: [List<Size>], search: Search) -> Bo
 // the earlier one is filled first.
 pub fn share_out(program: Program, supplies: [Size]) -> Sharing {
   require supplies.size == program.kinds.size
+  claim terminates
+  claim never panics
   claim is_exhaustive(program, supplies, result.grid, result.last_search)
   claim is_stuck(program, result.grid, result.last_search)
 
@@ -85,6 +92,7 @@ pub fn share_out(program: Program, supplies: [Size]) -> Sharing {
   loop {
     // Each round turns one grid that fits into another with a greater total.
     invariant fits(program, supplies, grid)
+    decreases spare_hours(supplies, grid)
 
     search = find_sources(program, supplies, grid)
     target = first_to_fill(program, grid, search)
@@ -97,15 +105,20 @@ pub fn share_out(program: Program, supplies: [Size]) -> Sharing {
 // keeps the number of rounds independent of the number of hours.
 fn find_sources(program: Program, supplies: [Size], grid: Grid) -> Search {
   proved require fits(program, supplies, grid)
+  claim terminates
+  claim never panics
   claim is_exhaustive(program, supplies, grid, result)
   claim has_sound_paths(program, supplies, grid, result.sources, result.givers)
 
   var sources = List<Source?>(), waiting = List<Size>()
   for kind, supply in supplies {
     invariant sources.size == kind
+    invariant is_queue_of(sources, waiting)
 
     spare = supply - grid[kind].sum()
-    sources.push(if spare > 0 { Source { hours: spare } } else { none })
+    sources.push(
+      if spare > 0 { Source { hours: spare, rank: proof_only(waiting.size) } } else { none }
+    )
     if spare > 0 { waiting.push(kind) }
   }
 
@@ -119,6 +132,8 @@ fn find_sources(program: Program, supplies: [Size], grid: Grid) -> Search {
     invariant next <= waiting.size
       and every i in 0..next { is_followed(program, givers, waiting[i]) }
     invariant every at, found in givers { found is none or is_freed(grid, sources, at) }
+    invariant is_queue_of(sources, waiting)
+    decreases sources.size - next
 
     giver = waiting[next]
     available = sources[giver]?.hours else panic("a kind only waits once it has a source")
@@ -128,6 +143,8 @@ fn find_sources(program: Program, supplies: [Size], grid: Grid) -> Search {
         and sources[giver] is some(own)
         and own.hours == available
       invariant is_followed(program, givers[..requirement], giver)
+      invariant every at, found in givers { found is none or is_freed(grid, sources, at) }
+      invariant is_queue_of(sources, waiting)
 
       if givers[requirement] is not none or not program.qualifies(giver, requirement) { continue }
       givers[requirement] = giver
@@ -135,9 +152,20 @@ fn find_sources(program: Program, supplies: [Size], grid: Grid) -> Search {
       // The giver could replace what this requirement has now, which frees those hours.
       for kind, row in grid {
         invariant has_sound_paths(program, supplies, grid, sources, givers)
+        invariant is_queue_of(sources, waiting)
+        invariant every at, found in givers {
+          found is none or at == requirement or is_freed(grid, sources, at)
+        }
+
+        invariant every at in 0..kind { sources[at] is not none or grid[at][requirement] == 0 }
 
         if sources[kind] is not none or row[requirement] == 0 { continue }
-        sources[kind] = Source { hours: min(available, row[requirement]), taken_from: requirement }
+        sources[kind] = Source {
+          hours: min(available, row[requirement]),
+          taken_from: requirement,
+          rank: proof_only(waiting.size),
+        }
+
         waiting.push(kind)
       }
     }
@@ -150,7 +178,11 @@ fn find_sources(program: Program, supplies: [Size], grid: Grid) -> Search {
 
 fn first_to_fill(program: Program, grid: Grid, search: Search) -> Size? {
   proved require has_shape(program, grid) and search.givers.size == program.requirements.size
-  claim if result is none { is_stuck(program, grid, search) }
+  claim if result is some(target) {
+    can_fill(program, grid, search, target)
+  } else {
+    is_stuck(program, grid, search)
+  }
 
   for requirement, giver in search.givers {
     if giver is not none and room(program, grid, requirement) > 0 { return requirement }
@@ -170,13 +202,27 @@ fn fill(
 ) {
   proved require fits(program, supplies, grid)
   proved require has_sound_paths(program, supplies, grid, search.sources, search.givers)
+  proved require can_fill(program, grid, search, target)
+  claim terminates
+  claim never panics
   claim fits(program, supplies, grid)
+  claim spare_hours(supplies, grid) < spare_hours(supplies, old grid)
 
   var requirement = target, hours = room(program, grid, target)
   loop {
     invariant fits(program, supplies, grid)
     invariant every at, row in grid { row.sum() == (old grid)[at].sum() }
     invariant column_total(grid, requirement) + hours <= program.requirements[requirement].hours
+    invariant hours > 0 and giver_rank(search, requirement) >= 0
+
+    // The rest of the path hasn't been touched, so it still has the hours that the search saw.
+    invariant every at, found in search.sources {
+      if found is some(ahead) and ahead.rank <= giver_rank(search, requirement) {
+        grid[at] == (old grid)[at]
+      }
+    }
+
+    decreases giver_rank(search, requirement)
 
     kind = search.givers[requirement] else panic("a path only has requirements with givers")
     source = search.sources[kind] else panic("a giver has a source")

@@ -55,7 +55,7 @@ fn reference_total(program: Program, supplies: [Size], count: Size) -> Int {
   network.max_flow(source, sink, capacities).edge_flows[..supplies.size].sum(hours => Int(hours))
 }
 
-// The proofs don't say that the search ends, or which requirement is filled first.
+// The proofs don't say which requirement is filled first.
 test "with large amounts and long paths, each requirement gets all that the earlier ones leave" (
   seed: u32,
 ) {
