@@ -27,6 +27,11 @@ pub fn assess(program: Program, person: Apprentice, today: Date) -> Progress {
   claim result.now == allocate(program, person.work())
   claim (result.standing is :complete) == result.now.is_complete()
 
+  // These are the three figures of "signed hours = credited + unused" on her screen.
+  claim if person.signed_hours() returns signed {
+    signed == result.now.credited.sum() + result.now.unused.sum()
+  }
+
   // She's shown as complete whenever some permitted allocation would meet every requirement.
   claim every other: List<allocation.Credit> {
     if rules.is_permitted(program, person.work(), other)

@@ -2,6 +2,7 @@
 import extra/tui { Frame }
 import ./apprentice { Apprentice }
 import ./example { example_class }
+import ./hours
 import ./program { Kind, Program, Requirement }
 
 const up = "\x1b[A"
@@ -88,6 +89,15 @@ test "an apprentice opens into her requirements" {
     "Unused hours 346",
     "Unsigned hours",
   ]
+}
+
+// The left sides were added up from example/records.csv, apart from the program.
+test "everyone's signed hours are shown as her credited and unused hours together" {
+  (row, signed) =
+    each((0, 2055_00), (1, 1535_50), (2, 1816_00), (3, 1964_00), (4, 1065_00), (5, 805_00), (6, 0))
+  line = lines_after("s{up.repeat(6)}{down.repeat(row)}\r")[3]
+  figures = line.words().filter_map(word => hours.parse(word.replace(",", "")))
+  expect figures.size == 3 and figures[0] == signed and figures[1] + figures[2] == signed
 }
 
 test "she's told what signatures would add" {
