@@ -40,10 +40,20 @@ pub fn assess(program: Program, person: Apprentice, today: Date) -> Progress {
     }
   }
 
+  // Signatures could add just this much to her credit, and no more.
+  claim rules.is_greatest_total(
+    program,
+    rules.all_signed(person.work()),
+    result.now.credited.sum() + result.gain_if_signed,
+  )
+
+  // She's never sent after signatures when she has them all.
+  claim if person.records.all(record => record.work.is_signed) { result.gain_if_signed == 0 }
+
   work = person.work()
   now = allocate(program, work)
+  prove if person.records.all(record => record.work.is_signed) { rules.all_signed(work) == work }
   when_due = allocate(program, work + expected_work(program, person, today))
-  if_signed = allocate(program, work.map(logged => Work { ..logged, is_signed: true }))
   standing: Standing = if now.is_complete() {
     :complete
   } else if today > person.due {
@@ -60,8 +70,14 @@ pub fn assess(program: Program, person: Apprentice, today: Date) -> Progress {
     now,
     standing,
     lacking_when_due: when_due.lacking,
-    gain_if_signed: if_signed.credited.sum() - now.credited.sum(),
+    gain_if_signed: credit_if_signed(program, work) - now.credited.sum(),
   }
+}
+
+fn credit_if_signed(program: Program, work: [Work]) -> Size {
+  claim rules.is_greatest_total(program, rules.all_signed(work), result)
+
+  allocate(program, work.map(logged => Work { ..logged, is_signed: true })).credited.sum()
 }
 
 // The work that she'd add by her due date, if she kept up her signed hours per day in each kind.

@@ -49,6 +49,12 @@ test "unsigned hours don't set the pace, but their worth is known" {
   expect found.standing is :behind and found.gain_if_signed == 30
 }
 
+test "a signature adds nothing where the hours aren't needed, unless it frees others" {
+  unsigned = logged(2, 0, 50, is_signed: false)
+  expect progress_on(10, [logged(1, 0, 100), unsigned]).gain_if_signed == 0
+  expect progress_on(10, [logged(1, 0, 85), logged(1, 1, 15), unsigned]).gain_if_signed == 15
+}
+
 test "she's overdue only after the due date, and not started only before the start" {
   expect progress_on(each(1, 20), []).standing is :behind
   expect progress_on(21, []).standing is :overdue and progress_on(0, []).standing is :not_started

@@ -46,3 +46,17 @@ pub spec fn is_permitted(program: Program, records: [Work], credits: [Credit]) -
 pub spec fn meets_every_requirement(program: Program, credits: [Credit]) -> Bool {
   every at, requirement in program.requirements { toward(credits, at) >= requirement.hours }
 }
+
+// Some permitted allocation credits this many hours, and none credits more.
+pub spec fn is_greatest_total(program: Program, records: [Work], hours: Int) -> Bool {
+  (any credits: List<Credit> {
+    is_permitted(program, records, credits) and total(credits) == hours
+  })
+    and every credits: List<Credit> {
+      if is_permitted(program, records, credits) { total(credits) <= hours }
+    }
+}
+
+pub spec fn all_signed(records: [Work]) -> [Work] {
+  records.map(work => Work { kind: work.kind, hours: work.hours, is_signed: true })
+}
