@@ -1,7 +1,10 @@
 // How far an apprentice has come, and whether she'll finish on time.
+part proofs/forecast
+
 import time { Date }
 import ./allocation { Allocation, Work, allocate }
 import ./apprentice { Apprentice }
+import ./pace { Plan }
 import ./program { Program }
 import ./rules
 
@@ -40,6 +43,22 @@ pub fn assess(program: Program, person: Apprentice, today: Date) -> Progress {
     }
   }
 
+  // Otherwise her dates decide, and between them her pace does.
+  claim if not result.now.is_complete() {
+    (result.standing is :overdue) == (today > person.due)
+      and (result.standing is :not_started) == (today < person.start and today <= person.due)
+      and (result.standing is :on_track) == pace.can_finish(program, person, today)
+  }
+
+  claim pace.is_best_outlook(program, person, today, result.lacking_when_due)
+
+  // Nobody is reassured who will lack something, or warned with nothing to make up.
+  claim (result.standing is :on_track | :complete)
+    == result.lacking_when_due.all(hours => hours == 0)
+
+  // Someone who is overdue gets no credit for work that she hasn't done.
+  claim if today > person.due { result.lacking_when_due == result.now.lacking }
+
   // Signatures could add just this much to her credit, and no more.
   claim rules.is_greatest_total(
     program,
@@ -53,7 +72,7 @@ pub fn assess(program: Program, person: Apprentice, today: Date) -> Progress {
   work = person.work()
   now = allocate(program, work)
   prove if person.records.all(record => record.work.is_signed) { rules.all_signed(work) == work }
-  when_due = allocate(program, work + expected_work(program, person, today))
+  when_due = forecast(program, person, today)
   standing: Standing = if now.is_complete() {
     :complete
   } else if today > person.due {
@@ -80,15 +99,65 @@ fn credit_if_signed(program: Program, work: [Work]) -> Size {
   allocate(program, work.map(logged => Work { ..logged, is_signed: true })).credited.sum()
 }
 
+// The allocation that she'd have on her due date, at her pace so far.
+fn forecast(program: Program, person: Apprentice, today: Date) -> Allocation {
+  claim pace.is_best_outlook(program, person, today, result.lacking)
+  claim result.is_complete() == pace.can_finish(program, person, today)
+  claim if not person.start <= today <= person.due { result == allocate(program, person.work()) }
+
+  // More work never undoes what she has met.
+  claim every credits: List<allocation.Credit> {
+    if rules.is_permitted(program, person.work(), credits)
+        and rules.meets_every_requirement(program, credits) {
+      result.is_complete()
+    }
+  }
+
+  spec work = person.work()
+  expected = expected_work(program, person, today)
+  spec added = expected
+  when_due = allocate(program, person.work() + expected)
+
+  prove every plan: Plan {
+    if pace.is_reachable(program, person, today, plan) {
+      rules.is_permitted(program, work + added, plan.credits)
+    }
+  } by {
+    stays_permitted(program, work, plan.more, added, plan.credits)
+  }
+
+  prove every credits: List<allocation.Credit> {
+    if rules.is_permitted(program, work, credits) {
+      rules.is_permitted(program, work + added, credits)
+    }
+  } by {
+    permitted_with_more(program, work, added, credits)
+  }
+
+  spec best = Plan { more: added, credits: when_due.credits }
+  prove pace.is_reachable(program, person, today, best)
+    and pace.leaves(program, best, when_due.lacking)
+  when_due
+}
+
 // The work that she'd add by her due date, if she kept up her signed hours per day in each kind.
 // Hours from before her start, such as earlier experience, say nothing about that pace.
 fn expected_work(program: Program, person: Apprentice, today: Date) -> List<Work> {
+  claim pace.is_within_pace(program, person, today, result)
+  claim every more: List<Work> {
+    if pace.is_within_pace(program, person, today, more) { covers(program, result, more) }
+  }
+
   if not person.start <= today <= person.due { return [] }
   days_so_far = time.days_between(person.start, today) + 1
   days_left = time.days_between(today, person.due)
 
   var worked = List.filled(program.kinds.size, Size(0))
-  for record in person.records {
+  for at, record in person.records {
+    invariant every kind, hours in worked {
+      hours == pace.signed_since(person.start, person.records[..at], kind)
+    }
+
     if record.work.is_signed and record.date >= person.start {
       worked[record.work.kind] += record.work.hours
     }

@@ -76,3 +76,29 @@ test "the forecast never lacks what she has already" (entries: List<(Bool, u8)>,
   found = progress_on(1 + today % 25, records)
   for at, hours in found.lacking_when_due { expect hours <= found.now.lacking[at] }
 }
+
+test "on the due date there's no time left, even in an apprenticeship of one day" {
+  records = [logged(20, 0, 99), logged(20, 1, 20)].list()
+  person = Apprentice { name: "Ana", start: day(each(1, 20)), due: day(20), records }
+  found = assess(electrical, person, day(20))
+  expect found.standing is :behind and found.lacking_when_due == [0, 1]
+}
+
+test "a part of a hundredth isn't rounded up to on track" {
+  // The one day that's left adds 5.37 of the first kind and 0.95 of the second.
+  expect progress_on(19, [logged(1, 0, 102), logged(1, 1, 18)]).lacking_when_due == [0, 2]
+  expect progress_on(19, [logged(1, 0, 102), logged(1, 1, 19)]).standing is :on_track
+}
+
+data Entry { on: u8, is_conduit: Bool, hours: u8, is_signed: Bool }
+
+test "unsigned records and the order of records change no forecast" (entries: List<Entry>) {
+  records = entries.map(
+    it => logged(it.on % 11, if it.is_conduit { 0 } else { 1 }, it.hours % 40, it.is_signed)
+  )
+  found = progress_on(10, records)
+  plain = progress_on(10, records.filter(record => record.work.is_signed).reversed())
+  expect found.standing == plain.standing and found.lacking_when_due == plain.lacking_when_due
+  expect found.gain_if_signed
+    <= records.sum(record => if record.work.is_signed { 0 } else { record.work.hours })
+}

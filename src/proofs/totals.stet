@@ -43,3 +43,21 @@ proof fn no_slack(lower: [Size], upper: [Size]) {
 
   if lower.size > 0 { no_slack(lower[..lower.size - 1], upper[..upper.size - 1]) }
 }
+
+// No permitted allocation credits more than the first `count` requirements ask for, toward those.
+pub proof fn within_required_hours(
+  program: Program,
+  records: [Work],
+  credits: [Credit],
+  count: Int,
+) {
+  require 0 <= count <= program.requirements.size, is_permitted(program, records, credits)
+  decreases count
+  claim credits.sum(credit => if credit.requirement < count { credit.hours } else { 0 })
+    <= program.requirements[..count].sum(requirement => requirement.hours)
+  claim if count == program.requirements.size {
+    total(credits) <= program.requirements.sum(requirement => requirement.hours)
+  }
+
+  if count > 0 { within_required_hours(program, records, credits, count - 1) }
+}

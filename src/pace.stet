@@ -1,0 +1,76 @@
+// What it means to finish on time. These definitions are only for claims, and call none of the code
+// that they judge.
+import time { Date }
+import ./allocation { Credit, Work }
+import ./apprentice { Apprentice }
+import ./program { Program }
+import ./rules
+
+pub spec fn signed_since(start: Date, records: [apprentice.Record], kind: Int) -> Int {
+  records.sum(record => if record.work.kind == kind and record.date >= start {
+    rules.signed_hours(record.work)
+  } else {
+    0
+  })
+}
+
+// `more` has an amount of each kind of work, and she could do it in the days that are left without
+// working more of any kind per day than she has so far. Outside her dates, she can add nothing.
+pub spec fn is_within_pace(
+  program: Program,
+  person: Apprentice,
+  today: Date,
+  more: [Work],
+) -> Bool {
+  if today < person.start or today > person.due { return more.size == 0 }
+  days_so_far = time.days_between(person.start, today) + 1
+  days_left = time.days_between(today, person.due)
+  more.size == program.kinds.size and every kind, work in more {
+    work.kind == kind
+      and work.hours * days_so_far <= signed_since(person.start, person.records, kind) * days_left
+  }
+}
+
+// One way that things could stand on her due date: some more work, and an allocation of all of it.
+pub data Plan { more: List<Work>, credits: List<Credit> }
+
+pub spec fn is_reachable(program: Program, person: Apprentice, today: Date, plan: Plan) -> Bool {
+  is_within_pace(program, person, today, plan.more)
+    and rules.is_permitted(
+      program,
+      person.records.map(record => record.work) + plan.more,
+      plan.credits,
+    )
+}
+
+// What's lacking is just what the plan leaves each requirement short of.
+pub spec fn leaves(program: Program, plan: Plan, lacking: [Size]) -> Bool {
+  lacking.size == program.requirements.size and every at, requirement in program.requirements {
+    lacking[at] == requirement.hours - rules.toward(plan.credits, at)
+  }
+}
+
+// She can reach a plan that leaves her short of this, and none that credits more.
+pub spec fn is_best_outlook(
+  program: Program,
+  person: Apprentice,
+  today: Date,
+  lacking: [Size],
+) -> Bool {
+  any best: Plan {
+    is_reachable(program, person, today, best)
+      and leaves(program, best, lacking)
+      and every other: Plan {
+        if is_reachable(program, person, today, other) {
+          rules.total(other.credits) <= rules.total(best.credits)
+        }
+      }
+  }
+}
+
+pub spec fn can_finish(program: Program, person: Apprentice, today: Date) -> Bool {
+  any plan: Plan {
+    is_reachable(program, person, today, plan)
+      and rules.meets_every_requirement(program, plan.credits)
+  }
+}
