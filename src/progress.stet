@@ -26,7 +26,20 @@ pub type Progress {
   pub readonly gain_if_signed: Size,
 }
 
+// Her work is of the program's kinds, and it can be added up along with the most that a forecast
+// could add. A Size has room for 720 trillion hours.
+pub fn can_assess(program: Program, person: Apprentice) -> Bool {
+  required = program.requirements.sum(requirement => i128(requirement.hours))
+  logged = person.records.sum(record => i128(record.work.hours))
+  person.records.all(record => record.work.kind < program.kinds.size)
+    and logged + required * (program.kinds.size + 1) <= Size.largest()
+}
+
 pub fn assess(program: Program, person: Apprentice, today: Date) -> Progress {
+  require can_assess(program, person)
+  claim terminates
+  claim never panics
+
   claim result.now == allocate(program, person.work())
   claim (result.standing is :complete) == result.now.is_complete()
 
@@ -85,6 +98,12 @@ pub fn assess(program: Program, person: Apprentice, today: Date) -> Progress {
     :behind
   }
 
+  prove work.sum(logged => rules.signed_hours(logged)) <= work.sum(logged => logged.hours)
+  prove now.unused.sum() >= 0
+  prove now.credited.sum() <= Size.largest()
+
+  // Signing takes nothing away, so the gain isn't negative.
+  prove rules.is_permitted(program, rules.all_signed(work), now.credits)
   Progress {
     now,
     standing,
@@ -94,13 +113,23 @@ pub fn assess(program: Program, person: Apprentice, today: Date) -> Progress {
 }
 
 fn credit_if_signed(program: Program, work: [Work]) -> Size {
+  proved require work.all(logged => logged.kind < program.kinds.size)
+  proved require work.sum(logged => logged.hours) <= Size.largest()
+  claim never panics
   claim rules.is_greatest_total(program, rules.all_signed(work), result)
 
-  allocate(program, work.map(logged => Work { ..logged, is_signed: true })).credited.sum()
+  signed = work.map(logged => Work { ..logged, is_signed: true })
+  if_signed = allocate(program, signed)
+  prove signed.sum(logged => rules.signed_hours(logged)) == work.sum(logged => logged.hours)
+  prove if_signed.unused.sum() >= 0
+  prove if_signed.credited.sum() <= Size.largest()
+  if_signed.credited.sum()
 }
 
 // The allocation that she'd have on her due date, at her pace so far.
 fn forecast(program: Program, person: Apprentice, today: Date) -> Allocation {
+  proved require can_assess(program, person)
+  claim never panics
   claim pace.is_best_outlook(program, person, today, result.lacking)
   claim result.is_complete() == pace.can_finish(program, person, today)
   claim if not person.start <= today <= person.due { result == allocate(program, person.work()) }
@@ -116,6 +145,7 @@ fn forecast(program: Program, person: Apprentice, today: Date) -> Allocation {
   spec work = person.work()
   expected = expected_work(program, person, today)
   spec added = expected
+  proof sum_bounds(added, more => more.hours, 0, program.required_hours())
   when_due = allocate(program, person.work() + expected)
 
   prove every plan: Plan {
@@ -143,7 +173,11 @@ fn forecast(program: Program, person: Apprentice, today: Date) -> Allocation {
 // The work that she'd add by her due date, if she kept up her signed hours per day in each kind.
 // Hours from before her start, such as earlier experience, say nothing about that pace.
 fn expected_work(program: Program, person: Apprentice, today: Date) -> List<Work> {
+  proved require can_assess(program, person)
+  claim never panics
   claim pace.is_within_pace(program, person, today, result)
+  claim result.size <= program.kinds.size
+    and every work in result { work.hours <= program.required_hours() }
   claim every more: List<Work> {
     if pace.is_within_pace(program, person, today, more) { covers(program, result, more) }
   }
@@ -151,6 +185,11 @@ fn expected_work(program: Program, person: Apprentice, today: Date) -> List<Work
   if not person.start <= today <= person.due { return [] }
   days_so_far = time.days_between(person.start, today) + 1
   days_left = time.days_between(today, person.due)
+  proof time.epoch_day_is_monotonic(today, person.start)
+  proof time.epoch_day_is_monotonic(person.due, today)
+  prove days_so_far > 0 and days_left >= 0
+  prove 0 <= program.requirements.sum(requirement => requirement.hours) <= Size.largest()
+  prove person.records.sum(record => record.work.hours) <= Size.largest()
 
   var worked = List.filled(program.kinds.size, Size(0))
   for at, record in person.records {
@@ -158,6 +197,13 @@ fn expected_work(program: Program, person: Apprentice, today: Date) -> List<Work
       hours == pace.signed_since(person.start, person.records[..at], kind)
     }
 
+    invariant worked.size == program.kinds.size
+    invariant every hours in worked {
+      hours <= person.records[..at].sum(earlier => earlier.work.hours)
+    }
+
+    prove person.records[..at + 1].sum(earlier => earlier.work.hours)
+      <= person.records.sum(earlier => earlier.work.hours)
     if record.work.is_signed and record.date >= person.start {
       worked[record.work.kind] += record.work.hours
     }
