@@ -14,8 +14,19 @@ pub data App {
   employer_row: Size = 0,
 }
 
+pub fn App.position_at(self, class: Class, row: Size) -> Size {
+  if @is_by_name { row } else { class.by_urgency[row] }
+}
+
 pub fn App.member_at(self, class: Class, row: Size) -> read Member {
-  class.members[if @is_by_name { row } else { class.by_urgency[row] }]
+  class.members[@position_at(class, row)]
+}
+
+// In either order, the rows have each member exactly once.
+pub proof fn rows_list_everyone(app: App, class: Class) {
+  claim every at in 0..class.members.size {
+    range_list(0, class.members.size).count(row => app.position_at(class, Size(row)) == at) == 1
+  }
 }
 
 pub fn App.member(self, class: Class) -> read Member { @member_at(class, @member_row) }
@@ -46,6 +57,10 @@ pub fn App.go_back(edit self) {
 
 // Switches between the two orders, and keeps the same apprentice selected.
 pub fn App.switch_order(edit self, class: Class) {
+  claim if old @member_row < class.members.size {
+    @member_row < class.members.size and @member(class) == (old self).member(class)
+  }
+
   if class.members.is_empty() { return }
   @member_row = if @is_by_name {
     class.by_urgency.find(@member_row) else panic("every member is in by_urgency")

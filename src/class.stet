@@ -18,6 +18,15 @@ pub type Class {
   // For each requirement, the employers that have offered its work.
   pub readonly leads: List<List<Lead>>,
 }
+  // Each apprentice has her own progress.
+  claim every member in @members {
+    progress.can_assess(@program, member.person)
+      and member.progress == progress.assess(@program, member.person, @today)
+  }
+
+  // The order by urgency has each member exactly once, and nobody else.
+  claim @by_urgency.size == @members.size and every at in @by_urgency { at < @members.size }
+  claim every at in 0..@members.size { @by_urgency.count_of(at) == 1 }
 
 pub fn Class.new(
   take program: Program,
@@ -25,18 +34,104 @@ pub fn Class.new(
   take past: List<Record>,
   today: Date,
 ) -> Class {
-  var placements = past
-  for person in apprentices { placements.extend(person.records) }
-  found = List.filled_by(program.requirements.size, at => leads.find(program, placements, at))
+  claim terminates
+  claim result.program == old program and result.today == today
 
+  // Each apprentice is a member exactly once, with all of her records.
+  claim is_permutation(result.members.map(member => member.person), old apprentices)
+
+  claim every at in 1..result.members.size {
+    spelling.key(result.members[at - 1].person.name) <= spelling.key(result.members[at].person.name)
+  }
+
+  claim is_most_urgent_first(result.members, result.by_urgency)
+
+  // Every record is searched for employers, whether it's this class's or an earlier one's.
+  claim result.leads.size == result.program.requirements.size
+  claim every at, found in result.leads {
+    are_leads(result.program, old apprentices, old past, at, found)
+  }
+
+  found = find_leads(program, apprentices, past)
   apprentices.sort_by(person => spelling.key(person.name))
+  members = assess_each(program, apprentices, today)
+  Class { program, today, by_urgency: order_by_urgency(members), members, leads: found }
+}
+
+// These are all of the employers that have offered anyone the requirement's work, and no others.
+pub spec fn are_leads(
+  program: Program,
+  apprentices: [Apprentice],
+  past: [Record],
+  requirement: Size,
+  found: [Lead],
+) -> Bool {
+  leads.lists_all(program, past, requirement, found)
+    and (every person in apprentices {
+      leads.lists_all(program, person.records, requirement, found)
+    })
+    and every lead in found {
+      leads.has_offered(program, past, lead.employer, requirement) or any person in apprentices {
+        leads.has_offered(program, person.records, lead.employer, requirement)
+      }
+    }
+}
+
+spec fn is_most_urgent_first(members: [Member], order: [Size]) -> Bool {
+  (every at in order { at < members.size })
+    and every row in 1..order.size { is_as_urgent(members[order[row - 1]], members[order[row]]) }
+}
+
+spec fn is_as_urgent(one: Member, other: Member) -> Bool {
+  if one.progress.standing == other.progress.standing {
+    one.person.due <= other.person.due
+  } else {
+    Int(one.progress.standing) < Int(other.progress.standing)
+  }
+}
+
+fn find_leads(
+  program: Program,
+  apprentices: [Apprentice],
+  take past: List<Record>,
+) -> List<List<Lead>> {
+  claim result.size == program.requirements.size
+  claim every at, found in result { are_leads(program, apprentices, old past, at, found) }
+
+  var placements = past
+  for at, person in apprentices {
+    invariant every record: Record {
+      placements.has(record)
+        == ((old past).has(record)
+          or any earlier in apprentices[..at] { earlier.records.has(record) })
+    }
+
+    placements.extend(person.records)
+  }
+
+  List.filled_by(program.requirements.size, at => leads.find(program, placements, at))
+}
+
+fn assess_each(program: Program, take apprentices: List<Apprentice>, today: Date) -> List<Member> {
+  claim result.map(member => member.person) == old apprentices
+  claim every member in result {
+    progress.can_assess(program, member.person)
+      and member.progress == progress.assess(program, member.person, today)
+  }
+
   var members = List<Member>()
   for person in take apprentices {
     members.push(Member { progress: progress.assess(program, person, today), person })
   }
 
-  by_urgency = List
-    .filled_by(members.size, at => Size(at))
-    .sorted_by(at => (Int(members[at].progress.standing), members[at].person.due))
-  Class { program, today, members, by_urgency, leads: found }
+  members
+}
+
+fn order_by_urgency(members: [Member]) -> List<Size> {
+  claim result.size == members.size and every at in 0..members.size { result.count_of(at) == 1 }
+  claim is_most_urgent_first(members, result)
+
+  positions = List.filled_by(members.size, at => Size(at))
+  prove every at in 0..members.size { positions.count_of(at) == 1 }
+  positions.sorted_by(at => (Int(members[at].progress.standing), members[at].person.due))
 }

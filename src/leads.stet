@@ -14,19 +14,35 @@ spec fn offers(program: Program, record: Record, requirement: Size) -> Bool {
     and kind.counts_toward.has(requirement)
 }
 
+pub spec fn has_offered(
+  program: Program,
+  records: [Record],
+  employer: Str,
+  requirement: Size,
+) -> Bool {
+  any record in records {
+    record.employer == employer and offers(program, record, requirement)
+  }
+}
+
+// No employer that has offered the requirement's work in these records is left out.
+pub spec fn lists_all(
+  program: Program,
+  records: [Record],
+  requirement: Size,
+  found: [Lead],
+) -> Bool {
+  every record in records {
+    if offers(program, record, requirement) {
+      any lead in found { lead.employer == record.employer }
+    }
+  }
+}
+
 // Lists the employers that have offered the most hours first.
 pub fn find(program: Program, records: [Record], requirement: Size) -> List<Lead> {
-  claim every record in records {
-    if offers(program, record, requirement) {
-      any lead in result { lead.employer == record.employer }
-    }
-  }
-
-  claim every lead in result {
-    any record in records {
-      record.employer == lead.employer and offers(program, record, requirement)
-    }
-  }
+  claim lists_all(program, records, requirement, result)
+  claim every lead in result { has_offered(program, records, lead.employer, requirement) }
 
   var by_employer = Map<Text, Lead>()
   for at, record in records {
