@@ -23,11 +23,12 @@ fn Names.find(self, row: Row, name: Str) -> Size {
 
 pub fn read_program(requirement_sheet: Sheet, kind_sheet: Sheet) -> Program {
   var requirements = List<Requirement>(), requirement_names = Names { noun: "requirement" }
-  requirement_sheet.each_row(["requirement", "hours"], row => {
+  var row = requirement_sheet.open(["requirement", "hours"])
+  while row.next() {
     name = row.name("requirement")
     requirement_names.add(row, name)
     requirements.push(Requirement { name, hours: row.hours("hours") })
-  })
+  }
 
   // Everyone would be complete.
   if requirements.is_empty() {
@@ -35,7 +36,8 @@ pub fn read_program(requirement_sheet: Sheet, kind_sheet: Sheet) -> Program {
   }
 
   var kinds = List<Kind>(), kind_names = Names { noun: "kind of work" }
-  kind_sheet.each_row(["kind", "counts toward", "cap"], row => {
+  row = kind_sheet.open(["kind", "counts toward", "cap"])
+  while row.next() {
     var kind = Kind { name: row.name("kind"), counts_toward: [] }
     kind_names.add(row, kind.name)
     for heading in row.text("counts toward").split(';') {
@@ -45,7 +47,7 @@ pub fn read_program(requirement_sheet: Sheet, kind_sheet: Sheet) -> Program {
 
     if not row.text("cap").is_empty() { kind.cap = row.hours("cap") }
     kinds.push(kind)
-  })
+  }
 
   Program { requirements, kinds }
 }
@@ -73,7 +75,8 @@ pub fn RecordReader.new(program: Program, today: Date) -> RecordReader {
 
 pub fn RecordReader.read_class(edit self, roster: Sheet, records: Sheet) -> List<Apprentice> {
   var apprentices = List<Apprentice>(), names = Names { noun: "apprentice" }
-  roster.each_row(["apprentice", "start", "due"], row => {
+  var row = roster.open(["apprentice", "start", "due"])
+  while row.next() {
     person = Apprentice {
       name: row.name("apprentice"),
       start: row.date("start"),
@@ -83,12 +86,13 @@ pub fn RecordReader.read_class(edit self, roster: Sheet, records: Sheet) -> List
     names.add(row, person.name)
     if person.due < person.start { fail row.mistake("the due date is before the start") }
     apprentices.push(person)
-  })
+  }
 
-  records.each_row(record_columns, row => {
+  row = records.open(record_columns)
+  while row.next() {
     owner = names.find(row, row.name("apprentice"))
-    apprentices[owner].records.push(@read_record(records, row))
-  })
+    apprentices[owner].records.push(@read_record(row))
+  }
 
   for edit person in apprentices { person.records.sort_by(record => record.date) }
   apprentices
@@ -97,11 +101,12 @@ pub fn RecordReader.read_class(edit self, roster: Sheet, records: Sheet) -> List
 // Reads the records of earlier classes, whose apprentices aren't on the roster.
 pub fn RecordReader.read_past(edit self, records: Sheet) -> List<Record> {
   var past = List<Record>()
-  records.each_row(record_columns, row => past.push(@read_record(records, row)))
+  var row = records.open(record_columns)
+  while row.next() { past.push(@read_record(row)) }
   past
 }
 
-fn RecordReader.read_record(edit self, records: Sheet, row: Row) -> Record {
+fn RecordReader.read_record(edit self, row: Row) -> Record {
   date = row.date("date")
   if date > @today {
     fail row.mistake("the work is dated {date}, but today is {@today}")
@@ -129,6 +134,6 @@ fn RecordReader.read_record(edit self, records: Sheet, row: Row) -> Record {
     )
   }
 
-  @seen[identity] = (records.name, row.line)
-  Record { line: row.line, date, employer, work }
+  @seen[identity] = (row.sheet.name, row.line())
+  Record { line: row.line(), date, employer, work }
 }

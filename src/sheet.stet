@@ -9,34 +9,138 @@ pub data Sheet { name: Text, text: Text }
 
 pub data Mistake { file: Text, line: Size, message: Text }
 
-pub type Row { file: Str, pub readonly line: Size, reader: read csv.Reader }
+// The cells of every line that isn't empty, as the library defines CSV. The headings come first.
+spec fn Sheet.table(self) -> [List<List<u8>>] { csv.table_of(csv.without_bom(@text, true), ',') }
+
+// The rows below the headings that have something in them.
+spec fn Sheet.body(self) -> [List<List<u8>>] {
+  if @table().size == 0 { [] } else { filled(@table()[1..]) }
+}
+
+spec fn filled(rows: [List<List<u8>>]) -> [List<List<u8>>] { rows.filter(row => is_filled(row)) }
+
+spec fn is_filled(row: [List<u8>]) -> Bool {
+  any cell in row { not text_of(cell).is_blank() }
+}
+
+// The library's definition has bytes, though every cell of a text is a text.
+spec fn text_of(cell: [u8]) -> Str {
+  if cell.size <= Size.max_items() and is_utf8(cell) { cell } else { "" }
+}
+
+spec fn Sheet.headings(self) -> [Text] {
+  if @table().size == 0 { [] } else { @table()[0].map(heading => spelling.key(text_of(heading))) }
+}
+
+pub spec fn Sheet.row_count(self) -> Int { @body().size }
+
+// What a row has under a heading, without the spaces around it.
+pub spec fn Sheet.cell(self, row: Int, column: Str) -> Str {
+  opaque
+  cells = @body().get(row) else return ""
+  at = @headings().find(column) else return ""
+  cell = cells.get(at) else return ""
+  unicode.trim(text_of(cell))
+}
+
+// A place in a sheet. It starts before the first row, and `next` moves it on.
+pub type Row {
+  pub readonly sheet: read Sheet,
+  // The current row's position among those that have something in them.
+  pub readonly at: Int = -1,
+  headings: List<Text>,
+  reader: csv.Reader,
+}
+  claim @headings == @sheet.headings()
+  claim @reader.separator_byte() == ',' and not @reader.is_exact()
+  claim -1 <= @at < @sheet.row_count()
+  claim @reader.has_failed()
+    or filled(csv.table_of(@reader.remaining(), ',')) == @sheet.body()[@at + 1..]
+
+// `next` has just found a row.
+pub spec fn Row.is_found(self) -> Bool {
+  @at >= 0 and @sheet.body().get(@at) is some(cells) and has_cells(@reader.row, cells)
+}
+
+spec fn has_cells(row: [Text], cells: [List<u8>]) -> Bool {
+  row.size == cells.size and every at, cell in row { cell == cells[at] }
+}
 
 // Headings match in any case and order. Other columns, and rows with nothing in them, are ignored.
-pub fn Sheet.each_row(self, columns: [Str], handle: fn(Row) fails Mistake) {
-  {
-    var reader = csv.named_reader(@text, ',')
-    reader.rename_columns(heading => spelling.key(heading))
-    for column in columns {
-      if not reader.names.has(column) { fail @mistake(1, "there's no column called \"{column}\"") }
+pub fn Sheet.open(self, columns: [Str]) -> Row {
+  from self
+  claim if succeeds { result.sheet == self and result.at == -1 }
+
+  reader = csv.named_reader(@text, ',') catch e { fail @malformed(e) }
+  proof csv.table_splits_at_first_record(reader.names, csv.without_bom(@text, true), ',')
+  headings = reader.names.map(heading => spelling.key(heading))
+  var known = Set<Text>()
+  for heading in headings {
+    if not known.add(heading) and not heading.is_empty() {
+      fail @malformed(csv.ParseError { line: reader.line, kind: :duplicate_column })
+    }
+  }
+
+  for column in columns {
+    if not known.has(column) { fail @mistake(1, "there's no column called \"{column}\"") }
+  }
+
+  Row { sheet: self, headings, reader }
+}
+
+// Moves to the next row, or returns false if there are no more.
+pub fn Row.next(edit self) -> Bool {
+  claim @sheet == old @sheet
+
+  // No row is skipped or read twice.
+  claim if succeeds {
+    if result {
+      @at == old @at + 1 and @is_found()
+    } else {
+      @at == old @at == @sheet.row_count() - 1
+    }
+  }
+
+  loop {
+    invariant @reader.separator_byte() == ',' and not @reader.is_exact()
+    invariant @reader.has_failed()
+      or filled(csv.table_of(@reader.remaining(), ',')) == @sheet.body()[@at + 1..]
+
+    spec ahead = csv.table_of(@reader.remaining(), ',')
+    has_more = @reader.next() catch e { fail @sheet.malformed(e) }
+    if not has_more { return false }
+    prove ahead.size > 0 and has_cells(@reader.row, ahead[0])
+    prove every at, cell in @reader.row { text_of(ahead[0][at]) == cell }
+    prove ahead == [ahead[0]] + csv.table_of(@reader.remaining(), ',')
+    if @reader.row.all(cell => cell.is_blank()) {
+      prove not is_filled(ahead[0])
+      continue
     }
 
-    while reader.next() {
-      if reader.row.all(cell => cell.is_blank()) { continue }
-      handle(Row { file: @name, line: reader.line, reader })
-    }
-  } catch csv.ParseError(e) {
-    fail @mistake(e.line, "{e.kind.message()}")
+    prove is_filled(ahead[0])
+    prove @sheet.body()[@at + 1..] == [ahead[0]] + filled(csv.table_of(@reader.remaining(), ','))
+    @at += 1
+    return true
   }
+}
+
+pub fn Row.line(self) -> Size { @reader.line }
+
+fn Sheet.malformed(self, problem: csv.ParseError) -> Mistake {
+  @mistake(problem.line, "{problem.kind.message()}")
 }
 
 pub fn Sheet.mistake(self, line: Size, message: Str) -> Mistake {
   Mistake { file: @name, line, message }
 }
 
-pub fn Row.mistake(self, message: Str) -> Mistake { Mistake { file: @file, line: @line, message } }
+pub fn Row.mistake(self, message: Str) -> Mistake { @sheet.mistake(@line(), message) }
 
 pub fn Row.text(self, column: Str) -> Str {
-  unicode.trim(@reader.get(column) else panic("each_row was told of every column"))
+  claim if @is_found() { result == @sheet.cell(@at, column) }
+
+  at = @headings.find(column) else panic("the sheet was opened with every column")
+  unicode.trim(@reader.row[at])
 }
 
 pub fn Row.name(self, column: Str) -> Str {

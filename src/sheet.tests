@@ -1,10 +1,12 @@
 fn rows_of(text: Str) -> List<Text> {
   var rows = List<Text>()
-  Sheet { name: "a.csv", text }.each_row(["who", "day", "hours", "signed"], row => {
+  sheet = Sheet { name: "a.csv", text }
+  var row = sheet.open(["who", "day", "hours", "signed"])
+  while row.next() {
     rows.push(
-      "{row.line}: {row.name("who")} {row.date("day")} {row.hours("hours")} {row.is_yes("signed")}"
+      "{row.line()}: {row.name("who")} {row.date("day")} {row.hours("hours")} {row.is_yes("signed")}"
     )
-  })
+  }
 
   rows
 }
@@ -41,3 +43,20 @@ test "a file of the wrong shape is refused" {
 }
 
 test "no text makes it panic" (text: Text) { _ = mistake_in(header + text) }
+
+test "a heading that's there twice is refused, however it's spelled" {
+  expect mistake_in("who,day,hours,signed,{each("Signed", " signed", "sig\u{ad}ned")}\n")
+    == mistake_in("who,day,hours,signed,signed\n")
+}
+
+test "no note in another column hides a row or adds one" (notes: List<Text>) {
+  var writer = csv.Writer.for_programs(',')
+  writer.write_row(["note", "who", "day", "hours", "signed"])
+  for at, note in notes {
+    writer.write_row(["{note}\n,Al,2026-03-01,8,yes\n", "Bo", "2026-03-01", "{at}", "no"])
+    writer.write_row(["", " ", "", "", ""])
+  }
+
+  expect rows_of(writer.take_text()).map(row => row.cut(':').1 else "").join("")
+    == List.filled_by(notes.size, at => " Bo 2026-03-01 {at * 100} false").join("")
+}
