@@ -3,8 +3,15 @@ import time { Date }
 import ./allocation { Work }
 import ./rules
 
-// `line` is where the record is in its file, for a coordinator who wants to correct it.
-pub data Record { line: Size, date: Date, employer: Text, work: Work }
+pub data Record {
+  // Where the record is in its file, for a coordinator who wants to correct it.
+  line: Size,
+  date: Date,
+  employer: Text,
+  work: Work,
+  // Which of the sheet's rows it was read from.
+  row: ProofOnly<Int> = proof_only(0),
+}
 
 // The records are in order of date.
 pub data Apprentice { name: Text, start: Date, due: Date, records: List<Record> = [] }

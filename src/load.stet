@@ -5,6 +5,7 @@ import unicode
 import ./allocation { Work }
 import ./apprentice { Apprentice, Record }
 import ./program { Kind, Program, Requirement }
+import ./reading
 import ./sheet { Row, Sheet }
 import ./spelling
 
@@ -54,6 +55,7 @@ pub fn read_program(requirement_sheet: Sheet, kind_sheet: Sheet) -> Program {
 
 // Reads sheets of work records, and remembers what it has seen in all of them.
 pub type RecordReader {
+  program: Program,
   today: Date,
   kinds: Names,
   // How each employer was first spelled, by its key.
@@ -61,6 +63,10 @@ pub type RecordReader {
   // Where each record was first seen.
   seen: Map<Identity, (Text, Size)> = Map(),
 }
+  claim every key, at in @kinds.positions {
+    at < @program.kinds.size and spelling.key(@program.kinds[at].name) == key
+  }
+  claim every key, employer in @employers { spelling.key(employer) == key }
 
 // Two rows that agree on all of this are one record, even if only one of them is signed.
 data Identity { apprentice: Text, date: Date, employer: Text, kind: Size, hours: Size }
@@ -68,15 +74,32 @@ data Identity { apprentice: Text, date: Date, employer: Text, kind: Size, hours:
 const record_columns: [Str] = ["apprentice", "date", "employer", "kind", "hours", "signed"]
 
 pub fn RecordReader.new(program: Program, today: Date) -> RecordReader {
+  claim result.program == program
+
   var kinds = Names { noun: "kind of work" }
   for at, kind in program.kinds { kinds.positions[spelling.key(kind.name)] = at }
-  RecordReader { today, kinds }
+  RecordReader { program, today, kinds }
 }
 
-pub fn RecordReader.read_class(edit self, roster: Sheet, records: Sheet) -> List<Apprentice> {
+fn read_roster(roster: Sheet) -> (List<Apprentice>, Names) {
+  claim if succeeds {
+    reading.is_roster(roster, result.0) and result.1.are_of(result.0)
+  }
+
+  claim if succeeds {
+    every person in result.0 { person.records.size == 0 }
+  }
+
   var apprentices = List<Apprentice>(), names = Names { noun: "apprentice" }
   var row = roster.open(["apprentice", "start", "due"])
   while row.next() {
+    invariant row.sheet == roster and apprentices.size == row.at + 1
+    invariant every at, known in apprentices {
+      reading.is_on_row(roster, at, known) and known.records.size == 0
+    }
+
+    invariant names.are_of(apprentices)
+
     person = Apprentice {
       name: row.name("apprentice"),
       start: row.date("start"),
@@ -88,25 +111,81 @@ pub fn RecordReader.read_class(edit self, roster: Sheet, records: Sheet) -> List
     apprentices.push(person)
   }
 
-  row = records.open(record_columns)
+  (apprentices, names)
+}
+
+spec fn Names.are_of(self, apprentices: [Apprentice]) -> Bool {
+  @positions.size == apprentices.size
+    and (every key, at in @positions {
+      at < apprentices.size and spelling.key(apprentices[at].name) == key
+    })
+    and every at, person in apprentices { @positions.get(spelling.key(person.name)) == at }
+}
+
+pub fn RecordReader.read_class(edit self, roster: Sheet, records: Sheet) -> List<Apprentice> {
+  claim @program == old @program
+  claim if succeeds { reading.is_roster(roster, result) }
+  claim if succeeds { reading.are_their_own(@program, records, result) }
+  claim if succeeds {
+    every at in 0..records.row_count() { reading.records_from(result, at) == 1 }
+  }
+
+  // The allocation credits the earlier records first, so those have to be the oldest.
+  claim if succeeds {
+    every person in result { reading.is_by_date(person.records) }
+  }
+
+  (enrolled, names) = read_roster(roster)
+  var apprentices = enrolled, row = records.open(record_columns)
   while row.next() {
+    invariant row.sheet == records and @program == old @program
+    invariant reading.is_roster(roster, apprentices) and names.are_of(apprentices)
+    invariant reading.are_their_own(@program, records, apprentices)
+    invariant every at in 0..records.row_count() {
+      reading.records_from(apprentices, at) == Int(at <= row.at)
+    }
+
     owner = names.find(row, row.name("apprentice"))
     apprentices[owner].records.push(@read_record(row))
   }
 
-  for edit person in apprentices { person.records.sort_by(record => record.date) }
+  for done, edit person in apprentices {
+    invariant every at in 0..done { reading.is_by_date(apprentices[at].records) }
+    invariant reading.is_roster(roster, apprentices)
+    invariant reading.are_their_own(@program, records, apprentices)
+    invariant every at in 0..records.row_count() { reading.records_from(apprentices, at) == 1 }
+
+    person.records.sort_by(record => record.date)
+  }
+
   apprentices
 }
 
 // Reads the records of earlier classes, whose apprentices aren't on the roster.
 pub fn RecordReader.read_past(edit self, records: Sheet) -> List<Record> {
+  claim if succeeds { reading.are_all_rows(old @program, records, result) }
+
   var past = List<Record>()
   var row = records.open(record_columns)
-  while row.next() { past.push(@read_record(row)) }
+  while row.next() {
+    invariant row.sheet == records and @program == old @program and past.size == row.at + 1
+    invariant every at, record in past {
+      record.row == at and reading.is_as_written(@program, records, record)
+    }
+
+    past.push(@read_record(row))
+  }
+
   past
 }
 
 fn RecordReader.read_record(edit self, row: Row) -> Record {
+  proved require row.is_found()
+  claim @program == old @program
+  claim if succeeds {
+    result.row == row.at and reading.is_as_written(@program, row.sheet, result)
+  }
+
   date = row.date("date")
   if date > @today {
     fail row.mistake("the work is dated {date}, but today is {@today}")
@@ -135,5 +214,5 @@ fn RecordReader.read_record(edit self, row: Row) -> Record {
   }
 
   @seen[identity] = (row.sheet.name, row.line())
-  Record { line: row.line(), date, employer, work }
+  Record { line: row.line(), date, employer, work, row: proof_only(row.at) }
 }

@@ -1,0 +1,66 @@
+// What it means for the apprentices and their records to be what the sheets say. These definitions
+// are only for claims.
+import time { Date }
+import ./apprentice { Apprentice, Record }
+import ./hours
+import ./program { Program }
+import ./sheet { Sheet }
+import ./spelling
+
+pub spec fn has_name(sheet: Sheet, row: Int, column: Str, name: Str) -> Bool {
+  spelling.key(sheet.cell(row, column)) == spelling.key(name)
+}
+
+pub spec fn is_on_row(roster: Sheet, row: Int, person: Apprentice) -> Bool {
+  person.name == roster.cell(row, "apprentice")
+    and Date.read(roster.cell(row, "start")) == person.start
+    and Date.read(roster.cell(row, "due")) == person.due
+    and person.start <= person.due
+}
+
+// Each row is one apprentice, with its own name and dates, and no two have the same name.
+pub spec fn is_roster(roster: Sheet, apprentices: [Apprentice]) -> Bool {
+  apprentices.size == roster.row_count()
+    and (every row, person in apprentices { is_on_row(roster, row, person) })
+    and every row, person in apprentices {
+      every earlier in 0..row {
+        spelling.key(apprentices[earlier].name) != spelling.key(person.name)
+      }
+    }
+}
+
+// The record has its own row's date, employer, kind, hours and signature.
+pub spec fn is_as_written(program: Program, sheet: Sheet, record: Record) -> Bool {
+  0 <= record.row < sheet.row_count()
+    and Date.read(sheet.cell(record.row, "date")) == record.date
+    and has_name(sheet, record.row, "employer", record.employer)
+    and record.work.kind < program.kinds.size
+    and has_name(sheet, record.row, "kind", program.kinds[record.work.kind].name)
+    and hours.parse(sheet.cell(record.row, "hours")) is some(written)
+    and record.work.hours == written
+    and record.work.is_signed == (sheet.cell(record.row, "signed").lower_ascii() == "yes")
+}
+
+// Every record is that of a row with its apprentice's name on it.
+pub spec fn are_their_own(program: Program, sheet: Sheet, apprentices: [Apprentice]) -> Bool {
+  every person in apprentices {
+    every record in person.records {
+      is_as_written(program, sheet, record)
+        and has_name(sheet, record.row, "apprentice", person.name)
+    }
+  }
+}
+
+// How many records a row has become, in the whole class.
+pub spec fn records_from(apprentices: [Apprentice], row: Int) -> Int {
+  apprentices.sum(person => person.records.count(record => record.row == row))
+}
+
+pub spec fn are_all_rows(program: Program, sheet: Sheet, records: [Record]) -> Bool {
+  records.size == sheet.row_count()
+    and every row, record in records { record.row == row and is_as_written(program, sheet, record) }
+}
+
+pub spec fn is_by_date(records: [Record]) -> Bool {
+  every at in 1..records.size { records[at - 1].date <= records[at].date }
+}
