@@ -1,7 +1,7 @@
 // The class in example/, for the tests of the screens and of main.
 import time { Date }
 import ./class { Class }
-import ./load { RecordReader }
+import ./load { Sheets }
 import ./sheet { Sheet }
 
 pub const files = embed "../example/"
@@ -13,8 +13,14 @@ fn sheet_called(wanted: Str) -> Sheet {
 
 pub fn example_class() -> Class {
   today = Date.of(2027, 1, 7) else panic("that's a date")
-  program = load.read_program(sheet_called("requirements.csv"), sheet_called("kinds.csv"))
-  var reader = RecordReader.new(program, today)
-  apprentices = reader.read_class(sheet_called("apprentices.csv"), sheet_called("records.csv"))
-  Class.new(program, apprentices, reader.read_past(sheet_called("past_records.csv")), today)
+  sheets = Sheets {
+    requirements: sheet_called("requirements.csv"),
+    kinds: sheet_called("kinds.csv"),
+    roster: sheet_called("apprentices.csv"),
+    records: sheet_called("records.csv"),
+    past: sheet_called("past_records.csv"),
+  }
+
+  loaded = load.read_all(sheets, today)
+  Class.new(loaded.program, loaded.apprentices, loaded.past, today)
 }

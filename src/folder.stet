@@ -2,22 +2,29 @@
 import io
 import time { Date }
 import ./class { Class }
-import ./load { RecordReader }
+import ./load { Contents, Sheets }
 import ./sheet { Sheet }
 
 pub fn read_class(folder: Path, today: Date) -> Class {
-  program =
-    load.read_program(read_sheet(folder, "requirements.csv"), read_sheet(folder, "kinds.csv"))
-  var reader = RecordReader.new(program, today)
-  apprentices =
-    reader.read_class(read_sheet(folder, "apprentices.csv"), read_sheet(folder, "records.csv"))
-  past = reader.read_past(
-    read_sheet(folder, "past_records.csv")
-  ) catch io.Error { reason: :missing, .. } {
-    []
+  // The class is made of all that was loaded, and nothing else.
+  claim if succeeds {
+    any load.read_all(_, _) returned loaded {
+      result == Class.new(loaded.program, loaded.apprentices, loaded.past, today)
+    }
   }
 
+  Contents { program, apprentices, past } = load.read_all(read_sheets(folder), today)
   Class.new(program, apprentices, past, today)
+}
+
+fn read_sheets(folder: Path) -> Sheets {
+  Sheets {
+    requirements: read_sheet(folder, "requirements.csv"),
+    kinds: read_sheet(folder, "kinds.csv"),
+    roster: read_sheet(folder, "apprentices.csv"),
+    records: read_sheet(folder, "records.csv"),
+    past: read_sheet(folder, "past_records.csv") catch io.Error { reason: :missing, .. } { none },
+  }
 }
 
 fn read_sheet(folder: Path, name: Str) -> Sheet {

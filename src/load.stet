@@ -1,13 +1,57 @@
 // Turns the coordinator's sheets into a program and its apprentices. A name that isn't known is
 // refused, since skipping a misspelled one would show someone as short when she isn't.
+part proofs/loading
+
 import time { Date }
 import unicode
 import ./allocation { Work }
 import ./apprentice { Apprentice, Record }
+import ./hours
 import ./program { Kind, Program, Requirement }
 import ./reading
 import ./sheet { Row, Sheet }
 import ./spelling
+
+pub data Sheets { requirements: Sheet, kinds: Sheet, roster: Sheet, records: Sheet, past: Sheet? }
+
+pub data Contents { program: Program, apprentices: List<Apprentice>, past: List<Record> }
+
+pub fn read_all(sheets: Sheets, today: Date) -> Contents {
+  claim if succeeds { reading.is_roster(sheets.roster, result.apprentices) }
+
+  // Each row becomes exactly one record, of the right apprentice, and there are no other records.
+  claim if succeeds {
+    reading.are_their_own(result.program, sheets.records, result.apprentices)
+      and every row in 0..sheets.records.row_count() {
+        reading.records_from(result.apprentices, row) == 1
+      }
+  }
+
+  claim if succeeds {
+    if sheets.past is some(past) {
+      reading.are_all_rows(result.program, past, result.past)
+    } else {
+      result.past.is_empty()
+    }
+  }
+
+  // No shift gets in twice, from one file or from both.
+  claim if succeeds { reading.has_no_repeats(sheets.records) }
+  claim if succeeds and sheets.past is some(past) {
+    reading.has_no_repeats(past) and reading.share_no_shift(sheets.records, past)
+  }
+
+  // The allocation credits the earlier records first, so those have to be the oldest.
+  claim if succeeds {
+    every person in result.apprentices { reading.is_by_date(person.records) }
+  }
+
+  program = read_program(sheets.requirements, sheets.kinds)
+  var reader = RecordReader.new(program, today)
+  apprentices = reader.read_class(sheets.roster, sheets.records)
+  past: List<Record> = if sheets.past is some(records) { reader.read_past(records) } else { [] }
+  Contents { program, apprentices, past }
+}
 
 // The positions of the names in one list, by their keys.
 type Names { noun: Text, positions: Map<Text, Size> = Map() }
@@ -22,7 +66,7 @@ fn Names.find(self, row: Row, name: Str) -> Size {
   @positions.get(spelling.key(name)) else fail row.mistake("there's no {@noun} called \"{name}\"")
 }
 
-pub fn read_program(requirement_sheet: Sheet, kind_sheet: Sheet) -> Program {
+fn read_program(requirement_sheet: Sheet, kind_sheet: Sheet) -> Program {
   var requirements = List<Requirement>(), requirement_names = Names { noun: "requirement" }
   var row = requirement_sheet.open(["requirement", "hours"])
   while row.next() {
@@ -54,7 +98,7 @@ pub fn read_program(requirement_sheet: Sheet, kind_sheet: Sheet) -> Program {
 }
 
 // Reads sheets of work records, and remembers what it has seen in all of them.
-pub type RecordReader {
+type RecordReader {
   program: Program,
   today: Date,
   kinds: Names,
@@ -73,7 +117,7 @@ data Identity { apprentice: Text, date: Date, employer: Text, kind: Size, hours:
 
 const record_columns: [Str] = ["apprentice", "date", "employer", "kind", "hours", "signed"]
 
-pub fn RecordReader.new(program: Program, today: Date) -> RecordReader {
+fn RecordReader.new(program: Program, today: Date) -> RecordReader {
   claim result.program == program
 
   var kinds = Names { noun: "kind of work" }
@@ -114,23 +158,14 @@ fn read_roster(roster: Sheet) -> (List<Apprentice>, Names) {
   (apprentices, names)
 }
 
-spec fn Names.are_of(self, apprentices: [Apprentice]) -> Bool {
-  @positions.size == apprentices.size
-    and (every key, at in @positions {
-      at < apprentices.size and spelling.key(apprentices[at].name) == key
-    })
-    and every at, person in apprentices { @positions.get(spelling.key(person.name)) == at }
-}
-
-pub fn RecordReader.read_class(edit self, roster: Sheet, records: Sheet) -> List<Apprentice> {
-  claim @program == old @program
+fn RecordReader.read_class(edit self, roster: Sheet, records: Sheet) -> List<Apprentice> {
+  claim if succeeds { @has_read(old self, records, records.row_count()) }
   claim if succeeds { reading.is_roster(roster, result) }
   claim if succeeds { reading.are_their_own(@program, records, result) }
   claim if succeeds {
     every at in 0..records.row_count() { reading.records_from(result, at) == 1 }
   }
 
-  // The allocation credits the earlier records first, so those have to be the oldest.
   claim if succeeds {
     every person in result { reading.is_by_date(person.records) }
   }
@@ -138,7 +173,7 @@ pub fn RecordReader.read_class(edit self, roster: Sheet, records: Sheet) -> List
   (enrolled, names) = read_roster(roster)
   var apprentices = enrolled, row = records.open(record_columns)
   while row.next() {
-    invariant row.sheet == records and @program == old @program
+    invariant row.sheet == records and @has_read(old self, records, row.at + 1)
     invariant reading.is_roster(roster, apprentices) and names.are_of(apprentices)
     invariant reading.are_their_own(@program, records, apprentices)
     invariant every at in 0..records.row_count() {
@@ -162,13 +197,16 @@ pub fn RecordReader.read_class(edit self, roster: Sheet, records: Sheet) -> List
 }
 
 // Reads the records of earlier classes, whose apprentices aren't on the roster.
-pub fn RecordReader.read_past(edit self, records: Sheet) -> List<Record> {
-  claim if succeeds { reading.are_all_rows(old @program, records, result) }
+fn RecordReader.read_past(edit self, records: Sheet) -> List<Record> {
+  claim if succeeds { @has_read(old self, records, records.row_count()) }
+  claim if succeeds { reading.are_all_rows(@program, records, result) }
 
   var past = List<Record>()
   var row = records.open(record_columns)
   while row.next() {
-    invariant row.sheet == records and @program == old @program and past.size == row.at + 1
+    invariant row.sheet == records
+      and @has_read(old self, records, row.at + 1)
+      and past.size == row.at + 1
     invariant every at, record in past {
       record.row == at and reading.is_as_written(@program, records, record)
     }
@@ -181,7 +219,12 @@ pub fn RecordReader.read_past(edit self, records: Sheet) -> List<Record> {
 
 fn RecordReader.read_record(edit self, row: Row) -> Record {
   proved require row.is_found()
-  claim @program == old @program
+  claim if succeeds {
+    @continues(old self)
+      and @has_seen(row.sheet, row.at)
+      and not (old self).has_seen(row.sheet, row.at)
+  }
+
   claim if succeeds {
     result.row == row.at and reading.is_as_written(@program, row.sheet, result)
   }
@@ -192,7 +235,8 @@ fn RecordReader.read_record(edit self, row: Row) -> Record {
   }
 
   spelled = row.name("employer")
-  employer = @employers.get_or_insert(spelling.key(spelled), spelled)
+  employer_key = spelling.key(spelled)
+  employer = @employers.get_or_insert(employer_key, spelled)
   work = Work {
     kind: @kinds.find(row, row.name("kind")),
     hours: row.hours("hours"),
@@ -202,7 +246,7 @@ fn RecordReader.read_record(edit self, row: Row) -> Record {
   identity = Identity {
     apprentice: spelling.key(row.name("apprentice")),
     date,
-    employer,
+    employer: employer_key,
     kind: work.kind,
     hours: work.hours,
   }

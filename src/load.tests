@@ -6,19 +6,28 @@ fn record_sheet(name: Str, rows: Str) -> Sheet {
   Sheet { name, text: "apprentice,date,employer,kind,hours,signed\n{rows}" }
 }
 
+fn requirement_sheet(rows: Str) -> Sheet {
+  Sheet { name: "requirements.csv", text: "requirement,hours\n{rows}" }
+}
+
+fn kind_sheet(rows: Str) -> Sheet {
+  Sheet { name: "kinds.csv", text: "kind,counts toward,cap\n{rows}" }
+}
+
 fn program_from(requirement_rows: Str = requirements, kind_rows: Str = kinds) -> Program {
-  read_program(
-    Sheet { name: "requirements.csv", text: "requirement,hours\n{requirement_rows}" },
-    Sheet { name: "kinds.csv", text: "kind,counts toward,cap\n{kind_rows}" },
-  )
+  read_program(requirement_sheet(requirement_rows), kind_sheet(kind_rows))
 }
 
 fn class_from(rows: Str, roster_rows: Str = roster, past_rows: Str = "") -> List<Apprentice> {
-  var reader = RecordReader.new(program_from(), Date.of(2026, 6, 30) else panic("that's a date"))
-  people = Sheet { name: "apprentices.csv", text: "apprentice,start,due\n{roster_rows}" }
-  apprentices = reader.read_class(people, record_sheet("records.csv", rows))
-  _ = reader.read_past(record_sheet("past.csv", past_rows))
-  apprentices
+  sheets = Sheets {
+    requirements: requirement_sheet(requirements),
+    kinds: kind_sheet(kinds),
+    roster: Sheet { name: "apprentices.csv", text: "apprentice,start,due\n{roster_rows}" },
+    records: record_sheet("records.csv", rows),
+    past: record_sheet("past.csv", past_rows),
+  }
+
+  read_all(sheets, Date.of(2026, 6, 30) else panic("that's a date")).apprentices
 }
 
 fn mistake_of<T>(attempt: fn() -> T fails sheet.Mistake) -> Text {
@@ -117,4 +126,45 @@ test "a roster with a mistake is refused" {
     == `apprentices.csv:4: the apprentice "ana" is listed twice`
   expect mistake_of(() => class_from("", "Ana,2026-01-02,2026-01-01"))
     == "apprentices.csv:2: the due date is before the start"
+}
+
+// Each part of a shift has two values, so that generated rows often repeat one.
+data Shift { is_ana: Bool, is_march: Bool, is_volt: Bool, is_conduit: Bool, is_long: Bool }
+data Entry { shift: Shift, is_signed: Bool, is_sloppy: Bool }
+
+fn Entry.row(self) -> Text {
+  cells = [
+    if @shift.is_ana { "Ana" } else { "Bo" },
+    if @shift.is_march { "2026-03-01" } else { "2026-02-01" },
+    if @shift.is_volt { "Volt Works" } else { "Amp Works" },
+    if @shift.is_conduit { "Conduit" } else { "Inspection" },
+    if @shift.is_long { "10.5" } else { "0.5" },
+  ]
+  if not @is_sloppy {
+    return "{cells.join(",")},{if @is_signed { "yes" } else { "no" }}"
+  }
+
+  sloppy = cells.join(" , ").upper_ascii().replace(" ", " \u{a0}")
+  ",,,,,\r\n\r\n{sloppy}0,{if @is_signed { " YES" } else { "" }}"
+}
+
+// The claims would also hold of a loader that refused everything.
+test "rows are refused only for a repeat, and otherwise load as they were written" (
+  entries: [Entry; 6],
+) {
+  rows = entries.map(entry => entry.row()).join("\n")
+  if Set.of(entries.map(entry => entry.shift)).size < entries.size {
+    expect mistake_of(() => class_from(rows)).contains("this repeats line")
+    return
+  }
+
+  by_date = entries.sorted_by(entry => entry.shift.is_march)
+  expected = [true, false].map(
+    is_ana => by_date.filter(entry => entry.shift.is_ana == is_ana).map(entry => Work {
+      kind: if entry.shift.is_conduit { 0 } else { 1 },
+      hours: if entry.shift.is_long { 10_50 } else { 50 },
+      is_signed: entry.is_signed,
+    })
+  )
+  expect class_from(rows).map(person => person.work()) == expected
 }

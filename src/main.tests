@@ -44,6 +44,16 @@ test "it says so if there's no terminal" {
   expect main() == 1 and Log.lines.any(line => line.contains("can't use the terminal"))
 }
 
+test "an employer that's only in past_records.csv reaches the screen" {
+  run_as_written()
+  down = "\x1b[B"
+
+  // This opens Carla's motor controls. Ctrl-L then has each word drawn whole.
+  Stdin.after(1s, "{down}\r{down}{down}\r\x0c")
+  Stdin.after(2s, "q")
+  expect main() == 0 and Stdout.out.contains("Delta")
+}
+
 test "past_records.csv may be left out" {
   run_as_written()
   _ = Fs.files.swap_remove("class/past_records.csv")

@@ -64,3 +64,24 @@ pub spec fn are_all_rows(program: Program, sheet: Sheet, records: [Record]) -> B
 pub spec fn is_by_date(records: [Record]) -> Bool {
   every at in 1..records.size { records[at - 1].date <= records[at].date }
 }
+
+// Two rows are for the same shift, even if only one of them is signed.
+pub spec fn is_same_shift(sheet: Sheet, row: Int, other_sheet: Sheet, other: Int) -> Bool {
+  has_name(sheet, row, "apprentice", other_sheet.cell(other, "apprentice"))
+    and has_name(sheet, row, "employer", other_sheet.cell(other, "employer"))
+    and has_name(sheet, row, "kind", other_sheet.cell(other, "kind"))
+    and Date.read(sheet.cell(row, "date")) == Date.read(other_sheet.cell(other, "date"))
+    and hours.parse(sheet.cell(row, "hours")) == hours.parse(other_sheet.cell(other, "hours"))
+}
+
+pub spec fn has_no_repeats(sheet: Sheet) -> Bool {
+  every row in 0..sheet.row_count() {
+    every earlier in 0..row { not is_same_shift(sheet, earlier, sheet, row) }
+  }
+}
+
+pub spec fn share_no_shift(sheet: Sheet, other_sheet: Sheet) -> Bool {
+  every row in 0..sheet.row_count() {
+    every other in 0..other_sheet.row_count() { not is_same_shift(sheet, row, other_sheet, other) }
+  }
+}

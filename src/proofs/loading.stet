@@ -1,0 +1,44 @@
+// The terms that describe a reading that's under way.
+part of load
+
+// These are the positions of just these apprentices.
+spec fn Names.are_of(self, apprentices: [Apprentice]) -> Bool {
+  @positions.size == apprentices.size
+    and (every key, at in @positions {
+      at < apprentices.size and spelling.key(apprentices[at].name) == key
+    })
+    and every at, person in apprentices { @positions.get(spelling.key(person.name)) == at }
+}
+
+spec fn identity_of(kinds: Names, sheet: Sheet, row: Int) -> Identity? {
+  date = Date.read(sheet.cell(row, "date")) else return none
+  kind = kinds.positions.get(spelling.key(sheet.cell(row, "kind"))) else return none
+  written = hours.parse(sheet.cell(row, "hours")) else return none
+  Identity {
+    apprentice: spelling.key(sheet.cell(row, "apprentice")),
+    date,
+    employer: spelling.key(sheet.cell(row, "employer")),
+    kind,
+    hours: written,
+  }
+}
+
+spec fn RecordReader.has_seen(self, sheet: Sheet, row: Int) -> Bool {
+  identity_of(@kinds, sheet, row) is some(identity) and @seen.has(identity)
+}
+
+// This is the earlier reader, which has forgotten nothing.
+spec fn RecordReader.continues(self, earlier: RecordReader) -> Bool {
+  @program == earlier.program
+    and identical(@kinds, earlier.kinds)
+    and every identity, _ in earlier.seen { @seen.has(identity) }
+}
+
+// Since `start`, it has read the first `count` rows, and each was new to it.
+spec fn RecordReader.has_read(self, start: RecordReader, sheet: Sheet, count: Int) -> Bool {
+  @continues(start) and every row in 0..count {
+    @has_seen(sheet, row)
+      and not start.has_seen(sheet, row)
+      and every earlier in 0..row { not reading.is_same_shift(sheet, earlier, sheet, row) }
+  }
+}
