@@ -17,6 +17,10 @@ pub data Sheets { requirements: Sheet, kinds: Sheet, roster: Sheet, records: She
 pub data Contents { program: Program, apprentices: List<Apprentice>, past: List<Record> }
 
 pub fn read_all(sheets: Sheets, today: Date) -> Contents {
+  claim if succeeds {
+    reading.is_program(sheets.requirements, sheets.kinds, result.program)
+  }
+
   claim if succeeds { reading.is_roster(sheets.roster, result.apprentices) }
 
   // Each row becomes exactly one record, of the right apprentice, and there are no other records.
@@ -66,10 +70,33 @@ fn Names.find(self, row: Row, name: Str) -> Size {
   @positions.get(spelling.key(name)) else fail row.mistake("there's no {@noun} called \"{name}\"")
 }
 
+// Blanks and repeats are left out.
+fn Names.find_all(self, row: Row, names: [Str]) -> List<Size> {
+  claim if succeeds { @are_found(names, result) }
+
+  var found = List<Size>()
+  for done, name in names {
+    invariant @are_found(names[..done], found)
+
+    if not name.is_blank() { found.push_unique(@find(row, unicode.trim(name))) }
+  }
+
+  found
+}
+
 fn read_program(requirement_sheet: Sheet, kind_sheet: Sheet) -> Program {
+  claim if succeeds { reading.is_program(requirement_sheet, kind_sheet, result) }
+
   var requirements = List<Requirement>(), requirement_names = Names { noun: "requirement" }
   var row = requirement_sheet.open(["requirement", "hours"])
   while row.next() {
+    invariant row.sheet == requirement_sheet and requirements.size == row.at + 1
+    invariant every at, known in requirements {
+      reading.is_requirement_on(requirement_sheet, at, known)
+    }
+
+    invariant requirement_names.are_of(requirements.map(known => known.name))
+
     name = row.name("requirement")
     requirement_names.add(row, name)
     requirements.push(Requirement { name, hours: row.hours("hours") })
@@ -83,13 +110,13 @@ fn read_program(requirement_sheet: Sheet, kind_sheet: Sheet) -> Program {
   var kinds = List<Kind>(), kind_names = Names { noun: "kind of work" }
   row = kind_sheet.open(["kind", "counts toward", "cap"])
   while row.next() {
-    var kind = Kind { name: row.name("kind"), counts_toward: [] }
-    kind_names.add(row, kind.name)
-    for heading in row.text("counts toward").split(';') {
-      if heading.is_blank() { continue }
-      kind.counts_toward.push_unique(requirement_names.find(row, unicode.trim(heading)))
-    }
+    invariant row.sheet == kind_sheet and kinds.size == row.at + 1
+    invariant every at, known in kinds { reading.is_kind_on(kind_sheet, at, requirements, known) }
 
+    name = row.name("kind")
+    kind_names.add(row, name)
+    headings = row.text("counts toward").split(';').list()
+    var kind = Kind { name, counts_toward: requirement_names.find_all(row, headings) }
     if not row.text("cap").is_empty() { kind.cap = row.hours("cap") }
     kinds.push(kind)
   }
@@ -127,7 +154,7 @@ fn RecordReader.new(program: Program, today: Date) -> RecordReader {
 
 fn read_roster(roster: Sheet) -> (List<Apprentice>, Names) {
   claim if succeeds {
-    reading.is_roster(roster, result.0) and result.1.are_of(result.0)
+    reading.is_roster(roster, result.0) and result.1.are_of(result.0.map(known => known.name))
   }
 
   claim if succeeds {
@@ -139,10 +166,10 @@ fn read_roster(roster: Sheet) -> (List<Apprentice>, Names) {
   while row.next() {
     invariant row.sheet == roster and apprentices.size == row.at + 1
     invariant every at, known in apprentices {
-      reading.is_on_row(roster, at, known) and known.records.size == 0
+      reading.is_apprentice_on(roster, at, known) and known.records.size == 0
     }
 
-    invariant names.are_of(apprentices)
+    invariant names.are_of(apprentices.map(known => known.name))
 
     person = Apprentice {
       name: row.name("apprentice"),
@@ -174,7 +201,8 @@ fn RecordReader.read_class(edit self, roster: Sheet, records: Sheet) -> List<App
   var apprentices = enrolled, row = records.open(record_columns)
   while row.next() {
     invariant row.sheet == records and @has_read(old self, records, row.at + 1)
-    invariant reading.is_roster(roster, apprentices) and names.are_of(apprentices)
+    invariant reading.is_roster(roster, apprentices)
+      and names.are_of(apprentices.map(known => known.name))
     invariant reading.are_their_own(@program, records, apprentices)
     invariant every at in 0..records.row_count() {
       reading.records_from(apprentices, at) == Int(at <= row.at)

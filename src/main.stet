@@ -48,6 +48,8 @@ fn explore(class: Class) -> ui.Ending {
 }
 
 fn main() -> u8 {
+  claim before explore(shown) { folder.read_class returned shown }
+
   options = cli.read<Options>("hours") catch e { return cli.report(e) }
   today = (options.today else local_date()) catch e {
     return io.report(1, "hours: can't tell the date, so give --today: {e}")

@@ -1,9 +1,10 @@
-// What it means for the apprentices and their records to be what the sheets say. These definitions
-// are only for claims.
+// What it means for the program, the apprentices and their records to be what the sheets say. These
+// definitions are only for claims. They share with the code how one name, date or amount is read.
 import time { Date }
+import unicode
 import ./apprentice { Apprentice, Record }
 import ./hours
-import ./program { Program }
+import ./program { Kind, Program, Requirement }
 import ./sheet { Sheet }
 import ./spelling
 
@@ -11,7 +12,45 @@ pub spec fn has_name(sheet: Sheet, row: Int, column: Str, name: Str) -> Bool {
   spelling.key(sheet.cell(row, column)) == spelling.key(name)
 }
 
-pub spec fn is_on_row(roster: Sheet, row: Int, person: Apprentice) -> Bool {
+pub spec fn is_requirement_on(sheet: Sheet, row: Int, requirement: Requirement) -> Bool {
+  requirement.name == sheet.cell(row, "requirement")
+    and hours.parse(sheet.cell(row, "hours")) == requirement.hours
+}
+
+// The kind has its row's cap, and counts toward just the requirements that its row names.
+pub spec fn is_kind_on(sheet: Sheet, row: Int, requirements: [Requirement], kind: Kind) -> Bool {
+  cap = sheet.cell(row, "cap")
+  kind.name == sheet.cell(row, "kind")
+    and (if cap.is_empty() {
+      kind.cap is none
+    } else {
+      kind.cap is not none and kind.cap == hours.parse(cap)
+    })
+    and are_named(
+      sheet.cell(row, "counts toward").split(';').list(),
+      requirements,
+      kind.counts_toward,
+    )
+}
+
+pub spec fn are_named(names: [Str], requirements: [Requirement], chosen: [Size]) -> Bool {
+  (every at in chosen { at < requirements.size }) and every at, requirement in requirements {
+    chosen.has(at) == any name in names {
+      not name.is_blank() and spelling.key(unicode.trim(name)) == spelling.key(requirement.name)
+    }
+  }
+}
+
+pub spec fn is_program(requirements: Sheet, kinds: Sheet, program: Program) -> Bool {
+  program.requirements.size == requirements.row_count() > 0
+    and program.kinds.size == kinds.row_count()
+    and (every row, requirement in program.requirements {
+      is_requirement_on(requirements, row, requirement)
+    })
+    and every row, kind in program.kinds { is_kind_on(kinds, row, program.requirements, kind) }
+}
+
+pub spec fn is_apprentice_on(roster: Sheet, row: Int, person: Apprentice) -> Bool {
   person.name == roster.cell(row, "apprentice")
     and Date.read(roster.cell(row, "start")) == person.start
     and Date.read(roster.cell(row, "due")) == person.due
@@ -21,7 +60,7 @@ pub spec fn is_on_row(roster: Sheet, row: Int, person: Apprentice) -> Bool {
 // Each row is one apprentice, with its own name and dates, and no two have the same name.
 pub spec fn is_roster(roster: Sheet, apprentices: [Apprentice]) -> Bool {
   apprentices.size == roster.row_count()
-    and (every row, person in apprentices { is_on_row(roster, row, person) })
+    and (every row, person in apprentices { is_apprentice_on(roster, row, person) })
     and every row, person in apprentices {
       every earlier in 0..row {
         spelling.key(apprentices[earlier].name) != spelling.key(person.name)

@@ -1,13 +1,23 @@
 // The terms that describe a reading that's under way.
 part of load
 
-// These are the positions of just these apprentices.
-spec fn Names.are_of(self, apprentices: [Apprentice]) -> Bool {
-  @positions.size == apprentices.size
-    and (every key, at in @positions {
-      at < apprentices.size and spelling.key(apprentices[at].name) == key
-    })
-    and every at, person in apprentices { @positions.get(spelling.key(person.name)) == at }
+// These are the positions of just these names.
+spec fn Names.are_of(self, names: [Text]) -> Bool {
+  @positions.size == names.size
+    and (every key, at in @positions { at < names.size and spelling.key(names[at]) == key })
+    and every at, name in names { @positions.get(spelling.key(name)) == at }
+}
+
+spec fn Names.are_found(self, names: [Str], found: [Size]) -> Bool {
+  (every name in names {
+    name.is_blank()
+      or (@positions.get(spelling.key(unicode.trim(name))) is some(at) and found.has(at))
+  })
+    and every at in found {
+      any name in names {
+        not name.is_blank() and @positions.get(spelling.key(unicode.trim(name))) == at
+      }
+    }
 }
 
 spec fn identity_of(kinds: Names, sheet: Sheet, row: Int) -> Identity? {
