@@ -131,7 +131,7 @@ fn order_by_urgency(members: [Member]) -> List<Size> {
   claim result.size == members.size and every at in 0..members.size { result.count_of(at) == 1 }
   claim is_most_urgent_first(members, result)
 
-  positions = List.filled_by(members.size, at => Size(at))
-  prove every at in 0..members.size { positions.count_of(at) == 1 }
-  positions.sorted_by(at => (Int(members[at].progress.standing), members[at].person.due))
+  List
+    .filled_by(members.size, at => Size(at))
+    .sorted_by(at => (Int(members[at].progress.standing), members[at].person.due))
 }

@@ -212,14 +212,7 @@ fn RecordReader.read_class(edit self, roster: Sheet, records: Sheet) -> List<App
     apprentices[owner].records.push(@read_record(row))
   }
 
-  for done, edit person in apprentices {
-    invariant every at in 0..done { reading.is_by_date(apprentices[at].records) }
-    invariant reading.is_roster(roster, apprentices)
-    invariant reading.are_their_own(@program, records, apprentices)
-    invariant every at in 0..records.row_count() { reading.records_from(apprentices, at) == 1 }
-
-    person.records.sort_by(record => record.date)
-  }
+  for edit person in apprentices { person.records.sort_by(record => record.date) }
 
   apprentices
 }
@@ -235,9 +228,6 @@ fn RecordReader.read_past(edit self, records: Sheet) -> List<Record> {
     invariant row.sheet == records
       and @has_read(old self, records, row.at + 1)
       and past.size == row.at + 1
-    invariant every at, record in past {
-      record.row == at and reading.is_as_written(@program, records, record)
-    }
 
     past.push(@read_record(row))
   }

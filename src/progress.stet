@@ -122,7 +122,6 @@ fn credit_if_signed(program: Program, work: [Work]) -> Size {
   if_signed = allocate(program, signed)
   prove signed.sum(logged => rules.signed_hours(logged)) == work.sum(logged => logged.hours)
   prove if_signed.unused.sum() >= 0
-  prove if_signed.credited.sum() <= Size.largest()
   if_signed.credited.sum()
 }
 

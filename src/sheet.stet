@@ -72,7 +72,6 @@ pub fn Sheet.open(self, columns: [Str]) -> Row {
   claim if succeeds { result.sheet == self and result.at == -1 }
 
   reader = csv.named_reader(@text, ',') catch e { fail @malformed(e) }
-  proof csv.table_splits_at_first_record(reader.names, csv.without_bom(@text, true), ',')
   headings = reader.names.map(heading => spelling.key(heading))
   var known = Set<Text>()
   for heading in headings {
@@ -102,7 +101,6 @@ pub fn Row.next(edit self) -> Bool {
   }
 
   loop {
-    invariant @reader.separator_byte() == ',' and not @reader.is_exact()
     invariant @reader.has_failed()
       or filled(csv.table_of(@reader.remaining(), ',')) == @sheet.body()[@at + 1..]
 

@@ -11,6 +11,7 @@ spec fn covers(program: Program, expected: [Work], more: [Work]) -> Bool {
   }
 }
 
+// What could be credited from any work within her pace can be credited from the expected work.
 proof fn stays_permitted(
   program: Program,
   work: [Work],
@@ -21,21 +22,8 @@ proof fn stays_permitted(
   require rules.is_permitted(program, work + more, credits), covers(program, expected, more)
   claim rules.is_permitted(program, work + expected, credits)
 
+  // No record gives more than the whole program asks for, so the limit takes nothing away.
   allocation.within_required_hours(program, work + more, credits, program.requirements.size)
-  prove every at, logged in work + expected {
-    rules.from_record(credits, at) <= rules.signed_hours(logged)
-  } by {
-    prove rules.from_record(credits, at) <= rules.total(credits)
-    prove rules.from_record(credits, at) <= rules.signed_hours((work + more)[at])
-  }
-
-  prove every credit in credits {
-    rules.kind_of(work + expected, credit) == rules.kind_of(work + more, credit)
-  }
-
-  prove every kind in 0..program.kinds.size {
-    rules.of_kind(work + expected, credits, kind) == rules.of_kind(work + more, credits, kind)
-  }
 }
 
 proof fn permitted_with_more(
@@ -46,13 +34,4 @@ proof fn permitted_with_more(
 ) {
   require rules.is_permitted(program, work, credits)
   claim rules.is_permitted(program, work + more, credits)
-
-  prove every credit in credits {
-    credit.record < work.size and rules.kind_of(work + more, credit) == rules.kind_of(work, credit)
-  }
-
-  prove every at in work.size..work.size + more.size { rules.from_record(credits, at) == 0 }
-  prove every kind in 0..program.kinds.size {
-    rules.of_kind(work + more, credits, kind) == rules.of_kind(work, credits, kind)
-  }
 }
