@@ -95,3 +95,12 @@ test "a key that comes right after Esc isn't lost" {
   Stdin.after(1s, "\r\x1bq")
   expect main() == 0
 }
+
+test "without --today, it goes by the computer's date" {
+  run_as_written()
+  Env.arguments = ["class"]
+  Stdin.after(1s, "q")
+
+  // The simulated clock starts on this day.
+  expect main() == 0 and Stdout.out.contains("2027-03-01")
+}

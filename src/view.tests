@@ -1,6 +1,7 @@
 // A Session runs the view with no terminal.
 import extra/tui { Frame }
-import ./apprentice { Apprentice }
+import ./allocation { Work }
+import ./apprentice { Apprentice, Record }
 import ./example { example_class }
 import ./hours
 import ./program { Kind, Program, Requirement }
@@ -230,4 +231,55 @@ test "a name can't send codes to the terminal" {
   person = Apprentice { name: "Eve\x1b[2J\n", start: known.today, due: known.today }
   class = Class.new(known.program, [person], [], known.today)
   expect not frame_after(each("", "\r"), class).text().has('\x1b')
+}
+
+test "someone who is on track is told when she'll be done, and isn't short when due" {
+  ben = down.repeat(4)
+  expect shows(ben, "At this pace, Ben Okafor will meet every requirement by 2027-06-30.")
+  expect shows("{ben}\r{down.repeat(4)}\r", "short · at this pace, met when due")
+}
+
+test "going back from a requirement returns to its row" {
+  expect selected_after("{carla}{down}\r{left}").starts_with("Commercial wiring")
+}
+
+// Ana is due today. She needs 10 hours under each of two headings, which all her work qualifies
+// for, and each amount is a record at another employer.
+fn class_of_one(amounts: [Size]) -> Class {
+  today = example_class().today
+  requirements = ["Wiring", "Safety"].map(name => Requirement { name, hours: 10_00 })
+  kinds: List<Kind> = [Kind { name: "Inspection", counts_toward: [0, 1] }]
+  records = List.filled_by(amounts.size, at => Record {
+    line: at + 2,
+    date: today,
+    employer: "Firm {at}",
+    work: Work { kind: 0, hours: amounts[at], is_signed: true },
+  })
+
+  ana = Apprentice { name: "Ana", start: today, due: today, records }
+  Class.new(Program { requirements, kinds }, [ana], [], today)
+}
+
+test "a record that's split shows every part, down to a hundredth" {
+  class = class_of_one([20_01])
+  expect lines_after("\r\r\r", class)[10..14] == [
+    "10 credited to Wiring",
+    "10 credited to Safety",
+    "0.01 unused: all that this work qualifies for is met",
+    "",
+  ]
+  expect lines_after("\r{end}{up}\r", class)
+    .has("2027-01-07 Firm 0 Inspection 20.01 0.01 not needed")
+}
+
+test "a shortfall of a hundredth is shown, with its employers" {
+  class = class_of_one([19_99])
+  expect lines_after("", class).has("Ana Behind 2027-01-07 99% Safety 0.01")
+  expect lines_after("\r{down}", class).has("Offered by Firm 0")
+}
+
+test "every employer can be reached, when they don't all fit" {
+  at = each(0..12)
+  expect lines_after("\r{down}\re{down.repeat(at)}", class_of_one(List.filled(12, Size(1_00))))
+    .any(line => line.starts_with("Firm {at} Inspection 1 2027-01-07"))
 }
