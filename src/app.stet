@@ -57,6 +57,7 @@ pub fn App.go_back(edit self) {
 
 // Switches between the two orders, and keeps the same apprentice selected.
 pub fn App.switch_order(edit self, class: Class) {
+  claim class.members.is_empty() or @is_by_name != old @is_by_name
   claim if old @member_row < class.members.size {
     @member_row < class.members.size and @member(class) == (old self).member(class)
   }

@@ -16,7 +16,12 @@ pub data Record {
 // The records are in order of date.
 pub data Apprentice { name: Text, start: Date, due: Date, records: List<Record> = [] }
 
-pub fn Apprentice.work(self) -> List<Work> { @records.map(record => record.work) }
+pub fn Apprentice.work(self) -> List<Work> {
+  // The claims on `assess` call this too, so they wouldn't notice a record that it left out.
+  claim result.size == @records.size and every at, record in @records { result[at] == record.work }
+
+  @records.map(record => record.work)
+}
 
 pub fn Apprentice.signed_hours(self) -> Size {
   claim result == @records.sum(record => rules.signed_hours(record.work))
