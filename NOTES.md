@@ -5,6 +5,7 @@
 - **What is "on time"?** The spec gives no dates, so each apprentice has a start and a due date. She is on track if keeping up her signed hours so far, in the same mix of work, would meet every requirement by the due date. Someone whose rotation hasn't reached a required kind of work yet is therefore shown as behind.
 - **Which requirement is short, when two compete for the same hours?** The total is the same either way. The one that's listed first is filled first.
 - **What is a signature?** The program trusts a record's `signed` cell. It doesn't know who may sign.
+- **When are two employers the same?** There's no list of employers to check a name against, so "Hearth Electric" and "Hearth Electric Inc." are two, and a shift that's entered under both is credited for both. Leaving the employer out of the comparison would catch that, but would refuse equal shifts at two employers on one day.
 - **What did a placement "offer"?** An employer has offered a kind of work if some apprentice, in this class or an earlier one, has signed hours of it there.
 
 ## Rules that must always hold
@@ -14,6 +15,9 @@
 4. Each apprentice gets the greatest total credit that's permitted, so she is never shown as short when some permitted allocation would meet every requirement.
 5. Credited and unused hours add up exactly to the signed hours.
 6. Each shortfall lists the employers whose past placements offered that work, and no others.
+7. Each row of records.csv is exactly one record, of the apprentice that it names, or else the files are refused.
+8. The class lists each apprentice exactly once in either order, with her own progress.
+9. Nobody is on track or complete who would lack something on her due date at her pace so far, and everyone else would lack something.
 
 ## Other rules
 - Two rows with the same apprentice, date, employer, kind and hours are refused as one record entered twice, even if only one is signed or one is in past_records.csv. Equal shifts on one day go in one row.

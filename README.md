@@ -36,18 +36,51 @@ Dates look like 2026-03-31. Hours have up to two decimals, and one cell can hold
 
 ## What's proved
 
-These hold for any program and any records, whenever the allocation gives an answer. The claims are on `allocate` in src/allocation.stet, in the terms of src/rules.stet, and on `assess` and `find` in src/progress.stet and src/leads.stet.
+**Reading the files** (`read_all` in src/load.stet, in the terms of src/reading.stet). If the files are accepted:
 
+- Each row of records.csv becomes exactly one record, of the apprentice that it names, with its own date, employer, kind, hours and signature. She has no other records, and hers are in order of date.
+- Each row of the other files becomes one requirement, kind, apprentice or past record, with the hours, cap, headings and dates that it gives.
+- No two rows have the same apprentice, date, employer, kind and hours, in one file of records or across both.
+
+**The allocation** (`allocate` in src/allocation.stet, in the terms of src/rules.stet).
+
+- It always ends, and never panics.
 - No hour of a record is credited twice, and unsigned hours are never credited.
 - Hours count only where they qualify, and never past a cap or past what a requirement asks.
 - No permitted allocation credits more in total.
-- An apprentice's standing is complete, with no requirement short, exactly when some permitted allocation meets every requirement.
 - Credited and unused hours add up exactly to the signed hours, for each record and in total.
-- The employers that are found for a requirement are exactly those with signed hours of qualifying work in the records that are searched.
+
+**Who will finish on time** (`assess` in src/progress.stet, in the terms of src/pace.stet).
+
+- Assessing an apprentice always ends, and never panics.
+- She's complete, with no requirement short, exactly when some permitted allocation meets every requirement.
+- Otherwise she's overdue after her due date, and not started before her start. In between, she's on track exactly when she could meet every requirement by the due date without doing any kind of work faster than she has so far, and behind if she couldn't.
+- What she'll lack when due is what's left by an allocation with the greatest total that her pace allows. It's nothing exactly when she's on track or complete, and once she's overdue it's what she lacks now.
+- What signatures would add is exactly the rise in her greatest total if every record were signed.
+- The three figures for "signed hours = credited + unused" add up.
+
+**The class** (`Class` and `Class.new` in src/class.stet, with src/folder.stet, src/app.stet and `main`).
+
+- The class that the screens are given is made of all that was loaded, and each apprentice has her own progress.
+- Both orders, by name and by urgency, are sorted and have each apprentice exactly once. Switching between them keeps the same one selected.
+- The employers that are found for a requirement are exactly those with signed hours of qualifying work in any record, of this class or an earlier one.
+
+### Where the proofs stop
+
+- The claims share with the code how one date or amount is read, and which spellings are the same name. Those are only tested. A shift that's entered again under a different spelling, such as "Hearth Electric Inc.", counts as another shift.
+- The claims about reading say nothing of files that are refused. That good files are accepted is only tested.
+- The claims about reading and about the class are for calls that return. That those don't panic is only tested.
+- They stop at the figures. Nothing is proved about what the screens draw.
+- They rely on the claims of Stet's libraries, such as what the rows of a CSV file are, and on memory not running out.
+
+## What's checked at run time
+
+The allocation and the forecast need each record to be of one of the program's kinds, and an apprentice's hours, with the most that a forecast could add, to be under about 720 trillion. That's checked on every call, and the program would stop if it weren't so.
 
 ## What's only tested
 
-- That the allocation always ends without a panic, and which of two competing requirements is filled first. It's compared with a search of every allocation, and with the library's maximum flow.
-- Reading the files, including refusing a record that's entered twice, and passing the right records to the proved code.
-- The forecast's pace, the reasons for unused hours, and each employer's hours, kinds and dates.
+- Which of two competing requirements is filled first, and that the oldest records are credited first. The allocation is compared with a search of every allocation, and with the library's maximum flow.
+- That no single requirement is shorter in the forecast than it is now.
+- Opening the right files, finding today's date, refusing work that's dated after it, and the wording and line numbers of mistakes and records.
+- The reasons for unused hours, and the employers' order, hours, kinds, dates and marks for a cap that's reached.
 - The screens and keys. test/large_class.py opens 200,000 records in the built program, which takes about a second.
