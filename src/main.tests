@@ -90,6 +90,17 @@ test "a repeated record with a doubled space in its employer is refused" {
   expect Log.lines[0].starts_with("hours: records.csv, line 53: this repeats line 3 of records.csv")
 }
 
+test "a repeated record with a curly apostrophe in its employer is refused" {
+  run_as_written()
+  for employer in ["O'Neil Electric", "O\u{2019}Neil Electric"] {
+    Fs.files["class/records.csv"].extend("Dev Patel,2026-12-11,{employer},Inspections,18,yes\n")
+  }
+
+  Stdin.after(1s, "q")
+  expect main() == 1 and Stdout.out.is_empty()
+  expect Log.lines[0].starts_with("hours: records.csv, line 54: this repeats line 53")
+}
+
 test "a key that comes right after Esc isn't lost" {
   run_as_written()
   Stdin.after(1s, "\r\x1bq")
