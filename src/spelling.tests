@@ -20,3 +20,30 @@ test "the short cut for tidy names changes no key" {
     }
   }
 }
+
+// Each list has the ways that one character comes out of a keyboard, a phone, a word processor or a
+// PDF. Nobody who reads a name would take one of them for another name.
+const look_alikes: List<List<Text>> = [
+  ["'", "\u{2018}", "\u{2019}", "\u{2bc}", "\u{2032}", "\u{ff07}"],
+  ["\"", "\u{201c}", "\u{201d}", "\u{201e}", "\u{ff02}"],
+  ["-", "\u{2010}", "\u{2011}", "\u{2012}", "\u{2013}", "\u{2014}", "\u{2212}", "\u{ff0d}"],
+  ["&", "\u{ff06}"],
+  ["a", "A", "\u{ff21}", "a\u{200b}"],
+  ["\u{e9}", "E\u{301}"],
+  ["e", "E"],
+  ["fi", "\u{fb01}"],
+  ["x y", "x  y", "x\u{a0}y"],
+]
+
+data Letter { which: u8, form: u8 }
+
+fn Letter.forms(self) -> read List<Text> { look_alikes[@which % look_alikes.size] }
+
+fn as_typed(name: [Letter]) -> Text {
+  name.map(letter => letter.forms()[letter.form % letter.forms().size]).join("")
+}
+
+// The keys of the plain forms differ, so this also shows that different names are kept apart.
+test "a name's key is how it reads, whatever it was typed on" (name: List<Letter>) {
+  expect key(as_typed(name)) == name.map(letter => letter.forms()[0]).join("")
+}
