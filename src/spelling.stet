@@ -2,7 +2,8 @@
 import unicode
 
 // Names have the same key if they differ only in case, in the number or kind of spaces around and
-// between their words, or in characters that can't be seen.
+// between their words, in characters that can't be seen, or in the form of a character, such as a
+// curly apostrophe, a long dash or a wide letter.
 pub fn key(name: Str) -> Text {
   unicode.name_key(if is_tidy(name) { name } else { tidied(name) })
 }
@@ -15,8 +16,18 @@ fn is_tidy(name: Str) -> Bool {
 fn tidied(name: Str) -> Text {
   var visible = ""
   for char in name.chars {
-    if not unicode.is_default_ignorable(char) { visible.push_char(char) }
+    if not unicode.is_default_ignorable(char) { visible.push_char(plain_form(char)) }
   }
 
-  unicode.words(visible).join(" ")
+  unicode.words(unicode.nfkc(visible)).join(" ")
+}
+
+// Phones and word processors put these in by themselves, and Unicode's normal forms keep them.
+fn plain_form(char: Char) -> Char {
+  match char {
+    '\u{2018}'..='\u{201b}' | '\u{2bc}' | '\u{2032}' => '\''
+    '\u{201c}'..='\u{201f}' => '"'
+    '\u{2010}'..='\u{2015}' | '\u{2212}' => '-'
+    else => char
+  }
 }
