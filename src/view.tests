@@ -283,3 +283,24 @@ test "every employer can be reached, when they don't all fit" {
   expect lines_after("\r{down}\re{down.repeat(at)}", class_of_one(List.filled(12, Size(1_00))))
     .any(line => line.starts_with("Firm {at} Inspection 1 2027-01-07"))
 }
+
+// Without the cap, Conduit would meet Wiring by itself, and leave all of Inspection for Safety.
+test "hours that only their cap keeps from completing her aren't called not needed" {
+  today = example_class().today
+  requirements = ["Wiring", "Safety"].map(name => Requirement { name, hours: 10_00 })
+  kinds: List<Kind> = [
+    Kind { name: "Conduit", counts_toward: [0], cap: 5_00 },
+    Kind { name: "Inspection", counts_toward: [0, 1] },
+  ]
+  records = List.filled_by(2, kind => Record {
+    line: kind + 2,
+    date: today,
+    employer: "Volt",
+    work: Work { kind, hours: 10_00, is_signed: true },
+  })
+
+  ana = Apprentice { name: "Ana", start: today, due: today, records }
+  class = Class.new(Program { requirements, kinds }, [ana], [], today)
+  expect lines_after("\r{end}{up}\r", class).has("2027-01-07 Volt Conduit 10 5 over the cap")
+  expect lines_after("\r{end}{up}\r\r", class).has("5 unused: the cap on this work is reached")
+}
