@@ -1,3 +1,4 @@
+import random
 import ./program { Program, Requirement }
 
 type Few = Int where 0 <= it <= 5
@@ -18,6 +19,32 @@ test "the reason for unused hours is true" (needs: [Few; 2], cap: Few?, worked: 
       :not_needed => expect at < 2 and kind.counts_toward.all(it => found.credited[it] == needs[it])
       :over_cap => expect kind.cap == credits_of(found, at).sum(credit => credit.hours)
     }
+  }
+}
+
+test "hours are put down to a cap exactly when lifting it would add to her credit" (seed: u32) {
+  var rng = random.new(seed)
+  requirements = List.filled_by(6, _ => Requirement { name: "", hours: 1 + rng.below(6) })
+  kinds = List.filled_by(7, _ => Kind {
+    name: "",
+    counts_toward: Set.of([Size(rng.below(6)), Size(rng.below(6))]).keys(),
+    cap: if rng.below(2) == 0 { none } else { rng.below(4) },
+  })
+
+  records = List.filled_by(12, _ => Work {
+    kind: rng.below(7),
+    hours: rng.below(6),
+    is_signed: rng.below(6) > 0,
+  })
+
+  program = Program { requirements, kinds }
+  found = allocation.allocate(program, records)
+  for at, work in records {
+    if found.unused[at] == 0 { continue }
+    var lifted = copy program
+    lifted.kinds[work.kind].cap = none
+    would_gain = allocation.allocate(lifted, records).credited.sum() > found.credited.sum()
+    expect why_unused(kinds[work.kind], found) == if would_gain { :over_cap } else { :not_needed }
   }
 }
 
