@@ -14,7 +14,7 @@ test "the reason for unused hours is true" (needs: [Few; 2], cap: Few?, worked: 
   found = allocation.allocate(Program { requirements, kinds }, records)
   for at, kind in kinds {
     if found.unused[at] == 0 { continue }
-    match why_unused(kind, found) {
+    match why_unused(kinds, records, found, at) {
       :counts_nowhere => expect at == 2
       :not_needed => expect at < 2 and kind.counts_toward.all(it => found.credited[it] == needs[it])
       :over_cap => expect kind.cap == credits_of(found, at).sum(credit => credit.hours)
@@ -44,7 +44,8 @@ test "hours are put down to a cap exactly when lifting it would add to her credi
     var lifted = copy program
     lifted.kinds[work.kind].cap = none
     would_gain = allocation.allocate(lifted, records).credited.sum() > found.credited.sum()
-    expect why_unused(kinds[work.kind], found) == if would_gain { :over_cap } else { :not_needed }
+    reason = why_unused(kinds, records, found, work.kind)
+    expect reason == if would_gain { :over_cap } else { :not_needed }
   }
 }
 

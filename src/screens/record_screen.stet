@@ -28,7 +28,8 @@ pub fn show(program: Program, member: Member, at: Size) {
     }
 
     if now.unused[at] > 0 {
-      share(now.unused[at], "unused: {explain.why_unused(kind, now).reason}", look.plain)
+      why = explain.why_unused(program.kinds, member.person.work(), now, record.work.kind)
+      share(now.unused[at], "unused: {why.reason}", look.plain)
     }
 
     if not record.work.is_signed {

@@ -137,6 +137,9 @@ fn cell(program: Program, member: Member, at: Size, field: Field) {
       look.hours_cell(credits.sum(credit => credit.hours))
     }
     :unused => look.hours_cell(now.unused[at])
-    :why_unused => ui.label(explain.why_unused(kind, now).title)
+    :why_unused => {
+      why = explain.why_unused(program.kinds, member.person.work(), now, record.work.kind)
+      ui.label(why.title)
+    }
   }
 }
