@@ -60,3 +60,18 @@ test "no note in another column hides a row or adds one" (notes: List<Text>) {
   expect rows_of(writer.take_text()).map(row => row.cut(':').1 else "").join("")
     == List.filled_by(notes.size, at => " Bo 2026-03-01 {at * 100} false").join("")
 }
+
+test "an empty row is ignored, however short it is, and above the headings too" {
+  row = "Bo,2026-03-01,8,yes\n"
+  expect rows_of("{header}{row}{each(" ", ",,")}\n") == ["2: Bo 2026-03-01 800 true"]
+  expect rows_of(",,,\n{header}{row}") == ["3: Bo 2026-03-01 800 true"]
+}
+
+test "other columns are ignored, even if two have the same heading" {
+  expect rows_of("who,day,hours,signed,Note,{each("Note", "note")}\nBo,2026-03-01,8,yes,a,b")
+    == ["2: Bo 2026-03-01 800 true"]
+}
+
+test "a missing column is reported at the line of the headings" {
+  expect mistake_in("\n\nwho,day,hours\n") == `3: there's no column called "signed"`
+}
