@@ -75,3 +75,51 @@ test "other columns are ignored, even if two have the same heading" {
 test "a missing column is reported at the line of the headings" {
   expect mistake_in("\n\nwho,day,hours\n") == `3: there's no column called "signed"`
 }
+
+// What a file may have besides its data. Each empty row has some number of blank cells.
+data Clutter { other_columns: List<(u8, u8)>, empty_rows: List<(u8, u8)> }
+
+fn Clutter.around(self, take rows: List<List<Text>>) -> List<Text> {
+  for (place, name) in @other_columns {
+    at = place % (rows[0].size + 1)
+    for edit row in rows { row.insert(at, ["Note", "note", "", "Phone"][name % 4]) }
+  }
+
+  var lines = rows.map(row => row.join(","))
+  for (place, cells) in @empty_rows {
+    blank: Text = ["", " ", "\t", "\u{a0}"][cells / 8 % 4]
+    lines.insert(place % (lines.size + 1), List.filled(cells % 8, blank).join(","))
+  }
+
+  lines
+}
+
+fn line_with(lines: [Text], cell: Str) -> Int {
+  1 + (lines.find_where(line => line.contains(cell)) else panic("a row has that cell"))
+}
+
+test "empty rows and other columns change nothing but the line numbers" (clutter: Clutter) {
+  headings: List<Text> = ["who", "day", "hours", "signed"]
+  good: List<Text> = ["Bo", "2026-03-01", "8", "yes"]
+  lines = clutter.around([headings, good, ["Al", "2026-03-02", "7", ""]])
+  expect rows_of(lines.join("\n")) == [
+    "{line_with(lines, "Bo")}: Bo 2026-03-01 800 true",
+    "{line_with(lines, "Al")}: Al 2026-03-02 700 false",
+  ]
+
+  // They hide no mistake either.
+  no_column = clutter.around([headings[..3], good[..3]])
+  expect mistake_in(no_column.join("\n"))
+    == "{line_with(no_column, "who")}: there's no column called \"signed\""
+
+  twice = clutter.around([headings + ["Hours"], good + ["9"]])
+  expect mistake_in(twice.join("\n")) == "{line_with(twice, "who")}: two columns have the same name"
+
+  expect mistake_in(lines.join("\n").replace("Bo", each("Ito,Bo", "Ito,,Bo")))
+    == "{line_with(lines, "Bo")}: a row has a different number of cells than the header"
+}
+
+test "a row that's cut short is refused, and isn't taken as unsigned" {
+  expect mistake_in("{header}Bo,2026-03-01,8")
+    == "2: a row has a different number of cells than the header"
+}
