@@ -24,7 +24,8 @@
 - A record is refused if it's dated after today, if its kind isn't in kinds.csv, or if it's in records.csv and its apprentice isn't on the roster. Work that counts for nothing is listed in kinds.csv with a blank `counts toward`.
 - A program with no requirements is refused, and so are a name that's listed twice and a due date before the start.
 - Names and headings match in any case, and without the spaces around them. Any run of spaces between two words, of any kind, counts as one space, and invisible characters such as a zero-width space are ignored. Curly and straight quotes and apostrophes are the same, and so are dashes and hyphens, and wide or joined letters and plain ones.
-- Other columns and empty rows are ignored. An employer is shown as it was first spelled.
+- Other columns are ignored, whatever they're called, and so are empty rows, even above the headings. Any other row needs one cell for each heading.
+- An employer is shown as it was first spelled.
 - Among records of one kind, the oldest are credited first, so the newest are the ones left unused.
 - Pace is signed hours per calendar day, from the start through today. Records from before the start are credited, but don't count toward the pace.
 - Records from after the due date are credited, so someone who finished late is shown as complete.

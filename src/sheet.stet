@@ -9,15 +9,17 @@ pub data Sheet { name: Text, text: Text }
 
 pub data Mistake { file: Text, line: Size, message: Text }
 
-// The cells of every line that isn't empty, as the library defines CSV. The headings come first.
-spec fn Sheet.table(self) -> [List<List<u8>>] { csv.table_of(csv.without_bom(@text, true), ',') }
-
-// The rows below the headings that have something in them.
-spec fn Sheet.body(self) -> [List<List<u8>>] {
-  if @table().size == 0 { [] } else { filled(@table()[1..]) }
+// The rows that have something in them, as the library defines CSV.
+spec fn filled_rows(text: [u8]) -> [List<List<u8>>] {
+  csv.table_of(text, ',').filter(row => is_filled(row))
 }
 
-spec fn filled(rows: [List<List<u8>>]) -> [List<List<u8>>] { rows.filter(row => is_filled(row)) }
+// The headings come first.
+spec fn Sheet.table(self) -> [List<List<u8>>] { filled_rows(csv.without_bom(@text, true)) }
+
+spec fn Sheet.body(self) -> [List<List<u8>>] {
+  if @table().size == 0 { [] } else { @table()[1..] }
+}
 
 spec fn is_filled(row: [List<u8>]) -> Bool {
   any cell in row { not text_of(cell).is_blank() }
@@ -54,12 +56,14 @@ pub type Row {
   claim @headings == @sheet.headings()
   claim @reader.separator_byte() == ',' and not @reader.is_exact()
   claim -1 <= @at < @sheet.row_count()
-  claim @reader.has_failed()
-    or filled(csv.table_of(@reader.remaining(), ',')) == @sheet.body()[@at + 1..]
+  claim @reader.has_failed() or filled_rows(@reader.remaining()) == @sheet.body()[@at + 1..]
 
-// `next` has just found a row.
+// `next` has just found a row, with one cell under each heading.
 pub spec fn Row.is_found(self) -> Bool {
-  @at >= 0 and @sheet.body().get(@at) is some(cells) and has_cells(@reader.row, cells)
+  @at >= 0
+    and @sheet.body().get(@at) is some(cells)
+    and has_cells(@reader.row, cells)
+    and cells.size == @headings.size
 }
 
 spec fn has_cells(row: [Text], cells: [List<u8>]) -> Bool {
@@ -71,17 +75,22 @@ pub fn Sheet.open(self, columns: [Str]) -> Row {
   from self
   claim if succeeds { result.sheet == self and result.at == -1 }
 
-  reader = csv.named_reader(@text, ',') catch e { fail @malformed(e) }
-  headings = reader.names.map(heading => spelling.key(heading))
-  var known = Set<Text>()
-  for heading in headings {
-    if not known.add(heading) and not heading.is_empty() {
-      fail @malformed(csv.ParseError { line: reader.line, kind: :duplicate_column })
-    }
+  var reader = csv.reader(@text, ',')
+  headings: List<Text> = if @read_filled_row(edit reader) {
+    reader.row.map(heading => spelling.key(heading))
+  } else {
+    []
   }
 
   for column in columns {
-    if not known.has(column) { fail @mistake(1, "there's no column called \"{column}\"") }
+    count = headings.count(heading => heading == column)
+    if count == 0 {
+      fail @mistake(reader.line, "there's no column called \"{column}\"")
+    }
+
+    if count > 1 {
+      fail @malformed(csv.ParseError { line: reader.line, kind: :duplicate_column })
+    }
   }
 
   Row { sheet: self, headings, reader }
@@ -100,24 +109,48 @@ pub fn Row.next(edit self) -> Bool {
     }
   }
 
-  loop {
-    invariant @reader.has_failed()
-      or filled(csv.table_of(@reader.remaining(), ',')) == @sheet.body()[@at + 1..]
+  if not @sheet.read_filled_row(edit @reader) { return false }
+  @at += 1
+  if @reader.row.size != @headings.size {
+    fail @sheet.malformed(csv.ParseError { line: @line(), kind: :wrong_cell_count })
+  }
 
-    spec ahead = csv.table_of(@reader.remaining(), ',')
-    has_more = @reader.next() catch e { fail @sheet.malformed(e) }
+  true
+}
+
+// Reads on to a row that has something in it, or returns false if there are no more.
+fn Sheet.read_filled_row(self, edit reader: csv.Reader) -> Bool {
+  proved require reader.separator_byte() == ',' and not reader.is_exact()
+  claim reader.separator_byte() == ',' and not reader.is_exact()
+  claim fails == reader.has_failed()
+  claim if succeeds {
+    before = filled_rows((old reader).remaining())
+    not (old reader).has_failed()
+      and if result {
+        before.size > 0
+          and has_cells(reader.row, before[0])
+          and filled_rows(reader.remaining()) == before[1..]
+      } else {
+        before.size == 0 and filled_rows(reader.remaining()).size == 0
+      }
+  }
+
+  loop {
+    invariant filled_rows(reader.remaining()) == filled_rows((old reader).remaining())
+
+    spec ahead = csv.table_of(reader.remaining(), ',')
+    has_more = reader.next() catch e { fail @malformed(e) }
     if not has_more { return false }
-    prove ahead.size > 0 and has_cells(@reader.row, ahead[0])
-    prove every at, cell in @reader.row { text_of(ahead[0][at]) == cell }
-    prove ahead == [ahead[0]] + csv.table_of(@reader.remaining(), ',')
-    if @reader.row.all(cell => cell.is_blank()) {
+    prove ahead.size > 0 and has_cells(reader.row, ahead[0])
+    prove every at, cell in reader.row { text_of(ahead[0][at]) == cell }
+    prove ahead == [ahead[0]] + csv.table_of(reader.remaining(), ',')
+    if reader.row.all(cell => cell.is_blank()) {
       prove not is_filled(ahead[0])
       continue
     }
 
     prove is_filled(ahead[0])
-    prove @sheet.body()[@at + 1..] == [ahead[0]] + filled(csv.table_of(@reader.remaining(), ','))
-    @at += 1
+    prove filled_rows((old reader).remaining()) == [ahead[0]] + filled_rows(reader.remaining())
     return true
   }
 }
