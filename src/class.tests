@@ -44,3 +44,10 @@ test "an employer's hours are added up once over this class and earlier ones" {
   expect found.leads.map(each_list => each_list.map(lead => "{lead.employer} {lead.hours}"))
     == [["Volt 7"], ["Ohm 16", "Amp 8"]]
 }
+
+test "a name with an accent is listed under its letter" {
+  names = ["\u{c1}lvaro", "Ana", "\u{c9}mile", "Eva", "Jos\u{e9}", "Josh", "\u{141}ukasz", "Zoe"]
+  people = names.reversed().map(name => enrolled(name, 20))
+  found = Class.new(electrical, people, [], march(10))
+  expect found.members.map(member => member.person.name).join(" ") == names.join(" ")
+}
