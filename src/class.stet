@@ -41,7 +41,8 @@ pub fn Class.new(
   claim is_permutation(result.members.map(member => member.person), old apprentices)
 
   claim every at in 1..result.members.size {
-    spelling.key(result.members[at - 1].person.name) <= spelling.key(result.members[at].person.name)
+    spelling.sort_key(result.members[at - 1].person.name)
+      <= spelling.sort_key(result.members[at].person.name)
   }
 
   claim is_most_urgent_first(result.members, result.by_urgency)
@@ -53,7 +54,7 @@ pub fn Class.new(
   }
 
   found = find_leads(program, apprentices, past)
-  apprentices.sort_by(person => spelling.key(person.name))
+  apprentices.sort_by(person => spelling.sort_key(person.name))
   members = assess_each(program, apprentices, today)
   Class { program, today, by_urgency: order_by_urgency(members), members, leads: found }
 }

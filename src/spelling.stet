@@ -1,4 +1,5 @@
-// When two names that people have typed or pasted are the same name.
+// When two names that people have typed or pasted are the same name, and which comes first.
+import text_search
 import unicode
 
 // Names have the same key if they differ only in case, in the number or kind of spaces around and
@@ -7,6 +8,9 @@ import unicode
 pub fn key(name: Str) -> Text {
   unicode.name_key(if is_tidy(name) { name } else { tidied(name) })
 }
+
+// Accents tell names apart, but a name is listed under its plain letters.
+pub fn sort_key(name: Str) -> Text { text_search.fold(key(name)) }
 
 // Nearly every name is plain ASCII with single spaces, and needn't be taken apart.
 fn is_tidy(name: Str) -> Bool {
