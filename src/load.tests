@@ -168,3 +168,10 @@ test "rows are refused only for a repeat, and otherwise load as they were writte
   )
   expect class_from(rows).map(person => person.work()) == expected
 }
+
+test "a name with nothing that can be seen is blank" {
+  unseen = each("\u{200b}", "\u{200e}")
+  expect mistake_of(() => class_from("{shift}\n{shift.replace("Volt", unseen)}"))
+    == `records.csv:3: "employer" is blank`
+  expect program_from(kind_rows: "A,Wiring;{unseen},").kinds[0].counts_toward == [0]
+}
