@@ -175,6 +175,9 @@ pub fn Row.text(self, column: Str) -> Str {
 }
 
 pub fn Row.name(self, column: Str) -> Str {
+  // Something is left of it once all that names ignore is taken out.
+  claim if succeeds { not spelling.key(result).is_empty() }
+
   if @text(column).is_empty() { fail @mistake("\"{column}\" is blank") }
   @text(column)
 }
