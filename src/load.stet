@@ -78,7 +78,7 @@ fn Names.find_all(self, row: Row, names: [Str]) -> List<Size> {
   for done, name in names {
     invariant @are_found(names[..done], found)
 
-    if not name.is_blank() { found.push_unique(@find(row, unicode.trim(name))) }
+    if not spelling.is_blank(name) { found.push_unique(@find(row, unicode.trim(name))) }
   }
 
   found

@@ -36,7 +36,8 @@ pub spec fn is_kind_on(sheet: Sheet, row: Int, requirements: [Requirement], kind
 pub spec fn are_named(names: [Str], requirements: [Requirement], chosen: [Size]) -> Bool {
   (every at in chosen { at < requirements.size }) and every at, requirement in requirements {
     chosen.has(at) == any name in names {
-      not name.is_blank() and spelling.key(unicode.trim(name)) == spelling.key(requirement.name)
+      not spelling.is_blank(name)
+        and spelling.key(unicode.trim(name)) == spelling.key(requirement.name)
     }
   }
 }

@@ -178,8 +178,9 @@ pub fn Row.name(self, column: Str) -> Str {
   // Something is left of it once all that names ignore is taken out.
   claim if succeeds { not spelling.key(result).is_empty() }
 
-  if @text(column).is_empty() { fail @mistake("\"{column}\" is blank") }
-  @text(column)
+  name = @text(column)
+  if spelling.is_blank(name) { fail @mistake("\"{column}\" is blank") }
+  name
 }
 
 pub fn Row.hours(self, column: Str) -> Hours {

@@ -9,6 +9,8 @@ pub fn key(name: Str) -> Text {
   unicode.name_key(if is_tidy(name) { name } else { tidied(name) })
 }
 
+pub fn is_blank(name: Str) -> Bool { key(name).is_empty() }
+
 // Accents tell names apart, but a name is listed under its plain letters.
 pub fn sort_key(name: Str) -> Text { text_search.fold(key(name)) }
 

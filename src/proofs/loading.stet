@@ -10,12 +10,12 @@ spec fn Names.are_of(self, names: [Text]) -> Bool {
 
 spec fn Names.are_found(self, names: [Str], found: [Size]) -> Bool {
   (every name in names {
-    name.is_blank()
+    spelling.is_blank(name)
       or (@positions.get(spelling.key(unicode.trim(name))) is some(at) and found.has(at))
   })
     and every at in found {
       any name in names {
-        not name.is_blank() and @positions.get(spelling.key(unicode.trim(name))) == at
+        not spelling.is_blank(name) and @positions.get(spelling.key(unicode.trim(name))) == at
       }
     }
 }
