@@ -21,6 +21,9 @@ pub fn read_all(sheets: Sheets, today: Date) -> Contents {
     reading.is_program(sheets.requirements, sheets.kinds, result.program)
   }
 
+  // A kind that was there twice could have its records put under the wrong cap and headings.
+  claim if succeeds { reading.has_distinct_names(result.program) }
+
   claim if succeeds { reading.is_roster(sheets.roster, result.apprentices) }
 
   // Each row becomes exactly one record, of the right apprentice, and there are no other records.
@@ -86,6 +89,7 @@ fn Names.find_all(self, row: Row, names: [Str]) -> List<Size> {
 
 fn read_program(requirement_sheet: Sheet, kind_sheet: Sheet) -> Program {
   claim if succeeds { reading.is_program(requirement_sheet, kind_sheet, result) }
+  claim if succeeds { reading.has_distinct_names(result) }
 
   var requirements = List<Requirement>(), requirement_names = Names { noun: "requirement" }
   var row = requirement_sheet.open(["requirement", "hours"])
@@ -112,6 +116,7 @@ fn read_program(requirement_sheet: Sheet, kind_sheet: Sheet) -> Program {
   while row.next() {
     invariant row.sheet == kind_sheet and kinds.size == row.at + 1
     invariant every at, known in kinds { reading.is_kind_on(kind_sheet, at, requirements, known) }
+    invariant kind_names.are_of(kinds.map(known => known.name))
 
     name = row.name("kind")
     kind_names.add(row, name)

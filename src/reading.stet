@@ -51,6 +51,18 @@ pub spec fn is_program(requirements: Sheet, kinds: Sheet, program: Program) -> B
     and every row, kind in program.kinds { is_kind_on(kinds, row, program.requirements, kind) }
 }
 
+// A name in another row can only mean one of these.
+pub spec fn are_distinct(names: [Text]) -> Bool {
+  every at, name in names {
+    every earlier in 0..at { spelling.key(names[earlier]) != spelling.key(name) }
+  }
+}
+
+pub spec fn has_distinct_names(program: Program) -> Bool {
+  are_distinct(program.requirements.map(requirement => requirement.name))
+    and are_distinct(program.kinds.map(kind => kind.name))
+}
+
 pub spec fn is_apprentice_on(roster: Sheet, row: Int, person: Apprentice) -> Bool {
   person.name == roster.cell(row, "apprentice")
     and Date.read(roster.cell(row, "start")) == person.start
