@@ -2,11 +2,14 @@
 
 ## Open questions about the spec
 - **What does a cap cover?** It's taken to limit one kind of work across the whole program, under all requirements together. A cap under one requirement alone, or one that several kinds share, can't be written.
-- **What is "on time"?** The spec gives no dates, so each apprentice has a start and a due date. She is on track if keeping up her signed hours so far, in the same mix of work, would meet every requirement by the due date. Someone whose rotation hasn't reached a required kind of work yet is therefore shown as behind.
+- **What is "on time"?** The spec gives no dates, so each apprentice has a start and a due date. She is on track if keeping up her signed hours so far, in the same mix of work, would meet every requirement by the due date. Someone whose rotation hasn't reached a required kind of work yet is therefore shown as behind, and someone who did a lot early and then stopped can stay on track for months. Going by recent work alone would catch that, but needs a period to be chosen.
+- **Is finishing late "complete"?** Records from after the due date are credited, so she is shown as complete, with nothing to say that she was late.
 - **Which requirement is short, when two compete for the same hours?** The total is the same either way. The one that's listed first is filled first.
 - **What is a signature?** The program trusts a record's `signed` cell. It doesn't know who may sign.
-- **When are two employers the same?** There's no list of employers to check a name against, so "Hearth Electric" and "Hearth Electric Inc." are two, and a shift that's entered under both is credited for both. Leaving the employer out of the comparison would catch that, but would refuse equal shifts at two employers on one day.
-- **What did a placement "offer"?** An employer has offered a kind of work if some apprentice, in this class or an earlier one, has signed hours of it there.
+- **When are two employers the same?** There's no list of employers to check a name against, so "Hearth Electric" and "Hearth Electric Inc." are two, as are "Café Volt" and "Cafe Volt", and a shift that's entered under both is credited for both. Leaving the employer out of the comparison would catch that, but would refuse equal shifts at two employers on one day.
+- **How many hours can one record have?** A row may cover weeks of work, so its hours aren't checked against its date. So 800 typed for 8.00 is credited, and can make someone complete. A limit for each row, or a start date on each, would catch that.
+- **Do a present apprentice's rows in past_records.csv count?** They're credited to nobody, without a warning, so someone who was held back from an earlier class is shown as short until her rows are moved to records.csv. They could be refused or credited, but an earlier apprentice may just have had the same name.
+- **What did a placement "offer"?** An employer has offered a kind of work if some apprentice, in this class or an earlier one, has signed hours of it there. A shortfall only lists those whose work qualifies for it, though other work can also help, by freeing hours that count in two places.
 
 ## Rules that must always hold
 1. No hour is credited twice.
@@ -28,7 +31,6 @@
 - An employer is shown as it was first spelled.
 - Among records of one kind, the oldest are credited first, so the newest are the ones left unused.
 - Pace is signed hours per calendar day, from the start through today. Records from before the start are credited, but don't count toward the pace.
-- Records from after the due date are credited, so someone who finished late is shown as complete.
 - Unused hours are "over the cap" if lifting that cap would add to her credit, even if only by freeing other hours. Otherwise they're "not needed", or "count nowhere".
 - Unsigned hours aren't "unused". They're listed apart, with the credit that signing them would add.
 - The class is sorted as overdue, behind, not started, on track and complete, and then by due date and name. Names are sorted without their accents. Its percentages round down.

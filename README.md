@@ -32,14 +32,14 @@ The folder holds CSV files in UTF-8, with commas and a row of headings. example/
 | records.csv | `apprentice`, `date`, `employer`, `kind`, `hours`, `signed` (`yes`, `no`, or blank for no) |
 | past_records.csv | Optional. Earlier classes' records, with the same columns. They're only used to find employers. |
 
-Dates look like 2026-03-31. Hours have up to two decimals, and one cell can hold up to 1000000. A mistake is reported with its file and line, and nothing is shown until it's corrected.
+Dates look like 2026-03-31. Hours have up to two decimals, and one cell can hold up to 1000000. A mistake in a row is reported with its file and line, and nothing is shown until it's corrected.
 
 ## What's proved
 
 **Reading the files** (`read_all` in src/load.stet, in the terms of src/reading.stet). If the files are accepted:
 
 - Each row of records.csv becomes exactly one record, of the apprentice that it names, with its own date, employer, kind, hours and signature. She has no other records, and hers are in order of date.
-- Each row of the other files becomes one requirement, kind, apprentice or past record, with the hours, cap, headings and dates that it gives.
+- Each row of the other files becomes one requirement, kind, apprentice or past record, with the hours, cap, headings and dates that it gives. No two requirements, kinds or apprentices have the same name.
 - No two rows have the same apprentice, date, employer, kind and hours, in one file of records or across both.
 
 **The allocation** (`allocate` in src/allocation.stet, in the terms of src/rules.stet).
@@ -61,13 +61,13 @@ Dates look like 2026-03-31. Hours have up to two decimals, and one cell can hold
 
 **The class** (`Class` and `Class.new` in src/class.stet, with src/folder.stet, src/app.stet and `main`).
 
-- The class that the screens are given is made of all that was loaded, and each apprentice has her own progress.
+- The class that `main` opens is made of all that was loaded, and each apprentice has her own progress.
 - Both orders, by name and by urgency, are sorted and have each apprentice exactly once. Switching between them keeps the same one selected.
 - The employers that are found for a requirement are exactly those with signed hours of qualifying work in any record, of this class or an earlier one.
 
 ### Where the proofs stop
 
-- The claims share with the code how one date or amount is read, and which spellings are the same name. Those are only tested. A shift that's entered again under a different spelling, such as "Hearth Electric Inc.", counts as another shift.
+- The claims share with the code how one date or amount is read, which spellings are the same name, and which of two names comes first. Those are only tested. A shift that's entered again under a different spelling, such as "Hearth Electric Inc.", counts as another shift.
 - The claims about reading say nothing of files that are refused. That good files are accepted is only tested.
 - The claims about reading and about the class are for calls that return. That those don't panic is only tested.
 - They stop at the figures. Nothing is proved about what the screens draw.
@@ -82,5 +82,6 @@ The allocation and the forecast need each record to be of one of the program's k
 - Which of two competing requirements is filled first, and that the oldest records are credited first. The allocation is compared with a search of every allocation, and with the library's maximum flow.
 - That no single requirement is shorter in the forecast than it is now.
 - Opening the right files, finding today's date, refusing work that's dated after it, and the wording and line numbers of mistakes and records.
-- The reasons for unused hours, and the employers' order, hours, kinds, dates and marks for a cap that's reached.
+- The reasons for unused hours, which are compared with an allocation that has the cap lifted.
+- The employers' order, hours, kinds, dates and marks for a cap that's reached.
 - The screens and keys. test/large_class.py opens 200,000 records in the built program, which takes about a second.
