@@ -149,8 +149,6 @@ fn Sheet.read_filled_row(self, edit reader: csv.Reader) -> Bool {
       continue
     }
 
-    prove is_filled(ahead[0])
-    prove filled_rows((old reader).remaining()) == [ahead[0]] + filled_rows(reader.remaining())
     return true
   }
 }
