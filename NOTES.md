@@ -1,15 +1,9 @@
 # Notes
 
 ## Open questions about the spec
-- **What does a cap cover?** It's taken to limit one kind of work across the whole program, under all requirements together. A cap under one requirement alone, or one that several kinds share, can't be written.
-- **What is "on time"?** The spec gives no dates, so each apprentice has a start and a due date. She is on track if keeping up her signed hours so far, in the same mix of work, would meet every requirement by the due date. Someone whose rotation hasn't reached a required kind of work yet is therefore shown as behind, and someone who did a lot early and then stopped can stay on track for months. Going by recent work alone would catch that, but needs a period to be chosen.
-- **Is finishing late "complete"?** Records from after the due date are credited, so she is shown as complete, with nothing to say that she was late.
-- **Which requirement is short, when two compete for the same hours?** The total is the same either way. The one that's listed first is filled first.
-- **What is a signature?** The program trusts a record's `signed` cell. It doesn't know who may sign.
 - **When are two employers the same?** There's no list of employers to check a name against, so "Hearth Electric" and "Hearth Electric Inc." are two, as are "Café Volt" and "Cafe Volt", and a shift that's entered under both is credited for both. Leaving the employer out of the comparison would catch that, but would refuse equal shifts at two employers on one day.
 - **How many hours can one record have?** A row may cover weeks of work, so its hours aren't checked against its date. So 800 typed for 8.00 is credited, and can make someone complete. A limit for each row, or a start date on each, would catch that.
 - **Do a present apprentice's rows in past_records.csv count?** They're credited to nobody, without a warning, so someone who was held back from an earlier class is shown as short until her rows are moved to records.csv. They could be refused or credited, but an earlier apprentice may just have had the same name.
-- **What did a placement "offer"?** An employer has offered a kind of work if some apprentice, in this class or an earlier one, has signed hours of it there. A shortfall only lists those whose work qualifies for it, though other work can also help, by freeing hours that count in two places.
 
 ## Rules that must always hold
 1. No hour is credited twice.
@@ -23,6 +17,12 @@
 9. Nobody is on track or complete who would lack something on her due date at her pace so far, and everyone else would lack something.
 
 ## Other rules
+- A cap limits one kind of work across the whole program, under all requirements together. There's no cap under one requirement alone, or shared by several kinds.
+- "On time" goes by each apprentice's start and due date, and by all of her signed hours so far, in the same mix of work. So someone whose rotation hasn't reached a required kind of work is behind, and someone who did a lot early and then stopped can stay on track.
+- Records from after the due date are credited, so a late finisher is complete, with nothing to say that she was late.
+- When two requirements compete for the same hours, the one that's listed first is filled first.
+- A signature is a yes in a record's `signed` cell. The program doesn't know who may sign.
+- An employer has offered a kind of work if some apprentice, in this class or an earlier one, has signed hours of it there. A shortfall lists only those whose work qualifies for it, and not those whose work would help by freeing other hours.
 - Two rows with the same apprentice, date, employer, kind and hours are refused as one record entered twice, even if only one is signed or one is in past_records.csv. Equal shifts on one day go in one row.
 - A record is refused if it's dated after today, if its kind isn't in kinds.csv, or if it's in records.csv and its apprentice isn't on the roster. Work that counts for nothing is listed in kinds.csv with a blank `counts toward`.
 - A program with no requirements is refused, and so are a name that's listed twice and a due date before the start.
