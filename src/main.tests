@@ -115,3 +115,59 @@ test "without --today, it goes by the computer's date" {
   // The simulated clock starts on this day.
   expect main() == 0 and Stdout.out.contains("2027-03-01")
 }
+
+fn add_rows(file: Str, rows: [Str]) {
+  for row in rows { Fs.files["class/{file}"].extend("{row}\n") }
+}
+
+// Runs the program, which has to refuse the files and show no class, and returns what it said.
+fn refusal() -> Text {
+  Stdin.after(1s, "q")
+  expect main() == 1 and Stdout.out.is_empty() and Log.lines.size == 1
+  Log.lines[0]
+}
+
+// Runs the program, which has to open the class, and returns what it drew, with single spaces in
+// place of the terminal's codes. Ctrl-L has each word drawn whole.
+fn drawn_after(keys: Str) -> Text {
+  Stdin.after(1s, "{keys}\x0c")
+  Stdin.after(2s, "q")
+  expect main() == 0
+  pieces = Stdout.out.utf8_lossy().split_text("\x1b[").map(piece => without_code(piece))
+  pieces.join(" ").words().list().join(" ")
+}
+
+// A code ends at its first letter.
+fn without_code(piece: Str) -> Text {
+  if piece.bytes.find_where(byte => byte.is_letter()) is some(at) { piece[at + 1..] } else { piece }
+}
+
+const dev_at_volt = "Dev Patel,2026-12-11,Volt,Inspections,18,yes"
+
+test "a signed shift that's entered again under another employer is refused" {
+  run_as_written()
+  add_rows("records.csv", [dev_at_volt, "Dev Patel,2026-12-11,Volt Inc.,Inspections,18.00,yes"])
+  expect refusal().starts_with("hours: records.csv, line 54: this repeats line 53")
+}
+
+test "work at another employer that day is accepted if it's unsigned, or has other hours" {
+  run_as_written()
+  (cells, short) = each(("18.00,no", 18), ("17,yes", 1))
+  add_rows("records.csv", [dev_at_volt, "Dev Patel,2026-12-11,Volt Inc.,Inspections,{cells}"])
+  expect drawn_after("").contains("Dev Patel Overdue 2026-12-18 99% Safety and code {short} ")
+}
+
+// These keys open Dev's Safety and code.
+const dev_safety = "\r\x1b[B\x1b[B\x1b[B\x1b[B\r"
+
+test "in past_records.csv, equal shifts under two spellings are at two employers" {
+  run_as_written()
+  for employer in ["Volt", "Volt Inc."] {
+    add_rows("past_records.csv", ["Hugo Marsh,2024-12-11,{employer},Inspections,18,yes"])
+  }
+
+  // The list is scrolled to its end.
+  drawn = drawn_after("{dev_safety}e\x1b[F")
+  expect drawn.contains("Volt Inspections 18 2024-12-11")
+  expect drawn.contains("Volt Inc. Inspections 18 2024-12-11")
+}
