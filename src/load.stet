@@ -48,6 +48,9 @@ pub fn read_all(sheets: Sheets, today: Date) -> Contents {
     reading.has_no_repeats(past) and reading.share_no_shift(sheets.records, past)
   }
 
+  // However its employer is spelled, no work can be credited twice.
+  claim if succeeds { reading.has_no_signed_repeats(sheets.records) }
+
   // The allocation credits the earlier records first, so those have to be the oldest.
   claim if succeeds {
     every person in result.apprentices { reading.is_by_date(person.records) }

@@ -148,13 +148,26 @@ fn Entry.row(self) -> Text {
   ",,,,,\r\n\r\n{sloppy}0,{if @is_signed { " YES" } else { "" }}"
 }
 
+fn Entry.repeats(self, earlier: Entry) -> Bool {
+  is_same_work = Shift { ..@shift, is_volt: earlier.shift.is_volt } == earlier.shift
+  @shift == earlier.shift or (is_same_work and @is_signed and earlier.is_signed)
+}
+
 // The claims would also hold of a loader that refused everything.
 test "rows are refused only for a repeat, and otherwise load as they were written" (
   entries: [Entry; 6],
 ) {
   rows = entries.map(entry => entry.row()).join("\n")
-  if Set.of(entries.map(entry => entry.shift)).size < entries.size {
-    expect mistake_of(() => class_from(rows)).contains("this repeats line")
+  lines =
+    List.filled_by(entries.size, at => 1 + entries[..at + 1].sum(entry => entry.row().lines().size))
+  for at, entry in entries {
+    if not entries[..at].any(earlier => entry.repeats(earlier)) { continue }
+    mistake = mistake_of(() => class_from(rows))
+    expect any earlier in 0..at {
+      entry.repeats(entries[earlier])
+        and mistake.starts_with("records.csv:{lines[at]}: this repeats line {lines[earlier]} ")
+    }
+
     return
   }
 

@@ -90,7 +90,7 @@ pub spec fn is_as_written(program: Program, sheet: Sheet, record: Record) -> Boo
     and has_name(sheet, record.row, "kind", program.kinds[record.work.kind].name)
     and hours.parse(sheet.cell(record.row, "hours")) is some(written)
     and record.work.hours == written
-    and record.work.is_signed == (sheet.cell(record.row, "signed").lower_ascii() == "yes")
+    and record.work.is_signed == is_signed_on(sheet, record.row)
 }
 
 // Every record is that of a row with its apprentice's name on it.
@@ -117,13 +117,18 @@ pub spec fn is_by_date(records: [Record]) -> Bool {
   every at in 1..records.size { records[at - 1].date <= records[at].date }
 }
 
-// Two rows are for the same shift, even if only one of them is signed.
-pub spec fn is_same_shift(sheet: Sheet, row: Int, other_sheet: Sheet, other: Int) -> Bool {
+// Two rows agree on who did how much of what, and when.
+pub spec fn is_same_work(sheet: Sheet, row: Int, other_sheet: Sheet, other: Int) -> Bool {
   has_name(sheet, row, "apprentice", other_sheet.cell(other, "apprentice"))
-    and has_name(sheet, row, "employer", other_sheet.cell(other, "employer"))
     and has_name(sheet, row, "kind", other_sheet.cell(other, "kind"))
     and Date.read(sheet.cell(row, "date")) == Date.read(other_sheet.cell(other, "date"))
     and hours.parse(sheet.cell(row, "hours")) == hours.parse(other_sheet.cell(other, "hours"))
+}
+
+// Two rows are for the same shift, even if only one of them is signed.
+pub spec fn is_same_shift(sheet: Sheet, row: Int, other_sheet: Sheet, other: Int) -> Bool {
+  is_same_work(sheet, row, other_sheet, other)
+    and has_name(sheet, row, "employer", other_sheet.cell(other, "employer"))
 }
 
 pub spec fn has_no_repeats(sheet: Sheet) -> Bool {
@@ -135,5 +140,19 @@ pub spec fn has_no_repeats(sheet: Sheet) -> Bool {
 pub spec fn share_no_shift(sheet: Sheet, other_sheet: Sheet) -> Bool {
   every row in 0..sheet.row_count() {
     every other in 0..other_sheet.row_count() { not is_same_shift(sheet, row, other_sheet, other) }
+  }
+}
+
+pub spec fn is_signed_on(sheet: Sheet, row: Int) -> Bool {
+  sheet.cell(row, "signed").lower_ascii() == "yes"
+}
+
+pub spec fn has_no_signed_repeats(sheet: Sheet) -> Bool {
+  every row in 0..sheet.row_count() {
+    every earlier in 0..row {
+      not (is_signed_on(sheet, earlier)
+        and is_signed_on(sheet, row)
+        and is_same_work(sheet, earlier, sheet, row))
+    }
   }
 }
