@@ -1,7 +1,6 @@
 # Notes
 
 ## Open questions about the spec
-- **When are two employers the same?** There's no list of employers to check a name against, so "Hearth Electric" and "Hearth Electric Inc." are two, as are "Café Volt" and "Cafe Volt", and a shift that's entered under both is credited for both. Leaving the employer out of the comparison would catch that, but would refuse equal shifts at two employers on one day.
 - **How many hours can one record have?** A row may cover weeks of work, so its hours aren't checked against its date. So 800 typed for 8.00 is credited, and can make someone complete. A limit for each row, or a start date on each, would catch that.
 - **Do a present apprentice's rows in past_records.csv count?** They're credited to nobody, without a warning, so someone who was held back from an earlier class is shown as short until her rows are moved to records.csv. They could be refused or credited, but an earlier apprentice may just have had the same name.
 
@@ -15,6 +14,7 @@
 7. Each row of records.csv is exactly one record, of the apprentice that it names, or else the files are refused.
 8. The class lists each apprentice exactly once in either order, with her own progress.
 9. Nobody is on track or complete who would lack something on her due date at her pace so far, and everyone else would lack something.
+10. No two signed records of one apprentice with the same date, kind and hours are ever accepted.
 
 ## Other rules
 - A cap limits one kind of work across the whole program, under all requirements together. There's no cap under one requirement alone, or shared by several kinds.
@@ -23,7 +23,8 @@
 - When two requirements compete for the same hours, the one that's listed first is filled first.
 - A signature is a yes in a record's `signed` cell. The program doesn't know who may sign.
 - An employer has offered a kind of work if some apprentice, in this class or an earlier one, has signed hours of it there. A shortfall lists only those whose work qualifies for it, and not those whose work would help by freeing other hours.
-- Two rows with the same apprentice, date, employer, kind and hours are refused as one record entered twice, even if only one is signed or one is in past_records.csv. Equal shifts on one day go in one row.
+- Two rows with the same apprentice, date, employer, kind and hours are refused as one record entered twice, even if only one is signed or one is in past_records.csv. Two signed rows of records.csv are refused even if their employers differ. The later line is reported, and names the earlier. Equal shifts on one day go in one row.
+- Apart from that, employers that are spelled differently are different, such as "Volt" and "Volt Inc.", or "Café Volt" and "Cafe Volt".
 - A record is refused if it's dated after today, if its kind isn't in kinds.csv, or if it's in records.csv and its apprentice isn't on the roster. Work that counts for nothing is listed in kinds.csv with a blank `counts toward`.
 - A program with no requirements is refused, and so are a name that's listed twice and a due date before the start.
 - Names and headings match in any case, and without the spaces around them. Any run of spaces between two words, of any kind, counts as one space, and invisible characters such as a zero-width space are ignored. Curly and straight quotes and apostrophes are the same, and so are dashes and hyphens, and wide or joined letters and plain ones.

@@ -34,6 +34,12 @@ The folder holds CSV files in UTF-8, with commas and a row of headings. example/
 
 Dates look like 2026-03-31. Hours have up to two decimals, and one cell can hold up to 1000000. A mistake in a row is reported with its file and line, and nothing is shown until it's corrected.
 
+Two signed rows of records.csv with the same apprentice, date, kind and hours are refused, whatever their employers. If they're separate shifts, add them into one row.
+
+### Limits
+
+- A repeat with another date, kind or number of hours isn't noticed.
+
 ## What's proved
 
 **Reading the files** (`read_all` in src/load.stet, in the terms of src/reading.stet). If the files are accepted:
@@ -41,6 +47,7 @@ Dates look like 2026-03-31. Hours have up to two decimals, and one cell can hold
 - Each row of records.csv becomes exactly one record, of the apprentice that it names, with its own date, employer, kind, hours and signature. She has no other records, and hers are in order of date.
 - Each row of the other files becomes one requirement, kind, apprentice or past record, with the hours, cap, headings and dates that it gives. No two requirements, kinds or apprentices have the same name.
 - No two rows have the same apprentice, date, employer, kind and hours, in one file of records or across both.
+- No two signed rows of records.csv have the same apprentice, date, kind and hours, whatever their employers.
 
 **The allocation** (`allocate` in src/allocation.stet, in the terms of src/rules.stet).
 
@@ -67,7 +74,7 @@ Dates look like 2026-03-31. Hours have up to two decimals, and one cell can hold
 
 ### Where the proofs stop
 
-- The claims share with the code how one date or amount is read, which spellings are the same name, and which of two names comes first. Those are only tested. A shift that's entered again under a different spelling, such as "Hearth Electric Inc.", counts as another shift.
+- The claims share with the code how one date or amount is read, which spellings are the same name, and which of two names comes first. Those are only tested.
 - The claims about reading say nothing of files that are refused. That good files are accepted is only tested.
 - The claims about reading and about the class are for calls that return. That those don't panic is only tested.
 - They stop at the figures. Nothing is proved about what the screens draw.

@@ -150,6 +150,31 @@ type RecordReader {
 // Two rows that agree on all of this are one record, even if only one of them is signed.
 data Identity { apprentice: Text, date: Date, employer: Text, kind: Size, hours: Size }
 
+// The files can't tell which employers are one, so a class can't have two signed rows that agree on
+// all of this.
+data SignedWork { apprentice: Size, date: Date, kind: Size, hours: Size }
+
+// The line on which each was found.
+type SignedLines { lines: Map<SignedWork, Size> = Map() }
+
+fn SignedLines.add(edit self, row: Row, apprentice: Size, record: Record) {
+  if not record.work.is_signed { return }
+  work = SignedWork {
+    apprentice,
+    date: record.date,
+    kind: record.work.kind,
+    hours: record.work.hours,
+  }
+
+  if @lines.get(work) is some(line) {
+    fail row.mistake(
+      "this repeats line {line} of {row.sheet.name}, apart from the employer. Remove one, or if they're separate shifts, add them into one row"
+    )
+  }
+
+  @lines[work] = row.line()
+}
+
 const record_columns: [Str] = ["apprentice", "date", "employer", "kind", "hours", "signed"]
 
 fn RecordReader.new(program: Program, today: Date) -> RecordReader {
@@ -197,6 +222,7 @@ fn RecordReader.read_class(edit self, roster: Sheet, records: Sheet) -> List<App
   claim if succeeds { @has_read(old self, records, records.row_count()) }
   claim if succeeds { reading.is_roster(roster, result) }
   claim if succeeds { reading.are_their_own(@program, records, result) }
+  claim if succeeds { reading.has_no_signed_repeats(records) }
   claim if succeeds {
     every at in 0..records.row_count() { reading.records_from(result, at) == 1 }
   }
@@ -206,7 +232,7 @@ fn RecordReader.read_class(edit self, roster: Sheet, records: Sheet) -> List<App
   }
 
   (enrolled, names) = read_roster(roster)
-  var apprentices = enrolled, row = records.open(record_columns)
+  var apprentices = enrolled, signed = SignedLines {}, row = records.open(record_columns)
   while row.next() {
     invariant row.sheet == records and @has_read(old self, records, row.at + 1)
     invariant reading.is_roster(roster, apprentices)
@@ -216,8 +242,21 @@ fn RecordReader.read_class(edit self, roster: Sheet, records: Sheet) -> List<App
       reading.records_from(apprentices, at) == Int(at <= row.at)
     }
 
+    invariant signed.has_read(names, @kinds, records, row.at + 1)
+
     owner = names.find(row, row.name("apprentice"))
-    apprentices[owner].records.push(@read_record(row))
+    record = @read_record(row)
+    spec before = signed
+    prove signed_work_of(names, @kinds, records, row.at) == SignedWork {
+      apprentice: owner,
+      date: record.date,
+      kind: record.work.kind,
+      hours: record.work.hours,
+    }
+
+    signed.add(row, owner, record)
+    proof one_more_row(before, signed, names, @kinds, records, row.at)
+    apprentices[owner].records.push(record)
   }
 
   for edit person in apprentices { person.records.sort_by(record => record.date) }

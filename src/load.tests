@@ -101,10 +101,18 @@ test "odd spaces inside a name hide no repeat, and make no second employer or ap
   ).ends_with("is listed twice")
 }
 
-test "records that differ in any one way are both kept" {
-  (was, now) =
-    each(("Ana", "Bo"), ("02-01", "02-02"), ("Volt", "Amp"), ("Conduit", "Sweeping"), ("8", "7"))
+test "records that differ in apprentice, date, kind or hours are both kept" {
+  (was, now) = each(("Ana", "Bo"), ("02-01", "02-02"), ("Conduit", "Sweeping"), ("8", "7"))
   expect class_from("{shift}\n{shift.replace(was, now)}").sum(person => person.records.size) == 2
+}
+
+test "records that differ only in employer are both kept, unless both are signed" {
+  elsewhere = shift.replace("Volt", "Amp")
+  (first, second) = each(("yes", "no"), ("no", "yes"), ("no", "no"))
+  rows = "{shift.replace("yes", first)}\n{elsewhere.replace("yes", second)}"
+  expect class_from(rows)[0].records.size == 2
+  expect mistake_of(() => class_from("{shift}\n{elsewhere}"))
+    == "records.csv:3: this repeats line 2 of records.csv, apart from the employer. Remove one, or if they're separate shifts, add them into one row"
 }
 
 test "a record of an unknown person, an unknown kind or a later day is refused" {

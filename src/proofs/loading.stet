@@ -52,3 +52,48 @@ spec fn RecordReader.has_read(self, start: RecordReader, sheet: Sheet, count: In
       and every earlier in 0..row { not reading.is_same_shift(sheet, earlier, sheet, row) }
   }
 }
+
+spec fn signed_work_of(apprentices: Names, kinds: Names, sheet: Sheet, row: Int) -> SignedWork? {
+  identity = identity_of(kinds, sheet, row) else return none
+  apprentice = apprentices.positions.get(identity.apprentice) else return none
+  SignedWork { apprentice, date: identity.date, kind: identity.kind, hours: identity.hours }
+}
+
+// It has each signed row among the first `count`, and none of those repeats another.
+spec fn SignedLines.has_read(
+  self,
+  apprentices: Names,
+  kinds: Names,
+  sheet: Sheet,
+  count: Int,
+) -> Bool {
+  every row in 0..count {
+    if reading.is_signed_on(sheet, row) {
+      signed_work_of(apprentices, kinds, sheet, row) is some(work)
+        and @lines.has(work)
+        and every earlier in 0..row {
+          not (reading.is_signed_on(sheet, earlier)
+            and reading.is_same_work(sheet, earlier, sheet, row))
+        }
+    }
+  }
+}
+
+proof fn one_more_row(
+  before: SignedLines,
+  after: SignedLines,
+  apprentices: Names,
+  kinds: Names,
+  sheet: Sheet,
+  row: Int,
+) {
+  require row >= 0, before.has_read(apprentices, kinds, sheet, row)
+  require every work, _ in before.lines { after.lines.has(work) }
+  require if reading.is_signed_on(sheet, row) {
+    signed_work_of(apprentices, kinds, sheet, row) is some(work)
+      and after.lines.has(work)
+      and not before.lines.has(work)
+  }
+
+  claim after.has_read(apprentices, kinds, sheet, row + 1)
+}
