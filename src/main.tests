@@ -171,3 +171,35 @@ test "in past_records.csv, equal shifts under two spellings are at two employers
   expect drawn.contains("Volt Inspections 18 2024-12-11")
   expect drawn.contains("Volt Inc. Inspections 18 2024-12-11")
 }
+
+fn limit_rows_to(limit: Str) {
+  Env.arguments = ["class", "--today", "2027-01-07", "--row-limit", limit]
+}
+
+test "a row above the row limit is refused, signed or not, with both figures" {
+  run_as_written()
+  limit_rows_to("420")
+  add_rows("records.csv", ["Dev Patel,2026-12-11,Volt,Inspections,800,{each("yes", "no")}"])
+  expect refusal()
+    == "hours: records.csv, line 53: the row has 800 hours, but the limit is 420. Correct its hours, or raise --row-limit"
+}
+
+// The example's longest row is line 4, with 420 hours.
+test "exactly the row limit is allowed" {
+  run_as_written()
+  limit_rows_to("420")
+  expect drawn_after("").contains("Dev Patel Overdue 2026-12-18 98% Safety and code 36 ")
+}
+
+test "a hundredth above the row limit is refused" {
+  run_as_written()
+  limit_rows_to("419.99")
+  expect refusal()
+    .starts_with("hours: records.csv, line 4: the row has 420 hours, but the limit is 419.99.")
+}
+
+test "without a row limit, a row may have any hours" {
+  run_as_written()
+  add_rows("records.csv", ["Dev Patel,2026-12-11,Volt,Inspections,1000000,yes"])
+  expect drawn_after("").contains("Dev Patel Complete")
+}
