@@ -2,18 +2,20 @@
 import io
 import time { Date }
 import ./class { Class }
+import ./hours { Hours }
 import ./load { Contents, Sheets }
 import ./sheet { Sheet }
 
-pub fn read_class(folder: Path, today: Date) -> Class {
-  // The class is made of all that was loaded, and nothing else.
+pub fn read_class(folder: Path, today: Date, row_limit: Hours?) -> Class {
+  // The class is made of all that was loaded under this limit, and nothing else.
   claim if succeeds {
-    any load.read_all(_, _) returned loaded {
-      result == Class.new(loaded.program, loaded.apprentices, loaded.past, today)
+    any load.read_all(_, _, limit) returned loaded {
+      limit == row_limit
+        and result == Class.new(loaded.program, loaded.apprentices, loaded.past, today)
     }
   }
 
-  Contents { program, apprentices, past } = load.read_all(read_sheets(folder), today)
+  Contents { program, apprentices, past } = load.read_all(read_sheets(folder), today, row_limit)
   Class.new(program, apprentices, past, today)
 }
 

@@ -6,7 +6,7 @@ import time { Date }
 import unicode
 import ./allocation { Work }
 import ./apprentice { Apprentice, Record }
-import ./hours
+import ./hours { Hours }
 import ./program { Kind, Program, Requirement }
 import ./reading
 import ./sheet { Row, Sheet }
@@ -16,7 +16,7 @@ pub data Sheets { requirements: Sheet, kinds: Sheet, roster: Sheet, records: She
 
 pub data Contents { program: Program, apprentices: List<Apprentice>, past: List<Record> }
 
-pub fn read_all(sheets: Sheets, today: Date) -> Contents {
+pub fn read_all(sheets: Sheets, today: Date, row_limit: Hours? = none) -> Contents {
   claim if succeeds {
     reading.is_program(sheets.requirements, sheets.kinds, result.program)
   }
@@ -50,6 +50,8 @@ pub fn read_all(sheets: Sheets, today: Date) -> Contents {
 
   // However its employer is spelled, no work can be credited twice.
   claim if succeeds { reading.has_no_signed_repeats(sheets.records) }
+
+  claim if succeeds { reading.are_within(row_limit, result.apprentices) }
 
   // The allocation credits the earlier records first, so those have to be the oldest.
   claim if succeeds {

@@ -18,7 +18,12 @@ fn program_from(requirement_rows: Str = requirements, kind_rows: Str = kinds) ->
   read_program(requirement_sheet(requirement_rows), kind_sheet(kind_rows))
 }
 
-fn class_from(rows: Str, roster_rows: Str = roster, past_rows: Str = "") -> List<Apprentice> {
+fn class_from(
+  rows: Str,
+  roster_rows: Str = roster,
+  past_rows: Str = "",
+  row_limit: Hours? = none,
+) -> List<Apprentice> {
   sheets = Sheets {
     requirements: requirement_sheet(requirements),
     kinds: kind_sheet(kinds),
@@ -27,7 +32,7 @@ fn class_from(rows: Str, roster_rows: Str = roster, past_rows: Str = "") -> List
     past: record_sheet("past.csv", past_rows),
   }
 
-  read_all(sheets, Date.of(2026, 6, 30) else panic("that's a date")).apprentices
+  read_all(sheets, Date.of(2026, 6, 30) else panic("that's a date"), row_limit).apprentices
 }
 
 fn mistake_of<T>(attempt: fn() -> T fails sheet.Mistake) -> Text {
@@ -195,4 +200,18 @@ test "a name with nothing that can be seen is blank" {
   expect mistake_of(() => class_from("{shift}\n{shift.replace("Volt", unseen)}"))
     == `records.csv:3: "employer" is blank`
   expect program_from(kind_rows: "A,Wiring;{unseen},").kinds[0].counts_toward == [0]
+}
+
+// The claim would also hold of a loader that refused too much.
+test "a row limit refuses just the class's rows that are above it" (limit: Hours, amount: Hours) {
+  chosen = each(amount, limit, min(limit + 1, 1_000_000_00))
+  row = "2026-02-01,Volt,Conduit,{hours.show(chosen).replace(",", "")},{each("yes", "no")}"
+  outcome = mistake_of(() => class_from("Ana,{row}", past_rows: "Zed,{row}", row_limit: limit))
+  expect if chosen > limit {
+    outcome.starts_with("records.csv:2: the row has")
+  } else {
+    outcome == "none"
+  }
+
+  expect class_from("", past_rows: "Zed,{row}", row_limit: limit) succeeds
 }

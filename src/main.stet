@@ -12,6 +12,7 @@ import extra/term_ui as ui
 import ./app { App }
 import ./class { Class }
 import ./folder
+import ./hours { Hours }
 import ./sheet
 import ./view
 
@@ -19,10 +20,25 @@ import ./view
 // requirements.csv, kinds.csv, apprentices.csv and records.csv, and may have past_records.csv.
 data Options {
   folder: cli.File,
-  today: Date?,  // take this as today's date, as in 2027-01-07
+  today: Date?,          // take this as today's date, as in 2027-01-07
+  row_limit: RowLimit?,  // refuse a row of records.csv that has more hours than this
 }
 
-Options is cli.Cli { folder as "FOLDER", today as "--today DATE" }
+Options is cli.Cli {
+  folder as "FOLDER", today as "--today DATE", row_limit as "--row-limit HOURS"
+}
+
+// It's written like the hours in the files.
+type RowLimit { hours: Hours }
+
+RowLimit is FromText {
+  misfit = "must be hours from 0 to 1000000, with up to two decimals"
+  fn read(text: Str) -> RowLimit? { RowLimit { hours: try hours.parse(text) } }
+}
+
+RowLimit is Shown {
+  fn text(self) -> Text { hours.show(@hours).replace(",", "") }
+}
 
 // How long the program has to finish after a signal such as SIGTERM.
 const time_to_stop = 5s
@@ -55,7 +71,7 @@ fn main() -> u8 {
     return io.report(1, "hours: can't tell the date, so give --today: {e}")
   }
 
-  class = folder.read_class(options.folder.path(), today) catch e {
+  class = folder.read_class(options.folder.path(), today, options.row_limit?.hours) catch e {
     return match e {
       io.Error(reason) => io.report(1, "hours: {reason}")
       sheet.Mistake(it) =>

@@ -203,3 +203,10 @@ test "without a row limit, a row may have any hours" {
   add_rows("records.csv", ["Dev Patel,2026-12-11,Volt,Inspections,1000000,yes"])
   expect drawn_after("").contains("Dev Patel Complete")
 }
+
+test "a row limit that isn't written like other hours is a bad option" {
+  run_as_written()
+  limit_rows_to(each("-1", "8.125", "", "ten", "1,000", "1000000.01"))
+  expect main() == 2 and Stdout.out.is_empty()
+  expect Log.lines[0].contains("--row-limit must be hours from 0 to 1000000")
+}

@@ -156,3 +156,11 @@ pub spec fn has_no_signed_repeats(sheet: Sheet) -> Bool {
     }
   }
 }
+
+pub spec fn are_within(limit: Size?, apprentices: [Apprentice]) -> Bool {
+  every person in apprentices {
+    every record in person.records {
+      if limit is some(most) { record.work.hours <= most }
+    }
+  }
+}
