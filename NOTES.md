@@ -1,7 +1,6 @@
 # Notes
 
 ## Open questions about the spec
-- **How many hours can one record have?** A row may cover weeks of work, so its hours aren't checked against its date. So 800 typed for 8.00 is credited, and can make someone complete. A limit for each row, or a start date on each, would catch that.
 - **Do a present apprentice's rows in past_records.csv count?** They're credited to nobody, without a warning, so someone who was held back from an earlier class is shown as short until her rows are moved to records.csv. They could be refused or credited, but an earlier apprentice may just have had the same name.
 
 ## Rules that must always hold
@@ -15,6 +14,7 @@
 8. The class lists each apprentice exactly once in either order, with her own progress.
 9. Nobody is on track or complete who would lack something on her due date at her pace so far, and everyone else would lack something.
 10. No two signed records of one apprentice with the same date, kind and hours are ever accepted.
+11. With a row limit, no apprentice's record has more hours than the limit.
 
 ## Other rules
 - A cap limits one kind of work across the whole program, under all requirements together. There's no cap under one requirement alone, or shared by several kinds.

@@ -9,6 +9,8 @@ A full-screen terminal program for a trade school coordinator. It reads a class'
 
 Leave out `--today` to use the computer's date. The terminal should be at least 80 by 24.
 
+Add `--row-limit HOURS` to catch a slip such as 800 for 8.00. A row of records.csv with more hours than that is refused, signed or not. HOURS is written like the hours in the files, and doesn't apply to past_records.csv.
+
 | Key | What it does |
 |-|-|
 | Up, Down, Page Up, Page Down, Home, End | Moves the selection |
@@ -39,6 +41,7 @@ Two signed rows of records.csv with the same apprentice, date, kind and hours ar
 ### Limits
 
 - A repeat with another date, kind or number of hours isn't noticed.
+- Nor is a slip in a row's hours that's within the row limit. Without `--row-limit`, a row's hours aren't compared with anything but the most that a cell can hold.
 
 ## What's proved
 
@@ -48,6 +51,7 @@ Two signed rows of records.csv with the same apprentice, date, kind and hours ar
 - Each row of the other files becomes one requirement, kind, apprentice or past record, with the hours, cap, headings and dates that it gives. No two requirements, kinds or apprentices have the same name.
 - No two rows have the same apprentice, date, employer, kind and hours, in one file of records or across both.
 - No two signed rows of records.csv have the same apprentice, date, kind and hours, whatever their employers.
+- With a row limit, no apprentice's record has more hours than the limit.
 
 **The allocation** (`allocate` in src/allocation.stet, in the terms of src/rules.stet).
 
@@ -88,7 +92,7 @@ The allocation and the forecast need each record to be of one of the program's k
 
 - Which of two competing requirements is filled first, and that the oldest records are credited first. The allocation is compared with a search of every allocation, and with the library's maximum flow.
 - That no single requirement is shorter in the forecast than it is now.
-- Opening the right files, finding today's date, refusing work that's dated after it, and the wording and line numbers of mistakes and records.
+- Reading the options, opening the right files, finding today's date, refusing work that's dated after it, and the wording and line numbers of mistakes and records.
 - The reasons for unused hours, which are compared with an allocation that has the cap lifted.
 - The employers' order, hours, kinds, dates and marks for a cap that's reached.
 - The screens and keys. test/large_class.py opens 200,000 records in the built program, which takes about a second.

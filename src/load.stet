@@ -60,7 +60,7 @@ pub fn read_all(sheets: Sheets, today: Date, row_limit: Hours? = none) -> Conten
 
   program = read_program(sheets.requirements, sheets.kinds)
   var reader = RecordReader.new(program, today)
-  apprentices = reader.read_class(sheets.roster, sheets.records)
+  apprentices = reader.read_class(sheets.roster, sheets.records, row_limit)
   past: List<Record> = if sheets.past is some(records) { reader.read_past(records) } else { [] }
   Contents { program, apprentices, past }
 }
@@ -220,11 +220,17 @@ fn read_roster(roster: Sheet) -> (List<Apprentice>, Names) {
   (apprentices, names)
 }
 
-fn RecordReader.read_class(edit self, roster: Sheet, records: Sheet) -> List<Apprentice> {
+fn RecordReader.read_class(
+  edit self,
+  roster: Sheet,
+  records: Sheet,
+  row_limit: Hours?,
+) -> List<Apprentice> {
   claim if succeeds { @has_read(old self, records, records.row_count()) }
   claim if succeeds { reading.is_roster(roster, result) }
   claim if succeeds { reading.are_their_own(@program, records, result) }
   claim if succeeds { reading.has_no_signed_repeats(records) }
+  claim if succeeds { reading.are_within(row_limit, result) }
   claim if succeeds {
     every at in 0..records.row_count() { reading.records_from(result, at) == 1 }
   }
@@ -245,9 +251,11 @@ fn RecordReader.read_class(edit self, roster: Sheet, records: Sheet) -> List<App
     }
 
     invariant signed.has_read(names, @kinds, records, row.at + 1)
+    invariant reading.are_within(row_limit, apprentices)
 
     owner = names.find(row, row.name("apprentice"))
     record = @read_record(row)
+    if row_limit is some(limit) { check_row_limit(row, record.work.hours, limit) }
     spec before = signed
     prove signed_work_of(names, @kinds, records, row.at) == SignedWork {
       apprentice: owner,
@@ -264,6 +272,14 @@ fn RecordReader.read_class(edit self, roster: Sheet, records: Sheet) -> List<App
   for edit person in apprentices { person.records.sort_by(record => record.date) }
 
   apprentices
+}
+
+fn check_row_limit(row: Row, amount: Size, limit: Hours) {
+  if amount > limit {
+    fail row.mistake(
+      "the row has {hours.show(amount)} hours, but the limit is {hours.show(limit)}. Correct its hours, or raise --row-limit"
+    )
+  }
 }
 
 // Reads the records of earlier classes, whose apprentices aren't on the roster.
