@@ -210,3 +210,18 @@ test "a row limit that isn't written like other hours is a bad option" {
   expect main() == 2 and Stdout.out.is_empty()
   expect Log.lines[0].contains("--row-limit must be hours from 0 to 1000000")
 }
+
+const dev_held_back = "dev patel,2025-05-16,County Inspection Office,Inspections,36"
+
+test "a row of past_records.csv that names someone on the roster is refused, signed or not" {
+  run_as_written()
+  add_rows("past_records.csv", ["{dev_held_back},{each("yes", "no")}"])
+  expect refusal()
+    == `hours: past_records.csv, line 6: "dev patel" is in apprentices.csv. If it's the same person, move this row to records.csv. Otherwise, change the name`
+}
+
+test "hours from an earlier class are credited once they're in records.csv" {
+  run_as_written()
+  add_rows("records.csv", ["{dev_held_back},yes"])
+  expect drawn_after("").contains("Dev Patel Complete")
+}
