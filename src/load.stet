@@ -42,6 +42,11 @@ pub fn read_all(sheets: Sheets, today: Date, row_limit: Hours? = none) -> Conten
     }
   }
 
+  // Nobody's work is left in the other file, where it wouldn't be credited.
+  claim if succeeds and sheets.past is some(past) {
+    reading.names_none_of(past, result.apprentices)
+  }
+
   // No shift gets in twice, from one file or from both.
   claim if succeeds { reading.has_no_repeats(sheets.records) }
   claim if succeeds and sheets.past is some(past) {

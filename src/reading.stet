@@ -113,6 +113,12 @@ pub spec fn are_all_rows(program: Program, sheet: Sheet, records: [Record]) -> B
     and every row, record in records { record.row == row and is_as_written(program, sheet, record) }
 }
 
+pub spec fn names_none_of(sheet: Sheet, apprentices: [Apprentice]) -> Bool {
+  every row in 0..sheet.row_count() {
+    every person in apprentices { not has_name(sheet, row, "apprentice", person.name) }
+  }
+}
+
 pub spec fn is_by_date(records: [Record]) -> Bool {
   every at in 1..records.size { records[at - 1].date <= records[at].date }
 }
