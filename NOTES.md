@@ -1,7 +1,7 @@
 # Notes
 
 ## Open questions about the spec
-- **Do a present apprentice's rows in past_records.csv count?** They're credited to nobody, without a warning, so someone who was held back from an earlier class is shown as short until her rows are moved to records.csv. They could be refused or credited, but an earlier apprentice may just have had the same name.
+None.
 
 ## Rules that must always hold
 1. No hour is credited twice.
@@ -15,6 +15,7 @@
 9. Nobody is on track or complete who would lack something on her due date at her pace so far, and everyone else would lack something.
 10. No two signed records of one apprentice with the same date, kind and hours are ever accepted.
 11. With a row limit, no apprentice's record has more hours than the limit.
+12. If the files are accepted, every row that names someone on the roster is one of her records.
 
 ## Other rules
 - A cap limits one kind of work across the whole program, under all requirements together. There's no cap under one requirement alone, or shared by several kinds.

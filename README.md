@@ -32,7 +32,7 @@ The folder holds CSV files in UTF-8, with commas and a row of headings. example/
 | kinds.csv | `kind` of work, `counts toward` (requirements, separated by `;`), `cap` (the most hours of it that can be credited in all, or blank) |
 | apprentices.csv | `apprentice`, `start`, `due` |
 | records.csv | `apprentice`, `date`, `employer`, `kind`, `hours`, `signed` (`yes`, `no`, or blank for no) |
-| past_records.csv | Optional. Earlier classes' records, with the same columns. They're only used to find employers. |
+| past_records.csv | Optional. Earlier classes' records, with the same columns. They're only used to find employers. A row that names someone on the roster is refused: move it to records.csv if it's the same person, and otherwise change the name. |
 
 Dates look like 2026-03-31. Hours have up to two decimals, and one cell can hold up to 1000000. A mistake in a row is reported with its file and line, and nothing is shown until it's corrected.
 
@@ -48,6 +48,7 @@ Two signed rows of records.csv with the same apprentice, date, kind and hours ar
 **Reading the files** (`read_all` in src/load.stet, in the terms of src/reading.stet). If the files are accepted:
 
 - Each row of records.csv becomes exactly one record, of the apprentice that it names, with its own date, employer, kind, hours and signature. She has no other records, and hers are in order of date.
+- No row of past_records.csv names anyone on the roster, so every row of work that names her is one of her records.
 - Each row of the other files becomes one requirement, kind, apprentice or past record, with the hours, cap, headings and dates that it gives. No two requirements, kinds or apprentices have the same name.
 - No two rows have the same apprentice, date, employer, kind and hours, in one file of records or across both.
 - No two signed rows of records.csv have the same apprentice, date, kind and hours, whatever their employers.

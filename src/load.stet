@@ -66,7 +66,12 @@ pub fn read_all(sheets: Sheets, today: Date, row_limit: Hours? = none) -> Conten
   program = read_program(sheets.requirements, sheets.kinds)
   var reader = RecordReader.new(program, today)
   apprentices = reader.read_class(sheets.roster, sheets.records, row_limit)
-  past: List<Record> = if sheets.past is some(records) { reader.read_past(records) } else { [] }
+  past: List<Record> = if sheets.past is some(records) {
+    reader.read_past(records, apprentices)
+  } else {
+    []
+  }
+
   Contents { program, apprentices, past }
 }
 
@@ -288,10 +293,12 @@ fn check_row_limit(row: Row, amount: Size, limit: Hours) {
 }
 
 // Reads the records of earlier classes, whose apprentices aren't on the roster.
-fn RecordReader.read_past(edit self, records: Sheet) -> List<Record> {
+fn RecordReader.read_past(edit self, records: Sheet, apprentices: [Apprentice]) -> List<Record> {
   claim if succeeds { @has_read(old self, records, records.row_count()) }
   claim if succeeds { reading.are_all_rows(@program, records, result) }
+  claim if succeeds { reading.names_none_of(records, apprentices) }
 
+  enrolled = Set.of(apprentices.map(person => spelling.key(person.name)))
   var past = List<Record>()
   var row = records.open(record_columns)
   while row.next() {
@@ -299,7 +306,17 @@ fn RecordReader.read_past(edit self, records: Sheet) -> List<Record> {
       and @has_read(old self, records, row.at + 1)
       and past.size == row.at + 1
 
+    invariant every at in 0..row.at + 1 {
+      not enrolled.has(spelling.key(records.cell(at, "apprentice")))
+    }
+
     past.push(@read_record(row))
+    name = row.name("apprentice")
+    if enrolled.has(spelling.key(name)) {
+      fail row.mistake(
+        "\"{name}\" is in apprentices.csv. If it's the same person, move this row to records.csv. Otherwise, change the name"
+      )
+    }
   }
 
   past

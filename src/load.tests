@@ -129,9 +129,16 @@ test "a record of an unknown person, an unknown kind or a later day is refused" 
     == "records.csv:2: the work is dated 2026-07-01, but today is 2026-06-30"
 }
 
-test "past records may be anyone's, and are credited to nobody" {
-  found = class_from("", past_rows: "{shift}\n{shift.replace("Ana", "Zed")}")
+test "past records may be anyone's who isn't on the roster, and are credited to nobody" {
+  found = class_from("", past_rows: "{shift.replace("Ana", "Anna")}\n{shift.replace("Ana", "Zed")}")
   expect found.all(person => person.records.is_empty())
+}
+
+test "a past record of anyone on the roster is refused, however the name is typed" {
+  name = each("Ana", " BO ", "A\u{200b}na", "\u{ff22}o")
+  rows = "{shift.replace("Ana", "Zed")}\n{shift.replace("Ana", name)}"
+  expect mistake_of(() => class_from("", past_rows: rows))
+    .starts_with("past.csv:3: \"{name.trim()}\" is in apprentices.csv.")
 }
 
 test "a roster with a mistake is refused" {
