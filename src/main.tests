@@ -225,3 +225,27 @@ test "hours from an earlier class are credited once they're in records.csv" {
   add_rows("records.csv", ["{dev_held_back},yes"])
   expect drawn_after("").contains("Dev Patel Complete")
 }
+
+const not_utf8 = "this isn't UTF-8 text. Save the file as CSV UTF-8"
+
+test "a file in Windows-1252 is refused at the line with the accent" {
+  run_as_written()
+  Fs.files["class/records.csv"].extend(concat([
+    "Ana Ito,2025-11-15,Caf",
+    [0xe9],
+    " Volt,Panel installs,8,yes\n",
+  ]))
+  expect refusal() == "hours: records.csv, line 53: {not_utf8}"
+}
+
+test "a file in UTF-16 is refused at its first line" {
+  run_as_written()
+  is_little_endian = each(true, false)
+  var saved = List<u8>()
+  for unit in [u16(0xfeff)].list() + Fs.files["class/records.csv"].map(byte => u16(byte)) {
+    if is_little_endian { saved.put_le16(unit) } else { saved.put_be16(unit) }
+  }
+
+  Fs.files["class/records.csv"] = saved
+  expect refusal() == "hours: records.csv, line 1: {not_utf8}"
+}
