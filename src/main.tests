@@ -249,3 +249,24 @@ test "a file in UTF-16 is refused at its first line" {
   Fs.files["class/records.csv"] = saved
   expect refusal() == "hours: records.csv, line 1: {not_utf8}"
 }
+
+// None of these is a character by itself.
+type HighByte = u8 where it >= 0x80
+
+test "the first bad byte is reported at its line, wherever it is in any file" (
+  place: (u8, u8),
+  bad: HighByte,
+  is_crlf: Bool,
+) {
+  run_as_written()
+  (name, contents) = example.files[each(0..example.files.size)]
+
+  // Good characters of several bytes and empty lines come before it, and another bad byte after.
+  var lines = "\u{feff}Café\n\n{contents.utf8_lossy()}\n".lines().map(line => copy line.bytes)
+  at = 1 + place.0 % (lines.size - 1)
+  lines[at].insert(place.1 % (lines[at].size + 1), bad)
+  lines.push([0xff])
+
+  Fs.files["class/{name}"] = lines.join(if is_crlf { "\r\n" } else { "\n" })
+  expect refusal() == "hours: {name}, line {at + 1}: {not_utf8}"
+}
