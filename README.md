@@ -34,7 +34,7 @@ The folder holds CSV files in UTF-8, with commas and a row of headings. example/
 | records.csv | `apprentice`, `date`, `employer`, `kind`, `hours`, `signed` (`yes`, `no`, or blank for no) |
 | past_records.csv | Optional. Earlier classes' records, with the same columns. They're only used to find employers. A row that names someone on the roster is refused: move it to records.csv if it's the same person, and otherwise change the name. |
 
-Dates look like 2026-03-31. Hours have up to two decimals, and one cell can hold up to 1000000. A mistake in a row is reported with its file and line, and nothing is shown until it's corrected.
+Dates look like 2026-03-31. Hours have up to two decimals, and one cell can hold up to 1000000. A mistake in a row is reported with its file and line, and nothing is shown until it's corrected. A file that isn't UTF-8 is refused at the line with its first bad byte, and has to be saved as CSV UTF-8.
 
 Two signed rows of records.csv with the same apprentice, date, kind and hours are refused, whatever their employers. If they're separate shifts, add them into one row.
 

@@ -29,6 +29,4 @@ fn read_sheets(folder: Path) -> Sheets {
   }
 }
 
-fn read_sheet(folder: Path, name: Str) -> Sheet {
-  Sheet { name, text: io.read_text("{folder}/{name}") }
-}
+fn read_sheet(folder: Path, name: Str) -> Sheet { Sheet.decode(name, io.read("{folder}/{name}")) }

@@ -70,7 +70,12 @@ test "any other file that's missing is named" {
 
 test "a file that's there but can't be read isn't skipped" {
   run_as_written()
-  Fs.files["class/past_records.csv"] = [0xff]
+  if each(true, false) {
+    Fs.files["class/past_records.csv"] = [0xff]
+  } else {
+    Fs.denied.push("class/past_records.csv")
+  }
+
   expect main() == 1 and Log.lines.any(line => line.contains("past_records.csv"))
 }
 

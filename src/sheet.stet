@@ -9,6 +9,17 @@ pub data Sheet { name: Text, text: Text }
 
 pub data Mistake { file: Text, line: Size, message: Text }
 
+pub fn Sheet.decode(name: Str, contents: [u8]) -> Sheet {
+  claim if succeeds { result.text == contents }
+
+  if contents.find_invalid_utf8() is some(at) {
+    line = 1 + contents[..at].count(byte => byte == '\n')
+    fail Mistake { file: name, line, message: "this isn't UTF-8 text. Save the file as CSV UTF-8" }
+  }
+
+  Sheet { name, text: contents.utf8() else panic("it has no bad byte") }
+}
+
 // The rows that have something in them, as the library defines CSV.
 spec fn filled_rows(text: [u8]) -> [List<List<u8>>] {
   csv.table_of(text, ',').filter(row => is_filled(row))
