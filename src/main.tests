@@ -275,3 +275,15 @@ test "the first bad byte is reported at its line, wherever it is in any file" (
   Fs.files["class/{name}"] = lines.join(if is_crlf { "\r\n" } else { "\n" })
   expect refusal() == "hours: {name}, line {at + 1}: {not_utf8}"
 }
+
+test "an employer's hours from years of past classes are shown whole" {
+  run_as_written()
+  limit_rows_to("420")
+  add_rows("past_records.csv", [
+    "Hugo Marsh,2024-12-20,County Inspection Office,Inspections,123456.75,yes",
+  ])
+  expect Terminal.columns == 80 and Terminal.rows == 24
+  drawn = drawn_after(dev_safety)
+  expect drawn.contains("Latest County Inspection")
+  expect drawn.contains(" Inspections 123,666.75 2024-12-20 ")
+}
