@@ -3,7 +3,7 @@ import extra/tui { Frame }
 import ./allocation { Work }
 import ./apprentice { Apprentice, Record }
 import ./example { example_class }
-import ./hours
+import ./hours { Hours }
 import ./program { Kind, Program, Requirement }
 
 const up = "\x1b[A"
@@ -22,8 +22,8 @@ fn render(edit session: ui.Session, class: Class, edit app: App) -> Frame {
   session.render((edit provider) => with ui.View = edit provider { show(class, edit app) })
 }
 
-fn frame_after(keys: Str, class: Class = example_class()) -> Frame {
-  var app = App {}, session = ui.Session.new((80, 24))
+fn frame_after(keys: Str, class: Class = example_class(), width: Size = 80) -> Frame {
+  var app = App {}, session = ui.Session.new((width, 24))
   session.send_keys(keys)
   render(edit session, class, edit app)
 }
@@ -303,4 +303,56 @@ test "hours that only their cap keeps from completing her aren't called not need
   class = Class.new(Program { requirements, kinds }, [ana], [], today)
   expect lines_after("\r{end}{up}\r", class).has("2027-01-07 Volt Conduit 10 5 over the cap")
   expect lines_after("\r{end}{up}\r\r", class).has("5 unused: the cap on this work is reached")
+}
+
+// Every name is too long for the screen. Ana has a signed and an unsigned record of each amount,
+// and earlier classes did `past_rows` times the first at the same employer.
+fn class_with_figures(required: [Hours; 2], amounts: [Hours; 2], past_rows: u8) -> Class {
+  today = example_class().today
+  name = "Long name ".repeat(30)
+  requirements = required.map(amount => Requirement { name, hours: amount })
+  kinds: List<Kind> = [Kind { name, counts_toward: [0, 1] }]
+  records = amounts.flat_map(amount => [true, false].map(is_signed => Record {
+    line: 2,
+    date: today,
+    employer: name,
+    work: Work { kind: 0, hours: amount, is_signed },
+  }))
+
+  ana = Apprentice { name, start: today, due: today, records }
+  Class.new(Program { requirements, kinds }, [ana], List.filled(past_rows, records[0]), today)
+}
+
+fn expect_whole_figures(class: Class, width: Size) {
+  for row in 0..4 {
+    for keys in ["", "\r"] {
+      screen = frame_after("\r{down.repeat(row)}{keys}", class, width).text()
+      expect screen.words().filter(word => word[0].is_digit() and word.ends_with("…")) == []
+    }
+  }
+
+  if class.members[0].progress.now.lacking[1] > 0 and class.leads[1].first() is some(lead) {
+    expect frame_after("\r{down}\r", class, width)
+      .text()
+      .contains(" {hours.show(lead.hours)} {lead.latest}")
+  }
+}
+
+test "no table cuts a figure or a date short, at 80 columns and up" (
+  required: [Hours; 2],
+  amounts: [Hours; 2],
+  past_rows: u8,
+  extra_width: u8,
+) {
+  expect_whole_figures(class_with_figures(required, amounts, past_rows), 80 + Size(extra_width))
+}
+
+test "the longest figures fit in 80 columns, even beside a larger one that's shorter" {
+  round: Hours = each(100_000_00, 1_000_000_00)
+  long = Hours(round - 1)
+  required: [Hours; 2] = each([long, round], [round, long], [1, long], [1, 1])
+  expect_whole_figures(
+    class_with_figures(required, each([long, round], [long, 0], [1, 1]), 255),
+    80,
+  )
 }
