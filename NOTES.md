@@ -36,4 +36,5 @@ None.
 - Unused hours are "over the cap" if lifting that cap would add to her credit, even if only by freeing other hours. Otherwise they're "not needed", or "count nowhere".
 - Unsigned hours aren't "unused". They're listed apart, with the credit that signing them would add.
 - The class is sorted as overdue, behind, not started, on track and complete, and then by due date and name. Names are sorted without their accents. Its percentages round down.
+- At 80 columns and up, every column of hours shows its figures whole, and names are shortened instead.
 - Employers are listed by the qualifying hours that they've offered. One that has only offered work whose cap the apprentice has reached is marked, and comes last.

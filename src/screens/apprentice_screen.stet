@@ -13,13 +13,15 @@ pub fn show(class: Class, edit app: App) {
   summary(member)
 
   sections = section.all(class.program)
+  most_required = class.program.requirements.map(requirement => requirement.hours).max() else 0
+  most_worked = max(member.person.signed_hours(), member.person.unsigned_hours())
   columns = [
     ui.TableColumn { title: "Requirement", width: :weighted(2) },
     ui.TableColumn { title: "" },
-    look.number_column("Hours"),
-    look.number_column("Required", 8),
-    look.number_column("Short now"),
-    look.number_column("Short when due", 14),
+    look.hours_column("Hours", most_worked),
+    look.hours_column("Required", most_required, 8),
+    look.hours_column("Short now", most_required),
+    look.hours_column("Short when due", most_required, 14),
   ]
   app.section_row = ui.table_list(
     "sections",

@@ -46,10 +46,11 @@ pub fn show_table(class: Class, edit app: App, requirement: Size) {
   found = options(class, app.member(class), requirement)
   if found.is_empty() { return ui.text(nobody, style: look.warning) }
 
+  most = found.map(option => option.lead.hours).max() else 0
   columns = [
     ui.TableColumn { title: "Offered by", width: :weighted(3) },
     ui.TableColumn { title: "Work", width: :weighted(4) },
-    look.number_column("Hours"),
+    look.hours_column("Hours", most),
     ui.TableColumn { title: "Latest", width: :fixed(10) },
   ]
   height: ui.Length = :fixed(1 + min(found.size, max_rows))

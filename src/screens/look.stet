@@ -26,8 +26,14 @@ pub fn percent(done: Size, total: Size) -> Text {
   if total == 0 { "100%" } else { "{done * 100 / total}%" }
 }
 
-pub fn number_column(title: Str, width: Size = 9) -> ui.TableColumn {
+pub fn number_column(title: Str, width: Size) -> ui.TableColumn {
   ui.TableColumn { title, width: :fixed(width), align: :right }
+}
+
+// It has room for any amount up to `most`, so that it's the names beside it that get shortened. A
+// smaller amount can be the longer one, so there's always room for decimals.
+pub fn hours_column(title: Str, most: Size, min_width: Size = 9) -> ui.TableColumn {
+  number_column(title, max(min_width, "{(most / 100).with_commas()}.00".size))
 }
 
 // A zero is left out, so that the figures that matter stand out.

@@ -39,7 +39,8 @@ fn record_table(class: Class, edit app: App) {
   }
 
   fields = fields_of(part)
-  columns = fields.map(field => column_for(field))
+  most = records.map(at => member.person.records[at].work.hours).max() else 0
+  columns = fields.map(field => column_for(field, most))
   app.record_row = ui.table_list(
     "records",
     columns,
@@ -104,15 +105,16 @@ fn fields_of(part: Section) -> List<Field> {
   }
 }
 
-fn column_for(field: Field) -> ui.TableColumn {
+// `most` is the most hours that any of the records has.
+fn column_for(field: Field, most: Size) -> ui.TableColumn {
   match field {
     :date => ui.TableColumn { title: "Date", width: :fixed(10) }
     :employer => ui.TableColumn { title: "Employer" }
     :kind => ui.TableColumn { title: "Work" }
-    :hours => look.number_column("Hours", 8)
-    :here(_) => look.number_column("Here", 8)
-    :elsewhere(_) => look.number_column("Elsewhere")
-    :unused => look.number_column("Unused", 8)
+    :hours => look.hours_column("Hours", most, 8)
+    :here(_) => look.hours_column("Here", most, 8)
+    :elsewhere(_) => look.hours_column("Elsewhere", most)
+    :unused => look.hours_column("Unused", most, 8)
     :why_unused => ui.TableColumn { title: "Why", width: :fixed(14) }
   }
 }
