@@ -287,3 +287,11 @@ test "an employer's hours from years of past classes are shown whole" {
   expect drawn.contains("Latest County Inspection")
   expect drawn.contains(" Inspections 123,666.75 2024-12-20 ")
 }
+
+test "a requirement with a semicolon in its name is refused at its own line" {
+  run_as_written()
+  add_rows("requirements.csv", ["Tools; rigging,10"])
+  if each(true, false) { add_rows("kinds.csv", ["Hoisting,Tools; rigging,"]) }
+  expect refusal()
+    == `hours: requirements.csv, line 7: "Tools; rigging" has a ";", which separates requirements in kinds.csv. Name it without one`
+}
