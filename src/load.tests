@@ -222,3 +222,30 @@ test "a row limit refuses just the class's rows that are above it" (limit: Hours
 
   expect class_from("", past_rows: "Zed,{row}", row_limit: limit) succeeds
 }
+
+// A name is drawn from these, which have the marks that mean something in a file, and their like.
+const name_pieces: [Str] = [
+  "Tools",
+  "a",
+  " ",
+  ";",
+  ",",
+  "\"",
+  "\n",
+  "\u{a0}",
+  "\u{200b}",
+  "\u{ff1b}",
+]
+
+test "any requirement that's accepted can be named in kinds.csv" (choices: List<u8>) {
+  name = choices.map(choice => name_pieces[choice % name_pieces.size]).join("")
+  cell = "\"{name.replace("\"", "\"\"")}\""
+  requirement_rows = "Wiring,10\n{cell},10"
+  mistake = mistake_of(() => program_from(requirement_rows, ""))
+  if mistake == "none" {
+    expect program_from(requirement_rows, "Hoisting,{cell},").kinds[0].counts_toward == [1]
+  } else {
+    expect mistake.starts_with("requirements.csv:3: ")
+    expect name.has(';') or spelling.is_blank(name)
+  }
+}
