@@ -28,7 +28,7 @@ The folder holds CSV files in UTF-8, with commas and a row of headings. example/
 
 | File | Columns |
 |-|-|
-| requirements.csv | `requirement`, `hours`. If two compete for the same hours, the earlier one is filled first. |
+| requirements.csv | `requirement` (with no `;` in it), `hours`. If two compete for the same hours, the earlier one is filled first. |
 | kinds.csv | `kind` of work, `counts toward` (requirements, separated by `;`), `cap` (the most hours of it that can be credited in all, or blank) |
 | apprentices.csv | `apprentice`, `start`, `due` |
 | records.csv | `apprentice`, `date`, `employer`, `kind`, `hours`, `signed` (`yes`, `no`, or blank for no) |

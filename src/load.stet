@@ -117,6 +117,12 @@ fn read_program(requirement_sheet: Sheet, kind_sheet: Sheet) -> Program {
     invariant requirement_names.are_of(requirements.map(known => known.name))
 
     name = row.name("requirement")
+    if name.has(';') {
+      fail row.mistake(
+        "\"{name}\" has a \";\", which separates requirements in kinds.csv. Name it without one"
+      )
+    }
+
     requirement_names.add(row, name)
     requirements.push(Requirement { name, hours: row.hours("hours") })
   }
