@@ -53,7 +53,7 @@ pub fn read_all(sheets: Sheets, today: Date, row_limit: Hours? = none) -> Conten
     reading.has_no_repeats(past) and reading.share_no_shift(sheets.records, past)
   }
 
-  // However its employer is spelled, no work can be credited twice.
+  // A signed shift can't get in again under another spelling of its employer.
   claim if succeeds { reading.has_no_signed_repeats(sheets.records) }
 
   claim if succeeds { reading.are_within(row_limit, result.apprentices) }
@@ -172,18 +172,16 @@ data Identity { apprentice: Text, date: Date, employer: Text, kind: Size, hours:
 // all of this.
 data SignedWork { apprentice: Size, date: Date, kind: Size, hours: Size }
 
+fn SignedWork.of(apprentice: Size, record: Record) -> SignedWork {
+  SignedWork { apprentice, date: record.date, kind: record.work.kind, hours: record.work.hours }
+}
+
 // The line on which each was found.
 type SignedLines { lines: Map<SignedWork, Size> = Map() }
 
 fn SignedLines.add(edit self, row: Row, apprentice: Size, record: Record) {
   if not record.work.is_signed { return }
-  work = SignedWork {
-    apprentice,
-    date: record.date,
-    kind: record.work.kind,
-    hours: record.work.hours,
-  }
-
+  work = SignedWork.of(apprentice, record)
   if @lines.get(work) is some(line) {
     fail row.mistake(
       "this repeats line {line} of {row.sheet.name}, apart from the employer. Remove one, or if they're separate shifts, add them into one row"
@@ -272,16 +270,12 @@ fn RecordReader.read_class(
     owner = names.find(row, row.name("apprentice"))
     record = @read_record(row)
     if row_limit is some(limit) { check_row_limit(row, record.work.hours, limit) }
-    spec before = signed
-    prove signed_work_of(names, @kinds, records, row.at) == SignedWork {
-      apprentice: owner,
-      date: record.date,
-      kind: record.work.kind,
-      hours: record.work.hours,
-    }
 
+    spec before = signed
+    prove signed_work_of(names, @kinds, records, row.at) == SignedWork.of(owner, record)
     signed.add(row, owner, record)
     proof one_more_row(before, signed, names, @kinds, records, row.at)
+
     apprentices[owner].records.push(record)
   }
 

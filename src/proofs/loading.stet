@@ -79,6 +79,7 @@ spec fn SignedLines.has_read(
   }
 }
 
+// If a signed row's work wasn't there before, it repeats no earlier row, since theirs all was.
 proof fn one_more_row(
   before: SignedLines,
   after: SignedLines,
