@@ -13,7 +13,7 @@ None.
 7. Each row of records.csv is exactly one record, of the apprentice that it names, or else the files are refused.
 8. The class lists each apprentice exactly once in either order, with her own progress.
 9. Nobody is on track or complete who would lack something on her due date at her pace so far, and everyone else would lack something.
-10. No two signed records of one apprentice with the same date, kind and hours are ever accepted.
+10. No two signed records of one apprentice on the roster with the same date, kind and hours are ever accepted.
 11. With a row limit, no apprentice's record has more hours than the limit.
 12. If the files are accepted, every row that names someone on the roster is one of her records.
 
@@ -25,7 +25,9 @@ None.
 - A signature is a yes in a record's `signed` cell. The program doesn't know who may sign.
 - An employer has offered a kind of work if some apprentice, in this class or an earlier one, has signed hours of it there. A shortfall lists only those whose work qualifies for it, and not those whose work would help by freeing other hours.
 - Two rows with the same apprentice, date, employer, kind and hours are refused as one record entered twice, even if only one is signed or one is in past_records.csv. Two signed rows of records.csv are refused even if their employers differ. The later line is reported, and names the earlier. Equal shifts on one day go in one row.
-- Apart from that, employers that are spelled differently are different, such as "Volt" and "Volt Inc.", or "Café Volt" and "Cafe Volt".
+- A row of past_records.csv that repeats one of records.csv is reported as a repeat, and not as a row to move.
+- A row that adds up several shifts is held to the row limit like any other.
+- Employers whose names don't match are different employers, such as "Volt" and "Volt Inc.", or "Café Volt" and "Cafe Volt".
 - A record is refused if it's dated after today, if its kind isn't in kinds.csv, or if it's in records.csv and its apprentice isn't on the roster. Work that counts for nothing is listed in kinds.csv with a blank `counts toward`.
 - A program with no requirements is refused, and so are a name that's listed twice and a due date before the start.
 - Names and headings match in any case, and without the spaces around them. Any run of spaces between two words, of any kind, counts as one space, and invisible characters such as a zero-width space are ignored. Curly and straight quotes and apostrophes are the same, and so are dashes and hyphens, and wide or joined letters and plain ones.

@@ -41,7 +41,8 @@ Two signed rows of records.csv with the same apprentice, date, kind and hours ar
 ### Limits
 
 - A repeat with another date, kind or number of hours isn't noticed.
-- Nor is a slip in a row's hours that's within the row limit. Without `--row-limit`, a row's hours aren't compared with anything but the most that a cell can hold.
+- A slip that's within the row limit isn't noticed. Without `--row-limit`, a row may have as many hours as a cell can hold.
+- A file that's linked from outside the folder is refused. Copy it into the folder.
 
 ## What's proved
 
@@ -94,6 +95,7 @@ The allocation and the forecast need each record to be of one of the program's k
 - Which of two competing requirements is filled first, and that the oldest records are credited first. The allocation is compared with a search of every allocation, and with the library's maximum flow.
 - That no single requirement is shorter in the forecast than it is now.
 - Reading the options, opening the right files, finding today's date, refusing work that's dated after it, and the wording and line numbers of mistakes and records.
+- Refusing a file that isn't UTF-8, or a requirement with `;` in its name.
 - The reasons for unused hours, which are compared with an allocation that has the cap lifted.
 - The employers' order, hours, kinds, dates and marks for a cap that's reached.
-- The screens and keys. test/large_class.py opens 200,000 records in the built program, which takes about a second.
+- The screens and keys, and that columns of hours show their figures whole. test/large_class.py opens 200,000 records in the built program, which takes about a second.
