@@ -9,17 +9,25 @@ None.
 3. Hours count only toward a requirement that they qualify for, and never past a cap or past what the requirement asks.
 4. Each apprentice gets the greatest total credit that's permitted, so she is never shown as short when some permitted allocation would meet every requirement.
 5. Credited and unused hours add up exactly to the signed hours.
-6. Each shortfall lists the employers whose past placements offered that work, and no others.
+6. Each shortfall lists the employers whose past placements offered that work, and no others. It goes by signed records, and never by placements.csv.
 7. Each row of records.csv is exactly one record, of the apprentice that it names, or else the files are refused.
 8. The class lists each apprentice exactly once in either order, with her own progress.
-9. Nobody is on track or complete who would lack something on her due date at her pace so far, and everyone else would lack something.
+9. Nobody is on track or complete who would lack something on her due date, with her placements as booked and her pace so far on her open days. Everyone else who has started would lack something.
 10. No two signed records of one apprentice on the roster with the same date, kind and hours are ever accepted.
 11. With a row limit, no apprentice's record has more hours than the limit.
-12. If the files are accepted, every row that names someone on the roster is one of her records.
+12. If the files are accepted, every row of work records that names someone on the roster is one of her records.
+13. A placement is never credit. It changes no credited, unused or unsigned hours, nothing that's short now, nobody's being complete, and no list of employers.
+14. No day is forecast both by placement and by pace, and none is forecast that's today or earlier, or after her due date.
+15. Nobody is behind who could finish by some choice of work on her open days at her overall pace, and everyone who needs placing could.
+16. Each row of placements.csv is exactly one placement, of the apprentice that it names, or else the files are refused. None begins before her start, and no two of hers of one kind share a day.
 
 ## Other rules
 - A cap limits one kind of work across the whole program, under all requirements together. There's no cap under one requirement alone, or shared by several kinds.
-- "On time" goes by each apprentice's start and due date, and by all of her signed hours so far, in the same mix of work. So someone whose rotation hasn't reached a required kind of work is behind, and someone who did a lot early and then stopped can stay on track.
+- "On time" goes by each apprentice's start and due date, by her placements, and on her open days by all of her signed hours so far, in the same mix of work. So someone whose rotation hasn't reached a required kind of work needs placing or is behind until it's booked, and someone who did a lot early and then stopped can stay on track.
+- Someone not started stays so even if her placements would meet every requirement. Any placement of hers, even time off, has what she'll be short when due shown.
+- If no work could meet the program's requirements, every apprentice's screen says so, whatever her standing.
+- A placement that overlaps several earlier rows names the one whose days come first.
+- The "Planned hours" row comes last on an apprentice's screen.
 - Records from after the due date are credited, so a late finisher is complete, with nothing to say that she was late.
 - When two requirements compete for the same hours, the one that's listed first is filled first.
 - A signature is a yes in a record's `signed` cell. The program doesn't know who may sign.
@@ -32,11 +40,11 @@ None.
 - A program with no requirements is refused, and so are a name that's listed twice and a due date before the start.
 - Names and headings match in any case, and without the spaces around them. Any run of spaces between two words, of any kind, counts as one space, and invisible characters such as a zero-width space are ignored. Curly and straight quotes and apostrophes are the same, and so are dashes and hyphens, and wide or joined letters and plain ones.
 - Other columns are ignored, whatever they're called, and so are empty rows, even above the headings. Any other row needs one cell for each heading.
-- An employer is shown as it was first spelled.
+- An employer is shown as it was first spelled, in records.csv, then past_records.csv, then placements.csv.
 - Among records of one kind, the oldest are credited first, so the newest are the ones left unused.
-- Pace is signed hours per calendar day, from the start through today. Records from before the start are credited, but don't count toward the pace.
+- Pace is signed hours per calendar day, from the start through today. Records from before the start are credited, but don't count toward the pace. Past days count even if they were booked as time off.
 - Unused hours are "over the cap" if lifting that cap would add to her credit, even if only by freeing other hours. Otherwise they're "not needed", or "count nowhere".
 - Unsigned hours aren't "unused". They're listed apart, with the credit that signing them would add.
-- The class is sorted as overdue, behind, not started, on track and complete, and then by due date and name. Names are sorted without their accents. Its percentages round down.
+- The class is sorted as overdue, behind, needs placing, not started, on track and complete, and then by due date and name. Names are sorted without their accents. Its percentages round down. A standing that nobody has is left out of its counts.
 - At 80 columns and up, every column of hours shows its figures whole, and names are shortened instead.
 - Employers are listed by the qualifying hours that they've offered. One that has only offered work whose cap the apprentice has reached is marked, and comes last.
