@@ -1,6 +1,7 @@
-// An apprentice, and the work that she has logged.
+// An apprentice, the work that she has logged, and the work that's booked for her.
 import time { Date }
 import ./allocation { Work }
+import ./hours { Hours }
 import ./rules
 
 pub data Record {
@@ -13,8 +14,26 @@ pub data Record {
   row: ProofOnly<Int> = proof_only(0),
 }
 
-// The records are in order of date.
-pub data Apprentice { name: Text, start: Date, due: Date, records: List<Record> = [] }
+// Work that's booked, from one day through another. With no hours, it's time off.
+pub data Placement {
+  line: Size,
+  employer: Text,
+  kind: Size,
+  from: Date,
+  to: Date,
+  hours: Hours,
+  // Which of the sheet's rows it was read from.
+  row: ProofOnly<Int> = proof_only(0),
+} where from <= to
+
+// The records are in order of date, and the placements in order of first day and then of line.
+pub data Apprentice {
+  name: Text,
+  start: Date,
+  due: Date,
+  records: List<Record> = [],
+  placements: List<Placement> = [],
+}
 
 pub fn Apprentice.work(self) -> List<Work> {
   // The claims on `assess` call this too, so they wouldn't notice a record that it left out.

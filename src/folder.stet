@@ -25,8 +25,13 @@ fn read_sheets(folder: Path) -> Sheets {
     kinds: read_sheet(folder, "kinds.csv"),
     roster: read_sheet(folder, "apprentices.csv"),
     records: read_sheet(folder, "records.csv"),
-    past: read_sheet(folder, "past_records.csv") catch io.Error { reason: :missing, .. } { none },
+    past: read_optional_sheet(folder, "past_records.csv"),
+    placements: read_optional_sheet(folder, "placements.csv"),
   }
+}
+
+fn read_optional_sheet(folder: Path, name: Str) -> Sheet? {
+  read_sheet(folder, name) catch io.Error { reason: :missing, .. } { none }
 }
 
 fn read_sheet(folder: Path, name: Str) -> Sheet { Sheet.decode(name, io.read("{folder}/{name}")) }

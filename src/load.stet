@@ -1,18 +1,25 @@
 // Turns the coordinator's sheets into a program and its apprentices. A name that isn't known is
 // refused, since skipping a misspelled one would show someone as short when she isn't.
-part proofs/loading
+part load_placements, proofs/loading
 
 import time { Date }
 import unicode
 import ./allocation { Work }
-import ./apprentice { Apprentice, Record }
+import ./apprentice { Apprentice, Placement, Record }
 import ./hours { Hours }
 import ./program { Kind, Program, Requirement }
 import ./reading
 import ./sheet { Row, Sheet }
 import ./spelling
 
-pub data Sheets { requirements: Sheet, kinds: Sheet, roster: Sheet, records: Sheet, past: Sheet? }
+pub data Sheets {
+  requirements: Sheet,
+  kinds: Sheet,
+  roster: Sheet,
+  records: Sheet,
+  past: Sheet?,
+  placements: Sheet? = none,
+}
 
 pub data Contents { program: Program, apprentices: List<Apprentice>, past: List<Record> }
 
@@ -65,11 +72,16 @@ pub fn read_all(sheets: Sheets, today: Date, row_limit: Hours? = none) -> Conten
 
   program = read_program(sheets.requirements, sheets.kinds)
   var reader = RecordReader.new(program, today)
-  apprentices = reader.read_class(sheets.roster, sheets.records, row_limit)
+  var apprentices = reader.read_class(sheets.roster, sheets.records, row_limit)
   past: List<Record> = if sheets.past is some(records) {
     reader.read_past(records, apprentices)
   } else {
     []
+  }
+
+  if sheets.placements is some(bookings) {
+    placed = reader.read_placements(bookings, apprentices)
+    for at, own in take placed { apprentices[at].placements = own }
   }
 
   Contents { program, apprentices, past }

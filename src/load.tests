@@ -23,6 +23,7 @@ fn class_from(
   roster_rows: Str = roster,
   past_rows: Str = "",
   row_limit: Hours? = none,
+  placement_rows: Str = "",
 ) -> List<Apprentice> {
   sheets = Sheets {
     requirements: requirement_sheet(requirements),
@@ -30,6 +31,10 @@ fn class_from(
     roster: Sheet { name: "apprentices.csv", text: "apprentice,start,due\n{roster_rows}" },
     records: record_sheet("records.csv", rows),
     past: record_sheet("past.csv", past_rows),
+    placements: Sheet {
+      name: "placements.csv",
+      text: "apprentice,employer,kind,from,to,hours\n{placement_rows}",
+    },
   }
 
   read_all(sheets, Date.of(2026, 6, 30) else panic("that's a date"), row_limit).apprentices
@@ -248,4 +253,48 @@ test "any requirement that's accepted can be named in kinds.csv" (choices: List<
     expect mistake.starts_with("requirements.csv:3: ")
     expect name.has(';') or spelling.is_blank(name)
   }
+}
+
+const booking = "Ana,Volt,Conduit,2026-02-01,2026-02-28,100"
+
+test "placements go to their apprentices by first day and then by line, and aren't records" {
+  rows = [
+    "ana,Amp,Conduit,2026-12-01,2027-03-01,7.25",
+    "Bo,AMP,Sweeping,2026-01-01,2026-01-01,0",
+    " ANA ,VOLT,inspection,2026-02-01,2026-03-31,1000000",
+    booking,
+  ]
+  found = class_from(shift, row_limit: 8_00, placement_rows: rows.join("\n"))
+  expect found.map(person => person.records.size) == [1, 0]
+  expect found.map(
+    person => person.placements.map(
+      it => "{it.line} {it.employer} {it.kind} {it.from} {it.to} {it.hours}"
+    )
+  )
+    == [
+      [
+        "4 Volt 1 2026-02-01 2026-03-31 100000000",
+        "5 Volt 0 2026-02-01 2026-02-28 10000",
+        "2 Amp 0 2026-12-01 2027-03-01 725",
+      ],
+      ["3 Amp 2 2026-01-01 2026-01-01 0"],
+    ]
+}
+
+test "a placement with a mistake is refused" {
+  (was, now, message) = each(
+    ("Ana", "Anna", `there's no apprentice called "Anna"`),
+    ("Conduit", "Pipe", `there's no kind of work called "Pipe"`),
+    ("02-28", "01-31", "the placement ends before it begins"),
+    (
+      "2026-02-01",
+      "2025-12-31",
+      "the placement begins on 2025-12-31, before the start on 2026-01-01",
+    ),
+    ("Volt", "", `"employer" is blank`),
+    ("02-28", "02-29", `"to" should be a date such as 2026-03-31, but is "2026-02-29"`),
+    ("100", "", `"hours" should be hours from 0 to 1000000, with up to two decimals, but is ""`),
+  )
+  expect mistake_of(() => class_from("", placement_rows: booking.replace(was, now)))
+    == "placements.csv:2: {message}"
 }

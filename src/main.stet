@@ -17,7 +17,8 @@ import ./sheet
 import ./view
 
 // Shows who in a class of apprentices will finish on time, and what the others lack. FOLDER has
-// requirements.csv, kinds.csv, apprentices.csv and records.csv, and may have past_records.csv.
+// requirements.csv, kinds.csv, apprentices.csv and records.csv, and may have past_records.csv and
+// placements.csv.
 data Options {
   folder: cli.File,
   today: Date?,          // take this as today's date, as in 2027-01-07

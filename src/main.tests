@@ -295,3 +295,32 @@ test "a requirement with a semicolon in its name is refused at its own line" {
   expect refusal()
     == `hours: requirements.csv, line 7: "Tools; rigging" has a ";", which separates requirements in kinds.csv. Name it without one`
 }
+
+fn book(rows: [Str]) {
+  Fs.files["class/placements.csv"] = copy "apprentice,employer,kind,from,to,hours\n".bytes
+  add_rows("placements.csv", rows)
+}
+
+test "a placement with a mistake is refused at its own line" {
+  run_as_written()
+  (row, message) = each(
+    ("Hugo Marsh,Volt,Conduit,2027-02-01,2027-02-28,100", "there's no apprentice called"),
+    ("Carla Reyes,Volt,Welding,2027-02-01,2027-02-28,100", "there's no kind of work called"),
+    ("Carla Reyes,Volt,Conduit,2027-02-02,2027-02-01,8", "the placement ends before it begins"),
+    ("Grace Liu,Volt,Conduit,2027-01-31,2027-02-28,100", "the placement begins on 2027-01-31"),
+  )
+  book(["Carla Reyes,Volt,Conduit,2027-02-01,2027-02-28,100", row])
+  expect refusal().starts_with("hours: placements.csv, line 3: {message}")
+}
+
+test "a placements.csv that can't be read isn't skipped" {
+  run_as_written()
+  book([])
+  if each(true, false) {
+    Fs.files["class/placements.csv"].push(0xff)
+  } else {
+    Fs.denied.push("class/placements.csv")
+  }
+
+  expect refusal().contains("placements.csv")
+}
