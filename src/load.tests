@@ -298,3 +298,39 @@ test "a placement with a mistake is refused" {
   expect mistake_of(() => class_from("", placement_rows: booking.replace(was, now)))
     == "placements.csv:2: {message}"
 }
+
+type DayOfMarch = Int where 10 <= it <= 25
+data Stint { is_ana: Bool, is_volt: Bool, is_conduit: Bool, first: DayOfMarch, more_days: u8 }
+
+fn Stint.days(self) -> List<Int> { List.filled_by(1 + @more_days % 6, at => @first + at) }
+
+fn Stint.row(self) -> Text {
+  [
+    if @is_ana { "Ana" } else { "Bo" },
+    if @is_volt { "Volt" } else { "Amp" },
+    if @is_conduit { "Conduit" } else { "Inspection" },
+    "2026-03-{@first},2026-03-{@first + @days().size - 1},0",
+  ].join(",")
+}
+
+fn Stint.overlaps(self, other: Stint) -> Bool {
+  @is_ana == other.is_ana
+    and @is_conduit == other.is_conduit
+    and @days().any(day => other.days().has(day))
+}
+
+// The claims would also hold of a loader that refused everything.
+test "placements are refused only for a shared day, at the first line that has one" (
+  stints: [Stint; 6],
+) {
+  rows = stints.map(stint => stint.row()).join("\n")
+  for at, stint in stints {
+    overlapped = List.filled_by(at, it => it).filter(it => stint.overlaps(stints[it]))
+    named = overlapped.min_by(it => stints[it].first) else continue
+    expect mistake_of(() => class_from("", placement_rows: rows))
+      .starts_with("placements.csv:{at + 2}: this shares a day with line {named + 2},")
+    return
+  }
+
+  expect class_from("", placement_rows: rows).sum(person => person.placements.size) == stints.size
+}

@@ -324,3 +324,23 @@ test "a placements.csv that can't be read isn't skipped" {
 
   expect refusal().contains("placements.csv")
 }
+
+fn book_conduit_again(from: Str) {
+  book([
+    "Carla Reyes,Volt,Conduit,2027-02-01,2027-02-28,100",
+    "carla reyes,Volt Inc.,Conduit,{from},2027-03-31,120",
+  ])
+}
+
+test "two placements of one kind that share a day are refused, whatever their employers" {
+  run_as_written()
+  book_conduit_again("2027-02-28")
+  expect refusal()
+    == "hours: placements.csv, line 3: this shares a day with line 2, which has the same apprentice and kind. Remove one, or change its dates"
+}
+
+test "a placement may begin on the day after another ends" {
+  run_as_written()
+  book_conduit_again("2027-03-01")
+  expect drawn_after("").contains("Carla Reyes")
+}
