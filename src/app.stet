@@ -12,6 +12,7 @@ pub data App {
   section_row: Size = 0,
   record_row: Size = 0,
   employer_row: Size = 0,
+  placement_row: Size = 0,
 }
 
 pub fn App.position_at(self, class: Class, row: Size) -> Size {
@@ -42,7 +43,7 @@ pub fn App.record(self, class: Class) -> Size {
 pub fn App.descend(edit self) {
   match @level {
     :class => (@level, @section_row) = (:apprentice, 0)
-    :apprentice => (@level, @record_row, @employer_row) = (:section, 0, 0)
+    :apprentice => (@level, @record_row, @employer_row, @placement_row) = (:section, 0, 0, 0)
     :section | :record => @level = :record
   }
 }

@@ -11,7 +11,8 @@ fn sheet_called(wanted: Str) -> Sheet {
   Sheet { name, text: contents.utf8_lossy() }
 }
 
-pub fn example_class() -> Class {
+// The example has no placements, and these are rows for a placements.csv.
+pub fn example_class(placements: [Str] = []) -> Class {
   today = Date.of(2027, 1, 7) else panic("that's a date")
   sheets = Sheets {
     requirements: sheet_called("requirements.csv"),
@@ -19,6 +20,10 @@ pub fn example_class() -> Class {
     roster: sheet_called("apprentices.csv"),
     records: sheet_called("records.csv"),
     past: sheet_called("past_records.csv"),
+    placements: Sheet {
+      name: "placements.csv",
+      text: "apprentice,employer,kind,from,to,hours\n{placements.join("\n")}",
+    },
   }
 
   loaded = load.read_all(sheets, today)

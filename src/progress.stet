@@ -7,6 +7,7 @@ import ./apprentice { Apprentice }
 import ./pace { Plan }
 import ./program { Program }
 import ./rules
+import ./schedule
 
 // These are in order of urgency.
 pub table Standing | title: Str {
@@ -20,6 +21,8 @@ pub table Standing | title: Str {
 pub type Progress {
   pub readonly now: Allocation,
   pub readonly standing: Standing,
+  // The planned hours of each of her placements.
+  pub readonly planned: List<Size>,
   // What each requirement would still lack on the due date, at the pace so far.
   pub readonly lacking_when_due: List<Size>,
   // How much more would be credited if every record were signed.
@@ -107,6 +110,7 @@ pub fn assess(program: Program, person: Apprentice, today: Date) -> Progress {
   Progress {
     now,
     standing,
+    planned: person.placements.map(it => Size(schedule.planned_hours(it, today, person.due))),
     lacking_when_due: when_due.lacking,
     gain_if_signed: credit_if_signed(program, work) - now.credited.sum(),
   }

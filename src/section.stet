@@ -2,10 +2,11 @@
 import ./class { Member }
 import ./program { Program }
 
-pub type Section = requirement(Size) | unused | unsigned
+pub type Section = requirement(Size) | unused | unsigned | planned
 
 pub fn all(program: Program) -> List<Section> {
-  List.filled_by(program.requirements.size, at => Section.requirement(at)) + [:unused, :unsigned]
+  List.filled_by(program.requirements.size, at => Section.requirement(at))
+    + [:unused, :unsigned, :planned]
 }
 
 pub fn Section.title(self, program: Program) -> Text {
@@ -13,6 +14,7 @@ pub fn Section.title(self, program: Program) -> Text {
     :requirement(at) => program.requirements[at].name
     :unused => "Unused hours"
     :unsigned => "Unsigned hours"
+    :planned => "Planned hours"
   }
 }
 
@@ -30,6 +32,7 @@ pub fn Section.records(self, program: Program, member: Member) -> List<Size> {
       :requirement(requirement) => program.qualifies(record.work.kind, requirement)
       :unused => member.progress.now.unused[at] > 0
       :unsigned => not record.work.is_signed
+      :planned => false
     }
 
     if belongs { found.push(at) }

@@ -1,7 +1,7 @@
 // A Session runs the view with no terminal.
 import extra/tui { Frame }
 import ./allocation { Work }
-import ./apprentice { Apprentice, Record }
+import ./apprentice { Apprentice, Placement, Record }
 import ./example { example_class }
 import ./hours { Hours }
 import ./program { Kind, Program, Requirement }
@@ -18,6 +18,11 @@ const dev = "\r"
 const carla = "{down}\r"
 const elin = "{down}{down}\r"
 
+// The keys that select these rows on an apprentice's screen.
+const unused = "{end}{up}{up}"
+const unsigned = "{end}{up}"
+const planned = end
+
 fn render(edit session: ui.Session, class: Class, edit app: App) -> Frame {
   session.render((edit provider) => with ui.View = edit provider { show(class, edit app) })
 }
@@ -33,7 +38,9 @@ fn lines_after(keys: Str, class: Class = example_class()) -> List<Text> {
   frame_after(keys, class).text().lines().map(line => line.words().list().join(" "))
 }
 
-fn shows(keys: Str, wanted: Str) -> Bool { lines_after(keys).join(" ").contains(wanted) }
+fn shows(keys: Str, wanted: Str, class: Class = example_class()) -> Bool {
+  lines_after(keys, class).join(" ").contains(wanted)
+}
 
 fn selected_after(keys: Str) -> Text {
   ui.highlighted_text(frame_after(keys)).words().list().join(" ")
@@ -72,15 +79,15 @@ test "a class with nobody in it says so" {
 }
 
 // The table's rows, without their progress bars.
-fn rows_after(keys: Str) -> List<Text> {
-  lines_after(keys).map(line => line.words().filter(word => word.is_ascii()).join(" "))
+fn rows_after(keys: Str, class: Class = example_class()) -> List<Text> {
+  lines_after(keys, class).map(line => line.words().filter(word => word.is_ascii()).join(" "))
 }
 
 test "an apprentice opens into her requirements" {
   expect shows(carla, "Class › Carla Reyes")
     and shows(carla, "Behind · from 2026-01-05 to 2027-06-30")
   expect shows(carla, "1,816 signed hours = 1,470 credited + 346 unused")
-  expect rows_after(carla)[5..13] == [
+  expect rows_after(carla)[5..14] == [
     "Requirement Hours Required Short now Short when due",
     "Residential wiring 600 600 met",
     "Commercial wiring 420 600 180",
@@ -89,6 +96,7 @@ test "an apprentice opens into her requirements" {
     "Safety and code 0 200 200 200",
     "Unused hours 346",
     "Unsigned hours",
+    "Planned hours",
   ]
 }
 
@@ -134,7 +142,7 @@ test "a short requirement gives its forecast, and marks unsigned records" {
 }
 
 test "unused hours are listed with their reasons" {
-  keys = "{carla}{end}{up}\r"
+  keys = "{carla}{unused}\r"
   expect shows(keys, "346 signed hours aren't credited.")
   expect shows(
     keys,
@@ -143,8 +151,8 @@ test "unused hours are listed with their reasons" {
 }
 
 test "unsigned hours are listed" {
-  expect shows("{dev}{end}\r", "2026-12-18 Brightline Contracting Inspections 40")
-  expect shows("{carla}{end}\r\r", "There are no records here.")
+  expect shows("{dev}{unsigned}\r", "2026-12-18 Brightline Contracting Inspections 40")
+  expect shows("{carla}{unsigned}\r\r", "There are no records here.")
 }
 
 test "a record shows where each of its hours went" {
@@ -166,8 +174,8 @@ test "a record shows where each of its hours went" {
 }
 
 test "an unsigned record is credited nowhere" {
-  expect shows("{dev}{end}\r\r", "40 not credited: the record isn't signed")
-  expect not shows("{dev}{end}\r\r", "credited to")
+  expect shows("{dev}{unsigned}\r\r", "40 not credited: the record isn't signed")
+  expect not shows("{dev}{unsigned}\r\r", "credited to")
 }
 
 test "a shortfall lists the employers that offered the work, with those that can't help last" {
@@ -205,7 +213,7 @@ test "any keys and clicks can be handled, on a screen of any size" (
   choices: List<u8>,
   size: (u8, u8),
 ) {
-  class = example_class()
+  class = example_class(elin_booked)
   var app = App {}, session = ui.Session.new((Int(size.0), Int(size.1) % 60))
   _ = render(edit session, class, edit app)
   for choice in choices.first_items(40) {
@@ -268,7 +276,7 @@ test "a record that's split shows every part, down to a hundredth" {
     "0.01 unused: all that this work qualifies for is met",
     "",
   ]
-  expect lines_after("\r{end}{up}\r", class)
+  expect lines_after("\r{unused}\r", class)
     .has("2027-01-07 Firm 0 Inspection 20.01 0.01 not needed")
 }
 
@@ -301,12 +309,13 @@ test "hours that only their cap keeps from completing her aren't called not need
 
   ana = Apprentice { name: "Ana", start: today, due: today, records }
   class = Class.new(Program { requirements, kinds }, [ana], [], today)
-  expect lines_after("\r{end}{up}\r", class).has("2027-01-07 Volt Conduit 10 5 over the cap")
-  expect lines_after("\r{end}{up}\r\r", class).has("5 unused: the cap on this work is reached")
+  expect lines_after("\r{unused}\r", class).has("2027-01-07 Volt Conduit 10 5 over the cap")
+  expect lines_after("\r{unused}\r\r", class).has("5 unused: the cap on this work is reached")
 }
 
 // Every name is too long for the screen. Ana has a signed and an unsigned record of each amount,
-// and earlier classes did `past_rows` times the first at the same employer.
+// and `past_rows` placements of each. Earlier classes did `past_rows` times the first at her
+// employer.
 fn class_with_figures(required: [Hours; 2], amounts: [Hours; 2], past_rows: u8) -> Class {
   today = example_class().today
   name = "Long name ".repeat(30)
@@ -319,12 +328,22 @@ fn class_with_figures(required: [Hours; 2], amounts: [Hours; 2], past_rows: u8) 
     work: Work { kind: 0, hours: amount, is_signed },
   }))
 
-  ana = Apprentice { name, start: today, due: today, records }
+  due = today.plus_days(1) else panic("that's a date")
+  placements = amounts.flat_map(amount => List.filled(past_rows, Placement {
+    line: 2,
+    employer: name,
+    kind: 0,
+    from: due,
+    to: due,
+    hours: amount,
+  }))
+
+  ana = Apprentice { name, start: today, due, records, placements }
   Class.new(Program { requirements, kinds }, [ana], List.filled(past_rows, records[0]), today)
 }
 
 fn expect_whole_figures(class: Class, width: Size) {
-  for row in 0..4 {
+  for row in 0..5 {
     for keys in ["", "\r"] {
       screen = frame_after("\r{down.repeat(row)}{keys}", class, width).text()
       expect screen.words().filter(word => word[0].is_digit() and word.ends_with("…")) == []
@@ -355,4 +374,52 @@ test "the longest figures fit in 80 columns, even beside a larger one that's sho
     class_with_figures(required, each([long, round], [long, 0], [1, 1]), 255),
     80,
   )
+}
+
+// The keys that select someone by her place in order of name, whatever her standing.
+fn by_name(name: Str) -> Text {
+  row = ["Ana", "Ben", "Carla", "Dev", "Elin", "Femi", "Grace"].find(name)
+    else panic("she's in the example")
+  "s{up.repeat(6)}{down.repeat(row)}"
+}
+
+const elin_booked: [Str] = [
+  "Elin Berg,Volt,Conduit,2027-06-21,2027-07-20,200",
+  "Elin Berg,Volt,Inspections,2027-01-01,2027-01-30,100",
+  "Elin Berg,Volt,Conduit,2026-11-01,2026-11-30,160",
+]
+
+test "planned hours open into her placements, past ones too, by first day" {
+  class = example_class(elin_booked)
+  keys = "{by_name("Elin")}\r{planned}"
+  expect rows_after(keys, class).has("Planned hours 143.32")
+  expect shows("{keys}\r", "Class › Elin Berg › Planned hours", class)
+  expect lines_after("{keys}\r", class)[2..9] == [
+    "143.32 hours are planned after today and through 2027-06-30.",
+    "",
+    "Employer Work From To Hours Planned",
+    "Volt Conduit 2026-11-01 2026-11-30 160 0",
+    "Volt Inspections 2027-01-01 2027-01-30 100 76.66",
+    "Volt Conduit 2027-06-21 2027-07-20 200 66.66",
+    "",
+  ]
+}
+
+test "the selected placement is named in full, with its line, and opens no further" {
+  class = example_class([
+    "Carla Reyes,Northside Trade School,Classroom lab,2027-01-08,2027-03-14,350",
+    "Carla Reyes,On leave,Conduit,2027-04-01,2027-04-30,0",
+  ])
+  keys = "{by_name("Carla")}\r{planned}\r"
+  expect shows(
+    keys + each("", "\r"),
+    "placements.csv, line 2: Northside Trade School, Classroom lab",
+    class,
+  )
+  expect shows("{keys}{down}", "placements.csv, line 3: On leave, time off", class)
+  expect shows("{keys}{down}{left}\r", "placements.csv, line 2:", class)
+}
+
+test "someone with no placements is told so" {
+  expect shows("{dev}{planned}\r\r", "There are no placements here.")
 }

@@ -15,10 +15,11 @@ pub fn show(class: Class, edit app: App) {
   sections = section.all(class.program)
   most_required = class.program.requirements.map(requirement => requirement.hours).max() else 0
   most_worked = max(member.person.signed_hours(), member.person.unsigned_hours())
+  most_hours = max(most_worked, member.progress.planned.sum())
   columns = [
     ui.TableColumn { title: "Requirement", width: :weighted(2) },
     ui.TableColumn { title: "" },
-    look.hours_column("Hours", most_worked),
+    look.hours_column("Hours", most_hours),
     look.hours_column("Required", most_required, 8),
     look.hours_column("Short now", most_required),
     look.hours_column("Short when due", most_required, 14),
@@ -65,6 +66,7 @@ fn cell(program: Program, member: Member, part: Section, column: Size) {
     (_, 0) => ui.label(part.title(program), style: look.muted)
     (:unused, 2) => look.hours_cell(member.progress.now.unused.sum(), look.muted)
     (:unsigned, 2) => look.hours_cell(member.person.unsigned_hours(), look.muted)
+    (:planned, 2) => look.hours_cell(member.progress.planned.sum(), look.muted)
     else => ui.label("")
   }
 }

@@ -1,0 +1,24 @@
+fn day(number: Int) -> Date {
+  Date.read("2025-12-31")?.plus_days(number) else panic("that's a date")
+}
+
+fn booked(from: Int, to: Int, hours: Hours = 0) -> Placement {
+  Placement { line: 2, employer: "Volt", kind: 0, from: day(from), to: day(to), hours }
+}
+
+test "only the days after today and through the due date count, rounded down for the row" {
+  (today, due, expected) = each(
+    (10, 13, 100),
+    (11, 13, 66),
+    (12, 99, 33),
+    (13, 99, 0),
+    (0, 11, 33),
+    (0, 10, 0),
+    (12, 11, 0),
+  )
+  expect planned_hours(booked(11, 13, 100), day(today), day(due)) == expected
+}
+
+test "the most hours over thousands of years don't overflow" {
+  expect planned_hours(booked(1, 2_000_000, 1_000_000_00), day(1), day(2_900_000)) == 999_999_50
+}
