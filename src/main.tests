@@ -344,3 +344,16 @@ test "a placement may begin on the day after another ends" {
   book_conduit_again("2027-03-01")
   expect drawn_after("").contains("Carla Reyes")
 }
+
+test "a placement doesn't help someone overdue, start anyone, or come under the row limit" {
+  run_as_written()
+  limit_rows_to("420")
+  book([
+    "Dev Patel,Volt,Inspections,2027-01-11,2027-01-15,40",
+    "Grace Liu,Volt,Panel installs,2027-02-01,2027-07-31,1000",
+  ])
+  drawn = drawn_after("\r\x1b[F\r")
+  expect drawn.contains("Dev Patel Overdue 2026-12-18 98% Safety and code 36 ")
+  expect drawn.contains("Grace Liu Not started 2028-07-28 0% Motor controls 300,")
+  expect drawn.contains("Volt Inspections 2027-01-11 2027-01-15 40 0 ")
+}

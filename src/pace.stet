@@ -2,7 +2,7 @@
 // that they judge.
 import time { Date }
 import ./allocation { Credit, Work }
-import ./apprentice { Apprentice }
+import ./apprentice { Apprentice, Placement }
 import ./program { Program }
 import ./rules
 
@@ -14,7 +14,52 @@ pub spec fn signed_since(start: Date, records: [apprentice.Record], kind: Int) -
   })
 }
 
-// `more` has an amount of each kind of work, and she could do it in the days that are left without
+// Days are known by their numbers. Only these can be forecast.
+pub spec fn is_ahead(today: Date, due: Date, day: Int) -> Bool {
+  time.epoch_day(today) < day <= time.epoch_day(due)
+}
+
+pub spec fn is_during(placement: Placement, day: Int) -> Bool {
+  time.epoch_day(placement.from) <= day <= time.epoch_day(placement.to)
+}
+
+pub spec fn is_open(person: Apprentice, today: Date, day: Int) -> Bool {
+  is_ahead(today, person.due, day)
+    and day >= time.epoch_day(person.start)
+    and every placement in person.placements { not is_during(placement, day) }
+}
+
+pub spec fn days_from(first: Date, last: Date) -> [Int] {
+  range_list(time.epoch_day(first), time.epoch_day(last) + 1)
+}
+
+pub spec fn open_days(person: Apprentice, today: Date) -> Int {
+  days_from(person.start, person.due).count(day => is_open(person, today, day))
+}
+
+pub spec fn planned_days(placement: Placement, today: Date, due: Date) -> Int {
+  days_from(placement.from, placement.to).count(day => is_ahead(today, due, day))
+}
+
+pub spec fn planned_hours(placement: Placement, today: Date, due: Date) -> Int {
+  claim 0 <= result <= placement.hours
+
+  placement.hours * planned_days(placement, today, due)
+    / days_from(placement.from, placement.to).size
+}
+
+pub spec fn planned_work(person: Apprentice, today: Date) -> [Work] {
+  person.placements
+    .map(it => Work { kind: it.kind, hours: planned_hours(it, today, person.due), is_signed: true })
+    .filter(work => work.hours > 0)
+}
+
+// All that she has logged, and all that's planned.
+pub spec fn booked_work(person: Apprentice, today: Date) -> [Work] {
+  person.records.map(record => record.work) + planned_work(person, today)
+}
+
+// `more` has an amount of each kind of work, and she could do it on her open days without
 // working more of any kind per day than she has so far. Outside her dates, she can add nothing.
 pub spec fn is_within_pace(
   program: Program,
@@ -24,10 +69,10 @@ pub spec fn is_within_pace(
 ) -> Bool {
   if today < person.start or today > person.due { return more.size == 0 }
   days_so_far = time.days_between(person.start, today) + 1
-  days_left = time.days_between(today, person.due)
   more.size == program.kinds.size and every kind, work in more {
     work.kind == kind
-      and work.hours * days_so_far <= signed_since(person.start, person.records, kind) * days_left
+      and work.hours * days_so_far
+        <= signed_since(person.start, person.records, kind) * open_days(person, today)
   }
 }
 
@@ -36,11 +81,7 @@ pub data Plan { more: List<Work>, credits: List<Credit> }
 
 pub spec fn is_reachable(program: Program, person: Apprentice, today: Date, plan: Plan) -> Bool {
   is_within_pace(program, person, today, plan.more)
-    and rules.is_permitted(
-      program,
-      person.records.map(record => record.work) + plan.more,
-      plan.credits,
-    )
+    and rules.is_permitted(program, booked_work(person, today) + plan.more, plan.credits)
 }
 
 // What's lacking is just what the plan leaves each requirement short of.

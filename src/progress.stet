@@ -23,7 +23,8 @@ pub type Progress {
   pub readonly standing: Standing,
   // The planned hours of each of her placements.
   pub readonly planned: List<Size>,
-  // What each requirement would still lack on the due date, at the pace so far.
+  // What each requirement would still lack on the due date, with her placements as booked and her
+  // pace so far on her open days.
   pub readonly lacking_when_due: List<Size>,
   // How much more would be credited if every record were signed.
   pub readonly gain_if_signed: Size,
@@ -34,8 +35,10 @@ pub type Progress {
 pub fn can_assess(program: Program, person: Apprentice) -> Bool {
   required = program.requirements.sum(requirement => i128(requirement.hours))
   logged = person.records.sum(record => i128(record.work.hours))
+  booked = person.placements.sum(placement => i128(placement.hours))
   person.records.all(record => record.work.kind < program.kinds.size)
-    and logged + required * (program.kinds.size + 1) <= Size.largest()
+    and person.placements.all(placement => placement.kind < program.kinds.size)
+    and logged + booked + required * (program.kinds.size + 1) <= Size.largest()
 }
 
 pub fn assess(program: Program, person: Apprentice, today: Date) -> Progress {
@@ -59,18 +62,21 @@ pub fn assess(program: Program, person: Apprentice, today: Date) -> Progress {
     }
   }
 
-  // Otherwise her dates decide, and between them her pace does.
+  // Otherwise her dates decide, and between them her placements and her pace do.
   claim if not result.now.is_complete() {
     (result.standing is :overdue) == (today > person.due)
       and (result.standing is :not_started) == (today < person.start and today <= person.due)
-      and (result.standing is :on_track) == pace.can_finish(program, person, today)
+      and (result.standing is :on_track)
+        == (person.start <= today <= person.due and pace.can_finish(program, person, today))
   }
 
   claim pace.is_best_outlook(program, person, today, result.lacking_when_due)
 
-  // Nobody is reassured who will lack something, or warned with nothing to make up.
-  claim (result.standing is :on_track | :complete)
-    == result.lacking_when_due.all(hours => hours == 0)
+  // Nobody is reassured who will lack something, or warned with nothing to make up. Before she
+  // starts, placements may already cover all that she needs.
+  claim if result.standing is not :not_started or person.placements.is_empty() {
+    (result.standing is :on_track | :complete) == result.lacking_when_due.all(hours => hours == 0)
+  }
 
   // Someone who is overdue gets no credit for work that she hasn't done.
   claim if today > person.due { result.lacking_when_due == result.now.lacking }
@@ -129,13 +135,15 @@ fn credit_if_signed(program: Program, work: [Work]) -> Size {
   if_signed.credited.sum()
 }
 
-// The allocation that she'd have on her due date, at her pace so far.
+// The allocation that she'd have on her due date, from her signed, planned and paced hours.
 fn forecast(program: Program, person: Apprentice, today: Date) -> Allocation {
   proved require can_assess(program, person)
   claim never panics
   claim pace.is_best_outlook(program, person, today, result.lacking)
   claim result.is_complete() == pace.can_finish(program, person, today)
-  claim if not person.start <= today <= person.due { result == allocate(program, person.work()) }
+  claim if today > person.due or (today < person.start and person.placements.is_empty()) {
+    result == allocate(program, person.work())
+  }
 
   // More work never undoes what she has met.
   claim every credits: List<allocation.Credit> {
@@ -145,11 +153,12 @@ fn forecast(program: Program, person: Apprentice, today: Date) -> Allocation {
     }
   }
 
-  spec work = person.work()
+  booked = person.work() + schedule.planned_work(person, today)
+  spec work = booked
   expected = expected_work(program, person, today)
   spec added = expected
   proof sum_bounds(added, more => more.hours, 0, program.required_hours())
-  when_due = allocate(program, person.work() + expected)
+  when_due = allocate(program, booked + expected)
 
   prove every plan: Plan {
     if pace.is_reachable(program, person, today, plan) {
@@ -173,7 +182,7 @@ fn forecast(program: Program, person: Apprentice, today: Date) -> Allocation {
   when_due
 }
 
-// The work that she'd add by her due date, if she kept up her signed hours per day in each kind.
+// The work that she'd add on her open days, if she kept up her signed hours per day in each kind.
 // Hours from before her start, such as earlier experience, say nothing about that pace.
 fn expected_work(program: Program, person: Apprentice, today: Date) -> List<Work> {
   proved require can_assess(program, person)
@@ -187,10 +196,9 @@ fn expected_work(program: Program, person: Apprentice, today: Date) -> List<Work
 
   if not person.start <= today <= person.due { return [] }
   days_so_far = time.days_between(person.start, today) + 1
-  days_left = time.days_between(today, person.due)
+  open_days = schedule.open_days(person, today)
   proof time.epoch_day_is_monotonic(today, person.start)
-  proof time.epoch_day_is_monotonic(person.due, today)
-  prove days_so_far > 0 and days_left >= 0
+  prove days_so_far > 0
   prove 0 <= program.requirements.sum(requirement => requirement.hours) <= Size.largest()
   prove person.records.sum(record => record.work.hours) <= Size.largest()
 
@@ -215,7 +223,7 @@ fn expected_work(program: Program, person: Apprentice, today: Date) -> List<Work
   // More than the whole program asks for couldn't count, and might not fit in a Size.
   most = i128(program.required_hours())
   List.filled_by(worked.size, kind => {
-    hours = min(i128(worked[kind]) * days_left / days_so_far, most)
+    hours = min(i128(worked[kind]) * open_days / days_so_far, most)
     Work { kind, hours: Size(hours), is_signed: true }
   })
 }

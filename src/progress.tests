@@ -1,4 +1,5 @@
-import ./apprentice { Record }
+import ./apprentice { Placement, Record }
+import ./hours { Hours }
 import ./program { Kind, Requirement }
 
 const electrical = Program {
@@ -20,9 +21,14 @@ fn logged(on: Int, kind: Size, hours: Size, is_signed: Bool = true) -> Record {
   Record { line: 2, date: day(on), employer: "Volt", work: Work { kind, hours, is_signed } }
 }
 
+fn booked(from: Int, to: Int, kind: Size, hours: Hours) -> Placement {
+  Placement { line: 2, employer: "Volt", kind, from: day(from), to: day(to), hours }
+}
+
 // Her apprenticeship runs from day 1 to day 20.
-fn progress_on(today: Int, records: List<Record>) -> Progress {
-  assess(electrical, Apprentice { name: "Ana", start: day(1), due: day(20), records }, day(today))
+fn progress_on(today: Int, records: List<Record>, placements: List<Placement> = []) -> Progress {
+  person = Apprentice { name: "Ana", start: day(1), due: day(20), records, placements }
+  assess(electrical, person, day(today))
 }
 
 test "exactly half of the work at halfway is on track, and less is behind" {
@@ -101,4 +107,25 @@ test "unsigned records and the order of records change no forecast" (entries: Li
   expect found.standing == plain.standing and found.lacking_when_due == plain.lacking_when_due
   expect found.gain_if_signed
     <= records.sum(record => if record.work.is_signed { 0 } else { record.work.hours })
+}
+
+test "a placement takes the place of her pace on its days, for better or worse" {
+  records = [logged(1, 0, 80)].list()
+  expect progress_on(10, records, [booked(11, 17, 1, 20)]).standing is :on_track
+  expect progress_on(10, records, [booked(11, 18, 1, 20)]).lacking_when_due == [0, 4]
+
+  on_track = [logged(1, 0, 50), logged(10, 1, 10)].list()
+  expect progress_on(10, on_track, [booked(20, 25, 0, 0)]).lacking_when_due == [0, 6]
+}
+
+test "signed, planned and paced hours share one cap" {
+  expect progress_on(10, [logged(1, 1, 10)], [booked(11, 11, 1, 15)]).lacking_when_due == [70, 20]
+}
+
+test "a placement is never credit, even one that's over and would meet everything" {
+  today = each(0, 10, 20, 21)
+  placed = progress_on(today, [logged(0, 0, 5)], [booked(1, 9, 0, 900), booked(1, 9, 1, 900)])
+  expect placed.now == progress_on(today, [logged(0, 0, 5)]).now
+  expect placed.standing is not :complete and placed.gain_if_signed == 0
+  expect placed.lacking_when_due == if today == 0 { [0, 0] } else { [95, 20] }
 }

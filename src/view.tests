@@ -423,3 +423,71 @@ test "the selected placement is named in full, with its line, and opens no furth
 test "someone with no placements is told so" {
   expect shows("{dev}{planned}\r\r", "There are no placements here.")
 }
+
+// What her screen says that she'll be short of when due, in the order of the requirements.
+fn short_when_due(name: Str, class: Class) -> List<Text> {
+  lines = frame_after("{by_name(name)}\r", class).text().lines()
+  heading = lines.find_where(line => line.contains("Short when due")) else panic("it's a heading")
+  lines[heading + 1..][..5].map(line => if line.char_count() < lines[heading].size {
+    ""
+  } else {
+    "{line.cut_last(' ').1 else ""}"
+  })
+}
+
+const carla_booked: [Str] = [
+  "Carla Reyes,Delta Pump Works,Motor starters,2027-01-11,2027-02-07,150",
+  "Carla Reyes,Volt,Inspections,2027-02-08,2027-03-14,200",
+  "Carla Reyes,Volt,Conduit,2027-02-08,2027-03-14,60",
+]
+
+const ben_on_leave: [Str] = ["Ben Okafor,On leave,Conduit,2027-01-08,2027-04-30,0"]
+
+test "planned hours count toward what she'll be short when due" {
+  expect short_when_due("Carla", example_class()) == ["", "", "150", "", "200"]
+  expect short_when_due("Carla", example_class(carla_booked[..2])) == ["", "53.33", "", "", ""]
+  expect short_when_due("Elin", example_class(elin_booked))
+    == ["32.92", "118.4", "", "32.34", "200"]
+
+  class = example_class(carla_booked)
+  expect shows("", "Carla Reyes On track", class)
+  expect shows(
+    by_name("Carla"),
+    "As booked and at this pace, Carla Reyes will meet every requirement",
+    class,
+  )
+  expect rows_after("{by_name("Carla")}\r", class).has("Planned hours 410")
+}
+
+test "time off can put someone behind" {
+  class = example_class(ben_on_leave)
+  expect shows("", "Ben Okafor Behind", class)
+  expect short_when_due("Ben", class) == ["", "", "", "10.02", "200"]
+}
+
+test "placements change nothing that she has now, and no list of employers" {
+  class = example_class(carla_booked[..each(2, 3)])
+  expect lines_after("", class).any(line => line.starts_with("Carla") and line.contains(" 73%"))
+  keys = "{by_name("Carla")}\r"
+  expect shows(keys, "1,816 signed hours = 1,470 credited + 346 unused", class)
+
+  safety = "{keys}{down.repeat(4)}"
+  expect shows("{safety}\r", "200 short · as booked and at this pace, met when due", class)
+  expect not shows(safety + each("", "\r"), "Volt", class)
+  expect class.leads == example_class().leads
+}
+
+test "someone not started is shown what she'll be short of only if she has a placement" {
+  grace = by_name("Grace")
+  expect short_when_due("Grace", example_class()) == ["", "", "", "", ""]
+  expect lines_after(grace).has("Grace Liu starts on 2027-02-01.")
+
+  class = example_class(["Grace Liu,Volt,Panel installs,2027-02-01,2027-07-31,1000"])
+  expect short_when_due("Grace", class) == ["", "200", "300", "300", "200"]
+  expect shows(
+    grace,
+    "Grace Liu starts on 2027-02-01. As booked, Grace Liu will be short of these hours: Motor controls 300, Troubleshooting 300, Commercial wiring 200, Safety and code 200.",
+    class,
+  )
+  expect shows("{grace}\r{down}\r", "600 short · as booked, 200 short when due", class)
+}

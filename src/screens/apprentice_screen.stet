@@ -90,8 +90,7 @@ fn requirement_cell(program: Program, member: Member, at: Size, column: Size) {
     3 => ui.label(hours.show(requirement.hours), align: :right)
     4 if progress.now.lacking[at] == 0 => ui.label("met", style: style, align: :right)
     4 => look.hours_cell(progress.now.lacking[at], style)
-    // Before she starts, there's no pace to go by.
-    _ if progress.standing is :not_started => ui.label("")
+    _ if not look.shows_short_when_due(member) => ui.label("")
     else => look.hours_cell(progress.lacking_when_due[at], style)
   }
 }

@@ -68,7 +68,8 @@ fn cell(program: Program, member: Member, column: Size) {
       look.percent(member.progress.now.credited.sum(), program.required_hours()),
       align: :right,
     )
-    else => ui.label(if standing is :overdue | :behind { shortfalls(program, member) } else { "" })
+    else =>
+      ui.label(if look.shows_short_when_due(member) { shortfalls(program, member) } else { "" })
   }
 }
 
@@ -89,9 +90,20 @@ fn outlook(program: Program, member: Member) -> Text {
   match member.progress.standing {
     :overdue =>
       "{name} is past the due date, and is short of these hours: {shortfalls(program, member)}."
-    :behind => "At this pace, {name} will be short of these hours: {shortfalls(program, member)}."
-    :not_started => "{name} starts on {member.person.start}."
-    :on_track => "At this pace, {name} will meet every requirement by {member.person.due}."
+    :behind | :on_track => forecast(program, member)
+    :not_started => "{name} starts on {member.person.start}. {forecast(program, member)}".trim()
     :complete => "{name} has met every requirement."
+  }
+}
+
+// It's empty if there's no forecast to show.
+fn forecast(program: Program, member: Member) -> Text {
+  basis = look.forecast_basis(member) else return ""
+  opening = "{basis[..1].upper_ascii()}{basis[1..]}, {member.person.name}"
+  short = shortfalls(program, member)
+  if short.is_empty() {
+    "{opening} will meet every requirement by {member.person.due}."
+  } else {
+    "{opening} will be short of these hours: {short}."
   }
 }

@@ -1,6 +1,7 @@
 // The styles and wording that the screens share.
 import extra/term_ui as ui
 import extra/tui { Run, Style }
+import ../class { Member }
 import ../hours
 import ../progress { Standing }
 
@@ -20,6 +21,21 @@ pub table standing_style(standing: Standing) -> Style {
 }
 
 pub fn run(text: Str, style: Style = plain) -> Run { Run { text, style } }
+
+// What her forecast goes by, or none if there's no forecast to show.
+pub fn forecast_basis(member: Member) -> Text? {
+  is_placed = not member.person.placements.is_empty()
+  match member.progress.standing {
+    :behind | :on_track => if is_placed { "as booked and at this pace" } else { "at this pace" }
+    :not_started if is_placed => "as booked"
+    :not_started | :overdue | :complete => none
+  }
+}
+
+// Before she starts there's no pace, so only placements give something to go by.
+pub fn shows_short_when_due(member: Member) -> Bool {
+  member.progress.standing is :overdue or forecast_basis(member) is not none
+}
 
 // It rounds down, so that only someone who is complete is at 100%.
 pub fn percent(done: Size, total: Size) -> Text {

@@ -65,10 +65,10 @@ fn requirement_summary(program: Program, member: Member, at: Size) {
     runs.push(look.run("met", look.good))
   } else {
     runs.push(look.run("{hours.show(progress.now.lacking[at])} short", look.warning))
-    if progress.standing is :behind | :on_track {
+    if look.forecast_basis(member) is some(basis) {
       when_due = progress.lacking_when_due[at]
       outlook: Text = if when_due == 0 { "met" } else { "{hours.show(when_due)} short" }
-      runs.push(look.run(" · at this pace, {outlook} when due"))
+      runs.push(look.run(" · {basis}, {outlook} when due"))
     }
   }
 
