@@ -49,7 +49,7 @@ test "an employer that's only in past_records.csv reaches the screen" {
   down = "\x1b[B"
 
   // This opens Carla's motor controls. Ctrl-L then has each word drawn whole.
-  Stdin.after(1s, "{down}\r{down}{down}\r\x0c")
+  Stdin.after(1s, "{down}{down}\r{down}{down}\r\x0c")
   Stdin.after(2s, "q")
   expect main() == 0 and Stdout.out.contains("Delta")
 }
@@ -356,4 +356,36 @@ test "a placement doesn't help someone overdue, start anyone, or come under the 
   expect drawn.contains("Dev Patel Overdue 2026-12-18 98% Safety and code 36 ")
   expect drawn.contains("Grace Liu Not started 2028-07-28 0% Motor controls 300,")
   expect drawn.contains("Volt Inspections 2027-01-11 2027-01-15 40 0 ")
+}
+
+test "a placements.csv with only its headings is like none" {
+  run_as_written()
+  if each(true, false) { book([]) }
+  drawn = drawn_after("")
+  places = [
+    "Dev Patel Overdue",
+    "Elin Berg Behind",
+    "Carla Reyes Needs placing",
+    "Grace Liu Not started",
+    "Ben Okafor On track",
+    "Femi Adeyemi On track",
+    "Ana Ito Complete",
+  ].map(row => drawn.find_bytes(row) else panic("{row} isn't drawn"))
+  expect places.is_sorted()
+}
+
+fn require_fire_alarms(cap: Str) {
+  add_rows("requirements.csv", ["Fire alarms,10"])
+  add_rows("kinds.csv", ["Alarm wiring,Fire alarms,{cap}"])
+}
+
+test "work that nobody has done needs placing, unless its cap is too low" {
+  run_as_written()
+  (cap, standing) = each(("10", "Needs placing"), ("9.99", "Behind"))
+  require_fire_alarms(cap)
+  drawn = drawn_after("")
+  expect drawn.contains("Elin Berg Behind")
+  for name in ["Ana Ito", "Ben Okafor", "Carla Reyes", "Femi Adeyemi"] {
+    expect drawn.contains("{name} {standing}")
+  }
 }

@@ -5,6 +5,7 @@ import time { Date }
 import ./allocation { Allocation, Work, allocate }
 import ./apprentice { Apprentice }
 import ./pace { Plan }
+import ./placing { Leeway }
 import ./program { Program }
 import ./rules
 import ./schedule
@@ -13,6 +14,7 @@ import ./schedule
 pub table Standing | title: Str {
   overdue          | "Overdue"
   behind           | "Behind"
+  needs_placing    | "Needs placing"
   not_started      | "Not started"
   on_track         | "On track"
   complete         | "Complete"
@@ -26,6 +28,8 @@ pub type Progress {
   // What each requirement would still lack on the due date, with her placements as booked and her
   // pace so far on her open days.
   pub readonly lacking_when_due: List<Size>,
+  // It's there if she's behind, needs placing or is on track.
+  pub readonly leeway: Leeway?,
   // How much more would be credited if every record were signed.
   pub readonly gain_if_signed: Size,
 }
@@ -95,16 +99,23 @@ pub fn assess(program: Program, person: Apprentice, today: Date) -> Progress {
   now = allocate(program, work)
   prove if person.records.all(record => record.work.is_signed) { rules.all_signed(work) == work }
   when_due = forecast(program, person, today)
+  var leeway: Leeway? = none
   standing: Standing = if now.is_complete() {
     :complete
   } else if today > person.due {
     :overdue
   } else if today < person.start {
     :not_started
-  } else if when_due.is_complete() {
-    :on_track
   } else {
-    :behind
+    left = placing.leeway(person, today, still_needs(program, person, today, now))
+    leeway = left
+    if when_due.is_complete() {
+      :on_track
+    } else if left.is_enough(program) {
+      :needs_placing
+    } else {
+      :behind
+    }
   }
 
   prove work.sum(logged => rules.signed_hours(logged)) <= work.sum(logged => logged.hours)
@@ -118,8 +129,16 @@ pub fn assess(program: Program, person: Apprentice, today: Date) -> Progress {
     standing,
     planned: person.placements.map(it => Size(schedule.planned_hours(it, today, person.due))),
     lacking_when_due: when_due.lacking,
+    leeway,
     gain_if_signed: credit_if_signed(program, work) - now.credited.sum(),
   }
+}
+
+// What she lacks in all, once her signed and planned hours are allocated together.
+fn still_needs(program: Program, person: Apprentice, today: Date, now: Allocation) -> Size {
+  planned = schedule.planned_work(person, today)
+  if planned.is_empty() { return now.lacking.sum() }
+  allocate(program, person.work() + planned).lacking.sum()
 }
 
 fn credit_if_signed(program: Program, work: [Work]) -> Size {

@@ -37,8 +37,9 @@ test "exactly half of the work at halfway is on track, and less is behind" {
   expect behind.standing is :behind and behind.lacking_when_due == [0, 2]
 }
 
-test "plenty of hours of the wrong kind is behind" {
-  expect progress_on(10, [logged(1, 0, 500)]).lacking_when_due == [0, 20]
+test "plenty of hours of the wrong kind needs placing" {
+  found = progress_on(10, [logged(1, 0, 500)])
+  expect found.standing is :needs_placing and found.lacking_when_due == [0, 20]
 }
 
 test "the forecast keeps to the caps" {
@@ -52,7 +53,8 @@ test "hours from before the start are credited, but don't set the pace" {
 
 test "unsigned hours don't set the pace, but their worth is known" {
   found = progress_on(10, [logged(1, 0, 90), logged(2, 1, 45, is_signed: false)])
-  expect found.standing is :behind and found.gain_if_signed == 30
+  expect found.standing is :needs_placing and found.gain_if_signed == 30
+  expect found.leeway?.open_hours == 90
 }
 
 test "a signature adds nothing where the hours aren't needed, unless it frees others" {
@@ -74,7 +76,9 @@ test "complete is complete on any day" {
 test "a huge pace and a distant due date don't overflow" {
   records = List.filled(40_000, logged(1, 0, 1_000_000_00))
   person = Apprentice { name: "Ana", start: day(1), due: day(2_900_000), records }
-  expect assess(electrical, person, day(1)).lacking_when_due == [0, 20]
+  found = assess(electrical, person, day(1))
+  expect found.lacking_when_due == [0, 20] and found.standing is :needs_placing
+  expect found.leeway?.open_hours == i128(40_000 * 1_000_000_00) * 2_899_999
 }
 
 test "the forecast never lacks what she has already" (entries: List<(Bool, u8)>, today: u8) {
@@ -128,4 +132,19 @@ test "a placement is never credit, even one that's over and would meet everythin
   expect placed.now == progress_on(today, [logged(0, 0, 5)]).now
   expect placed.standing is not :complete and placed.gain_if_signed == 0
   expect placed.lacking_when_due == if today == 0 { [0, 0] } else { [95, 20] }
+}
+
+test "exactly enough hours at her overall pace is enough, and unused hours set that pace too" {
+  // With 4 days left, she lacks 20 of Safety. All that she has done since her start is unused.
+  wiring = logged(0, 0, 100)
+  expect progress_on(16, [wiring, logged(1, 0, 80)]).standing is :needs_placing
+  found = progress_on(16, [wiring, logged(1, 0, 79)])
+  expect found.standing is :behind
+  expect found.leeway == Leeway { still_needs: 20, open_days: 4, open_hours: 19 }
+}
+
+test "new work can help by freeing capped hours for another requirement" {
+  // Her 30 hours of Inspection are in Wiring. Only more Conduit lets 20 of them go to Safety.
+  found = progress_on(10, [logged(0, 0, 70), logged(1, 1, 30)])
+  expect found.now.lacking == [0, 20] and found.standing is :needs_placing
 }

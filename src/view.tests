@@ -15,8 +15,8 @@ const escape = "\x1b"
 
 // The keys that open these apprentices.
 const dev = "\r"
-const carla = "{down}\r"
-const elin = "{down}{down}\r"
+const elin = "{down}\r"
+const carla = "{down}{down}\r"
 
 // The keys that select these rows on an apprentice's screen.
 const unused = "{end}{up}{up}"
@@ -47,13 +47,13 @@ fn selected_after(keys: Str) -> Text {
 }
 
 test "the class is listed by urgency, with what each will lack" {
-  expect lines_after("")[2..12] == [
-    "7 apprentices · 1 overdue · 2 behind · 1 not started · 2 on track · 1 complete",
+  expect shows("", "7 apprentices · 1 overdue · 1 behind · 1 needs placing · 1 not started")
+  expect lines_after("")[4..13] == [
     "",
     "Apprentice Standing Due Done Hours short when due",
     "Dev Patel Overdue 2026-12-18 98% Safety and code 36",
-    "Carla Reyes Behind 2027-06-30 73% Safety and code 200, Motor cont…",
-    "Elin Berg Behind 2027-06-30 53% Safety and code 200, Commercial…",
+    "Elin Berg Behind 2027-06-30 53% Safety and code 200, Commercia…",
+    "Carla Reyes Needs placing 2027-06-30 73% Safety and code 200, Motor con…",
     "Grace Liu Not started 2028-07-28 0%",
     "Ben Okafor On track 2027-06-30 76%",
     "Femi Adeyemi On track 2027-12-17 40%",
@@ -63,14 +63,14 @@ test "the class is listed by urgency, with what each will lack" {
 
 test "the selected apprentice's shortfalls are given in full" {
   expect shows(
-    down,
+    down.repeat(2),
     "Carla Reyes will be short of these hours: Safety and code 200, Motor controls 150.",
   )
 }
 
 test "s changes the order, and keeps the selection" {
-  expect lines_after("s")[5].starts_with("Ana Ito")
-  expect selected_after(down + each("s", "ss")).starts_with("Carla Reyes")
+  expect lines_after("s")[6].starts_with("Ana Ito")
+  expect selected_after(down.repeat(2) + each("s", "ss")).starts_with("Carla Reyes")
 }
 
 test "a class with nobody in it says so" {
@@ -85,7 +85,7 @@ fn rows_after(keys: Str, class: Class = example_class()) -> List<Text> {
 
 test "an apprentice opens into her requirements" {
   expect shows(carla, "Class › Carla Reyes")
-    and shows(carla, "Behind · from 2026-01-05 to 2027-06-30")
+    and shows(carla, "Needs placing · from 2026-01-05 to 2027-06-30")
   expect shows(carla, "1,816 signed hours = 1,470 credited + 346 unused")
   expect rows_after(carla)[5..14] == [
     "Requirement Hours Required Short now Short when due",
@@ -116,7 +116,7 @@ test "she's told what signatures would add" {
 }
 
 test "going back returns to the same row" {
-  expect selected_after(down + each("\r", right) + each(escape, left, "\x7f"))
+  expect selected_after(down.repeat(2) + each("\r", right) + each(escape, left, "\x7f"))
     .starts_with("Carla Reyes")
 }
 
@@ -490,4 +490,15 @@ test "someone not started is shown what she'll be short of only if she has a pla
     class,
   )
   expect shows("{grace}\r{down}\r", "600 short · as booked, 200 short when due", class)
+}
+
+test "one more day of work that's over its cap turns needing placing into being behind" {
+  (last_day, standing) = each(("14", "Needs placing"), ("15", "Behind"))
+  row = "Carla Reyes,Northside Trade School,Classroom lab,2027-01-08,2027-03-{last_day},350"
+  expect shows("", "Carla Reyes {standing} 2027", example_class([row]))
+}
+
+test "someone who is booked for part of what she lacks can still need placing, or be behind" {
+  expect shows("", "Carla Reyes Needs placing", example_class(carla_booked[..2]))
+  expect shows("", "Elin Berg Behind", example_class(elin_booked))
 }

@@ -17,7 +17,7 @@ pub fn show(class: Class, edit app: App) {
   ui.styled_text(head_count(class))
   columns = [
     ui.TableColumn { title: "Apprentice" },
-    ui.TableColumn { title: "Standing", width: :fixed(11) },
+    ui.TableColumn { title: "Standing", width: :fixed(13) },
     ui.TableColumn { title: "Due", width: :fixed(10) },
     look.number_column("Done", 4),
     ui.TableColumn { title: "Hours short when due", width: :weighted(2) },
@@ -90,7 +90,7 @@ fn outlook(program: Program, member: Member) -> Text {
   match member.progress.standing {
     :overdue =>
       "{name} is past the due date, and is short of these hours: {shortfalls(program, member)}."
-    :behind | :on_track => forecast(program, member)
+    :behind | :needs_placing | :on_track => forecast(program, member)
     :not_started => "{name} starts on {member.person.start}. {forecast(program, member)}".trim()
     :complete => "{name} has met every requirement."
   }

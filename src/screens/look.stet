@@ -13,11 +13,12 @@ pub const warning = Style { color: :yellow }
 pub const bad = Style { color: :red }
 
 pub table standing_style(standing: Standing) -> Style {
-  :overdue     => bad
-  :behind      => warning
-  :not_started => muted
-  :on_track    => Style { color: :cyan }
-  :complete    => good
+  :overdue       => bad
+  :behind        => warning
+  :needs_placing => Style { color: :magenta }
+  :not_started   => muted
+  :on_track      => Style { color: :cyan }
+  :complete      => good
 }
 
 pub fn run(text: Str, style: Style = plain) -> Run { Run { text, style } }
@@ -26,7 +27,11 @@ pub fn run(text: Str, style: Style = plain) -> Run { Run { text, style } }
 pub fn forecast_basis(member: Member) -> Text? {
   is_placed = not member.person.placements.is_empty()
   match member.progress.standing {
-    :behind | :on_track => if is_placed { "as booked and at this pace" } else { "at this pace" }
+    :behind | :needs_placing | :on_track => if is_placed {
+      "as booked and at this pace"
+    } else {
+      "at this pace"
+    }
     :not_started if is_placed => "as booked"
     :not_started | :overdue | :complete => none
   }
