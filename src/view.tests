@@ -47,8 +47,9 @@ fn selected_after(keys: Str) -> Text {
 }
 
 test "the class is listed by urgency, with what each will lack" {
-  expect shows("", "7 apprentices · 1 overdue · 1 behind · 1 needs placing · 1 not started")
-  expect lines_after("")[4..13] == [
+  expect lines_after("")[2..13] == [
+    "7 apprentices · 1 overdue · 1 behind · 1 needs placing · 1 not started",
+    "2 on track · 1 complete",
     "",
     "Apprentice Standing Due Done Hours short when due",
     "Dev Patel Overdue 2026-12-18 98% Safety and code 36",
@@ -501,4 +502,19 @@ test "one more day of work that's over its cap turns needing placing into being 
 test "someone who is booked for part of what she lacks can still need placing, or be behind" {
   expect shows("", "Carla Reyes Needs placing", example_class(carla_booked[..2]))
   expect shows("", "Elin Berg Behind", example_class(elin_booked))
+}
+
+test "all six counts are shown whole, however wide the screen and large the class" {
+  known = example_class()
+  copies = each(1, 150)
+  people = known.members.flat_map(member => List.filled(copies, member.person))
+  class = Class.new(known.program, people, [], known.today)
+  for width in 80..120 {
+    screen = frame_after("", class, width).text()
+    for standing in ["overdue", "behind", "needs placing", "not started", "complete"] {
+      expect screen.contains(" {copies} {standing}")
+    }
+
+    expect screen.contains(" {2 * copies} on track")
+  }
 }

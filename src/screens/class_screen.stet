@@ -14,7 +14,7 @@ pub fn show(class: Class, edit app: App) {
     return ui.spacer()
   }
 
-  ui.styled_text(head_count(class))
+  look.phrases(head_count(class))
   columns = [
     ui.TableColumn { title: "Apprentice" },
     ui.TableColumn { title: "Standing", width: :fixed(13) },
@@ -46,7 +46,6 @@ fn head_count(class: Class) -> List<Run> {
   for standing in Standing.all {
     count = class.members.count(member => member.progress.standing == standing)
     if count == 0 { continue }
-    runs.push(look.run(" · ", look.muted))
     runs.push(
       look.run(
         "{count.with_commas()} {standing.title.lower_ascii()}",

@@ -65,6 +65,26 @@ pub fn hours_cell(amount: Size, style: Style = plain) {
 // Wraps text that names many things, but not so far that it crowds out a table.
 pub fn short_paragraph(text: Str) { ui.column(height: :at_most(3), () => ui.text(text)) }
 
+// Lists short phrases on as many lines as they need, and never parts a figure from its words.
+pub fn phrases(runs: [Run]) {
+  ui.with_size(height: :fit, (columns, _) => {
+    var line = List<Run>()
+    for phrase in runs {
+      used = line.sum(it => it.text.char_count())
+      if used > 0 and used + dot.char_count() + phrase.text.char_count() > columns {
+        ui.styled_text(replace(edit line, []))
+      }
+
+      if not line.is_empty() { line.push(run(dot, muted)) }
+      line.push(phrase)
+    }
+
+    ui.styled_text(line)
+  })
+}
+
+const dot = " · "
+
 pub fn is_open_pressed() -> Bool { ui.is_pressed(:enter, help: "open") or ui.is_pressed(:right) }
 
 expect percent(199_999, 200_000) == "99%" and percent(5, 5) == "100%" and percent(0, 0) == "100%"
