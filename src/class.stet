@@ -2,6 +2,7 @@
 import time { Date }
 import ./apprentice { Apprentice, Record }
 import ./leads { Lead }
+import ./placing
 import ./program { Program }
 import ./progress { Progress }
 import ./spelling
@@ -10,6 +11,8 @@ pub data Member { person: Apprentice, progress: Progress }
 
 pub type Class {
   pub readonly program: Program,
+  // Whether any work could meet the program's requirements.
+  pub readonly can_be_met: Bool,
   pub readonly today: Date,
   // In order of name.
   pub readonly members: List<Member>,
@@ -56,7 +59,8 @@ pub fn Class.new(
   found = find_leads(program, apprentices, past)
   apprentices.sort_by(person => spelling.sort_key(person.name))
   members = assess_each(program, apprentices, today)
-  Class { program, today, by_urgency: order_by_urgency(members), members, leads: found }
+  can_be_met = placing.can_be_met(program)
+  Class { program, can_be_met, today, by_urgency: order_by_urgency(members), members, leads: found }
 }
 
 // These are all of the employers that have offered anyone the requirement's work, and no others.

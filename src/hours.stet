@@ -9,13 +9,16 @@ type Written = Decimal(2)
 pub fn parse(text: Str) -> Hours? { Hours.of((try Written.read(text)).units) }
 
 // Writes hundredths as hours, such as "1,207.5".
-pub fn show(hundredths: Int) -> Text {
-  Written.units(hundredths).text().without_trailing_zeros().with_commas()
+pub fn show(hundredths: i128) -> Text {
+  require hundredths >= 0
+
+  "{hundredths / 100}.{Int(hundredths % 100).zero_pad(2)}".without_trailing_zeros().with_commas()
 }
 
 expect parse("7.5") == 7_50 and parse("0") == 0 and parse("1000000") == 1_000_000_00
 expect parse(each("", "-1", "7.125", "7,5", "7:30", "1000000.01")) is none
 expect show(1207_50) == "1,207.5" and show(100_00) == "100" and show(1) == "0.01" and show(0) == "0"
+expect show(i128(Int.max_value()) * 10) == "922,337,203,685,477,580.7"
 
 test "what's shown reads back the same" (amount: Hours) {
   expect parse(show(amount).replace(",", "")) == amount

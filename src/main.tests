@@ -389,3 +389,11 @@ test "work that nobody has done needs placing, unless its cap is too low" {
     expect drawn.contains("{name} {standing}")
   }
 }
+
+test "her screen says so if no work could meet the requirements" {
+  run_as_written()
+  cap = each("10", "9.99")
+  require_fire_alarms(cap)
+  drawn = drawn_after("{"\x1b[B".repeat(each(0..7))}\r")
+  expect drawn.contains("No work could ever meet the program's requirements.") == (cap == "9.99")
+}

@@ -88,7 +88,7 @@ test "an apprentice opens into her requirements" {
   expect shows(carla, "Class › Carla Reyes")
     and shows(carla, "Needs placing · from 2026-01-05 to 2027-06-30")
   expect shows(carla, "1,816 signed hours = 1,470 credited + 346 unused")
-  expect rows_after(carla)[5..14] == [
+  expect rows_after(carla)[7..16] == [
     "Requirement Hours Required Short now Short when due",
     "Residential wiring 600 600 met",
     "Commercial wiring 420 600 180",
@@ -517,4 +517,49 @@ test "all six counts are shown whole, however wide the screen and large the clas
 
     expect screen.contains(" {2 * copies} on track")
   }
+}
+
+fn expect_leeway(name: Str, placements: [Str], needed: Str, days: Size, given: Str) {
+  lines = lines_after("{by_name(name)}\r", example_class(placements))
+  expect lines.filter(line => line.starts_with("Still") or line.contains("open day")) == [
+    "Still needs {needed} hours, after signed and planned hours.",
+    "{days} open days give {given} hours at the overall pace so far.",
+  ]
+}
+
+test "her screen says what she still needs, and what her open days give" {
+  expect_leeway("Carla", [], "530", 174, "858.65")
+  expect_leeway("Carla", carla_booked[..2], "180", 111, "547.76")
+  expect_leeway("Carla", carla_booked, "120", 111, "547.76")
+  expect_leeway("Elin", [], "935", 174, "503.55")
+  expect_leeway("Elin", elin_booked, "791.68", 141, "408.05")
+  expect_leeway("Ben", ben_on_leave, "464.5", 61, "254.52")
+}
+
+test "planned hours over a cap take her days, and leave what she still needs" {
+  (last_day, days, given) = each(("14", 108, "532.95"), ("15", 107, "528.02"))
+  row = "Carla Reyes,Northside Trade School,Classroom lab,2027-01-08,2027-03-{last_day},350"
+  expect_leeway("Carla", [row], "530", days, given)
+  expect rows_after("{by_name("Carla")}\r", example_class([row])).has("Planned hours 350")
+}
+
+test "those figures aren't shown to someone complete, overdue or not started" {
+  expect not shows("{by_name(each("Ana", "Dev", "Grace"))}\r", each("Still needs", "open day"))
+}
+
+test "the fullest screen for an apprentice fits in 80 by 24" {
+  known = example_class(elin_booked)
+  var program = copy known.program
+  program.requirements.push(Requirement { name: "Fire alarms", hours: 10_00 })
+  class = Class.new(program, known.members.map(member => member.person), [], known.today)
+  wanted = each(
+    "would add 312.25",
+    "Still needs",
+    "open days",
+    "No work could",
+    "Residential",
+    "Planned hours 143.32",
+    "Offered by",
+  )
+  expect rows_after("{by_name("Elin")}\r", class).any(line => line.contains(wanted))
 }

@@ -3,6 +3,7 @@ import extra/term_ui as ui
 import ../app { App }
 import ../class { Class, Member }
 import ../hours
+import ../placing { Leeway }
 import ../program { Program }
 import ../section { Section }
 import ./employers
@@ -10,7 +11,7 @@ import ./look
 
 pub fn show(class: Class, edit app: App) {
   member = app.member(class)
-  summary(member)
+  summary(class, member)
 
   sections = section.all(class.program)
   most_required = class.program.requirements.map(requirement => requirement.hours).max() else 0
@@ -36,7 +37,7 @@ pub fn show(class: Class, edit app: App) {
   if look.is_open_pressed() { app.descend() }
 }
 
-fn summary(member: Member) {
+fn summary(class: Class, member: Member) {
   person = member.person
   progress = member.progress
   ui.column(() => {
@@ -57,7 +58,18 @@ fn summary(member: Member) {
         style: look.warning,
       )
     }
+
+    if progress.leeway is some(leeway) { show_leeway(leeway) }
+    if not class.can_be_met {
+      ui.text("No work could ever meet the program's requirements.", style: look.bad)
+    }
   })
+}
+
+fn show_leeway(leeway: Leeway) {
+  ui.text("Still needs {hours.show(leeway.still_needs)} hours, after signed and planned hours.")
+  days = leeway.open_days.with_noun("open day gives", "open days give")
+  ui.text("{days} {hours.show(leeway.open_hours)} hours at the overall pace so far.")
 }
 
 fn cell(program: Program, member: Member, part: Section, column: Size) {
