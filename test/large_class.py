@@ -11,10 +11,12 @@ import subprocess
 import termios
 
 APPRENTICES, DAYS, KINDS, REQUIREMENTS = 200, 1000, 60, 30
+PLACEMENTS = 200_000
 START = datetime.date(2024, 1, 1)
 
 # Only the cells that change are sent, so Ctrl-L follows, to have each word drawn whole.
 ENTER = b"\r\x0c"
+BACK, HOME, END = b"\x1b[D", b"\x1b[H", b"\x1b[F"
 
 
 def write(name, header, rows):
@@ -38,6 +40,10 @@ def write_class():
         for day in range(DAYS) for n in range(APPRENTICES)
     ])
 
+    # They're all one apprentice's, of one kind and latest first, to catch a slow search for overlaps.
+    days = [START + datetime.timedelta(2 * n) for n in reversed(range(PLACEMENTS))]
+    write("placements", "apprentice,employer,kind,from,to,hours", [f"Person 0,Firm 1,Kind 1,{day},{day},8" for day in days])
+
 
 def expect(keys, word):
     """Types the keys, and waits until the program draws the word."""
@@ -59,6 +65,8 @@ try:
     expect(ENTER, b"Required")
     expect(ENTER, b"Elsewhere")
     expect(ENTER, b"records.csv")
+    expect(BACK * 3 + b"s" + HOME + ENTER, b"Required")
+    expect(END + ENTER, b"200001:")
     expect(b"q", b"\x1b[?1049l")  # It leaves the full screen.
     assert program.wait(60) == 0
 finally:
