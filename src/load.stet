@@ -71,6 +71,26 @@ pub fn read_all(sheets: Sheets, today: Date, row_limit: Hours? = none) -> Conten
     every person in result.apprentices { reading.is_by_date(person.records) }
   }
 
+  // Each row of placements becomes exactly one placement, of the right apprentice.
+  claim if succeeds {
+    if sheets.placements is some(bookings) {
+      (every person in result.apprentices {
+        reading.are_hers(result.program, bookings, person, person.placements)
+      })
+        and every row in 0..bookings.row_count() {
+          reading.placements_from(result.apprentices.map(person => person.placements), row) == 1
+        }
+    } else {
+      every person in result.apprentices { person.placements.is_empty() }
+    }
+  }
+
+  claim if succeeds {
+    every person in result.apprentices {
+      reading.have_no_overlap(person.placements) and reading.is_by_first_day(person.placements)
+    }
+  }
+
   program = read_program(sheets.requirements, sheets.kinds)
   var reader = RecordReader.new(program, today)
   var apprentices = reader.read_class(sheets.roster, sheets.records, row_limit)
@@ -81,8 +101,7 @@ pub fn read_all(sheets: Sheets, today: Date, row_limit: Hours? = none) -> Conten
   }
 
   if sheets.placements is some(bookings) {
-    placed = reader.read_placements(bookings, apprentices)
-    for at, own in take placed { apprentices[at].placements = own }
+    place(edit apprentices, reader.read_placements(bookings, apprentices))
   }
 
   Contents { program, apprentices, past }
@@ -220,7 +239,7 @@ fn read_roster(roster: Sheet) -> (List<Apprentice>, Names) {
   }
 
   claim if succeeds {
-    every person in result.0 { person.records.size == 0 }
+    every person in result.0 { person.records.size == 0 and person.placements.size == 0 }
   }
 
   var apprentices = List<Apprentice>(), names = Names { noun: "apprentice" }
@@ -228,7 +247,9 @@ fn read_roster(roster: Sheet) -> (List<Apprentice>, Names) {
   while row.next() {
     invariant row.sheet == roster and apprentices.size == row.at + 1
     invariant every at, known in apprentices {
-      reading.is_apprentice_on(roster, at, known) and known.records.size == 0
+      reading.is_apprentice_on(roster, at, known)
+        and known.records.size == 0
+        and known.placements.size == 0
     }
 
     invariant names.are_of(apprentices.map(known => known.name))
@@ -263,7 +284,9 @@ fn RecordReader.read_class(
   }
 
   claim if succeeds {
-    every person in result { reading.is_by_date(person.records) }
+    every person in result {
+      reading.is_by_date(person.records) and person.placements.size == 0
+    }
   }
 
   (enrolled, names) = read_roster(roster)
@@ -279,6 +302,7 @@ fn RecordReader.read_class(
 
     invariant signed.has_read(names, @kinds, records, row.at + 1)
     invariant reading.are_within(row_limit, apprentices)
+    invariant every person in apprentices { person.placements.size == 0 }
 
     owner = names.find(row, row.name("apprentice"))
     record = @read_record(row)

@@ -8,13 +8,47 @@ fn RecordReader.read_placements(
   bookings: Sheet,
   apprentices: [Apprentice],
 ) -> List<List<Placement>> {
+  claim if succeeds {
+    result.size == apprentices.size
+      and every at, own in result { reading.are_hers(@program, bookings, apprentices[at], own) }
+  }
+
+  claim if succeeds {
+    every row in 0..bookings.row_count() { reading.placements_from(result, row) == 1 }
+  }
+
+  claim if succeeds {
+    every own in result {
+      reading.have_no_overlap(own) and reading.is_by_first_day(own)
+    }
+  }
+
   var names = Names { noun: "apprentice" }
-  for at, person in apprentices { names.positions[spelling.key(person.name)] = at }
+  for at, person in apprentices {
+    invariant every key, found in names.positions {
+      found < apprentices.size and spelling.key(apprentices[found].name) == key
+    }
+
+    names.positions[spelling.key(person.name)] = at
+  }
 
   var placed = List.filled(apprentices.size, List<Placement>()), employers = @employers
   var booked = BookedDays.new()
   var row = bookings.open(["apprentice", "employer", "kind", "from", "to", "hours"])
   while row.next() {
+    invariant row.sheet == bookings and placed.size == apprentices.size
+    invariant every key, employer in employers { spelling.key(employer) == key }
+    invariant every at, own in placed { reading.are_hers(@program, bookings, apprentices[at], own) }
+    invariant every at in 0..bookings.row_count() {
+      reading.placements_from(placed, at) == Int(at <= row.at)
+    }
+
+    invariant every at, own in placed {
+      every known in own { booked.has(booking_of(at, known)) }
+    }
+
+    invariant every own in placed { reading.have_no_overlap(own) }
+
     owner = names.find(row, row.name("apprentice"))
     placement = @read_placement(row, edit employers)
     start = apprentices[owner].start
@@ -37,15 +71,32 @@ fn RecordReader.read_placements(
 }
 
 fn RecordReader.read_placement(self, row: Row, edit employers: Map<Text, Text>) -> Placement {
+  proved require row.is_found() and every key, known in employers { spelling.key(known) == key }
+  claim every key, known in employers { spelling.key(known) == key }
+  claim if succeeds {
+    result.row == row.at and reading.is_as_booked(@program, row.sheet, result)
+  }
+
   spelled = row.name("employer")
   employer = employers.get_or_insert(spelling.key(spelled), spelled)
   kind = @kinds.find(row, row.name("kind"))
   (from, to) = (row.date("from"), row.date("to"))
   if to < from { fail row.mistake("the placement ends before it begins") }
-  Placement { line: row.line(), employer, kind, from, to, hours: row.hours("hours") }
+  Placement {
+    line: row.line(),
+    employer,
+    kind,
+    from,
+    to,
+    hours: row.hours("hours"),
+    row: proof_only(row.at),
+  }
 }
 
 fn booking_of(owner: Size, placement: Placement) -> Booking {
+  claim never panics
+
+  proof time.epoch_day_is_monotonic(placement.to, placement.from)
   Booking {
     apprentice: owner,
     kind: placement.kind,
@@ -53,4 +104,13 @@ fn booking_of(owner: Size, placement: Placement) -> Booking {
     last: placement.to.day_number(),
     line: placement.line,
   }
+}
+
+fn place(edit apprentices: List<Apprentice>, take placed: List<List<Placement>>) {
+  proved require placed.size == apprentices.size
+  claim apprentices.size == (old apprentices).size and every at, person in apprentices {
+    person == Apprentice { ..(old apprentices)[at], placements: (old placed)[at] }
+  }
+
+  for at, own in take placed { apprentices[at].placements = own }
 }

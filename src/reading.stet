@@ -2,7 +2,7 @@
 // definitions are only for claims. They share with the code how one name, date or amount is read.
 import time { Date }
 import unicode
-import ./apprentice { Apprentice, Record }
+import ./apprentice { Apprentice, Placement, Record }
 import ./hours
 import ./program { Kind, Program, Requirement }
 import ./sheet { Sheet }
@@ -168,5 +168,53 @@ pub spec fn are_within(limit: Size?, apprentices: [Apprentice]) -> Bool {
     every record in person.records {
       if limit is some(most) { record.work.hours <= most }
     }
+  }
+}
+
+// The placement has its own row's employer, kind, dates and hours.
+pub spec fn is_as_booked(program: Program, sheet: Sheet, placement: Placement) -> Bool {
+  0 <= placement.row < sheet.row_count()
+    and has_name(sheet, placement.row, "employer", placement.employer)
+    and placement.kind < program.kinds.size
+    and has_name(sheet, placement.row, "kind", program.kinds[placement.kind].name)
+    and Date.read(sheet.cell(placement.row, "from")) == placement.from
+    and Date.read(sheet.cell(placement.row, "to")) == placement.to
+    and hours.parse(sheet.cell(placement.row, "hours")) == placement.hours
+}
+
+// Each of these is from a row with her name on it, and none begins before her start.
+pub spec fn are_hers(
+  program: Program,
+  sheet: Sheet,
+  person: Apprentice,
+  placements: [Placement],
+) -> Bool {
+  every placement in placements {
+    is_as_booked(program, sheet, placement)
+      and has_name(sheet, placement.row, "apprentice", person.name)
+      and placement.from >= person.start
+  }
+}
+
+// How many placements a row has become, in the whole class.
+pub spec fn placements_from(placed: [List<Placement>], row: Int) -> Int {
+  placed.sum(own => own.count(placement => placement.row == row))
+}
+
+// No two rows of one kind share a day.
+pub spec fn have_no_overlap(placements: [Placement]) -> Bool {
+  every one in placements {
+    every other in placements {
+      one.row == other.row
+        or one.kind != other.kind
+        or time.epoch_day(one.to) < time.epoch_day(other.from)
+        or time.epoch_day(other.to) < time.epoch_day(one.from)
+    }
+  }
+}
+
+pub spec fn is_by_first_day(placements: [Placement]) -> Bool {
+  every at in 1..placements.size {
+    (placements[at - 1].from, placements[at - 1].line) <= (placements[at].from, placements[at].line)
   }
 }
