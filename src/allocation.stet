@@ -58,6 +58,8 @@ pub fn allocate(program: Program, records: [Work]) -> Allocation {
     if is_permitted(program, records, other) { total(other) <= total(result.credits) }
   }
 
+  claim rules.none_credit_more(program, records, total(result.credits))
+
   // Nobody is short if some permitted allocation would meet every requirement.
   claim every other: List<Credit> {
     if is_permitted(program, records, other) and rules.meets_every_requirement(program, other) {
@@ -84,6 +86,12 @@ pub fn allocate(program: Program, records: [Work]) -> Allocation {
     if is_permitted(program, records, other) {
       none_credits_more(program, records, supplies, grid, sharing.last_search, credits, other)
     }
+  }
+
+  prove every other: rules.AnyCredits {
+    if is_permitted(program, records, other.credits) { total(other.credits) <= total(credits) }
+  } by {
+    none_credits_more(program, records, supplies, grid, sharing.last_search, credits, other.credits)
   }
 
   prove every other: List<Credit> {

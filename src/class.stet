@@ -5,6 +5,7 @@ import ./leads { Lead }
 import ./placing
 import ./program { Program }
 import ./progress { Progress }
+import ./rules
 import ./spelling
 
 pub data Member { person: Apprentice, progress: Progress }
@@ -26,6 +27,8 @@ pub type Class {
     progress.can_assess(@program, member.person)
       and member.progress == progress.assess(@program, member.person, @today)
   }
+
+  claim @can_be_met == rules.can_be_met(@program)
 
   // The order by urgency has each member exactly once, and nobody else.
   claim @by_urgency.size == @members.size and every at in @by_urgency { at < @members.size }

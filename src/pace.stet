@@ -115,3 +115,31 @@ pub spec fn can_finish(program: Program, person: Apprentice, today: Date) -> Boo
       and rules.meets_every_requirement(program, plan.credits)
   }
 }
+
+// What her signed hours of every kind since her start, per day, come to over her open days.
+pub spec fn open_hours(person: Apprentice, today: Date) -> Int {
+  days_so_far = time.days_between(person.start, today) + 1
+  if days_so_far <= 0 { return 0 }
+  signed = person.records.sum(record => if record.date >= person.start {
+    rules.signed_hours(record.work)
+  } else {
+    0
+  })
+
+  signed * open_days(person, today) / days_so_far
+}
+
+// With her placements as booked, some choice of work on her open days would meet every requirement.
+pub spec fn could_be_placed(program: Program, person: Apprentice, today: Date) -> Bool {
+  rules.could_finish_with(program, booked_work(person, today), open_hours(person, today))
+}
+
+// This is all that's lacking when her signed and planned hours are allocated for the greatest
+// total.
+pub spec fn is_still_needed(program: Program, person: Apprentice, today: Date, hours: Int) -> Bool {
+  rules.is_greatest_total(
+    program,
+    booked_work(person, today),
+    rules.required_hours(program) - hours,
+  )
+}

@@ -1,8 +1,12 @@
 // Whether other work on her open days could still get an apprentice there.
+part proofs/finishing
+
 import time { Date }
-import ./allocation { Work, allocate }
+import ./allocation { Credit, Work, allocate }
 import ./apprentice { Apprentice }
+import ./pace
 import ./program { Program }
+import ./rules { Finish, from_record, is_permitted, kind_of, of_kind, total, toward }
 import ./schedule
 
 // What's left to do once her signed and planned hours are allocated, and the time that she has.
@@ -14,8 +18,14 @@ pub data Leeway {
 }
 
 pub fn leeway(person: Apprentice, today: Date, still_needs: Size) -> Leeway {
-  require person.start <= today
+  proved require person.start <= today
+  proved require person.records.sum(record => record.work.hours) <= Size.largest()
+  claim never panics
+  claim result.still_needs == still_needs
+    and result.open_days == pace.open_days(person, today)
+    and result.open_hours == pace.open_hours(person, today)
 
+  proof time.epoch_day_is_monotonic(today, person.start)
   open_days = schedule.open_days(person, today)
   days_so_far = time.days_between(person.start, today) + 1
   worked = person.records.sum(record => if record.work.is_signed and record.date >= person.start {
@@ -30,12 +40,48 @@ pub fn leeway(person: Apprentice, today: Date, still_needs: Size) -> Leeway {
 // If any work could meet the requirements, then what she has booked can always be added to so that
 // every new hour is credited, even under caps. So there's no need to search for that work.
 pub fn Leeway.is_enough(self, program: Program) -> Bool {
+  proved require has_room(program)
+  claim never panics
+  claim every records: List<Work> {
+    if rules.is_greatest_total(program, records, rules.required_hours(program) - @still_needs) {
+      result == rules.could_finish_with(program, records, @open_hours)
+    }
+  } by {
+    what_it_takes(program, records, @still_needs, @open_hours)
+  }
+
   @still_needs <= @open_hours and can_be_met(program)
+}
+
+// All that the program asks for could be done in each of its kinds, and still be added up.
+pub fn has_room(program: Program) -> Bool {
+  program.requirements.sum(requirement => i128(requirement.hours)) * (program.kinds.size + 1)
+    <= Size.largest()
 }
 
 // Whether any work at all could meet every requirement.
 pub fn can_be_met(program: Program) -> Bool {
+  require has_room(program)
+  claim never panics
+  claim result == rules.can_be_met(program)
+
+  prove 0 <= rules.required_hours(program) <= Size.largest()
   most = program.required_hours()
   plenty = List.filled_by(program.kinds.size, kind => Work { kind, hours: most, is_signed: true })
-  allocate(program, plenty).is_complete()
+  proof sum_bounds(plenty, work => work.hours, 0, most)
+  found = allocate(program, plenty)
+  prove if found.is_complete() {
+    rules.is_finish(program, [], Finish { more: plenty, credits: found.credits })
+  }
+
+  prove every finish: Finish {
+    if rules.is_finish(program, [], finish) { found.is_complete() }
+  } by {
+    plenty_is_enough(program, plenty, finish)
+    other = rules.AnyCredits { credits: by_kind(finish.more, finish.credits) }
+    prove total(other.credits) <= total(found.credits)
+    allocation.as_much_is_enough(program, plenty, found.credited, other.credits)
+  }
+
+  found.is_complete()
 }

@@ -50,6 +50,7 @@ pub fn assess(program: Program, person: Apprentice, today: Date) -> Progress {
   claim terminates
   claim never panics
 
+  // This goes by her records alone, so a placement is never credit.
   claim result.now == allocate(program, person.work())
   claim (result.standing is :complete) == result.now.is_complete()
 
@@ -76,6 +77,22 @@ pub fn assess(program: Program, person: Apprentice, today: Date) -> Progress {
 
   claim pace.is_best_outlook(program, person, today, result.lacking_when_due)
 
+  // Nobody is behind who could finish by some choice of work, and everyone who needs placing could.
+  claim if result.standing is :behind { not pace.could_be_placed(program, person, today) }
+  claim if result.standing is :needs_placing { pace.could_be_placed(program, person, today) }
+
+  // These are the other figures on her screen.
+  claim result.planned.size == person.placements.size and every at, placement in person.placements {
+    result.planned[at] == pace.planned_hours(placement, today, person.due)
+  }
+
+  claim (result.leeway is not none) == (result.standing is :behind | :needs_placing | :on_track)
+  claim if result.leeway is some(left) {
+    pace.is_still_needed(program, person, today, left.still_needs)
+      and left.open_days == pace.open_days(person, today)
+      and left.open_hours == pace.open_hours(person, today)
+  }
+
   // Nobody is reassured who will lack something, or warned with nothing to make up. Before she
   // starts, placements may already cover all that she needs.
   claim if result.standing is not :not_started or person.placements.is_empty() {
@@ -98,6 +115,12 @@ pub fn assess(program: Program, person: Apprentice, today: Date) -> Progress {
   work = person.work()
   now = allocate(program, work)
   prove if person.records.all(record => record.work.is_signed) { rules.all_signed(work) == work }
+  proof can_be_added_up(program, person, [])
+  proof allocation.within_required_hours(program, work, now.credits, program.requirements.size)
+  prove now.credited.sum() <= Size.largest()
+  credited = now.credited.sum()
+  prove work == person.records.map(record => record.work)
+
   when_due = forecast(program, person, today)
   var leeway: Leeway? = none
   standing: Standing = if now.is_complete() {
@@ -107,7 +130,7 @@ pub fn assess(program: Program, person: Apprentice, today: Date) -> Progress {
   } else if today < person.start {
     :not_started
   } else {
-    left = placing.leeway(person, today, still_needs(program, person, today, now))
+    left = placing.leeway(person, today, still_needs(program, person, today, credited))
     leeway = left
     if when_due.is_complete() {
       :on_track
@@ -118,10 +141,6 @@ pub fn assess(program: Program, person: Apprentice, today: Date) -> Progress {
     }
   }
 
-  prove work.sum(logged => rules.signed_hours(logged)) <= work.sum(logged => logged.hours)
-  prove now.unused.sum() >= 0
-  prove now.credited.sum() <= Size.largest()
-
   // Signing takes nothing away, so the gain isn't negative.
   prove rules.is_permitted(program, rules.all_signed(work), now.credits)
   Progress {
@@ -130,15 +149,32 @@ pub fn assess(program: Program, person: Apprentice, today: Date) -> Progress {
     planned: person.placements.map(it => Size(schedule.planned_hours(it, today, person.due))),
     lacking_when_due: when_due.lacking,
     leeway,
-    gain_if_signed: credit_if_signed(program, work) - now.credited.sum(),
+    gain_if_signed: credit_if_signed(program, work) - credited,
   }
 }
 
-// What she lacks in all, once her signed and planned hours are allocated together.
-fn still_needs(program: Program, person: Apprentice, today: Date, now: Allocation) -> Size {
+// What she lacks in all, once her signed and planned hours are allocated together. `credited` is
+// what her signed hours come to alone.
+fn still_needs(program: Program, person: Apprentice, today: Date, credited: Size) -> Size {
+  proved require can_assess(program, person) and credited <= rules.required_hours(program)
+  proved require rules.is_greatest_total(
+    program,
+    person.records.map(record => record.work),
+    credited,
+  )
+  claim never panics
+  claim pace.is_still_needed(program, person, today, result)
+
   planned = schedule.planned_work(person, today)
-  if planned.is_empty() { return now.lacking.sum() }
-  allocate(program, person.work() + planned).lacking.sum()
+  proof can_be_added_up(program, person, planned)
+  if planned.is_empty() { return program.required_hours() - credited }
+  booked = person.work() + planned
+  prove booked == pace.booked_work(person, today)
+  with_planned = allocate(program, booked)
+  proof allocation.within_required_hours(
+    program, booked, with_planned.credits, program.requirements.size,
+  )
+  program.required_hours() - with_planned.credited.sum()
 }
 
 fn credit_if_signed(program: Program, work: [Work]) -> Size {
@@ -173,6 +209,7 @@ fn forecast(program: Program, person: Apprentice, today: Date) -> Allocation {
   }
 
   booked = person.work() + schedule.planned_work(person, today)
+  prove booked == pace.booked_work(person, today)
   spec work = booked
   expected = expected_work(program, person, today)
   spec added = expected

@@ -47,16 +47,45 @@ pub spec fn meets_every_requirement(program: Program, credits: [Credit]) -> Bool
   every at, requirement in program.requirements { toward(credits, at) >= requirement.hours }
 }
 
+// Any credits at all, even more of them than a List could hold.
+pub spec data AnyCredits { credits: List<Credit> }
+
+pub spec fn none_credit_more(program: Program, records: [Work], hours: Int) -> Bool {
+  every other: AnyCredits {
+    if is_permitted(program, records, other.credits) { total(other.credits) <= hours }
+  }
+}
+
 // Some permitted allocation credits this many hours, and none credits more.
 pub spec fn is_greatest_total(program: Program, records: [Work], hours: Int) -> Bool {
   (any credits: List<Credit> {
     is_permitted(program, records, credits) and total(credits) == hours
-  })
-    and every credits: List<Credit> {
-      if is_permitted(program, records, credits) { total(credits) <= hours }
-    }
+  }) and none_credit_more(program, records, hours)
 }
 
 pub spec fn all_signed(records: [Work]) -> [Work] {
   records.map(work => Work { kind: work.kind, hours: work.hours, is_signed: true })
+}
+
+// One way to finish: some more work of any kinds, and an allocation that meets every requirement.
+pub spec data Finish { more: List<Work>, credits: List<Credit> }
+
+pub spec fn is_finish(program: Program, records: [Work], finish: Finish) -> Bool {
+  is_permitted(program, records + finish.more, finish.credits)
+    and meets_every_requirement(program, finish.credits)
+}
+
+// Some choice of work, of at most this many hours in all, would meet every requirement.
+pub spec fn could_finish_with(program: Program, records: [Work], hours: Int) -> Bool {
+  any finish: Finish {
+    is_finish(program, records, finish) and finish.more.sum(work => work.hours) <= hours
+  }
+}
+
+pub spec fn can_be_met(program: Program) -> Bool {
+  any finish: Finish { is_finish(program, [], finish) }
+}
+
+pub spec fn required_hours(program: Program) -> Int {
+  program.requirements.sum(requirement => requirement.hours)
 }

@@ -35,3 +35,21 @@ proof fn permitted_with_more(
   require rules.is_permitted(program, work, credits)
   claim rules.is_permitted(program, work + more, credits)
 }
+
+proof fn can_be_added_up(program: Program, person: Apprentice, planned: [Work]) {
+  require can_assess(program, person)
+  require planned.sum(work => work.hours) <= person.placements.sum(placement => placement.hours)
+  claim 0 <= rules.required_hours(program) <= Size.largest()
+  claim (person.records.map(record => record.work) + planned).sum(work => work.hours)
+      + rules.required_hours(program) * program.kinds.size
+    <= Size.largest()
+  claim (person.records.map(record => record.work) + planned).sum(work => work.hours)
+    <= Size.largest()
+
+  prove 0 <= rules.required_hours(program)
+  prove 0 <= rules.required_hours(program) * program.kinds.size
+  prove person.records.sum(record => record.work.hours)
+      + person.placements.sum(placement => placement.hours)
+      + rules.required_hours(program) * (program.kinds.size + 1)
+    <= Size.largest()
+}

@@ -2,7 +2,7 @@
 part of allocation
 
 // The credits' total can be added up requirement by requirement.
-proof fn total_by_requirement(credits: [Credit], credited: [Size], count: Int) {
+pub proof fn total_by_requirement(credits: [Credit], credited: [Size], count: Int) {
   require 0 <= count <= credited.size
   require every at, hours in credited { hours == toward(credits, at) }
   decreases count
@@ -24,7 +24,12 @@ proof fn total_by_record(records: [Work], credits: [Credit], unused: [Size], cou
 }
 
 // If some permitted allocation meets every requirement, so does any that credits as much.
-proof fn as_much_is_enough(program: Program, records: [Work], credited: [Size], other: [Credit]) {
+pub proof fn as_much_is_enough(
+  program: Program,
+  records: [Work],
+  credited: [Size],
+  other: [Credit],
+) {
   require is_permitted(program, records, other), rules.meets_every_requirement(program, other)
   require credited.size == program.requirements.size and total(other) <= credited.sum()
   require every at, requirement in program.requirements { credited[at] <= requirement.hours }
