@@ -65,10 +65,8 @@ pub fn can_be_met(program: Program) -> Bool {
   claim never panics
   claim result == rules.can_be_met(program)
 
-  prove 0 <= rules.required_hours(program) <= Size.largest()
   most = program.required_hours()
   plenty = List.filled_by(program.kinds.size, kind => Work { kind, hours: most, is_signed: true })
-  proof sum_bounds(plenty, work => work.hours, 0, most)
   found = allocate(program, plenty)
   prove if found.is_complete() {
     rules.is_finish(program, [], Finish { more: plenty, credits: found.credits })

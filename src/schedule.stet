@@ -15,9 +15,6 @@ pub fn planned_hours(placement: Placement, today: Date, due: Date) -> Hours {
   // Nothing is forecast for a placement that's over, or that comes too late.
   claim if placement.to <= today or placement.from > due or today >= due { result == 0 }
 
-  proof time.epoch_day_is_monotonic(today, placement.to)
-  proof time.epoch_day_is_monotonic(due, placement.from)
-  proof time.epoch_day_is_monotonic(today, due)
   proof time.epoch_day_is_monotonic(placement.to, placement.from)
   proof count_ahead(today, due, time.epoch_day(placement.from), time.epoch_day(placement.to) + 1)
   (from, to) = (Int(placement.from.day_number()), Int(placement.to.day_number()))
@@ -51,7 +48,6 @@ pub fn open_days(person: Apprentice, today: Date) -> Size {
   end = person.due.day_number() + 1
   var next = max(today.day_number() + 1, person.start.day_number()), open = 0
   spec first = next
-  proof count_covered(person, today, time.epoch_day(person.start), min(next, end))
   if next >= end { return 0 }
 
   // The days before `next` have been counted, or found to be covered.
@@ -61,7 +57,6 @@ pub fn open_days(person: Apprentice, today: Date) -> Size {
     invariant open == open_before(person, today, next)
     invariant next == end or every done in in_order[..at] { time.epoch_day(done.to) < next }
 
-    proof time.epoch_day_is_monotonic(placement.to, placement.from)
     gap_end = max(next, min(placement.from.day_number(), end))
     prove every other in in_order {
       gap_end == next or time.epoch_day(other.to) < next or time.epoch_day(other.from) >= gap_end

@@ -15,11 +15,7 @@ proof fn what_it_takes(program: Program, records: [Work], needed: Int, hours: In
     }
   } by {
     adds_no_more_than_its_hours(program, records, finish)
-    earlier = rules.AnyCredits {
-      credits: finish.credits.filter(credit => credit.record < records.size),
-    }
 
-    prove total(earlier.credits) <= rules.required_hours(program) - needed
     prove rules.is_finish(program, [], Finish {
       more: records + finish.more,
       credits: finish.credits,
@@ -84,17 +80,6 @@ spec fn qualifies_by_kind(program: Program, credit: Credit) -> Bool {
     and program.kinds[credit.record].counts_toward.has(credit.requirement)
 }
 
-proof fn same_by_kind(program: Program, records: [Work], credits: [Credit]) {
-  require is_permitted(program, records, credits)
-  claim every credit in by_kind(records, credits) { qualifies_by_kind(program, credit) }
-  claim every kind: Int {
-    from_record(by_kind(records, credits), kind) == of_kind(records, credits, kind)
-  }
-
-  claim every at: Int { toward(by_kind(records, credits), at) == toward(credits, at) }
-  claim total(by_kind(records, credits)) == total(credits)
-}
-
 // Whatever work would meet the requirements, so would all that they ask for in each kind.
 proof fn plenty_is_enough(program: Program, plenty: [Work], finish: Finish) {
   require rules.is_finish(program, [], finish)
@@ -105,7 +90,6 @@ proof fn plenty_is_enough(program: Program, plenty: [Work], finish: Finish) {
   claim is_permitted(program, plenty, by_kind(finish.more, finish.credits))
   claim rules.meets_every_requirement(program, by_kind(finish.more, finish.credits))
 
-  same_by_kind(program, finish.more, finish.credits)
   credits_all_that_is_asked(program, finish.more, finish.credits)
 }
 
@@ -121,7 +105,6 @@ proof fn finish_from(
   require records.size <= Size.max_items(), rules.required_hours(program) <= Size.largest()
   claim rules.could_finish_with(program, records, hours)
 
-  same_by_kind(program, finish.more, finish.credits)
   credits_all_that_is_asked(program, finish.more, finish.credits)
   exchange(program, records, [], ours, by_kind(finish.more, finish.credits), hours)
 }
@@ -183,7 +166,6 @@ proof fn exchange(
         > from_record(rest, kind_of(records, credit))
   ) is some(at) {
     prove toward(ours, ours[at].requirement) > 0
-    prove toward(rest, ours[at].requirement) > 0
     if rest.find_where(credit => credit.hours > 0 and credit.requirement == ours[at].requirement)
         is some(other) {
       one_step(program, records, done, ours, rest, at, other)

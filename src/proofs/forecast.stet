@@ -45,11 +45,4 @@ proof fn can_be_added_up(program: Program, person: Apprentice, planned: [Work]) 
     <= Size.largest()
   claim (person.records.map(record => record.work) + planned).sum(work => work.hours)
     <= Size.largest()
-
-  prove 0 <= rules.required_hours(program)
-  prove 0 <= rules.required_hours(program) * program.kinds.size
-  prove person.records.sum(record => record.work.hours)
-      + person.placements.sum(placement => placement.hours)
-      + rules.required_hours(program) * (program.kinds.size + 1)
-    <= Size.largest()
 }
