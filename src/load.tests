@@ -14,6 +14,10 @@ fn kind_sheet(rows: Str) -> Sheet {
   Sheet { name: "kinds.csv", text: "kind,counts toward,cap\n{rows}" }
 }
 
+fn placement_sheet(rows: Str) -> Sheet {
+  Sheet { name: "placements.csv", text: "apprentice,employer,kind,from,to,hours\n{rows}" }
+}
+
 fn program_from(requirement_rows: Str = requirements, kind_rows: Str = kinds) -> Program {
   read_program(requirement_sheet(requirement_rows), kind_sheet(kind_rows))
 }
@@ -31,10 +35,7 @@ fn class_from(
     roster: Sheet { name: "apprentices.csv", text: "apprentice,start,due\n{roster_rows}" },
     records: record_sheet("records.csv", rows),
     past: record_sheet("past.csv", past_rows),
-    placements: Sheet {
-      name: "placements.csv",
-      text: "apprentice,employer,kind,from,to,hours\n{placement_rows}",
-    },
+    placements: placement_sheet(placement_rows),
   }
 
   read_all(sheets, Date.of(2026, 6, 30) else panic("that's a date"), row_limit).apprentices
@@ -333,4 +334,21 @@ test "placements are refused only for a shared day, at the first line that has o
   }
 
   expect class_from("", placement_rows: rows).sum(person => person.placements.size) == stints.size
+}
+
+test "a placement doesn't change how an employer is spelled, in either file of records" {
+  sheets = Sheets {
+    requirements: requirement_sheet(requirements),
+    kinds: kind_sheet(kinds),
+    roster: Sheet { name: "apprentices.csv", text: "apprentice,start,due\n{roster}" },
+    records: record_sheet("records.csv", shift),
+    past: record_sheet("past.csv", "Zed,2025-02-01,Amp,Conduit,8,yes"),
+    placements: placement_sheet(
+      "{booking.replace("Volt", "VOLT")}\nBo,AMP,Conduit,2026-02-01,2026-02-01,8"
+    ),
+  }
+
+  found = read_all(sheets, Date.of(2026, 6, 30) else panic("that's a date"))
+  expect found.apprentices[0].records[0].employer == "Volt" and found.past[0].employer == "Amp"
+  expect found.apprentices.map(person => person.placements[0].employer) == ["Volt", "Amp"]
 }
