@@ -1,6 +1,6 @@
 # Apprentice Hours Explorer
 
-A full-screen terminal program for a trade school coordinator. It reads a class's work records, credits each signed hour where it helps most, and shows who will finish on time and what the others lack. She can go down from class to apprentice to requirement to record, and each shortfall lists the employers that have offered that work. It never changes her files.
+A full-screen terminal program for a trade school coordinator. It reads a class's work records, credits each signed hour where it helps most, counts the placements that she has booked, and shows who will finish on time and what the others lack. She can go down from class to apprentice to requirement to record, and each shortfall lists the employers that have offered that work. It never changes her files.
 
 ## Running it
 
@@ -9,7 +9,7 @@ A full-screen terminal program for a trade school coordinator. It reads a class'
 
 Leave out `--today` to use the computer's date. The terminal should be at least 80 by 24.
 
-Add `--row-limit HOURS` to catch a slip such as 800 for 8.00. A row of records.csv with more hours than that is refused, signed or not. HOURS is written like the hours in the files, and doesn't apply to past_records.csv.
+Add `--row-limit HOURS` to catch a slip such as 800 for 8.00. A row of records.csv with more hours than that is refused, signed or not. HOURS is written like the hours in the files, and doesn't apply to past_records.csv or placements.csv.
 
 | Key | What it does |
 |-|-|
@@ -20,11 +20,21 @@ Add `--row-limit HOURS` to catch a slip such as 800 for 8.00. A row of records.c
 | e, r or Tab | Moves between a shortfall's employers and its records |
 | q | Quits |
 
-Someone is **complete** if every requirement is met, and otherwise **overdue** after her due date and **not started** before her start. In between, she's **on track** if the same mix of signed work, at the same pace, would meet every requirement by the due date, and **behind** if it wouldn't.
+Someone is **complete** if every requirement is met, and otherwise **overdue** after her due date and **not started** before her start. In between, the forecast decides:
+
+- She's **on track** if her signed hours, her planned hours and her pace on her open days would meet every requirement by the due date. Her pace is her signed hours per day so far, in each kind of work.
+- She **needs placing** if they wouldn't, but other work on her open days could. She has as many hours for it as her *overall pace* gives: her signed hours of every kind since her start, even unused ones, per day. Her placements stay as booked, and caps still apply.
+- Otherwise she's **behind**.
+
+A placement's hours are spread evenly over its calendar days. Those after today and through her due date are its *planned hours*, rounded down to a hundredth. Her *open days* are the days after today, from her start through her due date, that none of her placements covers. Planned hours are never credit.
+
+**List all the work on a day that a placement covers.** Her pace adds nothing on that day, in any kind of work, so a placement can make the forecast worse. If she'll do two kinds at once, give each its own row. A row with 0 hours is time off.
+
+Her screen says what she still needs after her signed and planned hours, how many open days she has, and what her overall pace gives in them. Its "Planned hours" row opens her placements. Someone not started has no pace, so what she'll be short when due is shown only if she has a placement.
 
 ## The files
 
-The folder holds CSV files in UTF-8, with commas and a row of headings. example/ has one of each.
+The folder holds CSV files in UTF-8, with commas and a row of headings. example/ has one of each but placements.csv.
 
 | File | Columns |
 |-|-|
@@ -33,6 +43,7 @@ The folder holds CSV files in UTF-8, with commas and a row of headings. example/
 | apprentices.csv | `apprentice`, `start`, `due` |
 | records.csv | `apprentice`, `date`, `employer`, `kind`, `hours`, `signed` (`yes`, `no`, or blank for no) |
 | past_records.csv | Optional. Earlier classes' records, with the same columns. They're only used to find employers. A row that names someone on the roster is refused: move it to records.csv if it's the same person, and otherwise change the name. |
+| placements.csv | Optional. `apprentice`, `employer`, `kind`, `from`, `to` (both days included), `hours` (for the whole row). It can't end before it begins, or begin before her start. Two rows of one apprentice and kind can't share a day, whatever their employers, but different kinds may overlap. |
 
 Dates look like 2026-03-31. Hours have up to two decimals, and one cell can hold up to 1000000. A mistake in a row is reported with its file and line, and nothing is shown until it's corrected. A file that isn't UTF-8 is refused at the line with its first bad byte, and has to be saved as CSV UTF-8.
 
@@ -49,7 +60,8 @@ Two signed rows of records.csv with the same apprentice, date, kind and hours ar
 **Reading the files** (`read_all` in src/load.stet, in the terms of src/reading.stet). If the files are accepted:
 
 - Each row of records.csv becomes exactly one record, of the apprentice that it names, with its own date, employer, kind, hours and signature. She has no other records, and hers are in order of date.
-- No row of past_records.csv names anyone on the roster, so every row of work that names her is one of her records.
+- No row of past_records.csv names anyone on the roster, so every work record that names her is one of her records.
+- Each row of placements.csv becomes exactly one placement, of the apprentice that it names, with its own employer, kind, dates and hours. She has no other placements, and hers are in order of first day and then of line. None begins before her start, and no two of one kind share a day.
 - Each row of the other files becomes one requirement, kind, apprentice or past record, with the hours, cap, headings and dates that it gives. No two requirements, kinds or apprentices have the same name.
 - No two rows have the same apprentice, date, employer, kind and hours, in one file of records or across both.
 - No two signed rows of records.csv have the same apprentice, date, kind and hours, whatever their employers.
@@ -63,20 +75,25 @@ Two signed rows of records.csv with the same apprentice, date, kind and hours ar
 - No permitted allocation credits more in total.
 - Credited and unused hours add up exactly to the signed hours, for each record and in total.
 
-**Who will finish on time** (`assess` in src/progress.stet, in the terms of src/pace.stet).
+**Who will finish on time** (`assess` in src/progress.stet, with src/schedule.stet and src/placing.stet, in the terms of src/pace.stet).
 
 - Assessing an apprentice always ends, and never panics.
 - She's complete, with no requirement short, exactly when some permitted allocation meets every requirement.
-- Otherwise she's overdue after her due date, and not started before her start. In between, she's on track exactly when she could meet every requirement by the due date without doing any kind of work faster than she has so far, and behind if she couldn't.
-- What she'll lack when due is what's left by an allocation with the greatest total that her pace allows. It's nothing exactly when she's on track or complete, and once she's overdue it's what she lacks now.
+- Otherwise she's overdue after her due date, and not started before her start. In between, she's on track exactly when she could meet every requirement with her signed and planned hours, and without doing any kind of work faster on her open days than she has so far.
+- If she couldn't, she needs placing exactly when some choice of work, within the hours that her overall pace gives in her open days, would meet every requirement. Otherwise she's behind.
+- A placement is never credit. What's credited, unused and short now, and whether she's complete, come from her records alone.
+- Planned hours and open days are what counting the days one by one gives. Neither has a day that's today or earlier, or after her due date, and no open day is in a placement.
+- What she'll lack when due is what's left by an allocation with the greatest total that her placements and her pace allow. It's nothing exactly when she's on track or complete, unless she's not started and has a placement. Once she's overdue it's what she lacks now.
+- What she still needs is what's left by the greatest total of her signed and planned hours. The hours for her open days are those of her overall pace, rounded down.
 - What signatures would add is exactly the rise in her greatest total if every record were signed.
 - The three figures for "signed hours = credited + unused" add up.
 
 **The class** (`Class` and `Class.new` in src/class.stet, with src/folder.stet, src/app.stet and `main`).
 
 - The class that `main` opens is made of all that was loaded, and each apprentice has her own progress.
+- It's marked as having requirements that no work could meet exactly when that's so.
 - Both orders, by name and by urgency, are sorted and have each apprentice exactly once. Switching between them keeps the same one selected.
-- The employers that are found for a requirement are exactly those with signed hours of qualifying work in any record, of this class or an earlier one.
+- The employers that are found for a requirement are exactly those with signed hours of qualifying work in any record, of this class or an earlier one. Placements add none.
 
 ### Where the proofs stop
 
@@ -88,14 +105,15 @@ Two signed rows of records.csv with the same apprentice, date, kind and hours ar
 
 ## What's checked at run time
 
-The allocation and the forecast need each record to be of one of the program's kinds, and an apprentice's hours, with the most that a forecast could add, to be under about 720 trillion. That's checked on every call, and the program would stop if it weren't so.
+The allocation and the forecast need each record and placement to be of one of the program's kinds, and an apprentice's hours, with her placements' and the most that a forecast could add, to be under about 720 trillion. That's checked on every call, and the program would stop if it weren't so.
 
 ## What's only tested
 
 - Which of two competing requirements is filled first, and that the oldest records are credited first. The allocation is compared with a search of every allocation, and with the library's maximum flow.
-- That no single requirement is shorter in the forecast than it is now.
+- That no single requirement is shorter in the forecast than it is now. The forecast is also compared with a model that tries every choice of work.
 - Reading the options, opening the right files, finding today's date, refusing work that's dated after it, and the wording and line numbers of mistakes and records.
+- Which line is named when placements overlap, and that placements don't change how an employer is spelled.
 - Refusing a file that isn't UTF-8, or a requirement with `;` in its name.
 - The reasons for unused hours, which are compared with an allocation that has the cap lifted.
 - The employers' order, hours, kinds, dates and marks for a cap that's reached.
-- The screens and keys, and that columns of hours show their figures whole. test/large_class.py opens 200,000 records in the built program, which takes about a second.
+- The screens and keys, and that columns of hours show their figures whole. test/large_class.py opens 200,000 records and as many placements in the built program, which takes a few seconds.

@@ -58,6 +58,7 @@ pub fn allocate(program: Program, records: [Work]) -> Allocation {
     if is_permitted(program, records, other) { total(other) <= total(result.credits) }
   }
 
+  // The same goes for the allocations that proofs build, which can be of any length.
   claim rules.none_credit_more(program, records, total(result.credits))
 
   // Nobody is short if some permitted allocation would meet every requirement.
