@@ -60,7 +60,7 @@ Two signed rows of records.csv with the same apprentice, date, kind and hours ar
 **Reading the files** (`read_all` in src/load.stet, in the terms of src/reading.stet). If the files are accepted:
 
 - Each row of records.csv becomes exactly one record, of the apprentice that it names, with its own date, employer, kind, hours and signature. She has no other records, and hers are in order of date.
-- No row of past_records.csv names anyone on the roster, so every work record that names her is one of her records.
+- No row of past_records.csv names anyone on the roster, so every row of either file of records that names her is one of her records.
 - Each row of placements.csv becomes exactly one placement, of the apprentice that it names, with its own employer, kind, dates and hours. She has no other placements, and hers are in order of first day and then of line. None begins before her start, and no two of one kind share a day.
 - Each row of the other files becomes one requirement, kind, apprentice or past record, with the hours, cap, headings and dates that it gives. No two requirements, kinds or apprentices have the same name.
 - No two rows have the same apprentice, date, employer, kind and hours, in one file of records or across both.
