@@ -10,16 +10,18 @@ None.
 4. Each apprentice gets the greatest total credit that's permitted, so she is never shown as short when some permitted allocation would meet every requirement.
 5. Credited and unused hours add up exactly to the signed hours.
 6. Each shortfall lists the employers whose past placements offered that work, and no others. It goes by signed records, and never by placements.csv.
-7. Each row of records.csv is exactly one record, of the apprentice that it names, or else the files are refused.
+7. Each row of records.csv is exactly one record, of the apprentice that it names by any of her names, or else the files are refused.
 8. The class lists each apprentice exactly once in either order, with her own progress.
 9. Nobody is on track or complete who would lack something on her due date, with her placements as booked and her pace so far on her open days. Everyone else who has started would lack something.
-10. No two signed records of one apprentice on the roster with the same date, kind and hours are ever accepted.
+10. No two signed records of one apprentice on the roster with the same date, kind and hours are ever accepted, whichever of her names they give.
 11. With a row limit, no apprentice's record has more hours than the limit.
-12. If the files are accepted, every row of work records that names someone on the roster is one of her records.
+12. If the files are accepted, every row of work records that names someone on the roster, by any of her names, is one of her records.
 13. A placement is never credit. It changes no credited, unused or unsigned hours, nothing that's short now, nobody's being complete, and no list of employers.
 14. No day is forecast both by placement and by pace, and none is forecast that's today or earlier, or after her due date.
 15. Nobody is behind who could finish by some choice of work on her open days at her overall pace, and everyone who needs placing could.
-16. Each row of placements.csv is exactly one placement, of the apprentice that it names, or else the files are refused. None begins before her start, and no two of hers of one kind share a day.
+16. Each row of placements.csv is exactly one placement, of the apprentice that it names by any of her names, or else the files are refused. None begins before her start, and no two of hers of one kind share a day.
+17. Her figures and her standing are the same whichever of her names each row gives.
+18. No name means two apprentices.
 
 ## Other rules
 - A cap limits one kind of work across the whole program, under all requirements together. There's no cap under one requirement alone, or shared by several kinds.
@@ -34,6 +36,9 @@ None.
 - An employer has offered a kind of work if some apprentice, in this class or an earlier one, has signed hours of it there. A shortfall lists only those whose work qualifies for it, and not those whose work would help by freeing other hours.
 - Two rows with the same apprentice, date, employer, kind and hours are refused as one record entered twice, even if only one is signed or one is in past_records.csv. Two signed rows of records.csv are refused even if their employers differ. The later line is reported, and names the earlier. Equal shifts on one day go in one row.
 - A row of past_records.csv that repeats one of records.csv is reported as a repeat, and not as a row to move.
+- Rows that give different names of one apprentice repeat or overlap each other just as if they gave the same name.
+- An other name that's also another apprentice's name, or one of her other names, is refused even if no row gives it. The later line of apprentices.csv is reported, and names the earlier apprentice.
+- If a cell of `other names` has one name twice, "Logged as" has its first spelling. That line comes after "Source". Two columns called `other names` are refused.
 - A row that adds up several shifts is held to the row limit like any other.
 - Employers whose names don't match are different employers, such as "Volt" and "Volt Inc.", or "Café Volt" and "Cafe Volt".
 - A record is refused if it's dated after today, if its kind isn't in kinds.csv, or if it's in records.csv and its apprentice isn't on the roster. Work that counts for nothing is listed in kinds.csv with a blank `counts toward`.
