@@ -28,7 +28,7 @@ Someone is **complete** if every requirement is met, and otherwise **overdue** a
 
 A placement's hours are spread evenly over its calendar days. Those after today and through her due date are its *planned hours*, rounded down to a hundredth. Her *open days* are the days after today, from her start through her due date, that none of her placements covers. Planned hours are never credit.
 
-**List all the work on a day that a placement covers.** Her pace adds nothing on that day, in any kind of work, so a placement can make the forecast worse. If she'll do two kinds at once, give each its own row. A row with 0 hours is time off.
+**List all the work on a day that a placement covers.** Her pace adds nothing on that day, in any kind of work, so a placement can make the forecast worse. If she'll do two kinds at once, give each its own row. A row with 0 hours is time off. Past time off still counts in the days that her pace is measured over, so her pace is lower after a leave.
 
 Her screen says what she still needs after her signed and planned hours, how many open days she has, and what her overall pace gives in them. Its "Planned hours" row opens her placements. Someone not started has no pace, so what she'll be short when due is shown only if she has a placement.
 

@@ -397,3 +397,11 @@ test "her screen says so if no work could meet the requirements" {
   drawn = drawn_after("{"\x1b[B".repeat(each(0..7))}\r")
   expect drawn.contains("No work could ever meet the program's requirements.") == (cap == "9.99")
 }
+
+test "a past placement isn't a signed record of an employer offering the work" {
+  run_as_written()
+  require_fire_alarms("")
+  book(["Dev Patel,Volt,Alarm wiring,2026-11-02,2026-11-06,10"])
+  drawn = drawn_after("\r{"\x1b[B".repeat(5)}{each("", "\r")}")
+  expect drawn.contains("No signed record shows an employer offering this work.")
+}

@@ -207,7 +207,7 @@ test "a shortfall that nobody has offered says so" {
   known = example_class()
   newcomers = known.members.map(member => member.person).filter(person => person.records.is_empty())
   lines = lines_after(each("\r", "\r\r"), Class.new(known.program, newcomers, [], known.today))
-  expect lines.has("No past placement has offered this work.")
+  expect lines.has("No signed record shows an employer offering this work.")
 }
 
 test "any keys and clicks can be handled, on a screen of any size" (

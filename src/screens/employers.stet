@@ -11,7 +11,7 @@ import ./look
 // their caps.
 data Option { lead: Lead, work: Text, can_help: Bool }
 
-const nobody = "No past placement has offered this work."
+const nobody = "No signed record shows an employer offering this work."
 
 // The most employers that are on the screen at once.
 const max_rows = 5
