@@ -29,6 +29,8 @@ pub data Placement {
 // The records are in order of date, and the placements in order of first day and then of line.
 pub data Apprentice {
   name: Text,
+  // What else a row may call her, as the roster spells it.
+  other_names: List<Text> = [],
   start: Date,
   due: Date,
   records: List<Record> = [],

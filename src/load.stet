@@ -1,6 +1,6 @@
 // Turns the coordinator's sheets into a program and its apprentices. A name that isn't known is
 // refused, since skipping a misspelled one would show someone as short when she isn't.
-part load_placements, proofs/loading
+part load_roster, load_placements, proofs/loading
 
 import time { Date }
 import unicode
@@ -231,41 +231,6 @@ fn RecordReader.new(program: Program, today: Date) -> RecordReader {
   var kinds = Names { noun: "kind of work" }
   for at, kind in program.kinds { kinds.positions[spelling.key(kind.name)] = at }
   RecordReader { program, today, kinds }
-}
-
-fn read_roster(roster: Sheet) -> (List<Apprentice>, Names) {
-  claim if succeeds {
-    reading.is_roster(roster, result.0) and result.1.are_of(result.0.map(known => known.name))
-  }
-
-  claim if succeeds {
-    every person in result.0 { person.records.size == 0 and person.placements.size == 0 }
-  }
-
-  var apprentices = List<Apprentice>(), names = Names { noun: "apprentice" }
-  var row = roster.open(["apprentice", "start", "due"])
-  while row.next() {
-    invariant row.sheet == roster and apprentices.size == row.at + 1
-    invariant every at, known in apprentices {
-      reading.is_apprentice_on(roster, at, known)
-        and known.records.size == 0
-        and known.placements.size == 0
-    }
-
-    invariant names.are_of(apprentices.map(known => known.name))
-
-    person = Apprentice {
-      name: row.name("apprentice"),
-      start: row.date("start"),
-      due: row.date("due"),
-    }
-
-    names.add(row, person.name)
-    if person.due < person.start { fail row.mistake("the due date is before the start") }
-    apprentices.push(person)
-  }
-
-  (apprentices, names)
 }
 
 fn RecordReader.read_class(

@@ -28,11 +28,12 @@ fn class_from(
   past_rows: Str = "",
   row_limit: Hours? = none,
   placement_rows: Str = "",
+  roster_headings: Str = "apprentice,start,due",
 ) -> List<Apprentice> {
   sheets = Sheets {
     requirements: requirement_sheet(requirements),
     kinds: kind_sheet(kinds),
-    roster: Sheet { name: "apprentices.csv", text: "apprentice,start,due\n{roster_rows}" },
+    roster: Sheet { name: "apprentices.csv", text: "{roster_headings}\n{roster_rows}" },
     records: record_sheet("records.csv", rows),
     past: record_sheet("past.csv", past_rows),
     placements: placement_sheet(placement_rows),
@@ -351,4 +352,35 @@ test "a placement doesn't change how an employer is spelled, in either file of r
   found = read_all(sheets, Date.of(2026, 6, 30) else panic("that's a date"))
   expect found.apprentices[0].records[0].employer == "Volt" and found.past[0].employer == "Amp"
   expect found.apprentices.map(person => person.placements[0].employer) == ["Volt", "Amp"]
+}
+
+// The cells are Ana's and Bo's other names.
+fn class_called(
+  cells: [Str; 2],
+  rows: Str = "",
+  past_rows: Str = "",
+  placement_rows: Str = "",
+) -> List<Apprentice> {
+  class_from(
+    rows,
+    "Ana,2026-01-01,2026-12-31,{cells[0]}\nBo,2026-01-01,2026-12-31,{cells[1]}",
+    past_rows,
+    placement_rows: placement_rows,
+    roster_headings: "apprentice,start,due, Other Names",
+  )
+}
+
+test "her other names are kept as first spelled, without blanks, repeats or her own name" {
+  found = class_called(["; ANA;Ana  Ito;;\u{200b};\u{a0}A. Ito ;ana ito; ", ""])
+  expect found.map(person => person.name) == ["Ana", "Bo"]
+  expect found.map(person => person.other_names) == [["Ana  Ito", "A. Ito"], []]
+}
+
+test "the column of other names may be left out, but can't be there twice" {
+  expect class_from("").all(person => person.other_names.is_empty())
+
+  twice = mistake_of(() => class_from("", "", roster_headings: "apprentice,start,due,due"))
+  headings = "other names,apprentice,start,due,OTHER NAMES"
+  expect twice.starts_with("apprentices.csv:1: ")
+  expect mistake_of(() => class_from("", "", roster_headings: headings)) == twice
 }

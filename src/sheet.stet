@@ -82,7 +82,7 @@ spec fn has_cells(row: [Text], cells: [List<u8>]) -> Bool {
 }
 
 // Headings match in any case and order. Other columns, and rows with nothing in them, are ignored.
-pub fn Sheet.open(self, columns: [Str]) -> Row {
+pub fn Sheet.open(self, columns: [Str], optional: [Str] = []) -> Row {
   from self
   claim if succeeds { result.sheet == self and result.at == -1 }
 
@@ -94,17 +94,22 @@ pub fn Sheet.open(self, columns: [Str]) -> Row {
   }
 
   for column in columns {
-    count = headings.count(heading => heading == column)
-    if count == 0 {
+    if not headings.has(column) {
       fail @mistake(reader.line, "there's no column called \"{column}\"")
     }
 
-    if count > 1 {
-      fail @malformed(csv.ParseError { line: reader.line, kind: :duplicate_column })
-    }
+    @check_not_repeated(reader.line, headings, column)
   }
 
+  for column in optional { @check_not_repeated(reader.line, headings, column) }
+
   Row { sheet: self, headings, reader }
+}
+
+fn Sheet.check_not_repeated(self, line: Size, headings: [Text], column: Str) {
+  if headings.count(heading => heading == column) > 1 {
+    fail @malformed(csv.ParseError { line, kind: :duplicate_column })
+  }
 }
 
 // Moves to the next row, or returns false if there are no more.
@@ -181,6 +186,13 @@ pub fn Row.text(self, column: Str) -> Str {
 
   at = @headings.find(column) else panic("the sheet was opened with every column")
   unicode.trim(@reader.row[at])
+}
+
+// A column that isn't there is blank in every row.
+pub fn Row.optional_text(self, column: Str) -> Str {
+  claim if @is_found() { result == @sheet.cell(@at, column) }
+
+  if @headings.has(column) { @text(column) } else { "" }
 }
 
 pub fn Row.name(self, column: Str) -> Str {
