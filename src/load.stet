@@ -55,14 +55,17 @@ pub fn read_all(sheets: Sheets, today: Date, row_limit: Hours? = none) -> Conten
     reading.names_none_of(past, result.apprentices)
   }
 
-  // No shift gets in twice, from one file or from both.
-  claim if succeeds { reading.has_no_repeats(sheets.records) }
+  // No shift gets in twice, from one file or from both, under one of her names or under two.
+  claim if succeeds { reading.has_no_repeats(result.apprentices, sheets.records) }
   claim if succeeds and sheets.past is some(past) {
-    reading.has_no_repeats(past) and reading.share_no_shift(sheets.records, past)
+    reading.has_no_repeats(result.apprentices, past)
+      and reading.share_no_shift(result.apprentices, sheets.records, past)
   }
 
   // A signed shift can't get in again under another spelling of its employer.
-  claim if succeeds { reading.has_no_signed_repeats(sheets.records) }
+  claim if succeeds {
+    reading.has_no_signed_repeats(result.apprentices, sheets.records)
+  }
 
   claim if succeeds { reading.are_within(row_limit, result.apprentices) }
 
@@ -92,14 +95,10 @@ pub fn read_all(sheets: Sheets, today: Date, row_limit: Hours? = none) -> Conten
   }
 
   program = read_program(sheets.requirements, sheets.kinds)
-  var reader = RecordReader.new(program, today)
-  var apprentices = reader.read_class(sheets.roster, sheets.records, row_limit)
-  past: List<Record> = if sheets.past is some(records) {
-    reader.read_past(records, apprentices)
-  } else {
-    []
-  }
-
+  (enrolled, directory) = read_roster(sheets.roster)
+  var apprentices = enrolled, reader = RecordReader.new(program, directory, today)
+  reader.read_class(sheets.records, edit apprentices, row_limit)
+  past: List<Record> = if sheets.past is some(records) { reader.read_past(records) } else { [] }
   if sheets.placements is some(bookings) {
     place(edit apprentices, reader.read_placements(bookings, apprentices))
   }
@@ -187,6 +186,7 @@ type RecordReader {
   program: Program,
   today: Date,
   kinds: Names,
+  directory: Directory,
   // How each employer was first spelled, by its key.
   employers: Map<Text, Text> = Map(),
   // Where each record was first seen.
@@ -198,7 +198,7 @@ type RecordReader {
   claim every key, employer in @employers { spelling.key(employer) == key }
 
 // Two rows that agree on all of this are one record, even if only one of them is signed.
-data Identity { apprentice: Text, date: Date, employer: Text, kind: Size, hours: Size }
+data Identity { worker: Worker, date: Date, employer: Text, kind: Size, hours: Size }
 
 // The files can't tell which employers are one, so a class can't have two signed rows that agree on
 // all of this.
@@ -225,65 +225,61 @@ fn SignedLines.add(edit self, row: Row, apprentice: Size, record: Record) {
 
 const record_columns: [Str] = ["apprentice", "date", "employer", "kind", "hours", "signed"]
 
-fn RecordReader.new(program: Program, today: Date) -> RecordReader {
-  claim result.program == program
+fn RecordReader.new(program: Program, take directory: Directory, today: Date) -> RecordReader {
+  claim result.program == program and identical(result.directory, old directory)
 
   var kinds = Names { noun: "kind of work" }
   for at, kind in program.kinds { kinds.positions[spelling.key(kind.name)] = at }
-  RecordReader { program, today, kinds }
+  RecordReader { program, today, kinds, directory }
 }
 
+// Gives each apprentice her records.
 fn RecordReader.read_class(
   edit self,
-  roster: Sheet,
   records: Sheet,
+  edit apprentices: List<Apprentice>,
   row_limit: Hours?,
-) -> List<Apprentice> {
+) {
+  proved require @directory.is_of(apprentices)
+  proved require every person in apprentices { person.records.size == 0 }
   claim if succeeds { @has_read(old self, records, records.row_count()) }
-  claim if succeeds { reading.is_roster(roster, result) }
-  claim if succeeds { reading.are_their_own(@program, records, result) }
-  claim if succeeds { reading.has_no_signed_repeats(records) }
-  claim if succeeds { reading.are_within(row_limit, result) }
+  claim if succeeds { differ_only_in_records(apprentices, old apprentices) }
+  claim if succeeds { reading.are_their_own(@program, records, apprentices) }
+  claim if succeeds { reading.has_no_signed_repeats(apprentices, records) }
+  claim if succeeds { reading.are_within(row_limit, apprentices) }
   claim if succeeds {
-    every at in 0..records.row_count() { reading.records_from(result, at) == 1 }
+    every at in 0..records.row_count() { reading.records_from(apprentices, at) == 1 }
   }
 
   claim if succeeds {
-    every person in result {
-      reading.is_by_date(person.records) and person.placements.size == 0
-    }
+    every person in apprentices { reading.is_by_date(person.records) }
   }
 
-  (enrolled, names) = read_roster(roster)
-  var apprentices = enrolled, signed = SignedLines {}, row = records.open(record_columns)
+  var signed = SignedLines {}, row = records.open(record_columns)
   while row.next() {
     invariant row.sheet == records and @has_read(old self, records, row.at + 1)
-    invariant reading.is_roster(roster, apprentices)
-      and names.are_of(apprentices.map(known => known.name))
+    invariant differ_only_in_records(apprentices, old apprentices)
     invariant reading.are_their_own(@program, records, apprentices)
     invariant every at in 0..records.row_count() {
       reading.records_from(apprentices, at) == Int(at <= row.at)
     }
 
-    invariant signed.has_read(names, @kinds, records, row.at + 1)
+    invariant signed.has_read(@directory, @kinds, records, row.at + 1)
     invariant reading.are_within(row_limit, apprentices)
-    invariant every person in apprentices { person.placements.size == 0 }
 
-    owner = names.find(row, row.name("apprentice"))
+    owner = @directory.find(row, row.name("apprentice")).apprentice
     record = @read_record(row)
     if row_limit is some(limit) { check_row_limit(row, record.work.hours, limit) }
 
     spec before = signed
-    prove signed_work_of(names, @kinds, records, row.at) == SignedWork.of(owner, record)
+    prove signed_work_of(@directory, @kinds, records, row.at) == SignedWork.of(owner, record)
     signed.add(row, owner, record)
-    proof one_more_row(before, signed, names, @kinds, records, row.at)
+    proof one_more_row(before, signed, @directory, @kinds, records, row.at)
 
     apprentices[owner].records.push(record)
   }
 
   for edit person in apprentices { person.records.sort_by(record => record.date) }
-
-  apprentices
 }
 
 fn check_row_limit(row: Row, amount: Size, limit: Hours) {
@@ -295,12 +291,11 @@ fn check_row_limit(row: Row, amount: Size, limit: Hours) {
 }
 
 // Reads the records of earlier classes, whose apprentices aren't on the roster.
-fn RecordReader.read_past(edit self, records: Sheet, apprentices: [Apprentice]) -> List<Record> {
+fn RecordReader.read_past(edit self, records: Sheet) -> List<Record> {
   claim if succeeds { @has_read(old self, records, records.row_count()) }
   claim if succeeds { reading.are_all_rows(@program, records, result) }
-  claim if succeeds { reading.names_none_of(records, apprentices) }
+  claim if succeeds { @directory.lists_none_of(records, records.row_count()) }
 
-  enrolled = Set.of(apprentices.map(person => spelling.key(person.name)))
   var past = List<Record>()
   var row = records.open(record_columns)
   while row.next() {
@@ -308,13 +303,11 @@ fn RecordReader.read_past(edit self, records: Sheet, apprentices: [Apprentice]) 
       and @has_read(old self, records, row.at + 1)
       and past.size == row.at + 1
 
-    invariant every at in 0..row.at + 1 {
-      not enrolled.has(spelling.key(records.cell(at, "apprentice")))
-    }
+    invariant @directory.lists_none_of(records, row.at + 1)
 
     past.push(@read_record(row))
     name = row.name("apprentice")
-    if enrolled.has(spelling.key(name)) {
+    if @directory.worker(name) is :enrolled(_) {
       fail row.mistake(
         "\"{name}\" is in apprentices.csv. If it's the same person, move this row to records.csv. Otherwise, change the name"
       )
@@ -351,7 +344,7 @@ fn RecordReader.read_record(edit self, row: Row) -> Record {
   }
 
   identity = Identity {
-    apprentice: spelling.key(row.name("apprentice")),
+    worker: @directory.worker(row.name("apprentice")),
     date,
     employer: employer_key,
     kind: work.kind,

@@ -384,3 +384,56 @@ test "the column of other names may be left out, but can't be there twice" {
   expect twice.starts_with("apprentices.csv:1: ")
   expect mistake_of(() => class_from("", "", roster_headings: headings)) == twice
 }
+
+const also_called: [Str; 2] = ["Ana Ito; A. Ito", "Bob"]
+
+test "a record or a placement under one of her other names is hers" {
+  name = each("Ana Ito", " a.\u{a0} ITO")
+  found = class_called(
+    also_called,
+    shift.replace("Ana", name),
+    placement_rows: booking.replace("Ana", name),
+  )
+  expect found.map(person => (person.records.size, person.placements.size)) == [(1, 1), (0, 0)]
+}
+
+test "nothing is guessed from part of a name, or from the whole cell" {
+  name = each("Ito", "A Ito", also_called[0])
+  expect mistake_of(() => class_called(also_called, shift.replace("Ana", name)))
+    == "records.csv:2: there's no apprentice called \"{name}\""
+}
+
+test "a name that would mean two apprentices is refused, though no row gives it" {
+  (anas, bos, name) =
+    each(("", "ana", "ana"), ("BO", "", "Bo"), ("A. Ito", "Bob; a. ito", "a. ito"))
+  expect mistake_of(() => class_called([anas, bos]))
+    == "apprentices.csv:3: \"{name}\" is already a name of Ana. Two apprentices can't share a name"
+}
+
+test "a shift can't be entered again under another of her names" {
+  (first, second) = each(("Ana", "Ana Ito"), ("Ana Ito", "Ana"), ("Ana Ito", "A. Ito"))
+  once = shift.replace("Ana", first)
+  again = shift.replace("Ana", second)
+  for row in [again, again.replace("yes", "no"), again.replace("Volt", "Amp")] {
+    expect mistake_of(() => class_called(also_called, "{once}\n{row}"))
+      .starts_with("records.csv:3: this repeats line 2 of records.csv")
+  }
+
+  expect mistake_of(() => class_called(also_called, once, past_rows: again))
+    .starts_with("past.csv:2: this repeats line 2 of records.csv")
+}
+
+test "a past record under one of her other names is refused" {
+  expect mistake_of(() => class_called(also_called, past_rows: shift.replace("Ana", "a. ito")))
+    .starts_with(`past.csv:2: "a. ito" is in apprentices.csv.`)
+}
+
+test "a placement under another of her names can't overlap one of hers, or precede her start" {
+  renamed = booking.replace("Ana", "A. Ito")
+  expect mistake_of(() => class_called(also_called, placement_rows: "{booking}\n{renamed}"))
+    .starts_with("placements.csv:3: this shares a day with line 2,")
+
+  early = renamed.replace("2026-02-01", "2025-12-31")
+  expect mistake_of(() => class_called(also_called, placement_rows: early))
+    .starts_with("placements.csv:2: the placement begins on 2025-12-31,")
+}

@@ -8,6 +8,7 @@ fn RecordReader.read_placements(
   bookings: Sheet,
   apprentices: [Apprentice],
 ) -> List<List<Placement>> {
+  proved require @directory.is_of(apprentices)
   claim if succeeds {
     result.size == apprentices.size
       and every at, own in result { reading.are_hers(@program, bookings, apprentices[at], own) }
@@ -21,15 +22,6 @@ fn RecordReader.read_placements(
     every own in result {
       reading.have_no_overlap(own) and reading.is_by_first_day(own)
     }
-  }
-
-  var names = Names { noun: "apprentice" }
-  for at, person in apprentices {
-    invariant every key, found in names.positions {
-      found < apprentices.size and spelling.key(apprentices[found].name) == key
-    }
-
-    names.positions[spelling.key(person.name)] = at
   }
 
   var placed = List.filled(apprentices.size, List<Placement>()), employers = @employers
@@ -49,7 +41,7 @@ fn RecordReader.read_placements(
 
     invariant every own in placed { reading.have_no_overlap(own) }
 
-    owner = names.find(row, row.name("apprentice"))
+    owner = @directory.find(row, row.name("apprentice")).apprentice
     placement = @read_placement(row, edit employers)
     start = apprentices[owner].start
     if placement.from < start {

@@ -1,16 +1,16 @@
 // Reads who is in the class, and the names that each of them goes by.
 part of load
 
-fn read_roster(roster: Sheet) -> (List<Apprentice>, Names) {
+fn read_roster(roster: Sheet) -> (List<Apprentice>, Directory) {
   claim if succeeds {
-    reading.is_roster(roster, result.0) and result.1.are_of(result.0.map(known => known.name))
+    reading.is_roster(roster, result.0) and result.1.is_of(result.0)
   }
 
   claim if succeeds {
     every person in result.0 { person.records.size == 0 and person.placements.size == 0 }
   }
 
-  var apprentices = List<Apprentice>(), names = Names { noun: "apprentice" }
+  var apprentices = List<Apprentice>(), directory = Directory {}
   var row = roster.open(["apprentice", "start", "due"], optional: ["other names"])
   while row.next() {
     invariant row.sheet == roster and apprentices.size == row.at + 1
@@ -20,7 +20,7 @@ fn read_roster(roster: Sheet) -> (List<Apprentice>, Names) {
         and known.placements.size == 0
     }
 
-    invariant names.are_of(apprentices.map(known => known.name))
+    invariant directory.is_of(apprentices)
 
     name = row.name("apprentice")
     person = Apprentice {
@@ -30,12 +30,12 @@ fn read_roster(roster: Sheet) -> (List<Apprentice>, Names) {
       due: row.date("due"),
     }
 
-    names.add(row, person.name)
+    directory.enroll(row, apprentices, person)
     if person.due < person.start { fail row.mistake("the due date is before the start") }
     apprentices.push(person)
   }
 
-  (apprentices, names)
+  (apprentices, directory)
 }
 
 // Leaves out the parts that are blank, or that repeat her own name or an earlier part.
@@ -48,4 +48,43 @@ fn other_names(own_name: Str, parts: [Str]) -> List<Text> {
   }
 
   names
+}
+
+// Whose a name is, and which of her other names it is, unless it's her own.
+data Listing { apprentice: Size, other_name: Size? = none }
+
+// Every name on the roster, by its key.
+type Directory { listings: Map<Text, Listing> = Map() }
+
+fn Directory.enroll(edit self, row: Row, earlier: [Apprentice], person: Apprentice) {
+  @add(row, earlier, person.name, none)
+  for at, name in person.other_names { @add(row, earlier, name, at) }
+}
+
+// A shared name is refused, since a row that gave it could be credited to the wrong person.
+fn Directory.add(edit self, row: Row, earlier: [Apprentice], name: Str, other_name: Size?) {
+  key = spelling.key(name)
+  if @listings.get(key) is some(taken) {
+    if taken.other_name is none and other_name is none {
+      fail row.mistake("the apprentice \"{name}\" is listed twice")
+    }
+
+    fail row.mistake(
+      "\"{name}\" is already a name of {earlier[taken.apprentice].name}. Two apprentices can't share a name"
+    )
+  }
+
+  @listings[key] = Listing { apprentice: earlier.size, other_name }
+}
+
+fn Directory.find(self, row: Row, name: Str) -> Listing {
+  @listings.get(spelling.key(name)) else fail row.mistake("there's no apprentice called \"{name}\"")
+}
+
+// Who did some work. Someone who isn't on the roster is known only by the key of her name.
+type Worker = enrolled(Size) | former(Text)
+
+fn Directory.worker(self, name: Str) -> Worker {
+  key = spelling.key(name)
+  if @listings.get(key) is some(listing) { :enrolled(listing.apprentice) } else { :former(key) }
 }

@@ -63,22 +63,49 @@ pub spec fn has_distinct_names(program: Program) -> Bool {
     and are_distinct(program.kinds.map(kind => kind.name))
 }
 
+// It's her own name, or one of her other names.
+pub spec fn goes_by(person: Apprentice, name: Str) -> Bool {
+  spelling.key(person.name) == spelling.key(name)
+    or any other in person.other_names { spelling.key(other) == spelling.key(name) }
+}
+
+pub spec fn is_named_on(sheet: Sheet, row: Int, person: Apprentice) -> Bool {
+  goes_by(person, sheet.cell(row, "apprentice"))
+}
+
+// She goes by every part that isn't blank, and each of her other names is such a part as written.
+pub spec fn has_other_names(person: Apprentice, parts: [Str]) -> Bool {
+  (every written in parts {
+    spelling.is_blank(unicode.trim(written)) or goes_by(person, unicode.trim(written))
+  })
+    and every name in person.other_names {
+      not spelling.is_blank(name) and any written in parts { name == unicode.trim(written) }
+    }
+}
+
+pub spec fn share_no_name(apprentices: [Apprentice]) -> Bool {
+  every at, person in apprentices {
+    every earlier in 0..at {
+      every name: Text {
+        not (goes_by(apprentices[earlier], name) and goes_by(person, name))
+      }
+    }
+  }
+}
+
 pub spec fn is_apprentice_on(roster: Sheet, row: Int, person: Apprentice) -> Bool {
   person.name == roster.cell(row, "apprentice")
+    and has_other_names(person, roster.cell(row, "other names").split(';').list())
     and Date.read(roster.cell(row, "start")) == person.start
     and Date.read(roster.cell(row, "due")) == person.due
     and person.start <= person.due
 }
 
-// Each row is one apprentice, with its own name and dates, and no two have the same name.
+// Each row is one apprentice, with its own names and dates, and no name means two of them.
 pub spec fn is_roster(roster: Sheet, apprentices: [Apprentice]) -> Bool {
   apprentices.size == roster.row_count()
     and (every row, person in apprentices { is_apprentice_on(roster, row, person) })
-    and every row, person in apprentices {
-      every earlier in 0..row {
-        spelling.key(apprentices[earlier].name) != spelling.key(person.name)
-      }
-    }
+    and share_no_name(apprentices)
 }
 
 // The record has its own row's date, employer, kind, hours and signature.
@@ -93,12 +120,11 @@ pub spec fn is_as_written(program: Program, sheet: Sheet, record: Record) -> Boo
     and record.work.is_signed == is_signed_on(sheet, record.row)
 }
 
-// Every record is that of a row with its apprentice's name on it.
+// Every record is that of a row with one of its apprentice's names on it.
 pub spec fn are_their_own(program: Program, sheet: Sheet, apprentices: [Apprentice]) -> Bool {
   every person in apprentices {
     every record in person.records {
-      is_as_written(program, sheet, record)
-        and has_name(sheet, record.row, "apprentice", person.name)
+      is_as_written(program, sheet, record) and is_named_on(sheet, record.row, person)
     }
   }
 }
@@ -115,7 +141,7 @@ pub spec fn are_all_rows(program: Program, sheet: Sheet, records: [Record]) -> B
 
 pub spec fn names_none_of(sheet: Sheet, apprentices: [Apprentice]) -> Bool {
   every row in 0..sheet.row_count() {
-    every person in apprentices { not has_name(sheet, row, "apprentice", person.name) }
+    every person in apprentices { not is_named_on(sheet, row, person) }
   }
 }
 
@@ -123,29 +149,48 @@ pub spec fn is_by_date(records: [Record]) -> Bool {
   every at in 1..records.size { records[at - 1].date <= records[at].date }
 }
 
+pub spec fn is_same_person(class: [Apprentice], name: Str, other: Str) -> Bool {
+  spelling.key(name) == spelling.key(other)
+    or any person in class { goes_by(person, name) and goes_by(person, other) }
+}
+
 // Two rows agree on who did how much of what, and when.
-pub spec fn is_same_work(sheet: Sheet, row: Int, other_sheet: Sheet, other: Int) -> Bool {
-  has_name(sheet, row, "apprentice", other_sheet.cell(other, "apprentice"))
+pub spec fn is_same_work(
+  class: [Apprentice],
+  sheet: Sheet,
+  row: Int,
+  other_sheet: Sheet,
+  other: Int,
+) -> Bool {
+  is_same_person(class, sheet.cell(row, "apprentice"), other_sheet.cell(other, "apprentice"))
     and has_name(sheet, row, "kind", other_sheet.cell(other, "kind"))
     and Date.read(sheet.cell(row, "date")) == Date.read(other_sheet.cell(other, "date"))
     and hours.parse(sheet.cell(row, "hours")) == hours.parse(other_sheet.cell(other, "hours"))
 }
 
 // Two rows are for the same shift, even if only one of them is signed.
-pub spec fn is_same_shift(sheet: Sheet, row: Int, other_sheet: Sheet, other: Int) -> Bool {
-  is_same_work(sheet, row, other_sheet, other)
+pub spec fn is_same_shift(
+  class: [Apprentice],
+  sheet: Sheet,
+  row: Int,
+  other_sheet: Sheet,
+  other: Int,
+) -> Bool {
+  is_same_work(class, sheet, row, other_sheet, other)
     and has_name(sheet, row, "employer", other_sheet.cell(other, "employer"))
 }
 
-pub spec fn has_no_repeats(sheet: Sheet) -> Bool {
+pub spec fn has_no_repeats(class: [Apprentice], sheet: Sheet) -> Bool {
   every row in 0..sheet.row_count() {
-    every earlier in 0..row { not is_same_shift(sheet, earlier, sheet, row) }
+    every earlier in 0..row { not is_same_shift(class, sheet, earlier, sheet, row) }
   }
 }
 
-pub spec fn share_no_shift(sheet: Sheet, other_sheet: Sheet) -> Bool {
+pub spec fn share_no_shift(class: [Apprentice], sheet: Sheet, other_sheet: Sheet) -> Bool {
   every row in 0..sheet.row_count() {
-    every other in 0..other_sheet.row_count() { not is_same_shift(sheet, row, other_sheet, other) }
+    every other in 0..other_sheet.row_count() {
+      not is_same_shift(class, sheet, row, other_sheet, other)
+    }
   }
 }
 
@@ -153,12 +198,12 @@ pub spec fn is_signed_on(sheet: Sheet, row: Int) -> Bool {
   sheet.cell(row, "signed").lower_ascii() == "yes"
 }
 
-pub spec fn has_no_signed_repeats(sheet: Sheet) -> Bool {
+pub spec fn has_no_signed_repeats(class: [Apprentice], sheet: Sheet) -> Bool {
   every row in 0..sheet.row_count() {
     every earlier in 0..row {
       not (is_signed_on(sheet, earlier)
         and is_signed_on(sheet, row)
-        and is_same_work(sheet, earlier, sheet, row))
+        and is_same_work(class, sheet, earlier, sheet, row))
     }
   }
 }
@@ -182,7 +227,7 @@ pub spec fn is_as_booked(program: Program, sheet: Sheet, placement: Placement) -
     and hours.parse(sheet.cell(placement.row, "hours")) == placement.hours
 }
 
-// Each of these is from a row with her name on it, and none begins before her start.
+// Each of these is from a row with one of her names on it, and none begins before her start.
 pub spec fn are_hers(
   program: Program,
   sheet: Sheet,
@@ -191,7 +236,7 @@ pub spec fn are_hers(
 ) -> Bool {
   every placement in placements {
     is_as_booked(program, sheet, placement)
-      and has_name(sheet, placement.row, "apprentice", person.name)
+      and is_named_on(sheet, placement.row, person)
       and placement.from >= person.start
   }
 }

@@ -20,12 +20,45 @@ spec fn Names.are_found(self, names: [Str], found: [Size]) -> Bool {
     }
 }
 
-spec fn identity_of(kinds: Names, sheet: Sheet, row: Int) -> Identity? {
+// It lists each of these apprentices' names as hers, and lists no other.
+spec fn Directory.is_of(self, apprentices: [Apprentice]) -> Bool {
+  (every key, listing in @listings {
+    listing.apprentice < apprentices.size
+      and is_her_key(apprentices[listing.apprentice], listing.other_name, key)
+  })
+    and every at, person in apprentices {
+      @worker(person.name) == :enrolled(at)
+        and every name in person.other_names { @worker(name) == :enrolled(at) }
+    }
+}
+
+spec fn is_her_key(person: Apprentice, other_name: Size?, key: Str) -> Bool {
+  if other_name is some(at) {
+    at < person.other_names.size and spelling.key(person.other_names[at]) == key
+  } else {
+    spelling.key(person.name) == key
+  }
+}
+
+// None of the first `count` rows names anyone on the roster.
+spec fn Directory.lists_none_of(self, sheet: Sheet, count: Int) -> Bool {
+  every row in 0..count {
+    not @listings.has(spelling.key(sheet.cell(row, "apprentice")))
+  }
+}
+
+spec fn differ_only_in_records(apprentices: [Apprentice], before: [Apprentice]) -> Bool {
+  apprentices.size == before.size and every at, person in apprentices {
+    person == Apprentice { ..before[at], records: person.records }
+  }
+}
+
+spec fn identity_of(directory: Directory, kinds: Names, sheet: Sheet, row: Int) -> Identity? {
   date = Date.read(sheet.cell(row, "date")) else return none
   kind = kinds.positions.get(spelling.key(sheet.cell(row, "kind"))) else return none
   written = hours.parse(sheet.cell(row, "hours")) else return none
   Identity {
-    apprentice: spelling.key(sheet.cell(row, "apprentice")),
+    worker: directory.worker(sheet.cell(row, "apprentice")),
     date,
     employer: spelling.key(sheet.cell(row, "employer")),
     kind,
@@ -34,46 +67,47 @@ spec fn identity_of(kinds: Names, sheet: Sheet, row: Int) -> Identity? {
 }
 
 spec fn RecordReader.has_seen(self, sheet: Sheet, row: Int) -> Bool {
-  identity_of(@kinds, sheet, row) is some(identity) and @seen.has(identity)
+  identity_of(@directory, @kinds, sheet, row) is some(identity) and @seen.has(identity)
 }
 
 // This is the earlier reader, which has forgotten nothing.
 spec fn RecordReader.continues(self, earlier: RecordReader) -> Bool {
   @program == earlier.program
     and identical(@kinds, earlier.kinds)
+    and identical(@directory, earlier.directory)
     and every identity, _ in earlier.seen { @seen.has(identity) }
 }
 
 // Since `start`, it has read the first `count` rows, and each was new to it.
 spec fn RecordReader.has_read(self, start: RecordReader, sheet: Sheet, count: Int) -> Bool {
   @continues(start) and every row in 0..count {
-    @has_seen(sheet, row)
-      and not start.has_seen(sheet, row)
-      and every earlier in 0..row { not reading.is_same_shift(sheet, earlier, sheet, row) }
+    @has_seen(sheet, row) and not start.has_seen(sheet, row) and every earlier in 0..row {
+      identity_of(@directory, @kinds, sheet, earlier) != identity_of(@directory, @kinds, sheet, row)
+    }
   }
 }
 
-spec fn signed_work_of(apprentices: Names, kinds: Names, sheet: Sheet, row: Int) -> SignedWork? {
-  identity = identity_of(kinds, sheet, row) else return none
-  apprentice = apprentices.positions.get(identity.apprentice) else return none
+spec fn signed_work_of(directory: Directory, kinds: Names, sheet: Sheet, row: Int) -> SignedWork? {
+  identity = identity_of(directory, kinds, sheet, row) else return none
+  :enrolled(apprentice) = identity.worker else return none
   SignedWork { apprentice, date: identity.date, kind: identity.kind, hours: identity.hours }
 }
 
 // It has each signed row among the first `count`, and none of those repeats another.
 spec fn SignedLines.has_read(
   self,
-  apprentices: Names,
+  directory: Directory,
   kinds: Names,
   sheet: Sheet,
   count: Int,
 ) -> Bool {
   every row in 0..count {
     if reading.is_signed_on(sheet, row) {
-      signed_work_of(apprentices, kinds, sheet, row) is some(work)
+      signed_work_of(directory, kinds, sheet, row) is some(work)
         and @lines.has(work)
         and every earlier in 0..row {
           not (reading.is_signed_on(sheet, earlier)
-            and reading.is_same_work(sheet, earlier, sheet, row))
+            and signed_work_of(directory, kinds, sheet, earlier) == work)
         }
     }
   }
@@ -83,18 +117,18 @@ spec fn SignedLines.has_read(
 proof fn one_more_row(
   before: SignedLines,
   after: SignedLines,
-  apprentices: Names,
+  directory: Directory,
   kinds: Names,
   sheet: Sheet,
   row: Int,
 ) {
-  require row >= 0, before.has_read(apprentices, kinds, sheet, row)
+  require row >= 0, before.has_read(directory, kinds, sheet, row)
   require every work, _ in before.lines { after.lines.has(work) }
   require if reading.is_signed_on(sheet, row) {
-    signed_work_of(apprentices, kinds, sheet, row) is some(work)
+    signed_work_of(directory, kinds, sheet, row) is some(work)
       and after.lines.has(work)
       and not before.lines.has(work)
   }
 
-  claim after.has_read(apprentices, kinds, sheet, row + 1)
+  claim after.has_read(directory, kinds, sheet, row + 1)
 }
