@@ -10,6 +10,8 @@ pub data Record {
   date: Date,
   employer: Text,
   work: Work,
+  // Which of her other names the row gave, unless it gave her own.
+  other_name: Size? = none,
   // Which of the sheet's rows it was read from.
   row: ProofOnly<Int> = proof_only(0),
 }

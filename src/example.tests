@@ -12,9 +12,8 @@ fn sheet_called(wanted: Str) -> Sheet {
 }
 
 // The example has no placements, and these are rows for a placements.csv.
-pub fn example_class(placements: [Str] = []) -> Class {
-  today = Date.of(2027, 1, 7) else panic("that's a date")
-  sheets = Sheets {
+fn example_sheets(placements: [Str]) -> Sheets {
+  Sheets {
     requirements: sheet_called("requirements.csv"),
     kinds: sheet_called("kinds.csv"),
     roster: sheet_called("apprentices.csv"),
@@ -25,7 +24,39 @@ pub fn example_class(placements: [Str] = []) -> Class {
       text: "apprentice,employer,kind,from,to,hours\n{placements.join("\n")}",
     },
   }
+}
 
+fn class_of(sheets: Sheets) -> Class {
+  today = Date.of(2027, 1, 7) else panic("that's a date")
   loaded = load.read_all(sheets, today)
   Class.new(loaded.program, loaded.apprentices, loaded.past, today)
+}
+
+pub fn example_class(placements: [Str] = []) -> Class { class_of(example_sheets(placements)) }
+
+// Whose cells of `other names` aren't blank, and what they have.
+pub const other_names: [(Str, Str)] = [
+  ("Dev Patel", "Devendra Patel; D. Patel"),
+  ("Carla Reyes", "Carla Moreno"),
+]
+
+// The example's apprentices.csv, with the column `other names` added.
+pub fn roster_with(cells: [(Str, Str)]) -> Text {
+  lines = sheet_called("apprentices.csv").text.lines()
+  rows = lines[1..].map(
+    line => "{line},{cells.first_where(cell => cell.0 == line.cut(',').0)?.1 else ""}\n"
+  )
+  "{lines[0]},other names\n{rows.join("")}"
+}
+
+// The example with other names, and with more rows at the end of records.csv.
+pub fn class_with_names(
+  records: [Str] = [],
+  placements: [Str] = [],
+  cells: [(Str, Str)] = other_names,
+) -> Class {
+  var sheets = example_sheets(placements)
+  sheets.roster.text = roster_with(cells)
+  sheets.records.text += records.join("\n")
+  class_of(sheets)
 }

@@ -267,8 +267,8 @@ fn RecordReader.read_class(
     invariant signed.has_read(@directory, @kinds, records, row.at + 1)
     invariant reading.are_within(row_limit, apprentices)
 
-    owner = @directory.find(row, row.name("apprentice")).apprentice
-    record = @read_record(row)
+    Listing { apprentice: owner, other_name } = @directory.find(row, row.name("apprentice"))
+    record = Record { ..@read_record(row), other_name }
     if row_limit is some(limit) { check_row_limit(row, record.work.hours, limit) }
 
     spec before = signed

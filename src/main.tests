@@ -405,3 +405,28 @@ test "a past placement isn't a signed record of an employer offering the work" {
   drawn = drawn_after("\r{"\x1b[B".repeat(5)}{each("", "\r")}")
   expect drawn.contains("No signed record shows an employer offering this work.")
 }
+
+fn list_other_names() {
+  Fs.files["class/apprentices.csv"] = example.roster_with(example.other_names).into_bytes()
+}
+
+const devendra_at_volt = "devendra  PATEL,2026-12-11,Volt,Inspections,40,yes"
+
+test "a record under another name is refused until apprentices.csv lists that name" {
+  run_as_written()
+  add_rows("records.csv", [devendra_at_volt])
+  if each(true, false) {
+    list_other_names()
+    expect drawn_after("").contains("Dev Patel Complete")
+  } else {
+    expect refusal()
+      == `hours: records.csv, line 53: there's no apprentice called "devendra  PATEL"`
+  }
+}
+
+test "part of one of his other names is refused" {
+  run_as_written()
+  list_other_names()
+  add_rows("records.csv", ["Devendra,2026-12-11,Volt,Inspections,40,yes"])
+  expect refusal() == `hours: records.csv, line 53: there's no apprentice called "Devendra"`
+}

@@ -2,7 +2,7 @@
 import extra/tui { Frame }
 import ./allocation { Work }
 import ./apprentice { Apprentice, Placement, Record }
-import ./example { example_class }
+import ./example { class_with_names, example_class }
 import ./hours { Hours }
 import ./program { Kind, Program, Requirement }
 
@@ -562,4 +562,67 @@ test "the fullest screen for an apprentice fits in 80 by 24" {
     "Offered by",
   )
   expect rows_after("{by_name("Elin")}\r", class).any(line => line.contains(wanted))
+}
+
+test "other names change no figure, and the class still goes by each one's own name" {
+  class =
+    class_with_names(cells: example.other_names.list() + [("Grace Liu", each("", "Aihua Liu"))])
+  expect class.members.map(member => member.progress)
+    == example_class().members.map(member => member.progress)
+  for keys in ["", "s", dev, "{dev}\r\r"] { expect lines_after(keys, class) == lines_after(keys) }
+  expect lines_after("s", class)[6..13].last()?.starts_with("Grace Liu") == true
+}
+
+// The keys that open Dev's record of that date, under Safety and code.
+fn devs_record(date: Str, class: Class) -> Text {
+  safety = "{by_name("Dev")}\r{down.repeat(4)}\r"
+  rows = lines_after(safety, class).filter(line => line.starts_with("202"))
+  row = rows.find_where(line => line.starts_with(date)) else panic("he has such a record")
+  "{safety}{down.repeat(row)}\r"
+}
+
+test "a record under another of his names is credited, and says how it was logged" {
+  cell = each("Devendra Patel; D. Patel", "; dev patel;Devendra Patel;;DEVENDRA PATEL; ")
+  class = class_with_names(["devendra  PATEL,2026-12-11,Volt,Inspections,40,yes"], cells: [
+    ("Dev Patel", cell),
+    ("Carla Reyes", "Carla Moreno"),
+  ])
+  for wanted in ["7 apprentices", "2 complete", "Dev Patel Complete"] {
+    expect shows("", wanted, class)
+  }
+
+  expect shows("{by_name("Dev")}\r", "2,004 signed hours = 2,000 credited + 4 unused", class)
+
+  renamed = devs_record("2026-12-11", class)
+  expect shows(renamed, "Class › Dev Patel › ", class)
+  expect lines_after(renamed, class)[8..11]
+    == ["Source records.csv, line 53", "Logged as Devendra Patel", ""]
+
+  own = devs_record("2026-12-04", class)
+  expect shows(own, "Date 2026-12-04", class) and not shows(own, "Logged as", class)
+}
+
+test "signed and unsigned records under two other names both count as his" {
+  class = class_with_names([
+    "D. Patel,2026-12-10,Volt,Inspections,20,yes",
+    "Devendra Patel,2026-12-11,Volt,Inspections,16,no",
+  ])
+  expect lines_after("", class).has("Dev Patel Overdue 2026-12-18 99% Safety and code 16")
+  expect shows(dev, "1,984 signed hours = 1,984 credited + 0 unused", class)
+  expect rows_after(dev, class).has("Unsigned hours 56")
+  expect shows(dev, "signed would add 16 to the credit", class)
+  expect lines_after(devs_record("2026-12-10", class), class).has("Logged as D. Patel")
+  expect lines_after(devs_record("2026-12-11", class), class).has("Logged as Devendra Patel")
+}
+
+test "a placement under another of her names counts in her forecast" {
+  class = class_with_names(placements: [
+    carla_booked[0],
+    "Carla Moreno,Volt,Inspections,2027-02-08,2027-03-14,200",
+  ])
+  expect shows("", "Carla Reyes Needs placing", class)
+  expect rows_after(carla, class).has("Planned hours 350")
+  expect shows(carla, "Still needs 180 hours", class)
+  expect shows(carla, "111 open days give 547.76 hours", class)
+  expect short_when_due("Carla", class) == ["", "53.33", "", "", ""]
 }

@@ -20,6 +20,7 @@ pub fn show(program: Program, member: Member, at: Size) {
     fact("Hours", hours.show(record.work.hours))
     fact("Signed", if record.work.is_signed { "yes" } else { "no" })
     fact("Source", "records.csv, line {record.line}")
+    if record.other_name is some(which) { fact("Logged as", member.person.other_names[which]) }
     ui.label("")
 
     now = member.progress.now
