@@ -437,3 +437,74 @@ test "a placement under another of her names can't overlap one of hers, or prece
   expect mistake_of(() => class_called(also_called, placement_rows: early))
     .starts_with("placements.csv:2: the placement begins on 2025-12-31,")
 }
+
+// The row gives one of the names that its apprentice goes by, in place of her own.
+fn with_name(row: Str, choice: u8) -> Text {
+  ana = ["Ana", "Ana Ito", "a.  ito"][choice % 3]
+  bo = ["Bo", "BOB"][choice % 2]
+  row.replace("Ana", ana).replace("ANA", ana).replace("BO", bo).replace("Bo", bo)
+}
+
+// Everyone's records and placements, apart from the names that they gave, or else the mistake.
+fn outcome_of(rows: [Text], placement_rows: [Text]) -> List<Text> {
+  class = class_called(also_called, rows.join("\n"), "", placement_rows.join("\n")) catch e {
+    return ["{e}"]
+  }
+
+  class.flat_map(person => [
+    "{person.records.map(it => "{it.line} {it.date} {it.employer} {it.work}")}",
+    "{person.placements.map(it => "{it.line} {it.employer} {it.kind} {it.from} {it.to} {it.hours}")}",
+  ])
+}
+
+test "the files are refused alike, or load alike, whichever of her names each row gives" (
+  entries: [(Entry, u8); 5],
+  stints: [(Stint, u8); 4],
+) {
+  expect outcome_of(
+    entries.map(((entry, choice)) => with_name(entry.row(), choice)),
+    stints.map(((stint, choice)) => with_name(stint.row(), choice)),
+  ) == outcome_of(entries.map(it => it.0.row()), stints.map(it => it.0.row()))
+}
+
+// Each name has two spellings, side by side. The last two are blank.
+const spellings: [Str] = [
+  "Ana",
+  "ANA",
+  "Bo",
+  "bo",
+  "C D",
+  "c  d",
+  "E'F",
+  "e\u{2019}f",
+  "G",
+  "g",
+  "",
+  "\u{200b}",
+]
+
+// The claims would also hold of a loader that refused every roster.
+test "other names are refused only if they're shared, and are logged as first spelled" (
+  choices: [[u8; 3]; 2],
+) {
+  parts = choices.map(cell => cell.map(choice => choice % spellings.size))
+  cells = parts.map(cell => cell.map(at => spellings[at]).join(" ; "))
+  is_shared = [0, 1, 2, 3, 4].any(
+    name => [0, 1].all(who => who == name or parts[who].any(at => at / 2 == name))
+  )
+  mistake = mistake_of(() => class_called([cells[0], cells[1]]))
+  if is_shared {
+    expect mistake.starts_with("apprentices.csv:3: ") and mistake.ends_with("can't share a name")
+    return
+  }
+
+  expect mistake == "none"
+  for who, cell in parts {
+    for given, name in spellings[..10] {
+      first = cell.first_where(at => at / 2 == given / 2) else continue
+      person = class_called([cells[0], cells[1]], shift.replace("Ana", name))[who]
+      logged_as = person.records[0].other_name.map(at => person.other_names[at])
+      expect if given / 2 == who { logged_as is none } else { logged_as == spellings[first] }
+    }
+  }
+}

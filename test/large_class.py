@@ -11,7 +11,7 @@ import subprocess
 import termios
 
 APPRENTICES, DAYS, KINDS, REQUIREMENTS = 200, 1000, 60, 30
-PLACEMENTS = 200_000
+PLACEMENTS = OTHER_NAMES = 200_000
 START = datetime.date(2024, 1, 1)
 
 # Only the cells that change are sent, so Ctrl-L follows, to have each word drawn whole.
@@ -24,6 +24,11 @@ def write(name, header, rows):
         file.writelines(line + "\n" for line in [header, *rows])
 
 
+def other_names(person):
+    """One apprentice has nearly all of them, to catch a slow search of her names."""
+    return ";".join(f"Alias {person}.{n}" for n in reversed(range(1 if person else OTHER_NAMES)))
+
+
 def write_class():
     rng = random.Random(1)
     os.mkdir("class")
@@ -33,9 +38,12 @@ def write_class():
         f"Kind {n},{';'.join({headings[n % REQUIREMENTS], *rng.sample(headings, 2)})},{'' if n % 4 else 90}"
         for n in range(KINDS)
     ])
-    write("apprentices", "apprentice,start,due", [f"Person {n},{START},2027-02-01" for n in range(APPRENTICES)])
+    write("apprentices", "apprentice,start,due,other names", [
+        f"Person {n},{START},2027-02-01,{other_names(n)}" for n in range(APPRENTICES)
+    ])
+    names = [(f"Alias {n}.0", f"Person {n}") for n in range(APPRENTICES)]
     write("records", "apprentice,date,employer,kind,hours,signed", [
-        f"Person {n},{START + datetime.timedelta(day)},Firm {rng.randrange(40)},Kind {rng.randrange(KINDS)},"
+        f"{names[n][day % 2]},{START + datetime.timedelta(day)},Firm {rng.randrange(40)},Kind {rng.randrange(KINDS)},"
         f"{rng.randrange(500, 1100) / 100},{'yes' if rng.randrange(20) else 'no'}"
         for day in range(DAYS) for n in range(APPRENTICES)
     ])
