@@ -1,6 +1,6 @@
 // Turns the coordinator's sheets into a program and its apprentices. A name that isn't known is
 // refused, since skipping a misspelled one would show someone as short when she isn't.
-part load_roster, load_placements, proofs/loading
+part load_roster, load_placements, proofs/loading, proofs/naming
 
 import time { Date }
 import unicode
@@ -97,12 +97,18 @@ pub fn read_all(sheets: Sheets, today: Date, row_limit: Hours? = none) -> Conten
   program = read_program(sheets.requirements, sheets.kinds)
   (enrolled, directory) = read_roster(sheets.roster)
   var apprentices = enrolled, reader = RecordReader.new(program, directory, today)
+  spec before_class = reader
   reader.read_class(sheets.records, edit apprentices, row_limit)
+  spec before_past = reader
   past: List<Record> = if sheets.past is some(records) { reader.read_past(records) } else { [] }
   if sheets.placements is some(bookings) {
     place(edit apprentices, reader.read_placements(bookings, apprentices))
   }
 
+  prove reader.directory.is_of(apprentices)
+  proof no_name_is_shared(reader.directory, apprentices)
+  proof no_shift_is_repeated(before_class, before_past, apprentices, sheets.records)
+  proof past_is_apart(before_past, reader, apprentices, sheets)
   Contents { program, apprentices, past }
 }
 
@@ -244,6 +250,7 @@ fn RecordReader.read_class(
   proved require every person in apprentices { person.records.size == 0 }
   claim if succeeds { @has_read(old self, records, records.row_count()) }
   claim if succeeds { differ_only_in_records(apprentices, old apprentices) }
+  claim if succeeds { @directory.is_of(apprentices) }
   claim if succeeds { reading.are_their_own(@program, records, apprentices) }
   claim if succeeds { reading.has_no_signed_repeats(apprentices, records) }
   claim if succeeds { reading.are_within(row_limit, apprentices) }
@@ -280,6 +287,9 @@ fn RecordReader.read_class(
   }
 
   for edit person in apprentices { person.records.sort_by(record => record.date) }
+
+  prove differ_only_in_records(apprentices, old apprentices)
+  proof no_signed_work_is_repeated(signed, @directory, @kinds, apprentices, records)
 }
 
 fn check_row_limit(row: Row, amount: Size, limit: Hours) {

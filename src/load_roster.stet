@@ -35,14 +35,22 @@ fn read_roster(roster: Sheet) -> (List<Apprentice>, Directory) {
     apprentices.push(person)
   }
 
+  proof no_name_is_shared(directory, apprentices)
   (apprentices, directory)
 }
 
 // Leaves out the parts that are blank, or that repeat her own name or an earlier part.
 fn other_names(own_name: Str, parts: [Str]) -> List<Text> {
+  claim reading.are_other_names(parts, own_name, result)
+
   var names = List<Text>(), seen = Set<Text>()
   seen.add(spelling.key(own_name))
-  for written in parts {
+  for done, written in parts {
+    invariant reading.are_other_names(parts[..done], own_name, names)
+    invariant seen.has(spelling.key(own_name)) and every key in seen {
+      key == spelling.key(own_name) or any known in names { spelling.key(known) == key }
+    }
+
     name = unicode.trim(written)
     if not spelling.is_blank(name) and seen.add(spelling.key(name)) { names.push(name) }
   }
@@ -57,8 +65,17 @@ data Listing { apprentice: Size, other_name: Size? = none }
 type Directory { listings: Map<Text, Listing> = Map() }
 
 fn Directory.enroll(edit self, row: Row, earlier: [Apprentice], person: Apprentice) {
+  proved require @is_of(earlier)
+  claim if succeeds { @is_of(earlier + [person]) }
+
   @add(row, earlier, person.name, none)
-  for at, name in person.other_names { @add(row, earlier, name, at) }
+  for at, name in person.other_names {
+    invariant @lists_only(earlier + [person])
+    invariant every who, known in earlier { @lists_all(who, known.name, known.other_names) }
+    invariant @lists_all(earlier.size, person.name, person.other_names[..at])
+
+    @add(row, earlier, name, at)
+  }
 }
 
 // A shared name is refused, since a row that gave it could be credited to the wrong person.

@@ -63,23 +63,29 @@ pub spec fn has_distinct_names(program: Program) -> Bool {
     and are_distinct(program.kinds.map(kind => kind.name))
 }
 
-// It's her own name, or one of her other names.
+pub spec fn is_among(name: Str, own_name: Str, other_names: [Text]) -> Bool {
+  spelling.key(own_name) == spelling.key(name)
+    or any other in other_names { spelling.key(other) == spelling.key(name) }
+}
+
 pub spec fn goes_by(person: Apprentice, name: Str) -> Bool {
-  spelling.key(person.name) == spelling.key(name)
-    or any other in person.other_names { spelling.key(other) == spelling.key(name) }
+  is_among(name, person.name, person.other_names)
 }
 
 pub spec fn is_named_on(sheet: Sheet, row: Int, person: Apprentice) -> Bool {
   goes_by(person, sheet.cell(row, "apprentice"))
 }
 
-// She goes by every part that isn't blank, and each of her other names is such a part as written.
-pub spec fn has_other_names(person: Apprentice, parts: [Str]) -> Bool {
+// She goes by every part that isn't blank. Each of her other names is such a part as it's written,
+// and isn't her own name.
+pub spec fn are_other_names(parts: [Str], own_name: Str, names: [Text]) -> Bool {
   (every written in parts {
-    spelling.is_blank(unicode.trim(written)) or goes_by(person, unicode.trim(written))
+    spelling.is_blank(unicode.trim(written)) or is_among(unicode.trim(written), own_name, names)
   })
-    and every name in person.other_names {
-      not spelling.is_blank(name) and any written in parts { name == unicode.trim(written) }
+    and every name in names {
+      not spelling.is_blank(name)
+        and spelling.key(name) != spelling.key(own_name)
+        and any written in parts { name == unicode.trim(written) }
     }
 }
 
@@ -95,7 +101,11 @@ pub spec fn share_no_name(apprentices: [Apprentice]) -> Bool {
 
 pub spec fn is_apprentice_on(roster: Sheet, row: Int, person: Apprentice) -> Bool {
   person.name == roster.cell(row, "apprentice")
-    and has_other_names(person, roster.cell(row, "other names").split(';').list())
+    and are_other_names(
+      roster.cell(row, "other names").split(';').list(),
+      person.name,
+      person.other_names,
+    )
     and Date.read(roster.cell(row, "start")) == person.start
     and Date.read(roster.cell(row, "due")) == person.due
     and person.start <= person.due

@@ -20,33 +20,6 @@ spec fn Names.are_found(self, names: [Str], found: [Size]) -> Bool {
     }
 }
 
-// It lists each of these apprentices' names as hers, and lists no other.
-spec fn Directory.is_of(self, apprentices: [Apprentice]) -> Bool {
-  (every key, listing in @listings {
-    listing.apprentice < apprentices.size
-      and is_her_key(apprentices[listing.apprentice], listing.other_name, key)
-  })
-    and every at, person in apprentices {
-      @worker(person.name) == :enrolled(at)
-        and every name in person.other_names { @worker(name) == :enrolled(at) }
-    }
-}
-
-spec fn is_her_key(person: Apprentice, other_name: Size?, key: Str) -> Bool {
-  if other_name is some(at) {
-    at < person.other_names.size and spelling.key(person.other_names[at]) == key
-  } else {
-    spelling.key(person.name) == key
-  }
-}
-
-// None of the first `count` rows names anyone on the roster.
-spec fn Directory.lists_none_of(self, sheet: Sheet, count: Int) -> Bool {
-  every row in 0..count {
-    not @listings.has(spelling.key(sheet.cell(row, "apprentice")))
-  }
-}
-
 spec fn differ_only_in_records(apprentices: [Apprentice], before: [Apprentice]) -> Bool {
   apprentices.size == before.size and every at, person in apprentices {
     person == Apprentice { ..before[at], records: person.records }
@@ -57,8 +30,13 @@ spec fn identity_of(directory: Directory, kinds: Names, sheet: Sheet, row: Int) 
   date = Date.read(sheet.cell(row, "date")) else return none
   kind = kinds.positions.get(spelling.key(sheet.cell(row, "kind"))) else return none
   written = hours.parse(sheet.cell(row, "hours")) else return none
+  key = spelling.key(sheet.cell(row, "apprentice"))
   Identity {
-    worker: directory.worker(sheet.cell(row, "apprentice")),
+    worker: if directory.listings.get(key) is some(it) {
+      :enrolled(it.apprentice)
+    } else {
+      :former(key)
+    },
     date,
     employer: spelling.key(sheet.cell(row, "employer")),
     kind,
