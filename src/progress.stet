@@ -283,3 +283,42 @@ fn expected_work(program: Program, person: Apprentice, today: Date) -> List<Work
     Work { kind, hours: Size(hours), is_signed: true }
   })
 }
+
+// Her figures go by her dates and her work, and not by the names that her records were logged as.
+pub proof fn names_change_nothing(
+  program: Program,
+  one: Apprentice,
+  other: Apprentice,
+  today: Date,
+) {
+  require can_assess(program, one), can_assess(program, other)
+  require one.start == other.start, one.due == other.due, one.placements == other.placements
+  require one.records.size == other.records.size and every at, record in one.records {
+    record.date == other.records[at].date and record.work == other.records[at].work
+  }
+
+  claim if assess(program, one, today) returns first
+      and assess(program, other, today) returns second {
+    first.now == second.now
+      and first.standing == second.standing
+      and first.planned == second.planned
+      and first.leeway == second.leeway
+      and first.gain_if_signed == second.gain_if_signed
+      and pace.is_best_outlook(program, other, today, first.lacking_when_due)
+  }
+
+  prove one.work() == other.work()
+  prove pace.booked_work(one, today) == pace.booked_work(other, today)
+  prove pace.open_days(one, today) == pace.open_days(other, today)
+  prove pace.open_hours(one, today) == pace.open_hours(other, today)
+  prove every kind: Int {
+    pace.signed_since(one.start, one.records, kind)
+      == pace.signed_since(other.start, other.records, kind)
+  }
+
+  prove every plan: Plan {
+    pace.is_reachable(program, one, today, plan) == pace.is_reachable(program, other, today, plan)
+  }
+
+  prove pace.can_finish(program, one, today) == pace.can_finish(program, other, today)
+}

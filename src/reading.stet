@@ -130,11 +130,21 @@ pub spec fn is_as_written(program: Program, sheet: Sheet, record: Record) -> Boo
     and record.work.is_signed == is_signed_on(sheet, record.row)
 }
 
+// The record says which of her names its row gave.
+pub spec fn is_as_logged(sheet: Sheet, person: Apprentice, record: Record) -> Bool {
+  if record.other_name is some(at) {
+    at < person.other_names.size
+      and has_name(sheet, record.row, "apprentice", person.other_names[at])
+  } else {
+    has_name(sheet, record.row, "apprentice", person.name)
+  }
+}
+
 // Every record is that of a row with one of its apprentice's names on it.
 pub spec fn are_their_own(program: Program, sheet: Sheet, apprentices: [Apprentice]) -> Bool {
   every person in apprentices {
     every record in person.records {
-      is_as_written(program, sheet, record) and is_named_on(sheet, record.row, person)
+      is_as_written(program, sheet, record) and is_as_logged(sheet, person, record)
     }
   }
 }
