@@ -60,3 +60,22 @@ pub fn class_with_names(
   sheets.records.text += records.join("\n")
   class_of(sheets)
 }
+
+// Everyone also goes by her name with "Zz" before it, and the chosen rows of each file give that.
+pub fn renamed_class(placements: [Str], is_renamed: [Bool]) -> Class {
+  var sheets = example_sheets(placements)
+  names = example_class().members.map(it => (it.person.name, "Zz {it.person.name}"))
+  sheets.roster.text = roster_with(names.map(pair => (pair.0[..], pair.1[..])))
+  rename_rows(edit sheets.records, is_renamed)
+  if edit sheets.placements is some(bookings) { rename_rows(edit bookings, is_renamed) }
+  class_of(sheets)
+}
+
+fn rename_rows(edit file: Sheet, is_renamed: [Bool]) {
+  var text = ""
+  for at, line in file.text.lines() {
+    text.add(if at > 0 and is_renamed[at] { "Zz {line}\n" } else { "{line}\n" })
+  }
+
+  file.text = text
+}

@@ -626,3 +626,11 @@ test "a placement under another of her names counts in her forecast" {
   expect shows(carla, "111 open days give 547.76 hours", class)
   expect short_when_due("Carla", class) == ["", "53.33", "", "", ""]
 }
+
+test "nobody's progress changes, whichever of her names each row of the example gives" (
+  is_renamed: [Bool; 64],
+) {
+  placements = carla_booked[..2].list() + elin_booked.list()
+  expect example.renamed_class(placements, is_renamed).members.map(member => member.progress)
+    == example_class(placements).members.map(member => member.progress)
+}
