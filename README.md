@@ -40,14 +40,20 @@ The folder holds CSV files in UTF-8, with commas and a row of headings. example/
 |-|-|
 | requirements.csv | `requirement` (with no `;` in it), `hours`. If two compete for the same hours, the earlier one is filled first. |
 | kinds.csv | `kind` of work, `counts toward` (requirements, separated by `;`), `cap` (the most hours of it that can be credited in all, or blank) |
-| apprentices.csv | `apprentice`, `start`, `due` |
+| apprentices.csv | `apprentice`, `start`, `due`, and optionally `other names` (separated by `;`, or blank) |
 | records.csv | `apprentice`, `date`, `employer`, `kind`, `hours`, `signed` (`yes`, `no`, or blank for no) |
-| past_records.csv | Optional. Earlier classes' records, with the same columns. They're only used to find employers. A row that names someone on the roster is refused: move it to records.csv if it's the same person, and otherwise change the name. |
+| past_records.csv | Optional. Earlier classes' records, with the same columns. They're only used to find employers. A row that names someone on the roster, by any of her names, is refused: move it to records.csv if it's the same person, and otherwise change the name. |
 | placements.csv | Optional. `apprentice`, `employer`, `kind`, `from`, `to` (both days included), `hours` (for the whole row). It can't end before it begins, or begin before her start. Two rows of one apprentice and kind can't share a day, whatever their employers, but different kinds may overlap. |
 
 Dates look like 2026-03-31. Hours have up to two decimals, and one cell can hold up to 1000000. A mistake in a row is reported with its file and line, and nothing is shown until it's corrected. A file that isn't UTF-8 is refused at the line with its first bad byte, and has to be saved as CSV UTF-8.
 
 Two signed rows of records.csv with the same apprentice, date, kind and hours are refused, whatever their employers. If they're separate shifts, add them into one row.
+
+### Other names
+
+If employers write "Devendra Patel" for Dev Patel, or someone's name changes, list it under `other names`, as in `Devendra Patel; D. Patel`. A row of records.csv or placements.csv that gives one of her other names is hers, and is checked for repeats and overlaps with all of her rows. Names match in any case and spacing, and nothing is guessed from part of one. Empty parts, repeats and her own name are ignored. A name that two apprentices would share is refused.
+
+She's still shown and sorted by the name in `apprentice`. If a record's row gave another, its screen has a line "Logged as", with that name as apprentices.csv spells it, to help find the paper sheet.
 
 ### Limits
 
@@ -57,12 +63,13 @@ Two signed rows of records.csv with the same apprentice, date, kind and hours ar
 
 ## What's proved
 
-**Reading the files** (`read_all` in src/load.stet, in the terms of src/reading.stet). If the files are accepted:
+**Reading the files** (`read_all` in src/load.stet, in the terms of src/reading.stet). A row names an apprentice if it gives any of her names, and two rows that name her have the same apprentice. If the files are accepted:
 
-- Each row of records.csv becomes exactly one record, of the apprentice that it names, with its own date, employer, kind, hours and signature. She has no other records, and hers are in order of date.
+- Each row of records.csv becomes exactly one record, of the apprentice that it names, with its own date, employer, kind, hours and signature. The record says which of her names the row gave. She has no other records, and hers are in order of date.
 - No row of past_records.csv names anyone on the roster, so every row of either file of records that names her is one of her records.
 - Each row of placements.csv becomes exactly one placement, of the apprentice that it names, with its own employer, kind, dates and hours. She has no other placements, and hers are in order of first day and then of line. None begins before her start, and no two of one kind share a day.
-- Each row of the other files becomes one requirement, kind, apprentice or past record, with the hours, cap, headings and dates that it gives. No two requirements, kinds or apprentices have the same name.
+- Each row of the other files becomes one requirement, kind, apprentice or past record, with the hours, cap, headings and dates that it gives. No two requirements or kinds have the same name.
+- An apprentice's names are just her own and the parts of her `other names` that aren't blank. Her other names are spelled as they are there. No name means two apprentices.
 - No two rows have the same apprentice, date, employer, kind and hours, in one file of records or across both.
 - No two signed rows of records.csv have the same apprentice, date, kind and hours, whatever their employers.
 - With a row limit, no apprentice's record has more hours than the limit.
@@ -87,6 +94,7 @@ Two signed rows of records.csv with the same apprentice, date, kind and hours ar
 - What she still needs is what's left by the greatest total of her signed and planned hours. The hours for her open days are those of her overall pace, rounded down.
 - What signatures would add is exactly the rise in her greatest total if every record were signed.
 - The three figures for "signed hours = credited + unused" add up.
+- Given the same dates, placements and work in the same order, no name changes her allocation, standing or planned hours, what she still needs, her open days and their hours, or what signatures would add.
 
 **The class** (`Class` and `Class.new` in src/class.stet, with src/folder.stet, src/app.stet and `main`).
 
@@ -112,8 +120,9 @@ The allocation and the forecast need each record and placement to be of one of t
 - Which of two competing requirements is filled first, and that the oldest records are credited first. The allocation is compared with a search of every allocation, and with the library's maximum flow.
 - That no single requirement is shorter in the forecast than it is now. The forecast is also compared with a model that tries every choice of work.
 - Reading the options, opening the right files, finding today's date, refusing work that's dated after it, and the wording and line numbers of mistakes and records.
+- That giving a row another of her names changes nothing else that's loaded, such as the order of one day's records, nor which requirements she'll be short of when due. That "Logged as" has the first spelling of a repeated name.
 - Which line is named when placements overlap, and that placements don't change how an employer is spelled.
 - Refusing a file that isn't UTF-8, or a requirement with `;` in its name.
 - The reasons for unused hours, which are compared with an allocation that has the cap lifted.
 - The employers' order, hours, kinds, dates and marks for a cap that's reached.
-- The screens and keys, and that columns of hours show their figures whole. test/large_class.py opens 200,000 records and as many placements in the built program, which takes a few seconds.
+- The screens and keys, and that columns of hours show their figures whole. test/large_class.py opens 200,000 records, and as many placements and other names, in the built program, which takes a few seconds.
