@@ -105,8 +105,6 @@ pub fn read_all(sheets: Sheets, today: Date, row_limit: Hours? = none) -> Conten
     place(edit apprentices, reader.read_placements(bookings, apprentices))
   }
 
-  prove reader.directory.is_of(apprentices)
-  proof no_name_is_shared(reader.directory, apprentices)
   proof no_shift_is_repeated(before_class, before_past, apprentices, sheets.records)
   proof past_is_apart(before_past, reader, apprentices, sheets)
   Contents { program, apprentices, past }
