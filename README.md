@@ -63,13 +63,13 @@ She's still shown and sorted by the name in `apprentice`. If a record's row gave
 
 ## What's proved
 
-**Reading the files** (`read_all` in src/load.stet, in the terms of src/reading.stet). A row names an apprentice if it gives any of her names, and two rows that name her have the same apprentice. If the files are accepted:
+**Reading the files** (`read_all` in src/load.stet, in the terms of src/reading.stet). Here, any of an apprentice's names counts as her. If the files are accepted:
 
 - Each row of records.csv becomes exactly one record, of the apprentice that it names, with its own date, employer, kind, hours and signature. The record says which of her names the row gave. She has no other records, and hers are in order of date.
 - No row of past_records.csv names anyone on the roster, so every row of either file of records that names her is one of her records.
 - Each row of placements.csv becomes exactly one placement, of the apprentice that it names, with its own employer, kind, dates and hours. She has no other placements, and hers are in order of first day and then of line. None begins before her start, and no two of one kind share a day.
 - Each row of the other files becomes one requirement, kind, apprentice or past record, with the hours, cap, headings and dates that it gives. No two requirements or kinds have the same name.
-- An apprentice's names are just her own and the parts of her `other names` that aren't blank. Her other names are spelled as they are there. No name means two apprentices.
+- An apprentice goes by her own name and those in her `other names`, as they're spelled there, and by no others. No name means two apprentices.
 - No two rows have the same apprentice, date, employer, kind and hours, in one file of records or across both.
 - No two signed rows of records.csv have the same apprentice, date, kind and hours, whatever their employers.
 - With a row limit, no apprentice's record has more hours than the limit.
@@ -86,30 +86,32 @@ She's still shown and sorted by the name in `apprentice`. If a record's row gave
 
 - Assessing an apprentice always ends, and never panics.
 - She's complete, with no requirement short, exactly when some permitted allocation meets every requirement.
-- Otherwise she's overdue after her due date, and not started before her start. In between, she's on track exactly when she could meet every requirement with her signed and planned hours, and without doing any kind of work faster on her open days than she has so far.
-- If she couldn't, she needs placing exactly when some choice of work, within the hours that her overall pace gives in her open days, would meet every requirement. Otherwise she's behind.
+- Otherwise she's overdue after her due date, and not started before her start.
+- In between, she's on track exactly when her signed hours, her planned hours and her pace on her open days would meet every requirement. What her pace adds is rounded down to a hundredth in each kind of work, so someone exactly on pace can miss by a few hundredths.
+- If they wouldn't, she needs placing exactly when some choice of work, within the hours that her overall pace gives in her open days, would meet every requirement. Otherwise she's behind.
 - A placement is never credit. What's credited, unused and short now, and whether she's complete, come from her records alone.
 - Planned hours and open days are what counting the days one by one gives. Neither has a day that's today or earlier, or after her due date, and no open day is in a placement.
-- What she'll lack when due is what's left by an allocation with the greatest total that her placements and her pace allow. It's nothing exactly when she's on track or complete, unless she's not started and has a placement. Once she's overdue it's what she lacks now.
-- What she still needs is what's left by the greatest total of her signed and planned hours. The hours for her open days are those of her overall pace, rounded down.
+- What she'll be short when due is what's missing once her signed hours, planned hours and pace are allocated for the greatest total. It's nothing if she's on track or complete. Anyone else is short of something, unless she hasn't started and her placements cover it. Once she's overdue, it's what she's short now.
+- What she still needs is what's missing once her signed and planned hours are allocated for the greatest total. Her open days give the hours of her overall pace, rounded down.
 - What signatures would add is exactly the rise in her greatest total if every record were signed.
 - The three figures for "signed hours = credited + unused" add up.
-- Given the same dates, placements and work in the same order, no name changes her allocation, standing or planned hours, what she still needs, her open days and their hours, or what signatures would add.
+- Her figures and her standing are the same whichever of her names each row gives. This is proved once her records and placements are loaded. It's only tested that they load the same, in the same order, under any name, and that she'll be short of the same requirements when due.
 
 **The class** (`Class` and `Class.new` in src/class.stet, with src/folder.stet, src/app.stet and `main`).
 
 - The class that `main` opens is made of all that was loaded, and each apprentice has her own progress.
-- It's marked as having requirements that no work could meet exactly when that's so.
+- It finds that no work could ever meet the requirements exactly when that's so.
 - Both orders, by name and by urgency, are sorted and have each apprentice exactly once. Switching between them keeps the same one selected.
 - The employers that are found for a requirement are exactly those with signed hours of qualifying work in any record, of this class or an earlier one. Placements add none.
 
 ### Where the proofs stop
 
-- The claims share with the code how one date or amount is read, which spellings are the same name, and which of two names comes first. Those are only tested.
-- The claims about reading say nothing of files that are refused. That good files are accepted is only tested.
-- The claims about reading and about the class are for calls that return. That those don't panic is only tested.
-- They stop at the figures. Nothing is proved about what the screens draw.
-- They rely on the claims of Stet's libraries, such as what the rows of a CSV file are, and on memory not running out.
+- How a date or an amount is read, which spellings are the same name, which of two names comes first and which standing is more urgent are only tested. The proofs take them from the code. One fault is known: a Turkish ı doesn't match its capital, so "YILMAZ" isn't taken for "Yılmaz".
+- A row isn't always a line. A cell that begins with `"` runs on to the next `"`, so two ditto marks typed in a text editor can join lines into one row, and lose the later lines' hours without a warning.
+- The proofs cover the rows that were read. A file that's cut short may be accepted, and an optional file that isn't found is taken to have no rows.
+- It's only tested that good files are accepted, and that reading them and building the class never crash.
+- The proofs stop at the figures. Nothing is proved about what the screens draw.
+- The proofs rely on the claims of Stet's libraries, such as its CSV reader, and on memory not running out.
 
 ## What's checked at run time
 
@@ -120,7 +122,7 @@ The allocation and the forecast need each record and placement to be of one of t
 - Which of two competing requirements is filled first, and that the oldest records are credited first. The allocation is compared with a search of every allocation, and with the library's maximum flow.
 - That no single requirement is shorter in the forecast than it is now. The forecast is also compared with a model that tries every choice of work.
 - Reading the options, opening the right files, finding today's date, refusing work that's dated after it, and the wording and line numbers of mistakes and records.
-- That giving a row another of her names changes nothing else that's loaded, such as the order of one day's records, nor which requirements she'll be short of when due. That "Logged as" has the first spelling of a repeated name.
+- That "Logged as" has the first spelling of a repeated name.
 - Which line is named when placements overlap, and that placements don't change how an employer is spelled.
 - Refusing a file that isn't UTF-8, or a requirement with `;` in its name.
 - The reasons for unused hours, which are compared with an allocation that has the cap lifted.
