@@ -36,3 +36,40 @@ Each of these may be as intended, but can mislead the coordinator with no warnin
 6. **A slip in a placement has no limit.** 800 hours of Inspections on one day is accepted, even with `--row-limit 420`, and clears Elin Berg's 200 hours of Safety and code from her forecast.
 
 These gaps are already settled in README.md or NOTES.md, and are still as described there. An 18-hour shift entered again under the wrong year makes Dev complete, and so does 80 typed for 8.0 under `--row-limit 420`. Someone with 1,500 hours by March and none since is on track.
+
+## 2027-01-08, a second review, at 7584186
+
+One small bug in what the class's table shows, and no wrong allocation or panic. The code is as it was for the review above, so I looked elsewhere. Unless it says otherwise, each case starts from example/ with `--today 2027-01-07`, at 80 by 24.
+
+### What I tried
+All of it was in the built program, on a terminal.
+
+- The screens below the apprentice's, for 300 drawn programs with ties, caps and zeros: 1,642 lists of records, and 5,561 openings of a record. A separate model agreed on which requirement is filled first, the unused and unsigned totals, the reasons for unused hours, and the employers' order, hours, dates and marks. Each record's shares added up and matched the lists, and the oldest were credited first. Source lines were right after blank rows and cells with line breaks.
+- 30,000 random clicks, drags, turns of the wheel, pastes and keys. I watched standard error, since a panic in a screen doesn't end the program.
+- Ctrl-Z and `fg`, signals, pipes, no color, odd options, and a folder given as `..`, by a link, or with another class inside it.
+- The class at each width from 80 to 139, and the order of names with letters such as Ł, Ø and Đ.
+- Size. 50,000 apprentices with 300,000 records open in 0.7 s. For one apprentice with 100,000 records at 50,000 employers, each screen opens within 0.1 s.
+
+### Bug
+**The class's table cuts a shortfall in the middle of its figure, so 150 hours shows as "1…".**
+
+- Input: example/ as it is, on a terminal of 90 columns, or of 96. At 80 columns, rename `Safety and code` to `Safety rules and wiring code` in requirements.csv and kinds.csv.
+- Right answer: a figure under "Hours short when due" has all of its digits. NOTES.md says, "At 80 columns and up, every column of hours shows its figures whole, and names are shortened instead", and README.md says that this is tested.
+- What it did: at 90 columns, Carla Reyes has `Motor controls 1…` for 150. At 96, Elin Berg has `Commercial wiring 15…` for 154.31. At 80, with the longer name, both have `Safety rules and wiring code 2…` for 200, just under Dev's 36, so they look less short than he is. Their own screens have the whole figures.
+
+### For the owner to decide
+Each of these may be as intended, but can mislead the coordinator with no warning. The worst come first.
+
+1. **Someone can "need placing" for the very work that she's placed in.** Give placements.csv the rows below. Carla is on track with `--today 2027-01-10`. The next day she needs placing, 5.36 short of Motor controls, and on 2027-02-07 she's 150 short. A placement's days through today count for nothing until they're signed, and the example's records come months apart. The class's table doesn't tell this from a real gap, so the coordinator could book the work twice.
+
+       Carla Reyes,Delta Pump Works,Motor starters,2027-01-11,2027-02-07,150
+       Carla Reyes,Volt,Inspections,2027-02-08,2027-03-14,200
+       Carla Reyes,Volt,Conduit,2027-03-15,2027-04-30,250
+
+2. **The only employer who could help may be in no list.** Require 100 hours of Wiring and then 100 of Safety. Conduit counts toward Wiring, and Lab toward both, with a cap of 100. Al, from 2026-10-01 to 2027-06-30, has 100 signed hours of Lab at School, and a past record shows Conduit at Volt. She needs placing, Wiring is "met", and Safety says only "Offered by School (cap reached)". Yet booking 100 hours of Conduit at Volt puts her on track. NOTES.md leaves out employers whose work helps by freeing other hours.
+3. **The first employer listed can be one whose work she's already booked up to the cap.** Give placements.csv `Elin Berg,Northside Trade School,Classroom lab,2027-01-11,2027-01-22,75`, which with her 75 signed hours fills the cap. Northside is still first for Safety and code, with no mark. Booking 100 more hours there changes nothing that she lacks.
+4. **A slip in listing other names can leave hours uncredited.** Add `Devendra Patel,2025-05-01,Volt,Inspections,36,yes` to past_records.csv. It's rightly refused if Dev's `other names` is `Devendra Patel`. It's accepted, and he stays 36 short, if the heading is `other name`, or if his cell separates that name from another by a comma or a line break.
+5. **Signatures are said to add hours that can't be signed.** Add `Ben Okafor,2026-10-30,Brightline,Inspections,120,no` to records.csv, which is line 38 again, unsigned and with a shorter employer. His screen says that signatures would add 120. Change it to `yes`, and the file is refused as a repeat.
+6. **Hours of `1.200` are read as 1.2**, though README.md allows only two decimals, and someone who writes that may mean 1,200. `1e2` is read as 100.
+
+NOTES.md already settles that a late finisher is simply complete, and that's still so: 36 hours of Inspections on 2027-01-06 make Dev complete, 19 days after he was due.
