@@ -430,3 +430,48 @@ test "part of one of his other names is refused" {
   add_rows("records.csv", ["Devendra,2026-12-11,Volt,Inspections,40,yes"])
   expect refusal() == `hours: records.csv, line 53: there's no apprentice called "Devendra"`
 }
+
+// The rows that are there get a blank note.
+fn add_column_of_notes() {
+  lines = Fs.files["class/records.csv"].utf8_lossy().lines().map(line => "{line},")
+  Fs.files["class/records.csv"] = "{lines[0]}notes\n{lines[1..].join("\n")}\n".into_bytes()
+}
+
+const joined_lines = `a " may have joined lines, since a cell of this row has a line break and enough commas for a row. Write out what any " stands for, or take the line break out`
+
+test "ditto marks that would swallow a record are refused" {
+  run_as_written()
+  note = each(`"`, "site B")
+  add_column_of_notes()
+  add_rows("records.csv", [
+    "Dev Patel,2026-12-09,Volt,Inspections,10,yes,site B",
+    "Dev Patel,2026-12-10,Volt,Inspections,18,yes,{note}",
+    "Dev Patel,2026-12-11,Volt,Inspections,8,yes,{note}",
+  ])
+  if note == `"` {
+    expect refusal() == "hours: records.csv, line 54: {joined_lines}"
+  } else {
+    drawn = drawn_after("\x1b[F\x1b[A\r")
+    expect drawn.contains("Dev Patel Complete")
+    expect drawn.contains("2,000 signed hours = 2,000 credited + 0 unused")
+  }
+}
+
+test "a note of two lines is accepted" {
+  run_as_written()
+  add_column_of_notes()
+  add_rows("records.csv", [
+    "Dev Patel,2026-12-11,Volt,Inspections,36,yes,\"site B, east wing\nsigned late\"",
+  ])
+  expect drawn_after("").contains("Dev Patel Complete")
+}
+
+test "ditto marks that would swallow a placement are refused" {
+  run_as_written()
+  book([
+    "Ben Okafor,Volt,Conduit,2027-01-08,2027-01-09,8",
+    `Ben Okafor,",Conduit,2027-01-11,2027-01-12,8`,
+    `Ben Okafor,",Conduit,2027-01-13,2027-01-14,8`,
+  ])
+  expect refusal() == "hours: placements.csv, line 3: {joined_lines}"
+}
