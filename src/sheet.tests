@@ -123,3 +123,53 @@ test "a row that's cut short is refused, and isn't taken as unsigned" {
   expect mistake_in("{header}Bo,2026-03-01,8")
     == "2: a row has a different number of cells than the header"
 }
+
+// The lines on which the rows below the headings begin, whatever the columns are called.
+fn row_lines(text: Str) -> List<Int> {
+  sheet = Sheet { name: "a.csv", text }
+  var lines = List<Int>(), row = sheet.open([])
+  while row.next() { lines.push(row.line()) }
+  lines
+}
+
+// Each bit of `marks` says whether a cell is a ditto mark. The first line has the headings.
+test "wherever ditto marks are typed, each line is a row or else the file is refused" {
+  (columns, lines) = each((2, 6), (3, 4), (4, 3))
+  for marks in 0..1 << (columns * lines) {
+    var text = ""
+    for at in 0..columns * lines {
+      text.add(if (marks >> at) % 2 == 1 { "\"" } else { "a" })
+      text.add(if (at + 1) % columns == 0 { "\n" } else { "," })
+    }
+
+    found = row_lines(text) catch _ {
+      expect marks != 0
+      continue
+    }
+
+    expect (text, found) == (text, List.filled_by(lines - 1, at => at + 2))
+  }
+}
+
+type ColumnCount = Int where 2 <= it <= 9
+
+test "a cell in any place is refused just if it has a line break and enough commas for a row" (
+  columns: ColumnCount,
+  place: (u8, u8),
+  break_at: u8,
+) {
+  commas = each(0, columns - 2, columns - 1, columns)
+  line_break = each("", "\n", "\r\n", "\r")
+  var note = "a{",b".repeat(commas)}"
+  note.insert(break_at % (note.size + 1), line_break)
+
+  var rows = List.filled(3, List.filled_by(columns, at => "cell {at}"))
+  rows[place.0 % 3][place.1 % columns] = "\"{note}\""
+  text = rows.map(row => row.join(",")).join("\n")
+  outcome = ("{row_lines(text).size} rows") catch e { "{e.line}: {e.message}" }
+  expect if line_break != "" and commas >= columns - 1 {
+    outcome.starts_with("{place.0 % 3 + 1}: a \" may have joined lines")
+  } else {
+    outcome == "2 rows"
+  }
+}
