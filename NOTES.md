@@ -1,7 +1,7 @@
 # Notes
 
 ## Open questions about the spec
-None.
+- The ticket says that no row is ever lost in another's cell, but also that a cell with a line break and too few commas for a row is accepted. Two lines that each end in three ditto marks lose a row in just such a cell. They're refused, as README.md says. Is that what's wanted?
 
 ## Rules that must always hold
 1. No hour is credited twice.
@@ -22,6 +22,7 @@ None.
 16. Each row of placements.csv is exactly one placement, of the apprentice that it names by any of her names, or else the files are refused. None begins before her start, and no two of hers of one kind share a day.
 17. Her figures and her standing are the same whichever of her names each row gives.
 18. No name means two apprentices.
+19. A row is never lost inside another row's cell without a refusal.
 
 ## Other rules
 - A cap limits one kind of work across the whole program, under all requirements together. There's no cap under one requirement alone, or shared by several kinds.

@@ -253,7 +253,7 @@ test "any requirement that's accepted can be named in kinds.csv" (choices: List<
     expect program_from(requirement_rows, "Hoisting,{cell},").kinds[0].counts_toward == [1]
   } else {
     expect mistake.starts_with("requirements.csv:3: ")
-    expect name.has(';') or spelling.is_blank(name)
+    expect name.has(';') or spelling.is_blank(name) or (name.has('\n') and name.has(','))
   }
 }
 

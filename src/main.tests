@@ -437,7 +437,7 @@ fn add_column_of_notes() {
   Fs.files["class/records.csv"] = "{lines[0]}notes\n{lines[1..].join("\n")}\n".into_bytes()
 }
 
-const joined_lines = `a " may have joined lines, since a cell of this row has a line break and enough commas for a row. Write out what any " stands for, or take the line break out`
+const joined_lines = `a " may have joined lines into one row. Write out what the " stands for, or take the line break out of the cell`
 
 test "ditto marks that would swallow a record are refused" {
   run_as_written()

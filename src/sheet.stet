@@ -88,6 +88,11 @@ pub fn Sheet.open(self, columns: [Str], optional: [Str] = []) -> Row {
 
   var reader = csv.reader(@text, ',')
   headings: List<Text> = if @read_filled_row(edit reader) {
+    if has_row_in_a_cell(reader.row, reader.row.size)
+        or is_joined_by_dittos(reader.row, columns.size) {
+      fail @mistake(reader.line, joined_lines)
+    }
+
     reader.row.map(heading => spelling.key(heading))
   } else {
     []
@@ -127,11 +132,39 @@ pub fn Row.next(edit self) -> Bool {
 
   if not @sheet.read_filled_row(edit @reader) { return false }
   @at += 1
+  if has_row_in_a_cell(@reader.row, @headings.size)
+      or is_joined_by_dittos(@reader.row, @headings.size) {
+    fail @mistake(joined_lines)
+  }
+
   if @reader.row.size != @headings.size {
     fail @sheet.malformed(csv.ParseError { line: @line(), kind: :wrong_cell_count })
   }
 
   true
+}
+
+// A `"` that's typed for "same as above" opens a cell, which runs on to the next `"`.
+const joined_lines = `a " may have joined lines into one row. Write out what the " stands for, or take the line break out of the cell`
+
+fn has_row_in_a_cell(cells: [Text], columns: Size) -> Bool {
+  cells.any(cell => has_line_break(cell) and cell.count(",") >= columns - 1)
+}
+
+// With several ditto marks on a line, the lost row's commas may not all be in one cell.
+fn is_joined_by_dittos(cells: [Text], columns: Size) -> Bool {
+  cells.any(cell => has_line_break(cell) and is_between_dittos(cell))
+    and cells.join(",").lines().count(line => line.count(",") >= columns - 1) > 1
+}
+
+fn has_line_break(cell: Str) -> Bool { cell.has('\n') or cell.has('\r') }
+
+const cell_ends = ascii_set(",\r\n")
+
+// As they were typed, each of the quotes around this cell was alone in a cell of its own.
+fn is_between_dittos(cell: Str) -> Bool {
+  typed = cell.split_in(cell_ends)
+  typed[0].is_blank() and typed[typed.size - 1].is_blank()
 }
 
 // Reads on to a row that has something in it, or returns false if there are no more.

@@ -53,7 +53,9 @@ test "no note in another column hides a row or adds one" (notes: List<Text>) {
   var writer = csv.Writer.for_programs(',')
   writer.write_row(["note", "who", "day", "hours", "signed"])
   for at, note in notes {
-    writer.write_row(["{note}\n,Al,2026-03-01,8,yes\n", "Bo", "2026-03-01", "{at}", "no"])
+    // With one more comma, it would be refused.
+    cell = "{note.replace(",", "")}\nAl,2026-03-01,8,yes\n"
+    writer.write_row([cell, "Bo", "2026-03-01", "{at}", "no"])
     writer.write_row(["", " ", "", "", ""])
   }
 
@@ -149,6 +151,18 @@ test "wherever ditto marks are typed, each line is a row or else the file is ref
 
     expect (text, found) == (text, List.filled_by(lines - 1, at => at + 2))
   }
+}
+
+test "ditto marks that leave no one cell with enough commas for a row are refused too" {
+  row = `Bo,2026-03-01,8,yes,",","`
+  expect mistake_in("who,day,hours,signed,site,foreman,note\n{row}\n{row}\n") == "2: {joined_lines}"
+  expect mistake_in("who,day,hours,signed,\"\nBo,\",8,yes,a\n") == "1: {joined_lines}"
+}
+
+test "a note may begin and end with a line break, beside a cell with many commas" {
+  note = each("\"\n\"", "\"\nlate, again\n\"")
+  text = "note,who,day,hours,signed,tools,note\n{note},Bo,2026-03-01,8,yes,\",,,,,,\",{note}"
+  expect rows_of(text) == ["2: Bo 2026-03-01 800 true"]
 }
 
 type ColumnCount = Int where 2 <= it <= 9
