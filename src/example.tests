@@ -79,3 +79,11 @@ fn rename_rows(edit file: Sheet, is_renamed: [Bool]) {
 
   file.text = text
 }
+
+// The example, with another name for Safety and code.
+pub fn class_with_safety_called(name: Str) -> Class {
+  var sheets = example_sheets([])
+  sheets.requirements.text = sheets.requirements.text.replace("Safety and code", name)
+  sheets.kinds.text = sheets.kinds.text.replace("Safety and code", name)
+  class_of(sheets)
+}

@@ -634,3 +634,24 @@ test "nobody's progress changes, whichever of her names each row of the example 
   expect example.renamed_class(placements, is_renamed).members.map(member => member.progress)
     == example_class(placements).members.map(member => member.progress)
 }
+
+// What the class's table has for someone under "Hours short when due".
+fn shortfall_cell(name: Str, class: Class, width: Size) -> Text {
+  lines = frame_after("", class, width).text().lines()
+  row = lines.first_where(line => line.starts_with(" {name}")) else panic("she's in the class")
+  (row.cut('%').1 else panic("each row has a percentage")).trim()
+}
+
+test "the class's table leaves out a shortfall that doesn't fit whole" {
+  class = example_class()
+  expect shortfall_cell("Carla", class, 90) == "Safety and code 200 …"
+  expect shortfall_cell("Carla", class, 96) == "Safety and code 200, Motor controls 150"
+  expect shortfall_cell("Elin", class, 96) == "Safety and code 200 …"
+  expect shortfall_cell("Dev", class, each(90, 96)) == "Safety and code 36"
+}
+
+test "the largest shortfall has its name shortened, and never its figure" {
+  class = example.class_with_safety_called("Safety rules and wiring code")
+  expect shortfall_cell("Dev", class, 80) == "Safety rules and wiring code 36"
+  expect shortfall_cell(each("Carla", "Elin"), class, 80) == "Safety rules and wiring … 200 …"
+}
