@@ -1,4 +1,5 @@
 // A Session runs the view with no terminal.
+import time { Date }
 import extra/tui { Frame }
 import ./allocation { Work }
 import ./apprentice { Apprentice, Placement, Record }
@@ -654,4 +655,64 @@ test "the largest shortfall has its name shortened, and never its figure" {
   class = example.class_with_safety_called("Safety rules and wiring code")
   expect shortfall_cell("Dev", class, 80) == "Safety rules and wiring code 36"
   expect shortfall_cell(each("Carla", "Elin"), class, 80) == "Safety rules and wiring … 200 …"
+}
+
+// Ana is overdue and has done nothing, so she's short of all that's required. Each requirement has
+// a kind of work of the same name, which is capped at the same hours.
+fn class_that_needs(requirements: List<Requirement>) -> Class {
+  kinds = requirements.map(it => Kind { name: it.name, counts_toward: [0], cap: it.hours })
+  due = Date.of(2026, 12, 18) else panic("that's a date")
+  today = Date.of(2027, 1, 7) else panic("that's a date")
+  ana = Apprentice { name: "Ana", start: due, due }
+  Class.new(Program { requirements, kinds }, [ana], [], today)
+}
+
+// As the names grow, they push a figure across the end of each cell and paragraph.
+test "at 80 columns and up, no screen that lists shortfalls or caps shows part of a figure" {
+  keys = each("", "\r", "\r\r")
+  name = "R".repeat(each(1..40))
+  class = class_that_needs(List.filled(24, Requirement { name, hours: 555_555_55 }))
+  for width in [80, 81, 96] {
+    screen = frame_after(keys, class, width).text()
+    expect screen.contains("555,555.55")
+    expect screen.replace("555,555.55", "").words().filter(word => word.has('5')) == []
+  }
+}
+
+// None has a digit, and some don't take one column for each character.
+const name_pieces: [Str] = ["a", "Wiring", " and ", ", ", "\u{96fb}", "e\u{301}", "\t", "\n"]
+
+data Need { pieces: [u8; 12], length: u8, hours: Hours }
+
+fn Need.name(self) -> Text {
+  "R{@pieces[..@length % 13].map(piece => name_pieces[piece % name_pieces.size]).join("")}z"
+}
+
+test "the class's table has the largest shortfall's figure, and then as many others as fit" (
+  needs: [Need; 4],
+  extra_width: u8,
+) {
+  width = 80 + Size(extra_width)
+  class = class_that_needs(needs.map(need => Requirement { name: need.name(), hours: need.hours }))
+  cell = shortfall_cell("Ana", class, width)
+  short = needs.filter(need => need.hours > 0).sorted_by(need => -need.hours)
+  figures = cell.words().filter_map(word => hours.parse(word.replace(",", "")))
+  expect figures == short.first_items(max(figures.size, 1)).map(need => need.hours)
+  expect cell.ends_with("…") == (figures.size < short.size)
+
+  // What the first so many would take if nothing were shortened.
+  widths = List.filled_by(short.size + 1, count => {
+    listed = short[..count].map(need => "{need.name()} {hours.show(need.hours)}").join(", ")
+    tui.display_width(listed) + if count < short.size { 2 } else { 0 }
+  })
+
+  headings = frame_after("", class, width).text().lines()[4]
+  room = width - 1 - (headings.find_bytes("Hours short") else panic("it's a heading"))
+  expect figures.size == short.size or widths[figures.size + 1] > room
+  if widths[figures.size] <= room {
+    expect tui.display_width(cell) == widths[figures.size]
+      and not cell.trim_suffix("…").contains("…")
+  } else {
+    expect figures.size == 1 and cell.starts_with("R")
+  }
 }
