@@ -23,6 +23,7 @@
 17. Her figures and her standing are the same whichever of her names each row gives.
 18. No name means two apprentices.
 19. A row is never lost inside another row's cell without a refusal.
+20. At 80 columns and up, no figure of hours is shown in part.
 
 ## Other rules
 - A cap limits one kind of work across the whole program, under all requirements together. There's no cap under one requirement alone, or shared by several kinds.
@@ -52,5 +53,6 @@
 - Unused hours are "over the cap" if lifting that cap would add to her credit, even if only by freeing other hours. Otherwise they're "not needed", or "count nowhere".
 - Unsigned hours aren't "unused". They're listed apart, with the credit that signing them would add.
 - The class is sorted as overdue, behind, needs placing, not started, on track and complete, and then by due date and name. Names are sorted without their accents. Its percentages round down. A standing that nobody has is left out of its counts.
-- At 80 columns and up, every column of hours shows its figures whole, and names are shortened instead.
+- In a table, names are shortened to leave room for the figures.
+- Under the class's "Hours short when due", the largest shortfall always has its figure, and its name is shortened if need be. The others follow, largest first, while they fit whole. If any are left out, the cell ends with a space and "…", which have to fit too.
 - Employers are listed by the qualifying hours that they've offered. One that has only offered work whose cap the apprentice has reached is marked, and comes last.

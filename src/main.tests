@@ -354,7 +354,7 @@ test "a placement doesn't help someone overdue, start anyone, or come under the 
   ])
   drawn = drawn_after("\r\x1b[F\r")
   expect drawn.contains("Dev Patel Overdue 2026-12-18 98% Safety and code 36 ")
-  expect drawn.contains("Grace Liu Not started 2028-07-28 0% Motor controls 300,")
+  expect drawn.contains("Grace Liu Not started 2028-07-28 0% Motor controls 300 …")
   expect drawn.contains("Volt Inspections 2027-01-11 2027-01-15 40 0 ")
 }
 

@@ -54,8 +54,8 @@ test "the class is listed by urgency, with what each will lack" {
     "",
     "Apprentice Standing Due Done Hours short when due",
     "Dev Patel Overdue 2026-12-18 98% Safety and code 36",
-    "Elin Berg Behind 2027-06-30 53% Safety and code 200, Commercia…",
-    "Carla Reyes Needs placing 2027-06-30 73% Safety and code 200, Motor con…",
+    "Elin Berg Behind 2027-06-30 53% Safety and code 200 …",
+    "Carla Reyes Needs placing 2027-06-30 73% Safety and code 200 …",
     "Grace Liu Not started 2028-07-28 0%",
     "Ben Okafor On track 2027-06-30 76%",
     "Femi Adeyemi On track 2027-12-17 40%",
@@ -706,8 +706,9 @@ test "the class's table has the largest shortfall's figure, and then as many oth
     tui.display_width(listed) + if count < short.size { 2 } else { 0 }
   })
 
+  // The cell ends at the column for the scroll bar, which is inside the margin.
   headings = frame_after("", class, width).text().lines()[4]
-  room = width - 1 - (headings.find_bytes("Hours short") else panic("it's a heading"))
+  room = width - 2 - (headings.find_bytes("Hours short") else panic("it's a heading"))
   expect figures.size == short.size or widths[figures.size + 1] > room
   if widths[figures.size] <= room {
     expect tui.display_width(cell) == widths[figures.size]

@@ -67,28 +67,47 @@ fn cell(program: Program, member: Member, column: Size) {
       look.percent(member.progress.now.credited.sum(), program.required_hours()),
       align: :right,
     )
-    else =>
-      ui.label(if look.shows_short_when_due(member) { shortfalls(program, member) } else { "" })
+    _ if not look.shows_short_when_due(member) => ui.label("")
+    else => ui.with_size(
+      height: :fixed(1),
+      (width, _) => ui.label(fitted(shortfalls(program, member), width)),
+    )
   }
 }
 
+data Shortfall { name: Text, figure: Text }
+
 // What she'll lack on her due date, with the largest shortfall first.
-fn shortfalls(program: Program, member: Member) -> Text {
+fn shortfalls(program: Program, member: Member) -> List<Shortfall> {
   lacking = member.progress.lacking_when_due
   List
     .filled_by(lacking.size, at => at)
     .filter(at => lacking[at] > 0)
     .sorted_by(at => -lacking[at])
-    .map(at => "{program.requirements[at].name} {hours.show(lacking[at])}")
-    .join(", ")
+    .map(at => Shortfall { name: program.requirements[at].name, figure: hours.show(lacking[at]) })
+}
+
+fn listed(short: [Shortfall]) -> Text { short.map(it => "{it.name} {it.figure}").join(", ") }
+
+// Lists as many as fit whole. If even the first doesn't, its name is shortened.
+fn fitted(short: [Shortfall], width: Size) -> Text {
+  largest = short.first() else return ""
+  ending = " {largest.figure}{if short.size > 1 { look.more } else { "" }}"
+  var text = tui.truncate(largest.name, max(width - tui.display_width(ending), 0)) + ending
+  for count in 2..=short.size {
+    longer = "{listed(short[..count])}{if count < short.size { look.more } else { "" }}"
+    if tui.display_width(longer) > width { break }
+    text = longer
+  }
+
+  text
 }
 
 // The selected row at more length, since the table may have cut it short.
 fn outlook(program: Program, member: Member) -> Text {
   name = member.person.name
   match member.progress.standing {
-    :overdue =>
-      "{name} is past the due date, and is short of these hours: {shortfalls(program, member)}."
+    :overdue => "{name} is past the due date, and is short of these hours: {listed(shortfalls(program, member))}."
     :behind | :needs_placing | :on_track => forecast(program, member)
     :not_started => "{name} starts on {member.person.start}. {forecast(program, member)}".trim()
     :complete => "{name} has met every requirement."
@@ -99,7 +118,7 @@ fn outlook(program: Program, member: Member) -> Text {
 fn forecast(program: Program, member: Member) -> Text {
   basis = look.forecast_basis(member) else return ""
   opening = "{basis[..1].upper_ascii()}{basis[1..]}, {member.person.name}"
-  short = shortfalls(program, member)
+  short = listed(shortfalls(program, member))
   if short.is_empty() {
     "{opening} will meet every requirement by {member.person.due}."
   } else {

@@ -62,6 +62,9 @@ pub fn hours_cell(amount: Size, style: Style = plain) {
   ui.label(if amount == 0 { "" } else { hours.show(amount) }, style: style, align: :right)
 }
 
+// This ends a list that goes on. Without the space, a figure before it would look cut short.
+pub const more = " …"
+
 // Wraps text that names many things, but not so far that it crowds out a table.
 pub fn short_paragraph(text: Str) { ui.column(height: :at_most(3), () => ui.text(text)) }
 
