@@ -717,3 +717,25 @@ test "the class's table has the largest shortfall's figure, and then as many oth
     expect figures.size == 1 and cell.starts_with("R")
   }
 }
+
+test "a paragraph that's cut short doesn't end in part of a figure, or seem to" {
+  name = "R".repeat(each(1..40))
+  known = class_that_needs(List.filled(24, Requirement { name, hours: 555_555_55 }))
+
+  // With these, she has reached every cap.
+  var ana = copy known.members[0].person
+  ana.records = List.filled_by(24, kind => Record {
+    line: kind + 2,
+    date: ana.due,
+    employer: "Volt",
+    work: Work { kind, hours: 555_555_55, is_signed: true },
+  })
+
+  class = Class.new(known.program, [ana], [], known.today)
+  for keys in ["", "\r\r"] {
+    for width in [80, 81, 96] {
+      cut = frame_after(keys, class, width).text().split_text("…")
+      expect cut.size > 1 and cut.filter(before => before.ends_with("5")) == []
+    }
+  }
+}
