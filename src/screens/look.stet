@@ -65,8 +65,18 @@ pub fn hours_cell(amount: Size, style: Style = plain) {
 // This ends a list that goes on. Without the space, a figure before it would look cut short.
 pub const more = " …"
 
-// Wraps text that names many things, but not so far that it crowds out a table.
-pub fn short_paragraph(text: Str) { ui.column(height: :at_most(3), () => ui.text(text)) }
+const max_paragraph_rows = 3
+
+// Wraps text that names many things, but not so far that it crowds out a table. It's cut here,
+// between words, because a limit on its height would put "…" over the last digit of a figure.
+pub fn short_paragraph(text: Str) {
+  ui.with_size(height: :fit, (columns, _) => {
+    if tui.wrap([run(text)], columns).size <= max_paragraph_rows { return ui.text(text) }
+    rows = tui.wrap([run(text)], max(columns - more.char_count(), 0))
+    kept = rows.first_items(max_paragraph_rows).flat_map(row => row.map(it => it.text)).join("")
+    ui.text("{kept.trim_end()}{more}")
+  })
+}
 
 // Lists short phrases on as many lines as they need, and never parts a figure from its words.
 pub fn phrases(runs: [Run]) {
