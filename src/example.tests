@@ -34,6 +34,13 @@ fn class_of(sheets: Sheets) -> Class {
 
 pub fn example_class(placements: [Str] = []) -> Class { class_of(example_sheets(placements)) }
 
+// These put her on track.
+pub const carla_booked: [Str] = [
+  "Carla Reyes,Delta Pump Works,Motor starters,2027-01-11,2027-02-07,150",
+  "Carla Reyes,Volt,Inspections,2027-02-08,2027-03-14,200",
+  "Carla Reyes,Volt,Conduit,2027-02-08,2027-03-14,60",
+]
+
 // Whose cells of `other names` aren't blank, and what they have.
 pub const other_names: [(Str, Str)] = [
   ("Dev Patel", "Devendra Patel; D. Patel"),

@@ -2,7 +2,7 @@
 import sockets { FakeSignals }
 import system { FakeDisk, FakeEnv, FakeLog, FakeStdin, FakeStdout }
 import unix { FakeTerminal }
-import ./example
+import ./example { carla_booked }
 
 fn disk_with_example() -> FakeDisk {
   var disk = FakeDisk.new()
@@ -474,4 +474,16 @@ test "ditto marks that would swallow a placement are refused" {
     `Ben Okafor,",Conduit,2027-01-13,2027-01-14,8`,
   ])
   expect refusal() == "hours: placements.csv, line 3: {joined_lines}"
+}
+
+test "time off that shares a day with her work is refused, at the later line" {
+  run_as_written()
+  (from, position, later, earlier) =
+    each(("2027-01-11", 3, 5, 2), ("2027-01-11", 0, 3, 2), ("2027-03-14", 3, 5, 3))
+  leave = "Carla Reyes,On leave,Shop cleanup,{from},2027-03-14,0"
+  var rows = carla_booked.list()
+  rows.insert(position, leave)
+  book(rows)
+  expect refusal()
+    == "hours: placements.csv, line {later}: this shares a day with line {earlier}, and one of them is time off. The work has to be moved, or split around the time off"
 }

@@ -3,7 +3,7 @@ import time { Date }
 import extra/tui { Frame }
 import ./allocation { Work }
 import ./apprentice { Apprentice, Placement, Record }
-import ./example { class_with_names, example_class }
+import ./example { carla_booked, class_with_names, example_class }
 import ./hours { Hours }
 import ./program { Kind, Program, Requirement }
 
@@ -437,12 +437,6 @@ fn short_when_due(name: Str, class: Class) -> List<Text> {
   })
 }
 
-const carla_booked: [Str] = [
-  "Carla Reyes,Delta Pump Works,Motor starters,2027-01-11,2027-02-07,150",
-  "Carla Reyes,Volt,Inspections,2027-02-08,2027-03-14,200",
-  "Carla Reyes,Volt,Conduit,2027-02-08,2027-03-14,60",
-]
-
 const ben_on_leave: [Str] = ["Ben Okafor,On leave,Conduit,2027-01-08,2027-04-30,0"]
 
 test "planned hours count toward what she'll be short when due" {
@@ -738,4 +732,13 @@ test "a paragraph that's cut short doesn't end in part of a figure, or seem to" 
       expect cut.size > 1 and cut.filter(before => before.ends_with("5")) == []
     }
   }
+}
+
+test "time off may begin on the day after her work ends" {
+  rows = carla_booked.list() + ["Carla Reyes,On leave,Shop cleanup,2027-03-15,2027-03-21,0"]
+  class = example_class(rows)
+  expect shows("", "Carla Reyes Needs placing", class)
+  expect rows_after(carla, class).has("Planned hours 410")
+  expect_leeway("Carla", rows, "120", 104, "513.21")
+  expect short_when_due("Carla", class) == ["", "1.31", "", "", ""]
 }
