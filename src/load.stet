@@ -94,6 +94,11 @@ pub fn read_all(sheets: Sheets, today: Date, row_limit: Hours? = none) -> Conten
     }
   }
 
+  // Nobody is forecast by work that's booked while she's away.
+  claim if succeeds {
+    every person in result.apprentices { reading.keep_time_off_free(person.placements) }
+  }
+
   program = read_program(sheets.requirements, sheets.kinds)
   (enrolled, directory) = read_roster(sheets.roster)
   var apprentices = enrolled, reader = RecordReader.new(program, directory, today)

@@ -302,7 +302,15 @@ test "a placement with a mistake is refused" {
 }
 
 type DayOfMarch = Int where 10 <= it <= 25
-data Stint { is_ana: Bool, is_volt: Bool, is_conduit: Bool, first: DayOfMarch, more_days: u8 }
+
+data Stint {
+  is_ana: Bool,
+  is_volt: Bool,
+  kind: u8,
+  is_time_off: Bool,
+  first: DayOfMarch,
+  more_days: u8,
+}
 
 fn Stint.days(self) -> List<Int> { List.filled_by(1 + @more_days % 6, at => @first + at) }
 
@@ -310,14 +318,15 @@ fn Stint.row(self) -> Text {
   [
     if @is_ana { "Ana" } else { "Bo" },
     if @is_volt { "Volt" } else { "Amp" },
-    if @is_conduit { "Conduit" } else { "Inspection" },
-    "2026-03-{@first},2026-03-{@first + @days().size - 1},0",
+    ["Conduit", "Inspection", "Sweeping"][@kind % 3],
+    "2026-03-{@first},2026-03-{@first + @days().size - 1}",
+    if @is_time_off { "0" } else { "0.01" },
   ].join(",")
 }
 
 fn Stint.overlaps(self, other: Stint) -> Bool {
   @is_ana == other.is_ana
-    and @is_conduit == other.is_conduit
+    and (@kind % 3 == other.kind % 3 or @is_time_off != other.is_time_off)
     and @days().any(day => other.days().has(day))
 }
 
@@ -329,12 +338,26 @@ test "placements are refused only for a shared day, at the first line that has o
   for at, stint in stints {
     overlapped = List.filled_by(at, it => it).filter(it => stint.overlaps(stints[it]))
     named = overlapped.min_by(it => stints[it].first) else continue
-    expect mistake_of(() => class_from("", placement_rows: rows))
-      .starts_with("placements.csv:{at + 2}: this shares a day with line {named + 2},")
+    mistake = mistake_of(() => class_from("", placement_rows: rows))
+    expect mistake.starts_with("placements.csv:{at + 2}: this shares a day with line {named + 2},")
+    expect mistake.contains("time off") == (stint.is_time_off != stints[named].is_time_off)
     return
   }
 
   expect class_from("", placement_rows: rows).sum(person => person.placements.size) == stints.size
+}
+
+test "of the rows that one overlaps, it names the first to begin, and then the first in the file" {
+  starts = [each(10, 11), each(10, 11), each(10, 11)]
+  (earlier, later) = each((8, 0), (0, 8))
+  rows = List.filled_by(3, at => {
+    "Ana,Volt,{["Sweeping", "Conduit", "Inspection"][at]},2026-03-{starts[at]},2026-03-{20 - at},{earlier}\n"
+  })
+
+  last = "Ana,Amp,Conduit,2026-03-15,2026-03-15,{later}"
+  expect mistake_of(() => class_from("", placement_rows: rows.join("") + last)).starts_with(
+    "placements.csv:5: this shares a day with line {2 + (starts.find(10) else 0)}, and one"
+  )
 }
 
 test "a placement doesn't change how an employer is spelled, in either file of records" {

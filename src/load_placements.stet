@@ -20,7 +20,9 @@ fn RecordReader.read_placements(
 
   claim if succeeds {
     every own in result {
-      reading.have_no_overlap(own) and reading.is_by_first_day(own)
+      reading.have_no_overlap(own)
+        and reading.keep_time_off_free(own)
+        and reading.is_by_first_day(own)
     }
   }
 

@@ -278,6 +278,18 @@ pub spec fn have_no_overlap(placements: [Placement]) -> Bool {
   }
 }
 
+// No row with hours has a day in a row that has none.
+pub spec fn keep_time_off_free(placements: [Placement]) -> Bool {
+  every leave in placements {
+    every work in placements {
+      if leave.hours == 0 and work.hours > 0 {
+        time.epoch_day(work.to) < time.epoch_day(leave.from)
+          or time.epoch_day(leave.to) < time.epoch_day(work.from)
+      }
+    }
+  }
+}
+
 pub spec fn is_by_first_day(placements: [Placement]) -> Bool {
   every at in 1..placements.size {
     (placements[at - 1].from, placements[at - 1].line) <= (placements[at].from, placements[at].line)
