@@ -24,13 +24,14 @@
 18. No name means two apprentices.
 19. A row is never lost inside another row's cell without a refusal.
 20. At 80 columns and up, no figure of hours is shown in part.
+21. If the files are accepted, nobody has hours booked on a day of her time off.
 
 ## Other rules
 - A cap limits one kind of work across the whole program, under all requirements together. There's no cap under one requirement alone, or shared by several kinds.
 - "On time" goes by each apprentice's start and due date, by her placements, and on her open days by all of her signed hours so far, in the same mix of work. So someone whose rotation hasn't reached a required kind of work needs placing or is behind until it's booked, and someone who did a lot early and then stopped can stay on track.
 - Someone not started stays so even if her placements would meet every requirement. Any placement of hers, even time off, has what she'll be short when due shown.
 - If no work could meet the program's requirements, every apprentice's screen says so, whatever her standing.
-- A placement that overlaps several earlier rows names the one whose days come first.
+- A placement that overlaps several earlier rows names the one whose days come first, and of those that begin together, the one on the earliest line. The message speaks of time off if just one of those two rows has hours, even if they're of one kind.
 - The "Planned hours" row comes last on an apprentice's screen.
 - Records from after the due date are credited, so a late finisher is complete, with nothing to say that she was late.
 - When two requirements compete for the same hours, the one that's listed first is filled first.

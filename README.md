@@ -43,7 +43,7 @@ The folder holds CSV files in UTF-8, with commas and a row of headings. example/
 | apprentices.csv | `apprentice`, `start`, `due`, and optionally `other names` (separated by `;`, or blank) |
 | records.csv | `apprentice`, `date`, `employer`, `kind`, `hours`, `signed` (`yes`, `no`, or blank for no) |
 | past_records.csv | Optional. Earlier classes' records, with the same columns. They're only used to find employers. A row that names someone on the roster, by any of her names, is refused: move it to records.csv if it's the same person, and otherwise change the name. |
-| placements.csv | Optional. `apprentice`, `employer`, `kind`, `from`, `to` (both days included), `hours` (for the whole row). It can't end before it begins, or begin before her start. Two rows of one apprentice and kind can't share a day, whatever their employers, but different kinds may overlap. |
+| placements.csv | Optional. `apprentice`, `employer`, `kind`, `from`, `to` (both days included), `hours` (for the whole row). It can't end before it begins, or begin before her start. Two rows of one apprentice and kind can't share a day, whatever their employers. Nor can her time off and a row of hers with hours, whatever their kinds, and even if the day is past: move the work, or split it around the time off. Rows of different kinds may overlap if both have hours, or if neither has. |
 
 Dates look like 2026-03-31. Hours have up to two decimals, and one cell can hold up to 1000000. A mistake in a row is reported with its file and line, and nothing is shown until it's corrected. A file that isn't UTF-8 is refused at the line with its first bad byte, and has to be saved as CSV UTF-8.
 
@@ -70,7 +70,7 @@ She's still shown and sorted by the name in `apprentice`. If a record's row gave
 
 - Each row of records.csv becomes exactly one record, of the apprentice that it names, with its own date, employer, kind, hours and signature. The record says which of her names the row gave. She has no other records, and hers are in order of date.
 - No row of past_records.csv names anyone on the roster, so every row of either file of records that names her is one of her records.
-- Each row of placements.csv becomes exactly one placement, of the apprentice that it names, with its own employer, kind, dates and hours. She has no other placements, and hers are in order of first day and then of line. None begins before her start, and no two of one kind share a day.
+- Each row of placements.csv becomes exactly one placement, of the apprentice that it names, with its own employer, kind, dates and hours. She has no other placements, and hers are in order of first day and then of line. None begins before her start, and no two of one kind share a day. None that has hours shares a day with her time off.
 - Each row of the other files becomes one requirement, kind, apprentice or past record, with the hours, cap, headings and dates that it gives. No two requirements or kinds have the same name.
 - An apprentice goes by her own name and those in her `other names`, as they're spelled there, and by no others. No name means two apprentices.
 - No two rows have the same apprentice, date, employer, kind and hours, in one file of records or across both.

@@ -42,6 +42,7 @@ fn RecordReader.read_placements(
     }
 
     invariant every own in placed { reading.have_no_overlap(own) }
+    invariant every own in placed { reading.keep_time_off_free(own) }
 
     owner = @directory.find(row, row.name("apprentice")).apprentice
     placement = @read_placement(row, edit employers)
@@ -50,11 +51,8 @@ fn RecordReader.read_placements(
       fail row.mistake("the placement begins on {placement.from}, before the start on {start}")
     }
 
-    if booked.add(booking_of(owner, placement)) is some(line) {
-      fail row.mistake(
-        "this shares a day with line {line}, which has the same apprentice and kind. Remove one, or change its dates"
-      )
-    }
+    added = booking_of(owner, placement)
+    if booked.add(added) is some(earlier) { fail row.mistake(clash_message(earlier, added)) }
 
     placed[owner].push(placement)
   }
@@ -93,10 +91,19 @@ fn booking_of(owner: Size, placement: Placement) -> Booking {
   proof time.epoch_day_is_monotonic(placement.to, placement.from)
   Booking {
     apprentice: owner,
+    is_time_off: placement.hours == 0,
     kind: placement.kind,
     first: placement.from.day_number(),
     last: placement.to.day_number(),
     line: placement.line,
+  }
+}
+
+fn clash_message(earlier: Booking, later: Booking) -> Text {
+  if earlier.is_time_off == later.is_time_off {
+    "this shares a day with line {earlier.line}, which has the same apprentice and kind. Remove one, or change its dates"
+  } else {
+    "this shares a day with line {earlier.line}, and one of them is time off. The work has to be moved, or split around the time off"
   }
 }
 
