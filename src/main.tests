@@ -211,7 +211,8 @@ test "without a row limit, a row may have any hours" {
 
 test "a row limit that isn't written like other hours is a bad option" {
   run_as_written()
-  limit_rows_to(each("-1", "8.125", "", "ten", "1,000", "1000000.01"))
+  limit_rows_to(each("-1", "8.125", "", "ten", "1,000", "1000000.01", "1e3", "1.200"))
+  Stdin.after(1s, "q")
   expect main() == 2 and Stdout.out.is_empty()
   expect Log.lines[0].contains("--row-limit must be hours from 0 to 1000000")
 }
@@ -486,4 +487,32 @@ test "time off that shares a day with her work is refused, at the later line" {
   book(rows)
   expect refusal()
     == "hours: placements.csv, line {later}: this shares a day with line {earlier}, and one of them is time off. The work has to be moved, or split around the time off"
+}
+
+const bad_hours = "should be hours from 0 to 1000000, with up to two decimals, but is"
+
+test "a record's hours are refused with an exponent or a third decimal, even a zero" {
+  run_as_written()
+  written = each("1.200", "1e2", "3.6E1", "36.000")
+  add_rows("records.csv", ["Dev Patel,2026-12-11,Volt,Inspections,{written},yes"])
+  expect refusal() == "hours: records.csv, line 53: \"hours\" {bad_hours} \"{written}\""
+}
+
+test "hours may have two decimals that are zeros" {
+  run_as_written()
+  add_rows("records.csv", ["Dev Patel,2026-12-11,Volt,Inspections,36.00,yes"])
+  expect drawn_after("").contains("Dev Patel Complete")
+}
+
+test "a third decimal is refused in every other file that has hours" {
+  run_as_written()
+  book(carla_booked)
+  (file, was, now, line, column) = each(
+    ("requirements.csv", "600", "1.200", 2, "hours"),
+    ("kinds.csv", "400", "400.000", 6, "cap"),
+    ("past_records.csv", "340", "340.000", 2, "hours"),
+    ("placements.csv", "150", "1.500", 2, "hours"),
+  )
+  Fs.files["class/{file}"] = Fs.files["class/{file}"].replace(was, now)
+  expect refusal() == "hours: {file}, line {line}: \"{column}\" {bad_hours} \"{now}\""
 }
