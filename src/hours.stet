@@ -23,3 +23,19 @@ expect show(i128(Int.max_value()) * 10) == "922,337,203,685,477,580.7"
 test "what's shown reads back the same" (amount: Hours) {
   expect parse(show(amount).replace(",", "")) == amount
 }
+
+test "a number is hours just if it has no exponent and at most two decimals" (
+  whole: u16?,
+  digits: [u8; 4],
+) {
+  decimals = digits[..each(0..=4)].map(digit => Int(digit % 10))
+  point = if decimals.is_empty() { each("", ".") } else { "." }
+  exponent = each("", "e0", "E1", "e+2", "e-1")
+  written = "{each("", "+")}{whole.map(it => "{it}") else ""}{point}{decimals.map(it => "{it}").join("")}{exponent}"
+  if exponent != "" or decimals.size > 2 or (whole is none and decimals.is_empty()) {
+    expect parse(written) is none
+  } else {
+    expect parse(written)
+      == Int(whole else 0) * 100 + (decimals.get(0) else 0) * 10 + (decimals.get(1) else 0)
+  }
+}
