@@ -45,7 +45,7 @@ The folder holds CSV files in UTF-8, with commas and a row of headings. example/
 | past_records.csv | Optional. Earlier classes' records, with the same columns. They're only used to find employers. A row that names someone on the roster, by any of her names, is refused: move it to records.csv if it's the same person, and otherwise change the name. |
 | placements.csv | Optional. `apprentice`, `employer`, `kind`, `from`, `to` (both days included), `hours` (for the whole row). It can't end before it begins, or begin before her start. Two rows of one apprentice and kind can't share a day, whatever their employers. Nor can her time off and a row of hers with hours, whatever their kinds, and even if the day is past: move the work, or split it around the time off. Rows of different kinds may overlap if both have hours, or if neither has. |
 
-Dates look like 2026-03-31. Hours have up to two decimals, and one cell can hold up to 1000000. A mistake in a row is reported with its file and line, and nothing is shown until it's corrected. A file that isn't UTF-8 is refused at the line with its first bad byte, and has to be saved as CSV UTF-8.
+Dates look like 2026-03-31. Hours have no exponent and at most two digits after the point, even zeros, so `1e2` and `1.200` are refused. One cell can hold up to 1000000. A mistake in a row is reported with its file and line, and nothing is shown until it's corrected. A file that isn't UTF-8 is refused at the line with its first bad byte, and has to be saved as CSV UTF-8.
 
 Don't type `"` for "same as above". In CSV it opens a cell that runs on to the next `"`, and takes in the rows between. So in any file, a cell is refused if it has both a line break and enough commas for a row, which is at least one fewer than the file has columns. Several ditto marks on a line can split those commas between cells. So a row is refused too if two `"` that each stand alone have joined lines that each have enough commas for a row. Other cells may have line breaks.
 

@@ -5,8 +5,13 @@ pub type Hours = Int where 0 <= it <= 1_000_000_00
 
 type Written = Decimal(2)
 
-// Reads hours such as "7.5". It never rounds, so it refuses "7.125".
-pub fn parse(text: Str) -> Hours? { Hours.of((try Written.read(text)).units) }
+// Reads hours such as "7.5". It never rounds, so it refuses "7.125". It also refuses "1.200", whose
+// writer may mean 1,200, and "1e2", though a Decimal would read both.
+pub fn parse(text: Str) -> Hours? {
+  decimals = text.cut('.').1 else ""
+  if decimals.size > 2 or text.has('e') or text.has('E') { return none }
+  Hours.of((try Written.read(text)).units)
+}
 
 // Writes hundredths as hours, such as "1,207.5".
 pub fn show(hundredths: i128) -> Text {
