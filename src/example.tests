@@ -47,6 +47,8 @@ pub const other_names: [(Str, Str)] = [
   ("Carla Reyes", "Carla Moreno"),
 ]
 
+pub const turkish_names: [(Str, Str)] = [("Dev Patel", "Dev Yılmaz; Ali Patel")]
+
 // The example's apprentices.csv, with the column `other names` added.
 pub fn roster_with(cells: [(Str, Str)]) -> Text {
   lines = sheet_called("apprentices.csv").text.lines()

@@ -516,3 +516,20 @@ test "a third decimal is refused in every other file that has hours" {
   Fs.files["class/{file}"] = Fs.files["class/{file}"].replace(was, now)
   expect refusal() == "hours: {file}, line {line}: \"{column}\" {bad_hours} \"{now}\""
 }
+
+test "a past record is refused under the capitals of one of his Turkish names" {
+  run_as_written()
+  name = each("DEV YILMAZ", "ALİ PATEL")
+  Fs.files["class/apprentices.csv"] = example.roster_with(example.turkish_names).into_bytes()
+  add_rows("past_records.csv", ["{name},2026-12-11,Volt,Inspections,36,yes"])
+  expect refusal().starts_with("hours: past_records.csv, line 6: \"{name}\" is in apprentices.csv.")
+}
+
+test "two apprentices whose names differ only in the dot of an i are one name listed twice" {
+  run_as_written()
+  add_rows("apprentices.csv", [
+    "Ece Yılmaz,2026-01-05,2027-06-30",
+    "Ece Yilmaz,2026-01-05,2027-06-30",
+  ])
+  expect refusal() == `hours: apprentices.csv, line 10: the apprentice "Ece Yilmaz" is listed twice`
+}

@@ -742,3 +742,11 @@ test "time off may begin on the day after her work ends" {
   expect_leeway("Carla", rows, "120", 104, "513.21")
   expect short_when_due("Carla", class) == ["", "1.31", "", "", ""]
 }
+
+test "a record under the capitals of a Turkish name is his, and is shown as the roster spells it" {
+  (given, listed) = each(("DEV YILMAZ", "Dev Yılmaz"), ("ALİ PATEL", "Ali Patel"))
+  class =
+    class_with_names(["{given},2026-12-11,Volt,Inspections,36,yes"], cells: example.turkish_names)
+  expect shows("", "Dev Patel Complete", class)
+  expect lines_after(devs_record("2026-12-11", class), class).has("Logged as {listed}")
+}
