@@ -8,6 +8,15 @@ test "an accent counts, however it's typed" {
   expect key("Jos\u{e9}") == key("JOSE\u{301}") and key("Jos\u{e9}") != key("Jose")
 }
 
+test "every letter of every alphabet is the same in capitals and in lower case" {
+  for code in u32(0)..0x20000 {
+    letter = Char.of(code) else continue
+    if unicode.upper_char(letter) == letter and unicode.lower_char(letter) == letter { continue }
+    name = "a{letter}b"
+    expect key(unicode.upper(name)) == key(name) and key(unicode.lower(name)) == key(name)
+  }
+}
+
 test "where the words break counts, and so does punctuation" {
   expect key("Ann Alee") != key(each("Anna Lee", "AnnAlee", "Ann-Alee", "Ann Alee."))
 }
@@ -31,6 +40,10 @@ const look_alikes: List<List<Text>> = [
   ["a", "A", "\u{ff21}", "a\u{200b}"],
   ["\u{e9}", "E\u{301}"],
   ["e", "E"],
+  ["i", "I", "ı", "İ", "I\u{307}", "i\u{307}"],
+  ["\u{ee}", "I\u{302}", "ı\u{302}"],
+  ["\u{1ecb}", "I\u{323}", "İ\u{323}"],
+  ["\u{17c}", "Z\u{307}"],
   ["fi", "\u{fb01}"],
   ["x y", "x  y", "x\u{a0}y"],
 ]
