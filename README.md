@@ -47,6 +47,8 @@ The folder holds CSV files in UTF-8, with commas and a row of headings. example/
 
 Dates look like 2026-03-31. Hours have no exponent and at most two digits after the point, even zeros, so `1e2` and `1.200` are refused. One cell can hold up to 1000000. A mistake in a row is reported with its file and line, and nothing is shown until it's corrected. A file that isn't UTF-8 is refused at the line with its first bad byte, and has to be saved as CSV UTF-8.
 
+Wherever names are matched, `i`, `I`, `ı` and `İ` are one letter, so "Yilmaz", "Yılmaz" and "YILMAZ" are the same name. Other accents tell names apart, and names are shown as they were spelled.
+
 Don't type `"` for "same as above". In CSV it opens a cell that runs on to the next `"`, and takes in the rows between. So in any file, a cell is refused if it has both a line break and enough commas for a row, which is at least one fewer than the file has columns. Several ditto marks on a line can split those commas between cells. So a row is refused too if two `"` that each stand alone have joined lines that each have enough commas for a row. Other cells may have line breaks.
 
 Two signed rows of records.csv with the same apprentice, date, kind and hours are refused, whatever their employers. If they're separate shifts, add them into one row.
@@ -109,7 +111,7 @@ She's still shown and sorted by the name in `apprentice`. If a record's row gave
 
 ### Where the proofs stop
 
-- How a date or an amount is read, which spellings are the same name, which of two names comes first and which standing is more urgent are only tested. The proofs take them from the code. One fault is known: a Turkish ı doesn't match its capital, so "YILMAZ" isn't taken for "Yılmaz".
+- How a date or an amount is read, which spellings are the same name, which of two names comes first and which standing is more urgent are only tested. The proofs take them from the code.
 - A row isn't always a line. It's only tested that lines which ditto marks have joined into one row are refused.
 - The proofs cover the rows that were read. A file that's cut short may be accepted, and an optional file that isn't found is taken to have no rows.
 - It's only tested that good files are accepted, and that reading them and building the class never crash.

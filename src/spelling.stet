@@ -4,7 +4,7 @@ import unicode
 
 // Names have the same key if they differ only in case, in the number or kind of spaces around and
 // between their words, in characters that can't be seen, or in the form of a character, such as a
-// curly apostrophe, a long dash or a wide letter.
+// curly apostrophe, a long dash, a wide letter or an i without its dot.
 pub fn key(name: Str) -> Text {
   unicode.name_key(if is_tidy(name) { name } else { tidied(name) })
 }
@@ -25,8 +25,23 @@ fn tidied(name: Str) -> Text {
     if not unicode.is_default_ignorable(char) { visible.push_char(plain_form(char)) }
   }
 
-  unicode.words(unicode.nfkc(visible)).join(" ")
+  unicode.words(with_plain_i(unicode.nfkd(visible))).join(" ")
 }
+
+// Turkish pairs i with İ and ı with I, where other languages pair i with I, so all four are one
+// letter. Each accent has to be a character of its own, so that İ is an I and then a dot.
+fn with_plain_i(decomposed: Str) -> Text {
+  var plain = "", is_on_i = false
+  for char in decomposed.chars {
+    if unicode.category(char) is not :nonspacing_mark { is_on_i = char is 'i' | 'I' | 'ı' }
+    if is_on_i and char == dot_above { continue }
+    plain.push_char(if char == 'ı' { 'i' } else { char })
+  }
+
+  plain
+}
+
+const dot_above: Char = '\u{307}'
 
 // Phones and word processors put these in by themselves, and Unicode's normal forms keep them.
 fn plain_form(char: Char) -> Char {
