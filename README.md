@@ -132,4 +132,4 @@ The allocation and the forecast need each record and placement to be of one of t
 - Refusing a file that isn't UTF-8, or a requirement with `;` in its name.
 - The reasons for unused hours, which are compared with an allocation that has the cap lifted.
 - The employers' order, hours, kinds, dates and marks for a cap that's reached.
-- The screens and keys, and that no figure of hours is shown in part at 80 by 24 and up. test/large_class.py opens 200,000 records, and as many placements and other names, in the built program, which takes a few seconds.
+- The screens and keys, and that no figure of hours is shown in part at 80 by 24 and up. test/large_class.py opens 200,000 records, and as many placements, rows of time off and other names, in the built program, which takes a few seconds.

@@ -50,7 +50,12 @@ def write_class():
 
     # They're all one apprentice's, of one kind and latest first, to catch a slow search for overlaps.
     days = [START + datetime.timedelta(2 * n) for n in reversed(range(PLACEMENTS))]
-    write("placements", "apprentice,employer,kind,from,to,hours", [f"Person 0,Firm 1,Kind 1,{day},{day},8" for day in days])
+    work = [f"Person 0,Firm 1,Kind 1,{day},{day},8" for day in days]
+
+    # The days between are time off of another kind, which has to be checked against all of her work.
+    days_off = [day + datetime.timedelta(1) for day in days]
+    time_off = [f"Person 0,On leave,Kind 2,{day},{day},0" for day in days_off]
+    write("placements", "apprentice,employer,kind,from,to,hours", work + time_off)
 
 
 def expect(keys, word):
