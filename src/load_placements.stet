@@ -88,7 +88,6 @@ fn RecordReader.read_placement(self, row: Row, edit employers: Map<Text, Text>) 
 fn booking_of(owner: Size, placement: Placement) -> Booking {
   claim never panics
 
-  proof time.epoch_day_is_monotonic(placement.to, placement.from)
   Booking {
     apprentice: owner,
     is_time_off: placement.hours == 0,

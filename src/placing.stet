@@ -77,7 +77,6 @@ pub fn can_be_met(program: Program) -> Bool {
   } by {
     plenty_is_enough(program, plenty, finish)
     other = rules.AnyCredits { credits: by_kind(finish.more, finish.credits) }
-    prove total(other.credits) <= total(found.credits)
     allocation.as_much_is_enough(program, plenty, found.credited, other.credits)
   }
 

@@ -94,7 +94,7 @@ proof fn groups_compare(
 
     // Both sides gain the last group.
     one_more_group(fewer, group_of, is_chosen, count - 1)
-    one_more_group(more, group_of, is_chosen, count - 1)
+    one_more_group(more, group_of, is_chosen, count - 1)  // This is the other side.
   }
 }
 

@@ -51,11 +51,6 @@ proof fn no_name_is_shared(directory: Directory, class: [Apprentice]) {
   claim reading.share_no_name(class)
 }
 
-proof fn nobody_is_named(directory: Directory, class: [Apprentice], sheet: Sheet) {
-  require directory.is_of(class), directory.lists_none_of(sheet, sheet.row_count())
-  claim reading.names_none_of(sheet, class)
-}
-
 proof fn no_shift_is_repeated(
   start: RecordReader,
   reader: RecordReader,
@@ -111,8 +106,6 @@ proof fn past_is_apart(
   }
 
   if sheets.past is some(past) {
-    nobody_is_named(reader.directory, class, past)
-
     // Each past row was new to the reader, so it repeats no row of either file.
     no_shift_is_repeated(start, reader, class, past)
     no_shift_is_shared(start, class, sheets.records, past)
