@@ -750,3 +750,16 @@ test "a record under the capitals of a Turkish name is his, and is shown as the 
   expect shows("", "Dev Patel Complete", class)
   expect lines_after(devs_record("2026-12-11", class), class).has("Logged as {listed}")
 }
+
+test "the shortfalls are fitted again after a resize, and a click on them selects their row" {
+  class = example_class()
+  var app = App {}, session = ui.Session.new((80, 24))
+  for width in [80, 120, 90, 80] {
+    session.resize((width, 24))
+    expect render(edit session, class, edit app).text() == frame_after("", class, width).text()
+  }
+
+  session.send_keys("\x1b[<0;55;9M\x1b[<0;55;9m")
+  selected = ui.highlighted_text(render(edit session, class, edit app))
+  expect selected.contains("Carla Reyes") and selected.contains("Safety and code 200 …")
+}
