@@ -22,7 +22,7 @@
 16. Each row of placements.csv is exactly one placement, of the apprentice that it names by any of her names, or else the files are refused. None begins before her start, and no two of hers of one kind share a day.
 17. Her figures and her standing are the same whichever of her names each row gives.
 18. No name means two apprentices.
-19. A row is never lost inside another row's cell without a refusal.
+19. A row is never lost inside another row's cell without a refusal. README.md gives the limit, for a line with too few cells.
 20. At 80 columns and up, no figure of hours is shown in part.
 21. If the files are accepted, nobody has hours booked on a day of her time off.
 
@@ -54,6 +54,6 @@
 - Unused hours are "over the cap" if lifting that cap would add to her credit, even if only by freeing other hours. Otherwise they're "not needed", or "count nowhere".
 - Unsigned hours aren't "unused". They're listed apart, with the credit that signing them would add.
 - The class is sorted as overdue, behind, needs placing, not started, on track and complete, and then by due date and name. Names are sorted without their accents. Its percentages round down. A standing that nobody has is left out of its counts.
-- In a table, names are shortened to leave room for the figures.
+- In a table, names are shortened to leave room for the figures. A paragraph of more than three lines is cut between words.
 - Under the class's "Hours short when due", the largest shortfall always has its figure, and its name is shortened if need be. The others follow, largest first, while they fit whole. If any are left out, the cell ends with a space and "…", which have to fit too.
 - Employers are listed by the qualifying hours that they've offered. One that has only offered work whose cap the apprentice has reached is marked, and comes last.

@@ -88,6 +88,7 @@ pub fn Sheet.open(self, columns: [Str], optional: [Str] = []) -> Row {
 
   var reader = csv.reader(@text, ',')
   headings: List<Text> = if @read_filled_row(edit reader) {
+    // Ditto marks here can add headings, so lines are measured by the columns that are required.
     if has_row_in_a_cell(reader.row, reader.row.size)
         or is_joined_by_dittos(reader.row, columns.size) {
       fail @mistake(reader.line, joined_lines)
