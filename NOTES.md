@@ -1,30 +1,24 @@
 # Notes
 
-## Open questions about the spec
-- The ticket says that no row is ever lost in another's cell, but also that a cell with a line break and too few commas for a row is accepted. Two lines that each end in three ditto marks lose a row in just such a cell. They're refused, as README.md says. Is that what's wanted?
-
 ## Rules that must always hold
 1. No hour is credited twice.
 2. Unsigned hours are never credited.
 3. Hours count only toward a requirement that they qualify for, and never past a cap or past what the requirement asks.
 4. Each apprentice gets the greatest total credit that's permitted, so she is never shown as short when some permitted allocation would meet every requirement.
 5. Credited and unused hours add up exactly to the signed hours.
-6. Each shortfall lists the employers whose past placements offered that work, and no others. It goes by signed records, and never by placements.csv.
-7. Each row of records.csv is exactly one record, of the apprentice that it names by any of her names, or else the files are refused.
-8. The class lists each apprentice exactly once in either order, with her own progress.
-9. Nobody is on track or complete who would lack something on her due date, with her placements as booked and her pace so far on her open days. Everyone else who has started would lack something.
-10. No two signed records of one apprentice on the roster with the same date, kind and hours are ever accepted, whichever of her names they give.
-11. With a row limit, no apprentice's record has more hours than the limit.
-12. If the files are accepted, every row of work records that names someone on the roster, by any of her names, is one of her records.
+6. Each shortfall lists the employers at which signed records show that work, and no others.
+7. If the files are accepted, each row of records.csv is exactly one record, of the apprentice that it names by any of her names, and no row of past_records.csv names anyone on the roster.
+8. No two signed records of one apprentice on the roster with the same date, kind and hours are ever accepted, whichever of her names they give.
+9. With a row limit, no apprentice's record has more hours than the limit.
+10. If the files are accepted, each row of placements.csv is exactly one placement, of the apprentice that it names by any of her names. None begins before her start, no two of hers of one kind share a day, and she has no hours booked on a day of her time off.
+11. A row is never lost inside another row's cells without a refusal, even if several ditto marks split it between them. README.md gives the limit, for a line with too few cells.
+12. No name means two apprentices, and an apprentice's figures and standing are the same whichever of her names each row gives.
 13. A placement is never credit. It changes no credited, unused or unsigned hours, nothing that's short now, nobody's being complete, and no list of employers.
 14. No day is forecast both by placement and by pace, and none is forecast that's today or earlier, or after her due date.
-15. Nobody is behind who could finish by some choice of work on her open days at her overall pace, and everyone who needs placing could.
-16. Each row of placements.csv is exactly one placement, of the apprentice that it names by any of her names, or else the files are refused. None begins before her start, and no two of hers of one kind share a day.
-17. Her figures and her standing are the same whichever of her names each row gives.
-18. No name means two apprentices.
-19. A row is never lost inside another row's cell without a refusal. README.md gives the limit, for a line with too few cells.
-20. At 80 columns and up, no figure of hours is shown in part.
-21. If the files are accepted, nobody has hours booked on a day of her time off.
+15. Nobody is on track or complete who would lack something on her due date, with her placements as booked and her pace so far on her open days. Everyone else who has started would lack something.
+16. Nobody is behind who could finish by some choice of work on her open days at her overall pace, and everyone who needs placing could.
+17. The class lists each apprentice exactly once in either order, with her own progress.
+18. At 80 columns and up, no figure of hours is shown in part.
 
 ## Other rules
 - A cap limits one kind of work across the whole program, under all requirements together. There's no cap under one requirement alone, or shared by several kinds.
