@@ -1,4 +1,5 @@
 import ./program { Kind, Requirement }
+import ./testing/samples { signed }
 
 const wiring_and_safety = Program {
   requirements: [
@@ -10,8 +11,6 @@ const wiring_and_safety = Program {
     Kind { name: "Conduit", counts_toward: [0] },
   ],
 }
-
-fn signed(kind: Size, hours: Size) -> Work { Work { kind, hours, is_signed: true } }
 
 test "a record is split between requirements, and what's over the cap is unused" {
   found = allocate(wiring_and_safety, [signed(0, 5), signed(1, 8), signed(0, 5)])

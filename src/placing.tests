@@ -1,13 +1,9 @@
-// A slow model of the forecast, from the ticket's words. It goes through the days one by one, and
+// A slow model of the forecast that README.md describes. It goes through the days one by one, and
 // tries every choice of work. It shares only `allocate` with the code.
 import random
-import ./apprentice { Placement, Record }
 import ./program { Kind, Requirement }
 import ./progress { Standing }
-
-fn day(number: Int) -> Date {
-  Date.read("2025-12-31")?.plus_days(number) else panic("that's a date")
-}
+import ./testing/samples { booked, day, logged, signed }
 
 fn draw_program(edit rng: random.Rng) -> Program {
   Program {
@@ -21,30 +17,18 @@ fn draw_program(edit rng: random.Rng) -> Program {
 }
 
 fn draw_apprentice(edit rng: random.Rng) -> Apprentice {
-  records = List.filled_by(rng.below(5), _ => Record {
-    line: 2,
-    date: day(rng.below(6)),
-    employer: "Volt",
-    work: Work { kind: rng.below(3), hours: rng.below(6), is_signed: rng.below(6) > 0 },
+  records = List.filled_by(rng.below(5), _ => {
+    logged(rng.below(6), rng.below(3), rng.below(6), is_signed: rng.below(6) > 0)
   })
 
   placements = List.filled_by(rng.below(4), _ => {
     from = 2 + rng.below(16)
     (kind, hours) = (rng.below(3), rng.below(8))
-    Placement {
-      line: 2,
-      employer: "Volt",
-      kind,
-      from: day(from),
-      to: day(from + rng.below(5)),
-      hours,
-    }
+    booked(from, from + rng.below(5), kind, hours)
   })
 
   Apprentice { name: "Ana", start: day(2), due: day(8 + rng.below(10)), records, placements }
 }
-
-fn signed(kind: Size, hours: Size) -> Work { Work { kind, hours, is_signed: true } }
 
 fn could_finish(program: Program, work: List<Work>, hours: Size) -> Bool {
   for first in 0..=hours {

@@ -1,34 +1,8 @@
 import ./apprentice { Placement, Record }
-import ./hours { Hours }
-import ./program { Kind, Requirement }
+import ./testing/samples { ana, booked, day, electrical, logged }
 
-const electrical = Program {
-  requirements: [
-    Requirement { name: "Wiring", hours: 100 },
-    Requirement { name: "Safety", hours: 20 },
-  ],
-  kinds: [
-    Kind { name: "Conduit", counts_toward: [0] },
-    Kind { name: "Inspection", counts_toward: [0, 1], cap: 30 },
-  ],
-}
-
-fn day(number: Int) -> Date {
-  Date.read("2025-12-31")?.plus_days(number) else panic("that's a date")
-}
-
-fn logged(on: Int, kind: Size, hours: Size, is_signed: Bool = true) -> Record {
-  Record { line: 2, date: day(on), employer: "Volt", work: Work { kind, hours, is_signed } }
-}
-
-fn booked(from: Int, to: Int, kind: Size, hours: Hours) -> Placement {
-  Placement { line: 2, employer: "Volt", kind, from: day(from), to: day(to), hours }
-}
-
-// Her apprenticeship runs from day 1 to day 20.
 fn progress_on(today: Int, records: List<Record>, placements: List<Placement> = []) -> Progress {
-  person = Apprentice { name: "Ana", start: day(1), due: day(20), records, placements }
-  assess(electrical, person, day(today))
+  assess(electrical, ana(records, placements), day(today))
 }
 
 test "exactly half of the work at halfway is on track, and less is behind" {
@@ -75,7 +49,7 @@ test "complete is complete on any day" {
 
 test "a huge pace and a distant due date don't overflow" {
   records = List.filled(40_000, logged(1, 0, 1_000_000_00))
-  person = Apprentice { name: "Ana", start: day(1), due: day(2_900_000), records }
+  person = Apprentice { ..ana(records), due: day(2_900_000) }
   found = assess(electrical, person, day(1))
   expect found.lacking_when_due == [0, 20] and found.standing is :needs_placing
   expect found.leeway?.open_hours == i128(40_000 * 1_000_000_00) * 2_899_999
@@ -89,7 +63,7 @@ test "the forecast never lacks what she has already" (entries: List<(Bool, u8)>,
 
 test "on the due date there's no time left, even in an apprenticeship of one day" {
   records = [logged(20, 0, 99), logged(20, 1, 20)].list()
-  person = Apprentice { name: "Ana", start: day(each(1, 20)), due: day(20), records }
+  person = Apprentice { ..ana(records), start: day(each(1, 20)) }
   found = assess(electrical, person, day(20))
   expect found.standing is :behind and found.lacking_when_due == [0, 1]
 }

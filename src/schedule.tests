@@ -1,10 +1,6 @@
-fn day(number: Int) -> Date {
-  Date.read("2025-12-31")?.plus_days(number) else panic("that's a date")
-}
+import ./testing/samples { booked, day }
 
-fn booked(from: Int, to: Int, hours: Hours = 0) -> Placement {
-  Placement { line: 2, employer: "Volt", kind: 0, from: day(from), to: day(to), hours }
-}
+type Soon = Int where 0 <= it <= 20
 
 test "only the days after today and through the due date count, rounded down for the row" {
   (today, due, expected) = each(
@@ -16,14 +12,12 @@ test "only the days after today and through the due date count, rounded down for
     (0, 10, 0),
     (12, 11, 0),
   )
-  expect planned_hours(booked(11, 13, 100), day(today), day(due)) == expected
+  expect planned_hours(booked(11, 13, 0, 100), day(today), day(due)) == expected
 }
 
 test "the most hours over thousands of years don't overflow" {
-  expect planned_hours(booked(1, 2_000_000, 1_000_000_00), day(1), day(2_900_000)) == 999_999_50
+  expect planned_hours(booked(1, 2_000_000, 0, 1_000_000_00), day(1), day(2_900_000)) == 999_999_50
 }
-
-type Soon = Int where 0 <= it <= 20
 
 test "open days are those left when each placement's are crossed off" (
   spans: List<(Soon, Soon)>,
@@ -31,7 +25,7 @@ test "open days are those left when each placement's are crossed off" (
   due: Soon,
   today: Soon,
 ) {
-  placements = spans.map(((from, more)) => booked(from, from + more % 6))
+  placements = spans.map(((from, more)) => booked(from, from + more % 6, 0, 0))
   person = Apprentice { name: "Ana", start: day(start), due: day(due), placements }
   left = day(0).through(day(30)).filter(it => it > day(today) and person.start <= it <= person.due)
   expect open_days(person, day(today))
