@@ -2,21 +2,34 @@
 import sockets { FakeSignals }
 import system { FakeDisk, FakeEnv, FakeLog, FakeStdin, FakeStdout }
 import unix { FakeTerminal }
-import ./example { carla_booked }
+import ./testing/class_files { Files, usual_today }
+import ./testing/example_files { carla_booked, example, other_names, turkish_names }
 
 fn disk_with_example() -> FakeDisk {
   var disk = FakeDisk.new()
-  for (name, contents) in example.files { disk.files["class/{name}"] = contents }
+  for name, text in example.texts { disk.files["class/{name}"] = copy text.bytes }
   disk
 }
 
-with Env = FakeEnv { arguments: ["class", "--today", "2027-01-07"] },
+with Env = FakeEnv { arguments: ["class", "--today", usual_today] },
   Fs, Disk, FileInfo, FileControl = disk_with_example(),
   Log = FakeLog.new(),
   Signals = FakeSignals.new(),
   Stdin = FakeStdin { input: [], stays_open: true },
   Stdout, Console = FakeStdout.new(),
   Terminal = FakeTerminal.new()
+
+// Puts these on the disk, in place of the example's.
+fn save(files: Files) {
+  for name, text in files.texts { Fs.files["class/{name}"] = copy text.bytes }
+}
+
+// The example, with a requirement whose only kind of work nobody has done.
+fn with_fire_alarms(cap: Str) -> Files {
+  example
+    .with_rows("requirements.csv", ["Fire alarms,10"])
+    .with_rows("kinds.csv", ["Alarm wiring,Fire alarms,{cap}"])
+}
 
 test "q quits, and the terminal is put back" {
   // If the q were lost, the program would rightly keep running.
@@ -88,19 +101,17 @@ test "a mistake is reported before the screen opens" {
 
 test "a repeated record with a doubled space in its employer is refused" {
   run_as_written()
-  Fs.files["class/records.csv"].extend(
-    "Ana Ito,2025-11-14,Hearth  Electric,Panel installs,320,yes\n"
-  )
+  save(example.with_records(["Ana Ito,2025-11-14,Hearth  Electric,Panel installs,320,yes"]))
   expect main() == 1 and Stdout.out.is_empty()
   expect Log.lines[0].starts_with("hours: records.csv, line 53: this repeats line 3 of records.csv")
 }
 
 test "a repeated record with a curly apostrophe in its employer is refused" {
   run_as_written()
-  for employer in ["O'Neil Electric", "O\u{2019}Neil Electric"] {
-    Fs.files["class/records.csv"].extend("Dev Patel,2026-12-11,{employer},Inspections,18,yes\n")
-  }
-
+  save(example.with_records([
+    "Dev Patel,2026-12-11,O'Neil Electric,Inspections,18,yes",
+    "Dev Patel,2026-12-11,O\u{2019}Neil Electric,Inspections,18,yes",
+  ]))
   Stdin.after(1s, "q")
   expect main() == 1 and Stdout.out.is_empty()
   expect Log.lines[0].starts_with("hours: records.csv, line 54: this repeats line 53")
@@ -119,10 +130,6 @@ test "without --today, it goes by the computer's date" {
 
   // The simulated clock starts on this day.
   expect main() == 0 and Stdout.out.contains("2027-03-01")
-}
-
-fn add_rows(file: Str, rows: [Str]) {
-  for row in rows { Fs.files["class/{file}"].extend("{row}\n") }
 }
 
 // Runs the program, which has to refuse the files and show no class, and returns what it said.
@@ -151,14 +158,14 @@ const dev_at_volt = "Dev Patel,2026-12-11,Volt,Inspections,18,yes"
 
 test "a signed shift that's entered again under another employer is refused" {
   run_as_written()
-  add_rows("records.csv", [dev_at_volt, "Dev Patel,2026-12-11,Volt Inc.,Inspections,18.00,yes"])
+  save(example.with_records([dev_at_volt, "Dev Patel,2026-12-11,Volt Inc.,Inspections,18.00,yes"]))
   expect refusal().starts_with("hours: records.csv, line 54: this repeats line 53")
 }
 
 test "work at another employer that day is accepted if it's unsigned, or has other hours" {
   run_as_written()
   (cells, short) = each(("18.00,no", 18), ("17,yes", 1))
-  add_rows("records.csv", [dev_at_volt, "Dev Patel,2026-12-11,Volt Inc.,Inspections,{cells}"])
+  save(example.with_records([dev_at_volt, "Dev Patel,2026-12-11,Volt Inc.,Inspections,{cells}"]))
   expect drawn_after("").contains("Dev Patel Overdue 2026-12-18 99% Safety and code {short} ")
 }
 
@@ -167,9 +174,10 @@ const dev_safety = "\r\x1b[B\x1b[B\x1b[B\x1b[B\r"
 
 test "in past_records.csv, equal shifts under two spellings are at two employers" {
   run_as_written()
-  for employer in ["Volt", "Volt Inc."] {
-    add_rows("past_records.csv", ["Hugo Marsh,2024-12-11,{employer},Inspections,18,yes"])
-  }
+  save(example.with_past_records([
+    "Hugo Marsh,2024-12-11,Volt,Inspections,18,yes",
+    "Hugo Marsh,2024-12-11,Volt Inc.,Inspections,18,yes",
+  ]))
 
   // The list is scrolled to its end.
   drawn = drawn_after("{dev_safety}e\x1b[F")
@@ -178,13 +186,13 @@ test "in past_records.csv, equal shifts under two spellings are at two employers
 }
 
 fn limit_rows_to(limit: Str) {
-  Env.arguments = ["class", "--today", "2027-01-07", "--row-limit", limit]
+  Env.arguments = ["class", "--today", usual_today, "--row-limit", limit]
 }
 
 test "a row above the row limit is refused, signed or not, with both figures" {
   run_as_written()
   limit_rows_to("420")
-  add_rows("records.csv", ["Dev Patel,2026-12-11,Volt,Inspections,800,{each("yes", "no")}"])
+  save(example.with_records(["Dev Patel,2026-12-11,Volt,Inspections,800,{each("yes", "no")}"]))
   expect refusal()
     == "hours: records.csv, line 53: the row has 800 hours, but the limit is 420. Correct its hours, or raise --row-limit"
 }
@@ -205,7 +213,7 @@ test "a hundredth above the row limit is refused" {
 
 test "without a row limit, a row may have any hours" {
   run_as_written()
-  add_rows("records.csv", ["Dev Patel,2026-12-11,Volt,Inspections,1000000,yes"])
+  save(example.with_records(["Dev Patel,2026-12-11,Volt,Inspections,1000000,yes"]))
   expect drawn_after("").contains("Dev Patel Complete")
 }
 
@@ -221,14 +229,14 @@ const dev_held_back = "dev patel,2025-05-16,County Inspection Office,Inspections
 
 test "a row of past_records.csv that names someone on the roster is refused, signed or not" {
   run_as_written()
-  add_rows("past_records.csv", ["{dev_held_back},{each("yes", "no")}"])
+  save(example.with_past_records(["{dev_held_back},{each("yes", "no")}"]))
   expect refusal()
     == `hours: past_records.csv, line 6: "dev patel" is in apprentices.csv. If it's the same person, move this row to records.csv. Otherwise, change the name`
 }
 
 test "hours from an earlier class are credited once they're in records.csv" {
   run_as_written()
-  add_rows("records.csv", ["{dev_held_back},yes"])
+  save(example.with_records(["{dev_held_back},yes"]))
   expect drawn_after("").contains("Dev Patel Complete")
 }
 
@@ -265,10 +273,10 @@ test "the first bad byte is reported at its line, wherever it is in any file" (
   is_crlf: Bool,
 ) {
   run_as_written()
-  (name, contents) = example.files[each(0..example.files.size)]
+  name = example.texts.keys()[each(0..example.texts.size)]
 
   // Good characters of several bytes and empty lines come before it, and another bad byte after.
-  var lines = "\u{feff}Café\n\n{contents.utf8_lossy()}\n".lines().map(line => copy line.bytes)
+  var lines = "\u{feff}Café\n\n{example.texts[name]}\n".lines().map(line => copy line.bytes)
   at = 1 + place.0 % (lines.size - 1)
   lines[at].insert(place.1 % (lines[at].size + 1), bad)
   lines.push([0xff])
@@ -280,9 +288,9 @@ test "the first bad byte is reported at its line, wherever it is in any file" (
 test "an employer's hours from years of past classes are shown whole" {
   run_as_written()
   limit_rows_to("420")
-  add_rows("past_records.csv", [
+  save(example.with_past_records([
     "Hugo Marsh,2024-12-20,County Inspection Office,Inspections,123456.75,yes",
-  ])
+  ]))
   expect Terminal.columns == 80 and Terminal.rows == 24
   drawn = drawn_after(dev_safety)
   expect drawn.contains("Latest County Inspection")
@@ -291,15 +299,10 @@ test "an employer's hours from years of past classes are shown whole" {
 
 test "a requirement with a semicolon in its name is refused at its own line" {
   run_as_written()
-  add_rows("requirements.csv", ["Tools; rigging,10"])
-  if each(true, false) { add_rows("kinds.csv", ["Hoisting,Tools; rigging,"]) }
+  files = example.with_rows("requirements.csv", ["Tools; rigging,10"])
+  save(each(files, files.with_rows("kinds.csv", ["Hoisting,Tools; rigging,"])))
   expect refusal()
     == `hours: requirements.csv, line 7: "Tools; rigging" has a ";", which separates requirements in kinds.csv. Name it without one`
-}
-
-fn book(rows: [Str]) {
-  Fs.files["class/placements.csv"] = copy "apprentice,employer,kind,from,to,hours\n".bytes
-  add_rows("placements.csv", rows)
 }
 
 test "a placement with a mistake is refused at its own line" {
@@ -310,13 +313,13 @@ test "a placement with a mistake is refused at its own line" {
     ("Carla Reyes,Volt,Conduit,2027-02-02,2027-02-01,8", "the placement ends before it begins"),
     ("Grace Liu,Volt,Conduit,2027-01-31,2027-02-28,100", "the placement begins on 2027-01-31"),
   )
-  book(["Carla Reyes,Volt,Conduit,2027-02-01,2027-02-28,100", row])
+  save(example.with_placements(["Carla Reyes,Volt,Conduit,2027-02-01,2027-02-28,100", row]))
   expect refusal().starts_with("hours: placements.csv, line 3: {message}")
 }
 
 test "a placements.csv that can't be read isn't skipped" {
   run_as_written()
-  book([])
+  save(example.with_placements([]))
   if each(true, false) {
     Fs.files["class/placements.csv"].push(0xff)
   } else {
@@ -326,33 +329,32 @@ test "a placements.csv that can't be read isn't skipped" {
   expect refusal().contains("placements.csv")
 }
 
-fn book_conduit_again(from: Str) {
-  book([
-    "Carla Reyes,Volt,Conduit,2027-02-01,2027-02-28,100",
-    "carla reyes,Volt Inc.,Conduit,{from},2027-03-31,120",
-  ])
-}
-
 test "two placements of one kind that share a day are refused, whatever their employers" {
   run_as_written()
-  book_conduit_again("2027-02-28")
+  save(example.with_placements([
+    "Carla Reyes,Volt,Conduit,2027-02-01,2027-02-28,100",
+    "carla reyes,Volt Inc.,Conduit,2027-02-28,2027-03-31,120",
+  ]))
   expect refusal()
     == "hours: placements.csv, line 3: this shares a day with line 2, which has the same apprentice and kind. Remove one, or change its dates"
 }
 
 test "a placement may begin on the day after another ends" {
   run_as_written()
-  book_conduit_again("2027-03-01")
+  save(example.with_placements([
+    "Carla Reyes,Volt,Conduit,2027-02-01,2027-02-28,100",
+    "carla reyes,Volt Inc.,Conduit,2027-03-01,2027-03-31,120",
+  ]))
   expect drawn_after("").contains("Carla Reyes")
 }
 
 test "a placement doesn't help someone overdue, start anyone, or come under the row limit" {
   run_as_written()
   limit_rows_to("420")
-  book([
+  save(example.with_placements([
     "Dev Patel,Volt,Inspections,2027-01-11,2027-01-15,40",
     "Grace Liu,Volt,Panel installs,2027-02-01,2027-07-31,1000",
-  ])
+  ]))
   drawn = drawn_after("\r\x1b[F\r")
   expect drawn.contains("Dev Patel Overdue 2026-12-18 98% Safety and code 36 ")
   expect drawn.contains("Grace Liu Not started 2028-07-28 0% Motor controls 300 …")
@@ -361,7 +363,7 @@ test "a placement doesn't help someone overdue, start anyone, or come under the 
 
 test "a placements.csv with only its headings is like none" {
   run_as_written()
-  if each(true, false) { book([]) }
+  if each(true, false) { save(example.with_placements([])) }
   drawn = drawn_after("")
   places = [
     "Dev Patel Overdue",
@@ -375,15 +377,10 @@ test "a placements.csv with only its headings is like none" {
   expect places.is_sorted()
 }
 
-fn require_fire_alarms(cap: Str) {
-  add_rows("requirements.csv", ["Fire alarms,10"])
-  add_rows("kinds.csv", ["Alarm wiring,Fire alarms,{cap}"])
-}
-
 test "work that nobody has done needs placing, unless its cap is too low" {
   run_as_written()
   (cap, standing) = each(("10", "Needs placing"), ("9.99", "Behind"))
-  require_fire_alarms(cap)
+  save(with_fire_alarms(cap))
   drawn = drawn_after("")
   expect drawn.contains("Elin Berg Behind")
   for name in ["Ana Ito", "Ben Okafor", "Carla Reyes", "Femi Adeyemi"] {
@@ -394,32 +391,27 @@ test "work that nobody has done needs placing, unless its cap is too low" {
 test "her screen says so if no work could meet the requirements" {
   run_as_written()
   cap = each("10", "9.99")
-  require_fire_alarms(cap)
+  save(with_fire_alarms(cap))
   drawn = drawn_after("{"\x1b[B".repeat(each(0..7))}\r")
   expect drawn.contains("No work could ever meet the program's requirements.") == (cap == "9.99")
 }
 
 test "a past placement isn't a signed record of an employer offering the work" {
   run_as_written()
-  require_fire_alarms("")
-  book(["Dev Patel,Volt,Alarm wiring,2026-11-02,2026-11-06,10"])
+  save(with_fire_alarms("")
+    .with_placements(["Dev Patel,Volt,Alarm wiring,2026-11-02,2026-11-06,10"]))
   drawn = drawn_after("\r{"\x1b[B".repeat(5)}{each("", "\r")}")
   expect drawn.contains("No signed record shows an employer offering this work.")
 }
 
-fn list_other_names() {
-  Fs.files["class/apprentices.csv"] = example.roster_with(example.other_names).into_bytes()
-}
-
-const devendra_at_volt = "devendra  PATEL,2026-12-11,Volt,Inspections,40,yes"
-
 test "a record under another name is refused until apprentices.csv lists that name" {
   run_as_written()
-  add_rows("records.csv", [devendra_at_volt])
+  files = example.with_records(["devendra  PATEL,2026-12-11,Volt,Inspections,40,yes"])
   if each(true, false) {
-    list_other_names()
+    save(files.with_other_names(other_names))
     expect drawn_after("").contains("Dev Patel Complete")
   } else {
+    save(files)
     expect refusal()
       == `hours: records.csv, line 53: there's no apprentice called "devendra  PATEL"`
   }
@@ -427,15 +419,9 @@ test "a record under another name is refused until apprentices.csv lists that na
 
 test "part of one of his other names is refused" {
   run_as_written()
-  list_other_names()
-  add_rows("records.csv", ["Devendra,2026-12-11,Volt,Inspections,40,yes"])
+  save(example.with_other_names(other_names)
+    .with_records(["Devendra,2026-12-11,Volt,Inspections,40,yes"]))
   expect refusal() == `hours: records.csv, line 53: there's no apprentice called "Devendra"`
-}
-
-// The rows that are there get a blank note.
-fn add_column_of_notes() {
-  lines = Fs.files["class/records.csv"].utf8_lossy().lines().map(line => "{line},")
-  Fs.files["class/records.csv"] = "{lines[0]}notes\n{lines[1..].join("\n")}\n".into_bytes()
 }
 
 const joined_lines = `a " may have joined lines into one row. Write out what the " stands for, or take the line break out of the cell`
@@ -443,12 +429,11 @@ const joined_lines = `a " may have joined lines into one row. Write out what the
 test "ditto marks that would swallow a record are refused" {
   run_as_written()
   note = each(`"`, "site B")
-  add_column_of_notes()
-  add_rows("records.csv", [
+  save(example.with_column("records.csv", "notes").with_records([
     "Dev Patel,2026-12-09,Volt,Inspections,10,yes,site B",
     "Dev Patel,2026-12-10,Volt,Inspections,18,yes,{note}",
     "Dev Patel,2026-12-11,Volt,Inspections,8,yes,{note}",
-  ])
+  ]))
   if note == `"` {
     expect refusal() == "hours: records.csv, line 54: {joined_lines}"
   } else {
@@ -460,20 +445,19 @@ test "ditto marks that would swallow a record are refused" {
 
 test "a note of two lines is accepted" {
   run_as_written()
-  add_column_of_notes()
-  add_rows("records.csv", [
+  save(example.with_column("records.csv", "notes").with_records([
     "Dev Patel,2026-12-11,Volt,Inspections,36,yes,\"site B, east wing\nsigned late\"",
-  ])
+  ]))
   expect drawn_after("").contains("Dev Patel Complete")
 }
 
 test "ditto marks that would swallow a placement are refused" {
   run_as_written()
-  book([
+  save(example.with_placements([
     "Ben Okafor,Volt,Conduit,2027-01-08,2027-01-09,8",
     `Ben Okafor,",Conduit,2027-01-11,2027-01-12,8`,
     `Ben Okafor,",Conduit,2027-01-13,2027-01-14,8`,
-  ])
+  ]))
   expect refusal() == "hours: placements.csv, line 3: {joined_lines}"
 }
 
@@ -484,7 +468,7 @@ test "time off that shares a day with her work is refused, at the later line" {
   leave = "Carla Reyes,On leave,Shop cleanup,{from},2027-03-14,0"
   var rows = carla_booked.list()
   rows.insert(position, leave)
-  book(rows)
+  save(example.with_placements(rows))
   expect refusal()
     == "hours: placements.csv, line {later}: this shares a day with line {earlier}, and one of them is time off. The work has to be moved, or split around the time off"
 }
@@ -494,42 +478,41 @@ const bad_hours = "should be hours from 0 to 1000000, with up to two decimals, b
 test "a record's hours are refused with an exponent or a third decimal, even a zero" {
   run_as_written()
   written = each("1.200", "1e2", "3.6E1", "36.000")
-  add_rows("records.csv", ["Dev Patel,2026-12-11,Volt,Inspections,{written},yes"])
+  save(example.with_records(["Dev Patel,2026-12-11,Volt,Inspections,{written},yes"]))
   expect refusal() == "hours: records.csv, line 53: \"hours\" {bad_hours} \"{written}\""
 }
 
 test "hours may have two decimals that are zeros" {
   run_as_written()
-  add_rows("records.csv", ["Dev Patel,2026-12-11,Volt,Inspections,36.00,yes"])
+  save(example.with_records(["Dev Patel,2026-12-11,Volt,Inspections,36.00,yes"]))
   expect drawn_after("").contains("Dev Patel Complete")
 }
 
 test "a third decimal is refused in every other file that has hours" {
   run_as_written()
-  book(carla_booked)
   (file, was, now, line, column) = each(
     ("requirements.csv", "600", "1.200", 2, "hours"),
     ("kinds.csv", "400", "400.000", 6, "cap"),
     ("past_records.csv", "340", "340.000", 2, "hours"),
     ("placements.csv", "150", "1.500", 2, "hours"),
   )
-  Fs.files["class/{file}"] = Fs.files["class/{file}"].replace(was, now)
+  save(example.with_placements(carla_booked).replacing(file, was, now))
   expect refusal() == "hours: {file}, line {line}: \"{column}\" {bad_hours} \"{now}\""
 }
 
 test "a past record is refused under the capitals of one of his Turkish names" {
   run_as_written()
   name = each("DEV YILMAZ", "ALİ PATEL")
-  Fs.files["class/apprentices.csv"] = example.roster_with(example.turkish_names).into_bytes()
-  add_rows("past_records.csv", ["{name},2026-12-11,Volt,Inspections,36,yes"])
+  save(example.with_other_names(turkish_names)
+    .with_past_records(["{name},2026-12-11,Volt,Inspections,36,yes"]))
   expect refusal().starts_with("hours: past_records.csv, line 6: \"{name}\" is in apprentices.csv.")
 }
 
 test "two apprentices whose names differ only in the dot of an i are one name listed twice" {
   run_as_written()
-  add_rows("apprentices.csv", [
+  save(example.with_rows("apprentices.csv", [
     "Ece Yılmaz,2026-01-05,2027-06-30",
     "Ece Yilmaz,2026-01-05,2027-06-30",
-  ])
+  ]))
   expect refusal() == `hours: apprentices.csv, line 10: the apprentice "Ece Yilmaz" is listed twice`
 }

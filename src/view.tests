@@ -3,9 +3,11 @@ import time { Date }
 import extra/tui { Frame }
 import ./allocation { Work }
 import ./apprentice { Apprentice, Placement, Record }
-import ./example { carla_booked, class_with_names, example_class }
 import ./hours { Hours }
 import ./program { Kind, Program, Requirement }
+import ./testing/example_files {
+  ben_on_leave, carla_booked, elin_booked, example, other_names, turkish_names,
+}
 
 const up = "\x1b[A"
 const down = "\x1b[B"
@@ -28,18 +30,18 @@ fn render(edit session: ui.Session, class: Class, edit app: App) -> Frame {
   session.render((edit provider) => with ui.View = edit provider { show(class, edit app) })
 }
 
-fn frame_after(keys: Str, class: Class = example_class(), width: Size = 80) -> Frame {
+fn frame_after(keys: Str, class: Class = example.class(), width: Size = 80) -> Frame {
   var app = App {}, session = ui.Session.new((width, 24))
   session.send_keys(keys)
   render(edit session, class, edit app)
 }
 
 // The screen's lines, with single spaces between their words.
-fn lines_after(keys: Str, class: Class = example_class()) -> List<Text> {
+fn lines_after(keys: Str, class: Class = example.class()) -> List<Text> {
   frame_after(keys, class).text().lines().map(line => line.words().list().join(" "))
 }
 
-fn shows(keys: Str, wanted: Str, class: Class = example_class()) -> Bool {
+fn shows(keys: Str, wanted: Str, class: Class = example.class()) -> Bool {
   lines_after(keys, class).join(" ").contains(wanted)
 }
 
@@ -76,12 +78,12 @@ test "s changes the order, and keeps the selection" {
 }
 
 test "a class with nobody in it says so" {
-  empty = Class.new(example_class().program, [], [], example_class().today)
+  empty = Class.new(example.class().program, [], [], example.class().today)
   expect lines_after("s\r", empty).has("There are no apprentices in apprentices.csv.")
 }
 
 // The table's rows, without their progress bars.
-fn rows_after(keys: Str, class: Class = example_class()) -> List<Text> {
+fn rows_after(keys: Str, class: Class = example.class()) -> List<Text> {
   lines_after(keys, class).map(line => line.words().filter(word => word.is_ascii()).join(" "))
 }
 
@@ -205,7 +207,7 @@ test "e and r move between the employers and the records" {
 }
 
 test "a shortfall that nobody has offered says so" {
-  known = example_class()
+  known = example.class()
   newcomers = known.members.map(member => member.person).filter(person => person.records.is_empty())
   lines = lines_after(each("\r", "\r\r"), Class.new(known.program, newcomers, [], known.today))
   expect lines.has("No signed record shows an employer offering this work.")
@@ -215,7 +217,7 @@ test "any keys and clicks can be handled, on a screen of any size" (
   choices: List<u8>,
   size: (u8, u8),
 ) {
-  class = example_class(elin_booked)
+  class = example.with_placements(elin_booked).class()
   var app = App {}, session = ui.Session.new((Int(size.0), Int(size.1) % 60))
   _ = render(edit session, class, edit app)
   for choice in choices.first_items(40) {
@@ -229,7 +231,7 @@ test "any keys and clicks can be handled, on a screen of any size" (
 test "long lists of names don't push the tables off the screen" {
   requirements = List.filled_by(90, at => Requirement { name: "Requirement {at}", hours: 9000_00 })
   kinds = List.filled_by(90, at => Kind { name: "Kind of work {at}", counts_toward: [0] })
-  known = example_class()
+  known = example.class()
   people = known.members.map(member => member.person)
   class = Class.new(Program { requirements, kinds }, people, [], known.today)
   expect lines_after("", class).count(line => line.contains("%")) == 7
@@ -237,7 +239,7 @@ test "long lists of names don't push the tables off the screen" {
 }
 
 test "a name can't send codes to the terminal" {
-  known = example_class()
+  known = example.class()
   person = Apprentice { name: "Eve\x1b[2J\n", start: known.today, due: known.today }
   class = Class.new(known.program, [person], [], known.today)
   expect not frame_after(each("", "\r"), class).text().has('\x1b')
@@ -256,7 +258,7 @@ test "going back from a requirement returns to its row" {
 // Ana is due today. She needs 10 hours under each of two headings, which all her work qualifies
 // for, and each amount is a record at another employer.
 fn class_of_one(amounts: [Size]) -> Class {
-  today = example_class().today
+  today = example.class().today
   requirements = ["Wiring", "Safety"].map(name => Requirement { name, hours: 10_00 })
   kinds: List<Kind> = [Kind { name: "Inspection", counts_toward: [0, 1] }]
   records = List.filled_by(amounts.size, at => Record {
@@ -296,7 +298,7 @@ test "every employer can be reached, when they don't all fit" {
 
 // Without the cap, Conduit would meet Wiring by itself, and leave all of Inspection for Safety.
 test "hours that only their cap keeps from completing her aren't called not needed" {
-  today = example_class().today
+  today = example.class().today
   requirements = ["Wiring", "Safety"].map(name => Requirement { name, hours: 10_00 })
   kinds: List<Kind> = [
     Kind { name: "Conduit", counts_toward: [0], cap: 5_00 },
@@ -319,7 +321,7 @@ test "hours that only their cap keeps from completing her aren't called not need
 // and `past_rows` placements of each. Earlier classes did `past_rows` times the first at her
 // employer.
 fn class_with_figures(required: [Hours; 2], amounts: [Hours; 2], past_rows: u8) -> Class {
-  today = example_class().today
+  today = example.class().today
   name = "Long name ".repeat(30)
   requirements = required.map(amount => Requirement { name, hours: amount })
   kinds: List<Kind> = [Kind { name, counts_toward: [0, 1] }]
@@ -385,14 +387,8 @@ fn by_name(name: Str) -> Text {
   "s{up.repeat(6)}{down.repeat(row)}"
 }
 
-const elin_booked: [Str] = [
-  "Elin Berg,Volt,Conduit,2027-06-21,2027-07-20,200",
-  "Elin Berg,Volt,Inspections,2027-01-01,2027-01-30,100",
-  "Elin Berg,Volt,Conduit,2026-11-01,2026-11-30,160",
-]
-
 test "planned hours open into her placements, past ones too, by first day" {
-  class = example_class(elin_booked)
+  class = example.with_placements(elin_booked).class()
   keys = "{by_name("Elin")}\r{planned}"
   expect rows_after(keys, class).has("Planned hours 143.32")
   expect shows("{keys}\r", "Class › Elin Berg › Planned hours", class)
@@ -408,10 +404,10 @@ test "planned hours open into her placements, past ones too, by first day" {
 }
 
 test "the selected placement is named in full, with its line, and opens no further" {
-  class = example_class([
+  class = example.with_placements([
     "Carla Reyes,Northside Trade School,Classroom lab,2027-01-08,2027-03-14,350",
     "Carla Reyes,On leave,Conduit,2027-04-01,2027-04-30,0",
-  ])
+  ]).class()
   keys = "{by_name("Carla")}\r{planned}\r"
   expect shows(
     keys + each("", "\r"),
@@ -437,15 +433,14 @@ fn short_when_due(name: Str, class: Class) -> List<Text> {
   })
 }
 
-const ben_on_leave: [Str] = ["Ben Okafor,On leave,Conduit,2027-01-08,2027-04-30,0"]
-
 test "planned hours count toward what she'll be short when due" {
-  expect short_when_due("Carla", example_class()) == ["", "", "150", "", "200"]
-  expect short_when_due("Carla", example_class(carla_booked[..2])) == ["", "53.33", "", "", ""]
-  expect short_when_due("Elin", example_class(elin_booked))
+  expect short_when_due("Carla", example.class()) == ["", "", "150", "", "200"]
+  expect short_when_due("Carla", example.with_placements(carla_booked[..2]).class())
+    == ["", "53.33", "", "", ""]
+  expect short_when_due("Elin", example.with_placements(elin_booked).class())
     == ["32.92", "118.4", "", "32.34", "200"]
 
-  class = example_class(carla_booked)
+  class = example.with_placements(carla_booked).class()
   expect shows("", "Carla Reyes On track", class)
   expect shows(
     by_name("Carla"),
@@ -456,13 +451,13 @@ test "planned hours count toward what she'll be short when due" {
 }
 
 test "time off can put someone behind" {
-  class = example_class(ben_on_leave)
+  class = example.with_placements(ben_on_leave).class()
   expect shows("", "Ben Okafor Behind", class)
   expect short_when_due("Ben", class) == ["", "", "", "10.02", "200"]
 }
 
 test "placements change nothing that she has now, and no list of employers" {
-  class = example_class(carla_booked[..each(2, 3)])
+  class = example.with_placements(carla_booked[..each(2, 3)]).class()
   expect lines_after("", class).any(line => line.starts_with("Carla") and line.contains(" 73%"))
   keys = "{by_name("Carla")}\r"
   expect shows(keys, "1,816 signed hours = 1,470 credited + 346 unused", class)
@@ -470,15 +465,16 @@ test "placements change nothing that she has now, and no list of employers" {
   safety = "{keys}{down.repeat(4)}"
   expect shows("{safety}\r", "200 short · as booked and at this pace, met when due", class)
   expect not shows(safety + each("", "\r"), "Volt", class)
-  expect class.leads == example_class().leads
+  expect class.leads == example.class().leads
 }
 
 test "someone not started is shown what she'll be short of only if she has a placement" {
   grace = by_name("Grace")
-  expect short_when_due("Grace", example_class()) == ["", "", "", "", ""]
+  expect short_when_due("Grace", example.class()) == ["", "", "", "", ""]
   expect lines_after(grace).has("Grace Liu starts on 2027-02-01.")
 
-  class = example_class(["Grace Liu,Volt,Panel installs,2027-02-01,2027-07-31,1000"])
+  class =
+    example.with_placements(["Grace Liu,Volt,Panel installs,2027-02-01,2027-07-31,1000"]).class()
   expect short_when_due("Grace", class) == ["", "200", "300", "300", "200"]
   expect shows(
     grace,
@@ -491,16 +487,16 @@ test "someone not started is shown what she'll be short of only if she has a pla
 test "one more day of work that's over its cap turns needing placing into being behind" {
   (last_day, standing) = each(("14", "Needs placing"), ("15", "Behind"))
   row = "Carla Reyes,Northside Trade School,Classroom lab,2027-01-08,2027-03-{last_day},350"
-  expect shows("", "Carla Reyes {standing} 2027", example_class([row]))
+  expect shows("", "Carla Reyes {standing} 2027", example.with_placements([row]).class())
 }
 
 test "someone who is booked for part of what she lacks can still need placing, or be behind" {
-  expect shows("", "Carla Reyes Needs placing", example_class(carla_booked[..2]))
-  expect shows("", "Elin Berg Behind", example_class(elin_booked))
+  expect shows("", "Carla Reyes Needs placing", example.with_placements(carla_booked[..2]).class())
+  expect shows("", "Elin Berg Behind", example.with_placements(elin_booked).class())
 }
 
 test "all six counts are shown whole, however wide the screen and large the class" {
-  known = example_class()
+  known = example.class()
   copies = each(1, 150)
   people = known.members.flat_map(member => List.filled(copies, member.person))
   class = Class.new(known.program, people, [], known.today)
@@ -515,7 +511,7 @@ test "all six counts are shown whole, however wide the screen and large the clas
 }
 
 fn expect_leeway(name: Str, placements: [Str], needed: Str, days: Size, given: Str) {
-  lines = lines_after("{by_name(name)}\r", example_class(placements))
+  lines = lines_after("{by_name(name)}\r", example.with_placements(placements).class())
   expect lines.filter(line => line.starts_with("Still") or line.contains("open day")) == [
     "Still needs {needed} hours, after signed and planned hours.",
     "{days} open days give {given} hours at the overall pace so far.",
@@ -535,7 +531,8 @@ test "planned hours over a cap take her days, and leave what she still needs" {
   (last_day, days, given) = each(("14", 108, "532.95"), ("15", 107, "528.02"))
   row = "Carla Reyes,Northside Trade School,Classroom lab,2027-01-08,2027-03-{last_day},350"
   expect_leeway("Carla", [row], "530", days, given)
-  expect rows_after("{by_name("Carla")}\r", example_class([row])).has("Planned hours 350")
+  expect rows_after("{by_name("Carla")}\r", example.with_placements([row]).class())
+    .has("Planned hours 350")
 }
 
 test "those figures aren't shown to someone complete, overdue or not started" {
@@ -543,7 +540,7 @@ test "those figures aren't shown to someone complete, overdue or not started" {
 }
 
 test "the fullest screen for an apprentice fits in 80 by 24" {
-  known = example_class(elin_booked)
+  known = example.with_placements(elin_booked).class()
   var program = copy known.program
   program.requirements.push(Requirement { name: "Fire alarms", hours: 10_00 })
   class = Class.new(program, known.members.map(member => member.person), [], known.today)
@@ -561,9 +558,9 @@ test "the fullest screen for an apprentice fits in 80 by 24" {
 
 test "other names change no figure, and the class still goes by each one's own name" {
   class =
-    class_with_names(cells: example.other_names.list() + [("Grace Liu", each("", "Aihua Liu"))])
+    example.with_other_names(other_names.list() + [("Grace Liu", each("", "Aihua Liu"))]).class()
   expect class.members.map(member => member.progress)
-    == example_class().members.map(member => member.progress)
+    == example.class().members.map(member => member.progress)
   for keys in ["", "s", dev, "{dev}\r\r"] { expect lines_after(keys, class) == lines_after(keys) }
   expect lines_after("s", class)[6..13].last()?.starts_with("Grace Liu") == true
 }
@@ -578,10 +575,9 @@ fn devs_record(date: Str, class: Class) -> Text {
 
 test "a record under another of his names is credited, and says how it was logged" {
   cell = each("Devendra Patel; D. Patel", "; dev patel;Devendra Patel;;DEVENDRA PATEL; ")
-  class = class_with_names(["devendra  PATEL,2026-12-11,Volt,Inspections,40,yes"], cells: [
-    ("Dev Patel", cell),
-    ("Carla Reyes", "Carla Moreno"),
-  ])
+  class = example.with_other_names([("Dev Patel", cell), ("Carla Reyes", "Carla Moreno")])
+    .with_records(["devendra  PATEL,2026-12-11,Volt,Inspections,40,yes"])
+    .class()
   for wanted in ["7 apprentices", "2 complete", "Dev Patel Complete"] {
     expect shows("", wanted, class)
   }
@@ -598,10 +594,11 @@ test "a record under another of his names is credited, and says how it was logge
 }
 
 test "signed and unsigned records under two other names both count as his" {
-  class = class_with_names([
+  rows = [
     "D. Patel,2026-12-10,Volt,Inspections,20,yes",
     "Devendra Patel,2026-12-11,Volt,Inspections,16,no",
-  ])
+  ]
+  class = example.with_other_names(other_names).with_records(rows).class()
   expect lines_after("", class).has("Dev Patel Overdue 2026-12-18 99% Safety and code 16")
   expect shows(dev, "1,984 signed hours = 1,984 credited + 0 unused", class)
   expect rows_after(dev, class).has("Unsigned hours 56")
@@ -611,10 +608,8 @@ test "signed and unsigned records under two other names both count as his" {
 }
 
 test "a placement under another of her names counts in her forecast" {
-  class = class_with_names(placements: [
-    carla_booked[0],
-    "Carla Moreno,Volt,Inspections,2027-02-08,2027-03-14,200",
-  ])
+  rows: [Str] = [carla_booked[0], "Carla Moreno,Volt,Inspections,2027-02-08,2027-03-14,200"]
+  class = example.with_other_names(other_names).with_placements(rows).class()
   expect shows("", "Carla Reyes Needs placing", class)
   expect rows_after(carla, class).has("Planned hours 350")
   expect shows(carla, "Still needs 180 hours", class)
@@ -625,9 +620,23 @@ test "a placement under another of her names counts in her forecast" {
 test "nobody's progress changes, whichever of her names each row of the example gives" (
   is_renamed: [Bool; 64],
 ) {
-  placements = carla_booked[..2].list() + elin_booked.list()
-  expect example.renamed_class(placements, is_renamed).members.map(member => member.progress)
-    == example_class(placements).members.map(member => member.progress)
+  plain = example.with_placements(carla_booked[..2]).with_placements(elin_booked)
+  members = plain.class().members
+
+  // Everyone also goes by her name with "Zz" before it, and the chosen rows of each file give that.
+  names = members.map(it => (it.person.name, "Zz {it.person.name}"))
+  var renamed = plain.with_other_names(names.map(pair => (pair.0[..], pair.1[..])))
+  for file in ["records.csv", "placements.csv"] {
+    var text = ""
+    for at, line in plain.texts[file].lines() {
+      text.add(if at > 0 and is_renamed[at] { "Zz {line}\n" } else { "{line}\n" })
+    }
+
+    renamed.texts[file] = text
+  }
+
+  expect renamed.class().members.map(member => member.progress)
+    == members.map(member => member.progress)
 }
 
 // What the class's table has for someone under "Hours short when due".
@@ -638,7 +647,7 @@ fn shortfall_cell(name: Str, class: Class, width: Size) -> Text {
 }
 
 test "the class's table leaves out a shortfall that doesn't fit whole" {
-  class = example_class()
+  class = example.class()
   expect shortfall_cell("Carla", class, 90) == "Safety and code 200 …"
   expect shortfall_cell("Carla", class, 96) == "Safety and code 200, Motor controls 150"
   expect shortfall_cell("Elin", class, 96) == "Safety and code 200 …"
@@ -646,7 +655,8 @@ test "the class's table leaves out a shortfall that doesn't fit whole" {
 }
 
 test "the largest shortfall has its name shortened, and never its figure" {
-  class = example.class_with_safety_called("Safety rules and wiring code")
+  (was, now) = ("Safety and code", "Safety rules and wiring code")
+  class = example.replacing("requirements.csv", was, now).replacing("kinds.csv", was, now).class()
   expect shortfall_cell("Dev", class, 80) == "Safety rules and wiring code 36"
   expect shortfall_cell(each("Carla", "Elin"), class, 80) == "Safety rules and wiring … 200 …"
 }
@@ -736,7 +746,7 @@ test "a paragraph that's cut short doesn't end in part of a figure, or seem to" 
 
 test "time off may begin on the day after her work ends" {
   rows = carla_booked.list() + ["Carla Reyes,On leave,Shop cleanup,2027-03-15,2027-03-21,0"]
-  class = example_class(rows)
+  class = example.with_placements(rows).class()
   expect shows("", "Carla Reyes Needs placing", class)
   expect rows_after(carla, class).has("Planned hours 410")
   expect_leeway("Carla", rows, "120", 104, "513.21")
@@ -745,14 +755,15 @@ test "time off may begin on the day after her work ends" {
 
 test "a record under the capitals of a Turkish name is his, and is shown as the roster spells it" {
   (given, listed) = each(("DEV YILMAZ", "Dev Yılmaz"), ("ALİ PATEL", "Ali Patel"))
-  class =
-    class_with_names(["{given},2026-12-11,Volt,Inspections,36,yes"], cells: example.turkish_names)
+  class = example.with_other_names(turkish_names)
+    .with_records(["{given},2026-12-11,Volt,Inspections,36,yes"])
+    .class()
   expect shows("", "Dev Patel Complete", class)
   expect lines_after(devs_record("2026-12-11", class), class).has("Logged as {listed}")
 }
 
 test "the shortfalls are fitted again after a resize, and a click on them selects their row" {
-  class = example_class()
+  class = example.class()
   var app = App {}, session = ui.Session.new((80, 24))
   for width in [80, 120, 90, 80] {
     session.resize((width, 24))
