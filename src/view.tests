@@ -1,13 +1,12 @@
 // A Session runs the view with no terminal.
-import time { Date }
 import extra/tui { Frame }
-import ./allocation { Work }
 import ./apprentice { Apprentice, Placement, Record }
 import ./hours { Hours }
 import ./program { Kind, Program, Requirement }
 import ./testing/example_files {
   ben_on_leave, carla_booked, elin_booked, example, other_names, turkish_names,
 }
+import ./testing/samples { ana, booked, capped_program, class_of_one, day, flexible, logged }
 
 const up = "\x1b[A"
 const down = "\x1b[B"
@@ -255,98 +254,64 @@ test "going back from a requirement returns to its row" {
   expect selected_after("{carla}{down}\r{left}").starts_with("Commercial wiring")
 }
 
-// Ana is due today. She needs 10 hours under each of two headings, which all her work qualifies
-// for, and each amount is a record at another employer.
-fn class_of_one(amounts: [Size]) -> Class {
-  today = example.class().today
-  requirements = ["Wiring", "Safety"].map(name => Requirement { name, hours: 10_00 })
-  kinds: List<Kind> = [Kind { name: "Inspection", counts_toward: [0, 1] }]
-  records = List.filled_by(amounts.size, at => Record {
-    line: at + 2,
-    date: today,
-    employer: "Firm {at}",
-    work: Work { kind: 0, hours: amounts[at], is_signed: true },
-  })
-
-  ana = Apprentice { name: "Ana", start: today, due: today, records }
-  Class.new(Program { requirements, kinds }, [ana], [], today)
-}
-
 test "a record that's split shows every part, down to a hundredth" {
-  class = class_of_one([20_01])
+  class = class_of_one(flexible, ana([logged(20, 0, 20_01)]), today: 20)
   expect lines_after("\r\r\r", class)[10..14] == [
     "10 credited to Wiring",
     "10 credited to Safety",
     "0.01 unused: all that this work qualifies for is met",
     "",
   ]
-  expect lines_after("\r{unused}\r", class)
-    .has("2027-01-07 Firm 0 Inspection 20.01 0.01 not needed")
+  expect lines_after("\r{unused}\r", class).has("2026-01-20 Volt Inspection 20.01 0.01 not needed")
 }
 
 test "a shortfall of a hundredth is shown, with its employers" {
-  class = class_of_one([19_99])
-  expect lines_after("", class).has("Ana Behind 2027-01-07 99% Safety 0.01")
-  expect lines_after("\r{down}", class).has("Offered by Firm 0")
+  class = class_of_one(flexible, ana([logged(20, 0, 19_99)]), today: 20)
+  expect lines_after("", class).has("Ana Behind 2026-01-20 99% Safety 0.01")
+  expect lines_after("\r{down}", class).has("Offered by Volt")
 }
 
 test "every employer can be reached, when they don't all fit" {
+  records = List.filled_by(12, firm => logged(20, 0, 1_00, employer: "Firm {firm}"))
+  class = class_of_one(flexible, ana(records), today: 20)
   at = each(0..12)
-  expect lines_after("\r{down}\re{down.repeat(at)}", class_of_one(List.filled(12, Size(1_00))))
-    .any(line => line.starts_with("Firm {at} Inspection 1 2027-01-07"))
+  expect lines_after("\r{down}\re{down.repeat(at)}", class)
+    .any(line => line.starts_with("Firm {at} Inspection 1 2026-01-20"))
 }
 
 // Without the cap, Conduit would meet Wiring by itself, and leave all of Inspection for Safety.
 test "hours that only their cap keeps from completing her aren't called not needed" {
-  today = example.class().today
-  requirements = ["Wiring", "Safety"].map(name => Requirement { name, hours: 10_00 })
   kinds: List<Kind> = [
     Kind { name: "Conduit", counts_toward: [0], cap: 5_00 },
     Kind { name: "Inspection", counts_toward: [0, 1] },
   ]
-  records = List.filled_by(2, kind => Record {
-    line: kind + 2,
-    date: today,
-    employer: "Volt",
-    work: Work { kind, hours: 10_00, is_signed: true },
-  })
-
-  ana = Apprentice { name: "Ana", start: today, due: today, records }
-  class = Class.new(Program { requirements, kinds }, [ana], [], today)
-  expect lines_after("\r{unused}\r", class).has("2027-01-07 Volt Conduit 10 5 over the cap")
+  person = ana([logged(20, 0, 10_00), logged(20, 1, 10_00)])
+  class = class_of_one(Program { ..flexible, kinds }, person, today: 20)
+  expect lines_after("\r{unused}\r", class).has("2026-01-20 Volt Conduit 10 5 over the cap")
   expect lines_after("\r{unused}\r\r", class).has("5 unused: the cap on this work is reached")
 }
 
 // Every name is too long for the screen. Ana has a signed and an unsigned record of each amount,
 // and `past_rows` placements of each. Earlier classes did `past_rows` times the first at her
 // employer.
-fn class_with_figures(required: [Hours; 2], amounts: [Hours; 2], past_rows: u8) -> Class {
-  today = example.class().today
+fn expect_whole_figures(required: [Hours; 2], amounts: [Hours; 2], past_rows: u8, width: Size) {
   name = "Long name ".repeat(30)
-  requirements = required.map(amount => Requirement { name, hours: amount })
-  kinds: List<Kind> = [Kind { name, counts_toward: [0, 1] }]
-  records = amounts.flat_map(amount => [true, false].map(is_signed => Record {
-    line: 2,
-    date: today,
-    employer: name,
-    work: Work { kind: 0, hours: amount, is_signed },
-  }))
+  program = Program {
+    requirements: required.map(amount => Requirement { name, hours: amount }),
+    kinds: [Kind { name, counts_toward: [0, 1] }],
+  }
 
-  due = today.plus_days(1) else panic("that's a date")
+  records = amounts.flat_map(
+    amount => [true, false].map(is_signed => logged(1, 0, amount, is_signed, name))
+  )
   placements = amounts.flat_map(amount => List.filled(past_rows, Placement {
-    line: 2,
+    ..booked(2, 2, 0, amount),
     employer: name,
-    kind: 0,
-    from: due,
-    to: due,
-    hours: amount,
   }))
 
-  ana = Apprentice { name, start: today, due, records, placements }
-  Class.new(Program { requirements, kinds }, [ana], List.filled(past_rows, records[0]), today)
-}
+  person = Apprentice { ..ana(records, placements), name, due: day(2) }
+  class = class_of_one(program, person, today: 1, past: List.filled(past_rows, records[0]))
 
-fn expect_whole_figures(class: Class, width: Size) {
   for row in 0..5 {
     for keys in ["", "\r"] {
       screen = frame_after("\r{down.repeat(row)}{keys}", class, width).text()
@@ -367,17 +332,14 @@ test "no table cuts a figure or a date short, at 80 columns and up" (
   past_rows: u8,
   extra_width: u8,
 ) {
-  expect_whole_figures(class_with_figures(required, amounts, past_rows), 80 + Size(extra_width))
+  expect_whole_figures(required, amounts, past_rows, 80 + Size(extra_width))
 }
 
 test "the longest figures fit in 80 columns, even beside a larger one that's shorter" {
   round: Hours = each(100_000_00, 1_000_000_00)
   long = Hours(round - 1)
   required: [Hours; 2] = each([long, round], [round, long], [1, long], [1, 1])
-  expect_whole_figures(
-    class_with_figures(required, each([long, round], [long, 0], [1, 1]), 255),
-    80,
-  )
+  expect_whole_figures(required, each([long, round], [long, 0], [1, 1]), 255, 80)
 }
 
 // The keys that select someone by her place in order of name, whatever her standing.
@@ -661,21 +623,12 @@ test "the largest shortfall has its name shortened, and never its figure" {
   expect shortfall_cell(each("Carla", "Elin"), class, 80) == "Safety rules and wiring … 200 …"
 }
 
-// Ana is overdue and has done nothing, so she's short of all that's required. Each requirement has
-// a kind of work of the same name, which is capped at the same hours.
-fn class_that_needs(requirements: List<Requirement>) -> Class {
-  kinds = requirements.map(it => Kind { name: it.name, counts_toward: [0], cap: it.hours })
-  due = Date.of(2026, 12, 18) else panic("that's a date")
-  today = Date.of(2027, 1, 7) else panic("that's a date")
-  ana = Apprentice { name: "Ana", start: due, due }
-  Class.new(Program { requirements, kinds }, [ana], [], today)
-}
-
 // As the names grow, they push a figure across the end of each cell and paragraph.
 test "at 80 columns and up, no screen that lists shortfalls or caps shows part of a figure" {
   keys = each("", "\r", "\r\r")
   name = "R".repeat(each(1..40))
-  class = class_that_needs(List.filled(24, Requirement { name, hours: 555_555_55 }))
+  program = capped_program(List.filled(24, Requirement { name, hours: 555_555_55 }))
+  class = class_of_one(program, ana(), today: 21)
   for width in [80, 81, 96] {
     screen = frame_after(keys, class, width).text()
     expect screen.contains("555,555.55")
@@ -697,7 +650,8 @@ test "the class's table has the largest shortfall's figure, and then as many oth
   extra_width: u8,
 ) {
   width = 80 + Size(extra_width)
-  class = class_that_needs(needs.map(need => Requirement { name: need.name(), hours: need.hours }))
+  program = capped_program(needs.map(need => Requirement { name: need.name(), hours: need.hours }))
+  class = class_of_one(program, ana(), today: 21)
   cell = shortfall_cell("Ana", class, width)
   short = needs.filter(need => need.hours > 0).sorted_by(need => -need.hours)
   figures = cell.words().filter_map(word => hours.parse(word.replace(",", "")))
@@ -724,18 +678,11 @@ test "the class's table has the largest shortfall's figure, and then as many oth
 
 test "a paragraph that's cut short doesn't end in part of a figure, or seem to" {
   name = "R".repeat(each(1..40))
-  known = class_that_needs(List.filled(24, Requirement { name, hours: 555_555_55 }))
+  program = capped_program(List.filled(24, Requirement { name, hours: 555_555_55 }))
 
   // With these, she has reached every cap.
-  var ana = copy known.members[0].person
-  ana.records = List.filled_by(24, kind => Record {
-    line: kind + 2,
-    date: ana.due,
-    employer: "Volt",
-    work: Work { kind, hours: 555_555_55, is_signed: true },
-  })
-
-  class = Class.new(known.program, [ana], [], known.today)
+  records = List.filled_by(24, kind => logged(20, kind, 555_555_55))
+  class = class_of_one(program, ana(records), today: 21)
   for keys in ["", "\r\r"] {
     for width in [80, 81, 96] {
       cut = frame_after(keys, class, width).text().split_text("…")
