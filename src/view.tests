@@ -1,90 +1,14 @@
-// A Session runs the view with no terminal.
-import extra/tui { Frame }
 import ./apprentice { Apprentice, Placement, Record }
 import ./hours { Hours }
 import ./program { Kind, Program, Requirement }
+import ./testing/browsing {
+  by_name, carla, dev, down, elin, escape, frame_after, left, lines_after, planned, render, right,
+  rows_after, selected_after, short_when_due, shows, unsigned, unused, up,
+}
 import ./testing/example_files {
   ben_on_leave, carla_booked, elin_booked, example, other_names, turkish_names,
 }
 import ./testing/samples { ana, booked, capped_program, class_of_one, day, flexible, logged }
-
-const up = "\x1b[A"
-const down = "\x1b[B"
-const right = "\x1b[C"
-const left = "\x1b[D"
-const end = "\x1b[F"
-const escape = "\x1b"
-
-// The keys that open these apprentices.
-const dev = "\r"
-const elin = "{down}\r"
-const carla = "{down}{down}\r"
-
-// The keys that select these rows on an apprentice's screen.
-const unused = "{end}{up}{up}"
-const unsigned = "{end}{up}"
-const planned = end
-
-fn render(edit session: ui.Session, class: Class, edit app: App) -> Frame {
-  session.render((edit provider) => with ui.View = edit provider { show(class, edit app) })
-}
-
-fn frame_after(keys: Str, class: Class = example.class(), width: Size = 80) -> Frame {
-  var app = App {}, session = ui.Session.new((width, 24))
-  session.send_keys(keys)
-  render(edit session, class, edit app)
-}
-
-// The screen's lines, with single spaces between their words.
-fn lines_after(keys: Str, class: Class = example.class()) -> List<Text> {
-  frame_after(keys, class).text().lines().map(line => line.words().list().join(" "))
-}
-
-fn shows(keys: Str, wanted: Str, class: Class = example.class()) -> Bool {
-  lines_after(keys, class).join(" ").contains(wanted)
-}
-
-fn selected_after(keys: Str) -> Text {
-  ui.highlighted_text(frame_after(keys)).words().list().join(" ")
-}
-
-test "the class is listed by urgency, with what each will lack" {
-  expect lines_after("")[2..13] == [
-    "7 apprentices · 1 overdue · 1 behind · 1 needs placing · 1 not started",
-    "2 on track · 1 complete",
-    "",
-    "Apprentice Standing Due Done Hours short when due",
-    "Dev Patel Overdue 2026-12-18 98% Safety and code 36",
-    "Elin Berg Behind 2027-06-30 53% Safety and code 200 …",
-    "Carla Reyes Needs placing 2027-06-30 73% Safety and code 200 …",
-    "Grace Liu Not started 2028-07-28 0%",
-    "Ben Okafor On track 2027-06-30 76%",
-    "Femi Adeyemi On track 2027-12-17 40%",
-    "Ana Ito Complete 2027-03-31 100%",
-  ]
-}
-
-test "the selected apprentice's shortfalls are given in full" {
-  expect shows(
-    down.repeat(2),
-    "Carla Reyes will be short of these hours: Safety and code 200, Motor controls 150.",
-  )
-}
-
-test "s changes the order, and keeps the selection" {
-  expect lines_after("s")[6].starts_with("Ana Ito")
-  expect selected_after(down.repeat(2) + each("s", "ss")).starts_with("Carla Reyes")
-}
-
-test "a class with nobody in it says so" {
-  empty = Class.new(example.class().program, [], [], example.class().today)
-  expect lines_after("s\r", empty).has("There are no apprentices in apprentices.csv.")
-}
-
-// The table's rows, without their progress bars.
-fn rows_after(keys: Str, class: Class = example.class()) -> List<Text> {
-  lines_after(keys, class).map(line => line.words().filter(word => word.is_ascii()).join(" "))
-}
 
 test "an apprentice opens into her requirements" {
   expect shows(carla, "Class › Carla Reyes")
@@ -244,12 +168,6 @@ test "a name can't send codes to the terminal" {
   expect not frame_after(each("", "\r"), class).text().has('\x1b')
 }
 
-test "someone who is on track is told when she'll be done, and isn't short when due" {
-  ben = down.repeat(4)
-  expect shows(ben, "At this pace, Ben Okafor will meet every requirement by 2027-06-30.")
-  expect shows("{ben}\r{down.repeat(4)}\r", "short · at this pace, met when due")
-}
-
 test "going back from a requirement returns to its row" {
   expect selected_after("{carla}{down}\r{left}").starts_with("Commercial wiring")
 }
@@ -342,13 +260,6 @@ test "the longest figures fit in 80 columns, even beside a larger one that's sho
   expect_whole_figures(required, each([long, round], [long, 0], [1, 1]), 255, 80)
 }
 
-// The keys that select someone by her place in order of name, whatever her standing.
-fn by_name(name: Str) -> Text {
-  row = ["Ana", "Ben", "Carla", "Dev", "Elin", "Femi", "Grace"].find(name)
-    else panic("she's in the example")
-  "s{up.repeat(6)}{down.repeat(row)}"
-}
-
 test "planned hours open into her placements, past ones too, by first day" {
   class = example.with_placements(elin_booked).class()
   keys = "{by_name("Elin")}\r{planned}"
@@ -382,17 +293,6 @@ test "the selected placement is named in full, with its line, and opens no furth
 
 test "someone with no placements is told so" {
   expect shows("{dev}{planned}\r\r", "There are no placements here.")
-}
-
-// What her screen says that she'll be short of when due, in the order of the requirements.
-fn short_when_due(name: Str, class: Class) -> List<Text> {
-  lines = frame_after("{by_name(name)}\r", class).text().lines()
-  heading = lines.find_where(line => line.contains("Short when due")) else panic("it's a heading")
-  lines[heading + 1..][..5].map(line => if line.char_count() < lines[heading].size {
-    ""
-  } else {
-    "{line.cut_last(' ').1 else ""}"
-  })
 }
 
 test "planned hours count toward what she'll be short when due" {
@@ -455,21 +355,6 @@ test "one more day of work that's over its cap turns needing placing into being 
 test "someone who is booked for part of what she lacks can still need placing, or be behind" {
   expect shows("", "Carla Reyes Needs placing", example.with_placements(carla_booked[..2]).class())
   expect shows("", "Elin Berg Behind", example.with_placements(elin_booked).class())
-}
-
-test "all six counts are shown whole, however wide the screen and large the class" {
-  known = example.class()
-  copies = each(1, 150)
-  people = known.members.flat_map(member => List.filled(copies, member.person))
-  class = Class.new(known.program, people, [], known.today)
-  for width in 80..120 {
-    screen = frame_after("", class, width).text()
-    for standing in ["overdue", "behind", "needs placing", "not started", "complete"] {
-      expect screen.contains(" {copies} {standing}")
-    }
-
-    expect screen.contains(" {2 * copies} on track")
-  }
 }
 
 fn expect_leeway(name: Str, placements: [Str], needed: Str, days: Size, given: Str) {
@@ -601,28 +486,6 @@ test "nobody's progress changes, whichever of her names each row of the example 
     == members.map(member => member.progress)
 }
 
-// What the class's table has for someone under "Hours short when due".
-fn shortfall_cell(name: Str, class: Class, width: Size) -> Text {
-  lines = frame_after("", class, width).text().lines()
-  row = lines.first_where(line => line.starts_with(" {name}")) else panic("she's in the class")
-  (row.cut('%').1 else panic("each row has a percentage")).trim()
-}
-
-test "the class's table leaves out a shortfall that doesn't fit whole" {
-  class = example.class()
-  expect shortfall_cell("Carla", class, 90) == "Safety and code 200 …"
-  expect shortfall_cell("Carla", class, 96) == "Safety and code 200, Motor controls 150"
-  expect shortfall_cell("Elin", class, 96) == "Safety and code 200 …"
-  expect shortfall_cell("Dev", class, each(90, 96)) == "Safety and code 36"
-}
-
-test "the largest shortfall has its name shortened, and never its figure" {
-  (was, now) = ("Safety and code", "Safety rules and wiring code")
-  class = example.replacing("requirements.csv", was, now).replacing("kinds.csv", was, now).class()
-  expect shortfall_cell("Dev", class, 80) == "Safety rules and wiring code 36"
-  expect shortfall_cell(each("Carla", "Elin"), class, 80) == "Safety rules and wiring … 200 …"
-}
-
 // As the names grow, they push a figure across the end of each cell and paragraph.
 test "at 80 columns and up, no screen that lists shortfalls or caps shows part of a figure" {
   keys = each("", "\r", "\r\r")
@@ -633,46 +496,6 @@ test "at 80 columns and up, no screen that lists shortfalls or caps shows part o
     screen = frame_after(keys, class, width).text()
     expect screen.contains("555,555.55")
     expect screen.replace("555,555.55", "").words().filter(word => word.has('5')) == []
-  }
-}
-
-// None has a digit, and some don't take one column for each character.
-const name_pieces: [Str] = ["a", "Wiring", " and ", ", ", "\u{96fb}", "e\u{301}", "\t", "\n"]
-
-data Need { pieces: [u8; 12], length: u8, hours: Hours }
-
-fn Need.name(self) -> Text {
-  "R{@pieces[..@length % 13].map(piece => name_pieces[piece % name_pieces.size]).join("")}z"
-}
-
-test "the class's table has the largest shortfall's figure, and then as many others as fit" (
-  needs: [Need; 4],
-  extra_width: u8,
-) {
-  width = 80 + Size(extra_width)
-  program = capped_program(needs.map(need => Requirement { name: need.name(), hours: need.hours }))
-  class = class_of_one(program, ana(), today: 21)
-  cell = shortfall_cell("Ana", class, width)
-  short = needs.filter(need => need.hours > 0).sorted_by(need => -need.hours)
-  figures = cell.words().filter_map(word => hours.parse(word.replace(",", "")))
-  expect figures == short.first_items(max(figures.size, 1)).map(need => need.hours)
-  expect cell.ends_with("…") == (figures.size < short.size)
-
-  // What the first so many would take if nothing were shortened.
-  widths = List.filled_by(short.size + 1, count => {
-    listed = short[..count].map(need => "{need.name()} {hours.show(need.hours)}").join(", ")
-    tui.display_width(listed) + if count < short.size { 2 } else { 0 }
-  })
-
-  // The cell ends at the column for the scroll bar, which is inside the margin.
-  headings = frame_after("", class, width).text().lines()[4]
-  room = width - 2 - (headings.find_bytes("Hours short") else panic("it's a heading"))
-  expect figures.size == short.size or widths[figures.size + 1] > room
-  if widths[figures.size] <= room {
-    expect tui.display_width(cell) == widths[figures.size]
-      and not cell.trim_suffix("…").contains("…")
-  } else {
-    expect figures.size == 1 and cell.starts_with("R")
   }
 }
 
@@ -707,17 +530,4 @@ test "a record under the capitals of a Turkish name is his, and is shown as the 
     .class()
   expect shows("", "Dev Patel Complete", class)
   expect lines_after(devs_record("2026-12-11", class), class).has("Logged as {listed}")
-}
-
-test "the shortfalls are fitted again after a resize, and a click on them selects their row" {
-  class = example.class()
-  var app = App {}, session = ui.Session.new((80, 24))
-  for width in [80, 120, 90, 80] {
-    session.resize((width, 24))
-    expect render(edit session, class, edit app).text() == frame_after("", class, width).text()
-  }
-
-  session.send_keys("\x1b[<0;55;9M\x1b[<0;55;9m")
-  selected = ui.highlighted_text(render(edit session, class, edit app))
-  expect selected.contains("Carla Reyes") and selected.contains("Safety and code 200 …")
 }
