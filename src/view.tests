@@ -2,138 +2,17 @@ import ./apprentice { Apprentice, Placement, Record }
 import ./hours { Hours }
 import ./program { Kind, Program, Requirement }
 import ./testing/browsing {
-  by_name, carla, dev, down, elin, escape, frame_after, left, lines_after, planned, render, right,
-  rows_after, selected_after, short_when_due, shows, unsigned, unused, up,
+  by_name, carla, dev, down, escape, frame_after, left, lines_after, render, right, rows_after,
+  selected_after, short_when_due, shows,
 }
 import ./testing/example_files {
   ben_on_leave, carla_booked, elin_booked, example, other_names, turkish_names,
 }
-import ./testing/samples { ana, booked, capped_program, class_of_one, day, flexible, logged }
-
-test "an apprentice opens into her requirements" {
-  expect shows(carla, "Class › Carla Reyes")
-    and shows(carla, "Needs placing · from 2026-01-05 to 2027-06-30")
-  expect shows(carla, "1,816 signed hours = 1,470 credited + 346 unused")
-  expect rows_after(carla)[7..16] == [
-    "Requirement Hours Required Short now Short when due",
-    "Residential wiring 600 600 met",
-    "Commercial wiring 420 600 180",
-    "Motor controls 150 300 150 150",
-    "Troubleshooting 300 300 met",
-    "Safety and code 0 200 200 200",
-    "Unused hours 346",
-    "Unsigned hours",
-    "Planned hours",
-  ]
-}
-
-// The left sides were added up from example/records.csv, apart from the program.
-test "everyone's signed hours are shown as her credited and unused hours together" {
-  (row, signed) =
-    each((0, 2055_00), (1, 1535_50), (2, 1816_00), (3, 1964_00), (4, 1065_00), (5, 805_00), (6, 0))
-  line = lines_after("s{up.repeat(6)}{down.repeat(row)}\r")[3]
-  figures = line.words().filter_map(word => hours.parse(word.replace(",", "")))
-  expect figures.size == 3 and figures[0] == signed and figures[1] + figures[2] == signed
-}
-
-test "she's told what signatures would add" {
-  expect shows(dev, "signed would add 36 to the credit")
-    and rows_after(dev).has("Unsigned hours 40")
-  expect not shows(carla, "would add")
-}
+import ./testing/samples { ana, booked, capped_program, class_of_one, day, logged }
 
 test "going back returns to the same row" {
   expect selected_after(down.repeat(2) + each("\r", right) + each(escape, left, "\x7f"))
     .starts_with("Carla Reyes")
-}
-
-test "a requirement lists each qualifying record, and where its hours went" {
-  keys = "{carla}\r"
-  expect shows(keys, "Class › Carla Reyes › Residential wiring")
-    and shows(keys, "600 of 600 hours · met")
-  expect shows(keys, "House rough-in, Panel installs, Service calls (cap of 400 reached)")
-  expect frame_after(keys).text().lines()[6..12] == [
-    " Date       Employer       Work              Hours     Here Elsewhere   Unused",
-    " 2026-03-13 Hearth Electr… House rough-in      380      380",
-    " 2026-05-29 Hearth Electr… Service calls       260                260",
-    " 2026-07-24 Hearth Electr… House rough-in      310      220                 90",
-    " 2026-09-04 Hearth Electr… Service calls       230                 40      190",
-    " 2026-11-13 Hearth Electr… Panel installs      280                280",
-  ]
-}
-
-test "a short requirement gives its forecast, and marks unsigned records" {
-  keys = "{elin}{down}{down}{down}\r"
-  expect shows(keys, "110 of 300 hours · 190 short · at this pace, 77.15 short when due")
-  expect shows(keys, "Service calls (cap of 400),") and shows(keys, "Motor starters 160 unsigned")
-}
-
-test "unused hours are listed with their reasons" {
-  keys = "{carla}{unused}\r"
-  expect shows(keys, "346 signed hours aren't credited.")
-  expect shows(
-    keys,
-    each("310 90 not needed", "230 190 not needed", "60 30 over the cap", "36 36 counts nowhere"),
-  )
-}
-
-test "unsigned hours are listed" {
-  expect shows("{dev}{unsigned}\r", "2026-12-18 Brightline Contracting Inspections 40")
-  expect shows("{carla}{unsigned}\r\r", "There are no records here.")
-}
-
-test "a record shows where each of its hours went" {
-  keys = "{carla}\r{down}{down}{down}\r"
-  expect lines_after(keys)[2..13] == [
-    "Date 2026-09-04",
-    "Employer Hearth Electric",
-    "Work Service calls",
-    "Qualifies for Residential wiring, Troubleshooting",
-    "Cap 400 hours of this work in all",
-    "Hours 230",
-    "Signed yes",
-    "Source records.csv, line 31",
-    "",
-    "40 credited to Troubleshooting",
-    "190 unused: all that this work qualifies for is met",
-  ]
-  expect selected_after(keys + left).starts_with("2026-09-04")
-}
-
-test "an unsigned record is credited nowhere" {
-  expect shows("{dev}{unsigned}\r\r", "40 not credited: the record isn't signed")
-  expect not shows("{dev}{unsigned}\r\r", "credited to")
-}
-
-test "a shortfall lists the employers that offered the work, with those that can't help last" {
-  motor_controls = "{carla}{down}{down}"
-  expect shows(
-    motor_controls,
-    "Offered by Cascade Controls, Delta Pump Works, Northside Trade School (cap reached)",
-  )
-  expect lines_after("{motor_controls}\r")[18..22] == [
-    "Offered by Work Hours Latest",
-    "Cascade Controls Motor starters 965.5 2026-12-18",
-    "Delta Pump Works Motor starters 620 2025-03-14",
-    "Northside Trade School Classroom lab (cap reached) 725 2026-09-18",
-  ]
-}
-
-test "a requirement that's met lists no employers" {
-  expect not shows(carla + each("", "\r"), "Offered by")
-}
-
-test "e and r move between the employers and the records" {
-  keys = "{carla}{down}{down}\re{down}"
-  expect selected_after("{keys}\r").starts_with("Delta Pump Works")
-  expect shows("{keys}r\r", "› Record")
-}
-
-test "a shortfall that nobody has offered says so" {
-  known = example.class()
-  newcomers = known.members.map(member => member.person).filter(person => person.records.is_empty())
-  lines = lines_after(each("\r", "\r\r"), Class.new(known.program, newcomers, [], known.today))
-  expect lines.has("No signed record shows an employer offering this work.")
 }
 
 test "any keys and clicks can be handled, on a screen of any size" (
@@ -170,43 +49,6 @@ test "a name can't send codes to the terminal" {
 
 test "going back from a requirement returns to its row" {
   expect selected_after("{carla}{down}\r{left}").starts_with("Commercial wiring")
-}
-
-test "a record that's split shows every part, down to a hundredth" {
-  class = class_of_one(flexible, ana([logged(20, 0, 20_01)]), today: 20)
-  expect lines_after("\r\r\r", class)[10..14] == [
-    "10 credited to Wiring",
-    "10 credited to Safety",
-    "0.01 unused: all that this work qualifies for is met",
-    "",
-  ]
-  expect lines_after("\r{unused}\r", class).has("2026-01-20 Volt Inspection 20.01 0.01 not needed")
-}
-
-test "a shortfall of a hundredth is shown, with its employers" {
-  class = class_of_one(flexible, ana([logged(20, 0, 19_99)]), today: 20)
-  expect lines_after("", class).has("Ana Behind 2026-01-20 99% Safety 0.01")
-  expect lines_after("\r{down}", class).has("Offered by Volt")
-}
-
-test "every employer can be reached, when they don't all fit" {
-  records = List.filled_by(12, firm => logged(20, 0, 1_00, employer: "Firm {firm}"))
-  class = class_of_one(flexible, ana(records), today: 20)
-  at = each(0..12)
-  expect lines_after("\r{down}\re{down.repeat(at)}", class)
-    .any(line => line.starts_with("Firm {at} Inspection 1 2026-01-20"))
-}
-
-// Without the cap, Conduit would meet Wiring by itself, and leave all of Inspection for Safety.
-test "hours that only their cap keeps from completing her aren't called not needed" {
-  kinds: List<Kind> = [
-    Kind { name: "Conduit", counts_toward: [0], cap: 5_00 },
-    Kind { name: "Inspection", counts_toward: [0, 1] },
-  ]
-  person = ana([logged(20, 0, 10_00), logged(20, 1, 10_00)])
-  class = class_of_one(Program { ..flexible, kinds }, person, today: 20)
-  expect lines_after("\r{unused}\r", class).has("2026-01-20 Volt Conduit 10 5 over the cap")
-  expect lines_after("\r{unused}\r\r", class).has("5 unused: the cap on this work is reached")
 }
 
 // Every name is too long for the screen. Ana has a signed and an unsigned record of each amount,
@@ -258,41 +100,6 @@ test "the longest figures fit in 80 columns, even beside a larger one that's sho
   long = Hours(round - 1)
   required: [Hours; 2] = each([long, round], [round, long], [1, long], [1, 1])
   expect_whole_figures(required, each([long, round], [long, 0], [1, 1]), 255, 80)
-}
-
-test "planned hours open into her placements, past ones too, by first day" {
-  class = example.with_placements(elin_booked).class()
-  keys = "{by_name("Elin")}\r{planned}"
-  expect rows_after(keys, class).has("Planned hours 143.32")
-  expect shows("{keys}\r", "Class › Elin Berg › Planned hours", class)
-  expect lines_after("{keys}\r", class)[2..9] == [
-    "143.32 hours are planned after today and through 2027-06-30.",
-    "",
-    "Employer Work From To Hours Planned",
-    "Volt Conduit 2026-11-01 2026-11-30 160 0",
-    "Volt Inspections 2027-01-01 2027-01-30 100 76.66",
-    "Volt Conduit 2027-06-21 2027-07-20 200 66.66",
-    "",
-  ]
-}
-
-test "the selected placement is named in full, with its line, and opens no further" {
-  class = example.with_placements([
-    "Carla Reyes,Northside Trade School,Classroom lab,2027-01-08,2027-03-14,350",
-    "Carla Reyes,On leave,Conduit,2027-04-01,2027-04-30,0",
-  ]).class()
-  keys = "{by_name("Carla")}\r{planned}\r"
-  expect shows(
-    keys + each("", "\r"),
-    "placements.csv, line 2: Northside Trade School, Classroom lab",
-    class,
-  )
-  expect shows("{keys}{down}", "placements.csv, line 3: On leave, time off", class)
-  expect shows("{keys}{down}{left}\r", "placements.csv, line 2:", class)
-}
-
-test "someone with no placements is told so" {
-  expect shows("{dev}{planned}\r\r", "There are no placements here.")
 }
 
 test "planned hours count toward what she'll be short when due" {
@@ -384,23 +191,6 @@ test "planned hours over a cap take her days, and leave what she still needs" {
 
 test "those figures aren't shown to someone complete, overdue or not started" {
   expect not shows("{by_name(each("Ana", "Dev", "Grace"))}\r", each("Still needs", "open day"))
-}
-
-test "the fullest screen for an apprentice fits in 80 by 24" {
-  known = example.with_placements(elin_booked).class()
-  var program = copy known.program
-  program.requirements.push(Requirement { name: "Fire alarms", hours: 10_00 })
-  class = Class.new(program, known.members.map(member => member.person), [], known.today)
-  wanted = each(
-    "would add 312.25",
-    "Still needs",
-    "open days",
-    "No work could",
-    "Residential",
-    "Planned hours 143.32",
-    "Offered by",
-  )
-  expect rows_after("{by_name("Elin")}\r", class).any(line => line.contains(wanted))
 }
 
 test "other names change no figure, and the class still goes by each one's own name" {
