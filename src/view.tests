@@ -1,4 +1,4 @@
-import ./apprentice { Apprentice, Placement, Record }
+import ./apprentice { Apprentice }
 import ./program { Kind, Program, Requirement }
 import ./testing/browsing {
   carla, down, escape, frame_after, left, lines_after, render, right, selected_after,
