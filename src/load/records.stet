@@ -1,0 +1,186 @@
+// Reads the work records of this class and of earlier ones.
+part of load
+
+// Reads sheets of work records, and remembers what it has seen in all of them.
+type RecordReader {
+  program: Program,
+  today: Date,
+  kinds: Names,
+  directory: Directory,
+  // How each employer was first spelled, by its key.
+  employers: Map<Text, Text> = Map(),
+  // Where each record was first seen.
+  seen: Map<Identity, (Text, Size)> = Map(),
+}
+  claim every key, at in @kinds.positions {
+    at < @program.kinds.size and spelling.key(@program.kinds[at].name) == key
+  }
+  claim every key, employer in @employers { spelling.key(employer) == key }
+
+// Two rows that agree on all of this are one record, even if only one of them is signed.
+data Identity { worker: Worker, date: Date, employer: Text, kind: Size, hours: Size }
+
+// The files can't tell which employers are one, so a class can't have two signed rows that agree on
+// all of this.
+data SignedWork { apprentice: Size, date: Date, kind: Size, hours: Size }
+
+fn SignedWork.of(apprentice: Size, record: Record) -> SignedWork {
+  SignedWork { apprentice, date: record.date, kind: record.work.kind, hours: record.work.hours }
+}
+
+// The line on which each was found.
+type SignedLines { lines: Map<SignedWork, Size> = Map() }
+
+fn SignedLines.add(edit self, row: Row, apprentice: Size, record: Record) {
+  if not record.work.is_signed { return }
+  work = SignedWork.of(apprentice, record)
+  if @lines.get(work) is some(line) {
+    fail row.mistake(
+      "this repeats line {line} of {row.sheet.name}, apart from the employer. Remove one, or if they're separate shifts, add them into one row"
+    )
+  }
+
+  @lines[work] = row.line()
+}
+
+const record_columns: [Str] = ["apprentice", "date", "employer", "kind", "hours", "signed"]
+
+fn RecordReader.new(program: Program, take directory: Directory, today: Date) -> RecordReader {
+  claim result.program == program and identical(result.directory, old directory)
+
+  var kinds = Names { noun: "kind of work" }
+  for at, kind in program.kinds { kinds.positions[spelling.key(kind.name)] = at }
+  RecordReader { program, today, kinds, directory }
+}
+
+// Gives each apprentice her records.
+fn RecordReader.read_class(
+  edit self,
+  records: Sheet,
+  edit apprentices: List<Apprentice>,
+  row_limit: Hours?,
+) {
+  proved require @directory.is_of(apprentices)
+  proved require every person in apprentices { person.records.size == 0 }
+  claim if succeeds { @has_read(old self, records, records.row_count()) }
+  claim if succeeds { differ_only_in_records(apprentices, old apprentices) }
+  claim if succeeds { @directory.is_of(apprentices) }
+  claim if succeeds { reading.are_their_own(@program, records, apprentices) }
+  claim if succeeds { reading.has_no_signed_repeats(apprentices, records) }
+  claim if succeeds { reading.are_within(row_limit, apprentices) }
+  claim if succeeds {
+    every at in 0..records.row_count() { reading.records_from(apprentices, at) == 1 }
+  }
+
+  claim if succeeds {
+    every person in apprentices { reading.is_by_date(person.records) }
+  }
+
+  var signed = SignedLines {}, row = records.open(record_columns)
+  while row.next() {
+    invariant row.sheet == records and @has_read(old self, records, row.at + 1)
+    invariant differ_only_in_records(apprentices, old apprentices)
+    invariant reading.are_their_own(@program, records, apprentices)
+    invariant every at in 0..records.row_count() {
+      reading.records_from(apprentices, at) == Int(at <= row.at)
+    }
+
+    invariant signed.has_read(@directory, @kinds, records, row.at + 1)
+    invariant reading.are_within(row_limit, apprentices)
+
+    Listing { apprentice: owner, other_name } = @directory.find(row, row.name("apprentice"))
+    record = Record { ..@read_record(row), other_name }
+    if row_limit is some(limit) { check_row_limit(row, record.work.hours, limit) }
+
+    spec before = signed
+    prove signed_work_of(@directory, @kinds, records, row.at) == SignedWork.of(owner, record)
+    signed.add(row, owner, record)
+    proof one_more_row(before, signed, @directory, @kinds, records, row.at)
+
+    apprentices[owner].records.push(record)
+  }
+
+  for edit person in apprentices { person.records.sort_by(record => record.date) }
+
+  prove differ_only_in_records(apprentices, old apprentices)
+  proof no_signed_work_is_repeated(signed, @directory, @kinds, apprentices, records)
+}
+
+fn check_row_limit(row: Row, amount: Size, limit: Hours) {
+  if amount > limit {
+    fail row.mistake(
+      "the row has {hours.show(amount)} hours, but the limit is {hours.show(limit)}. Correct its hours, or raise --row-limit"
+    )
+  }
+}
+
+// Reads the records of earlier classes, whose apprentices aren't on the roster.
+fn RecordReader.read_past(edit self, records: Sheet) -> List<Record> {
+  claim if succeeds { @has_read(old self, records, records.row_count()) }
+  claim if succeeds { reading.are_all_rows(@program, records, result) }
+  claim if succeeds { @directory.lists_none_of(records, records.row_count()) }
+
+  var past = List<Record>()
+  var row = records.open(record_columns)
+  while row.next() {
+    invariant row.sheet == records
+      and @has_read(old self, records, row.at + 1)
+      and past.size == row.at + 1
+
+    invariant @directory.lists_none_of(records, row.at + 1)
+
+    past.push(@read_record(row))
+    name = row.name("apprentice")
+    if @directory.worker(name) is :enrolled(_) {
+      fail row.mistake(
+        "\"{name}\" is in apprentices.csv. If it's the same person, move this row to records.csv. Otherwise, change the name"
+      )
+    }
+  }
+
+  past
+}
+
+fn RecordReader.read_record(edit self, row: Row) -> Record {
+  proved require row.is_found()
+  claim if succeeds {
+    @continues(old self)
+      and @has_seen(row.sheet, row.at)
+      and not (old self).has_seen(row.sheet, row.at)
+  }
+
+  claim if succeeds {
+    result.row == row.at and reading.is_as_written(@program, row.sheet, result)
+  }
+
+  date = row.date("date")
+  if date > @today {
+    fail row.mistake("the work is dated {date}, but today is {@today}")
+  }
+
+  spelled = row.name("employer")
+  employer_key = spelling.key(spelled)
+  employer = @employers.get_or_insert(employer_key, spelled)
+  work = Work {
+    kind: @kinds.find(row, row.name("kind")),
+    hours: row.hours("hours"),
+    is_signed: row.is_yes("signed"),
+  }
+
+  identity = Identity {
+    worker: @directory.worker(row.name("apprentice")),
+    date,
+    employer: employer_key,
+    kind: work.kind,
+    hours: work.hours,
+  }
+
+  if @seen.get(identity) is some((file, line)) {
+    fail row.mistake(
+      "this repeats line {line} of {file}. Remove one, or if they're separate shifts, add them into one row"
+    )
+  }
+
+  @seen[identity] = (row.sheet.name, row.line())
+  Record { line: row.line(), date, employer, work, row: proof_only(row.at) }
+}
