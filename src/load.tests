@@ -1,54 +1,36 @@
-const requirements = "Wiring,10\nSafety,2.5"
-const kinds = "Conduit,Wiring,\nInspection,safety; WIRING;Safety;,8\nSweeping,,0"
-const roster = "Ana,2026-01-01,2026-12-31\nBo,2026-01-01,2026-01-01"
+import ./testing/class_files { Files }
 
-fn record_sheet(name: Str, rows: Str) -> Sheet {
-  Sheet { name, text: "apprentice,date,employer,kind,hours,signed\n{rows}" }
+const usual_requirements: [Str] = ["Wiring,10", "Safety,2.5"]
+const usual_kinds: [Str] = ["Conduit,Wiring,", "Inspection,safety; WIRING;Safety;,8", "Sweeping,,0"]
+
+// Each of these has more of its files filled in than the last.
+const no_kinds = Files(usual_requirements, [])
+const nobody = Files(usual_requirements, usual_kinds)
+
+const ana_and_bo =
+  nobody.with_rows("apprentices.csv", ["Ana,2026-01-01,2026-12-31", "Bo,2026-01-01,2026-01-01"])
+
+const also_called = called("Ana Ito; A. Ito", "Bob")
+
+const shift = "Ana,2026-02-01,Volt,Conduit,8,yes"
+const booking = "Ana,Volt,Conduit,2026-02-01,2026-02-28,100"
+
+// These are Ana's and Bo's cells of other names.
+fn called(anas: Str, bos: Str) -> Files {
+  ana_and_bo.with_column("apprentices.csv", " Other Names", [("Ana", anas), ("Bo", bos)])
 }
 
-fn requirement_sheet(rows: Str) -> Sheet {
-  Sheet { name: "requirements.csv", text: "requirement,hours\n{rows}" }
+fn loaded(files: Files, row_limit: Hours? = none) -> Contents {
+  files.load("2026-06-30", row_limit)
 }
 
-fn kind_sheet(rows: Str) -> Sheet {
-  Sheet { name: "kinds.csv", text: "kind,counts toward,cap\n{rows}" }
-}
-
-fn placement_sheet(rows: Str) -> Sheet {
-  Sheet { name: "placements.csv", text: "apprentice,employer,kind,from,to,hours\n{rows}" }
-}
-
-fn program_from(requirement_rows: Str = requirements, kind_rows: Str = kinds) -> Program {
-  read_program(requirement_sheet(requirement_rows), kind_sheet(kind_rows))
-}
-
-fn class_from(
-  rows: Str,
-  roster_rows: Str = roster,
-  past_rows: Str = "",
-  row_limit: Hours? = none,
-  placement_rows: Str = "",
-  roster_headings: Str = "apprentice,start,due",
-) -> List<Apprentice> {
-  sheets = Sheets {
-    requirements: requirement_sheet(requirements),
-    kinds: kind_sheet(kinds),
-    roster: Sheet { name: "apprentices.csv", text: "{roster_headings}\n{roster_rows}" },
-    records: record_sheet("records.csv", rows),
-    past: record_sheet("past.csv", past_rows),
-    placements: placement_sheet(placement_rows),
-  }
-
-  read_all(sheets, Date.of(2026, 6, 30) else panic("that's a date"), row_limit).apprentices
-}
-
-fn mistake_of<T>(attempt: fn() -> T fails sheet.Mistake) -> Text {
-  _ = attempt() catch e { return "{e.file}:{e.line}: {e.message}" }
+fn mistake_in(files: Files, row_limit: Hours? = none) -> Text {
+  _ = loaded(files, row_limit) catch e { return "{e.file}:{e.line}: {e.message}" }
   "none"
 }
 
 test "a program has requirements, and kinds with their headings and caps" {
-  expect program_from() == Program {
+  expect loaded(nobody).program == Program {
     requirements: [
       Requirement { name: "Wiring", hours: 10_00 },
       Requirement { name: "Safety", hours: 2_50 },
@@ -62,21 +44,22 @@ test "a program has requirements, and kinds with their headings and caps" {
 }
 
 test "a program with a mistake is refused" {
-  expect mistake_of(() => program_from("")) == "requirements.csv:1: there are no requirements"
-  expect mistake_of(() => program_from("A,1\na,2"))
+  expect mistake_in(Files([], usual_kinds)) == "requirements.csv:1: there are no requirements"
+  expect mistake_in(Files(["A,1", "a,2"], usual_kinds))
     == `requirements.csv:3: the requirement "a" is listed twice`
-  expect mistake_of(() => program_from(kind_rows: "A,,\nA,,"))
+  expect mistake_in(no_kinds.with_rows("kinds.csv", ["A,,", "A,,"]))
     == `kinds.csv:3: the kind of work "A" is listed twice`
-  expect mistake_of(() => program_from(kind_rows: "A,Wiring; Safty,"))
+  expect mistake_in(no_kinds.with_rows("kinds.csv", ["A,Wiring; Safty,"]))
     == `kinds.csv:2: there's no requirement called "Safty"`
-  expect mistake_of(() => program_from(kind_rows: "A,Wiring,none"))
+  expect mistake_in(no_kinds.with_rows("kinds.csv", ["A,Wiring,none"]))
     .starts_with(`kinds.csv:2: "cap" should be`)
 }
 
 test "records go to their apprentices in order of date, with one spelling for an employer" {
-  found = class_from(
-    "ana,2026-06-30,Volt,Inspection,8,yes\nBo,2026-01-01,Amp,Conduit,1,yes\nANA,2025-02-01,VOLT,conduit,7.25,"
-  )
+  found = loaded(ana_and_bo.with_records([
+    "ana,2026-06-30,Volt,Inspection,8,yes", "Bo,2026-01-01,Amp,Conduit,1,yes",
+    "ANA,2025-02-01,VOLT,conduit,7.25,",
+  ])).apprentices
   expect found.map(person => person.records.map(record => record.line)) == [[4, 2], [3]]
   expect found[0].records.all(record => record.employer == "Volt")
   expect found[0].work() == [
@@ -85,73 +68,76 @@ test "records go to their apprentices in order of date, with one spelling for an
   ]
 }
 
-const shift = "Ana,2026-02-01,Volt,Conduit,8,yes"
-
 test "a record that's entered twice is refused, however it's spelled" {
   again = each(shift, "ANA ,2026-02-01,volt,conduit,8.00,YES", "Ana,2026-02-01,Volt,Conduit,8,no")
-  expect mistake_of(() => class_from("{shift}\n{again}"))
+  expect mistake_in(ana_and_bo.with_records([shift, again]))
     .starts_with("records.csv:3: this repeats line 2 of records.csv")
-  expect mistake_of(() => class_from(shift, past_rows: again))
-    .starts_with("past.csv:2: this repeats line 2 of records.csv")
+  expect mistake_in(ana_and_bo.with_records([shift]).with_past_records([again]))
+    .starts_with("past_records.csv:2: this repeats line 2 of records.csv")
 }
 
 test "odd spaces inside a name hide no repeat, and make no second employer or apprentice" {
   gap = each("  ", "\u{a0}", "\t", " \u{200b}")
   first = shift.replace("Volt", "Hearth Electric")
   again = shift.replace("Volt", "Hearth{gap}Electric")
-  expect mistake_of(() => class_from("{first}\n{again}"))
+  expect mistake_in(ana_and_bo.with_records([first, again]))
     .starts_with("records.csv:3: this repeats line 2")
 
-  found = class_from("{first}\n{again.replace("02-01", "02-02")}")
+  found = loaded(ana_and_bo.with_records([first, again.replace("02-01", "02-02")])).apprentices
   expect found[0].records.map(record => record.employer) == ["Hearth Electric", "Hearth Electric"]
 
-  past_rows = "{shift.replace("Ana", "Zed Ito")}\n{shift.replace("Ana", "Zed{gap}Ito")}"
-  expect mistake_of(() => class_from("", past_rows: past_rows))
-    .starts_with("past.csv:3: this repeats line 2")
-  expect mistake_of(
-    () => class_from("", "A B,2026-01-01,2026-12-31\nA{gap}B,2026-01-01,2026-12-31")
-  ).ends_with("is listed twice")
+  past_rows = [shift.replace("Ana", "Zed Ito"), shift.replace("Ana", "Zed{gap}Ito")]
+  expect mistake_in(ana_and_bo.with_past_records(past_rows))
+    .starts_with("past_records.csv:3: this repeats line 2")
+
+  twice = ["A B,2026-01-01,2026-12-31", "A{gap}B,2026-01-01,2026-12-31"]
+  expect mistake_in(nobody.with_rows("apprentices.csv", twice)).ends_with("is listed twice")
 }
 
 test "records that differ in apprentice, date, kind or hours are both kept" {
   (was, now) = each(("Ana", "Bo"), ("02-01", "02-02"), ("Conduit", "Sweeping"), ("8", "7"))
-  expect class_from("{shift}\n{shift.replace(was, now)}").sum(person => person.records.size) == 2
+  expect loaded(ana_and_bo.with_records([shift, shift.replace(was, now)])).apprentices
+      .sum(person => person.records.size)
+    == 2
 }
 
 test "records that differ only in employer are both kept, unless both are signed" {
   elsewhere = shift.replace("Volt", "Amp")
   (first, second) = each(("yes", "no"), ("no", "yes"), ("no", "no"))
-  rows = "{shift.replace("yes", first)}\n{elsewhere.replace("yes", second)}"
-  expect class_from(rows)[0].records.size == 2
-  expect mistake_of(() => class_from("{shift}\n{elsewhere}"))
+  rows = [shift.replace("yes", first), elsewhere.replace("yes", second)]
+  expect loaded(ana_and_bo.with_records(rows)).apprentices[0].records.size == 2
+  expect mistake_in(ana_and_bo.with_records([shift, elsewhere]))
     == "records.csv:3: this repeats line 2 of records.csv, apart from the employer. Remove one, or if they're separate shifts, add them into one row"
 }
 
 test "a record of an unknown person, an unknown kind or a later day is refused" {
-  expect mistake_of(() => class_from(shift.replace("Ana", "Anna")))
+  expect mistake_in(ana_and_bo.with_records([shift.replace("Ana", "Anna")]))
     == `records.csv:2: there's no apprentice called "Anna"`
-  expect mistake_of(() => class_from(shift.replace("Conduit", "Pipe")))
+  expect mistake_in(ana_and_bo.with_records([shift.replace("Conduit", "Pipe")]))
     == `records.csv:2: there's no kind of work called "Pipe"`
-  expect mistake_of(() => class_from(shift.replace("02-01", "07-01")))
+  expect mistake_in(ana_and_bo.with_records([shift.replace("02-01", "07-01")]))
     == "records.csv:2: the work is dated 2026-07-01, but today is 2026-06-30"
 }
 
 test "past records may be anyone's who isn't on the roster, and are credited to nobody" {
-  found = class_from("", past_rows: "{shift.replace("Ana", "Anna")}\n{shift.replace("Ana", "Zed")}")
+  found = loaded(ana_and_bo.with_past_records([
+    shift.replace("Ana", "Anna"),
+    shift.replace("Ana", "Zed"),
+  ])).apprentices
   expect found.all(person => person.records.is_empty())
 }
 
 test "a past record of anyone on the roster is refused, however the name is typed" {
   name = each("Ana", " BO ", "A\u{200b}na", "\u{ff22}o")
-  rows = "{shift.replace("Ana", "Zed")}\n{shift.replace("Ana", name)}"
-  expect mistake_of(() => class_from("", past_rows: rows))
-    .starts_with("past.csv:3: \"{name.trim()}\" is in apprentices.csv.")
+  rows = [shift.replace("Ana", "Zed"), shift.replace("Ana", name)]
+  expect mistake_in(ana_and_bo.with_past_records(rows))
+    .starts_with("past_records.csv:3: \"{name.trim()}\" is in apprentices.csv.")
 }
 
 test "a roster with a mistake is refused" {
-  expect mistake_of(() => class_from("", "{roster}\nana,2026-01-01,2026-12-31"))
+  expect mistake_in(ana_and_bo.with_rows("apprentices.csv", ["ana,2026-01-01,2026-12-31"]))
     == `apprentices.csv:4: the apprentice "ana" is listed twice`
-  expect mistake_of(() => class_from("", "Ana,2026-01-02,2026-01-01"))
+  expect mistake_in(nobody.with_rows("apprentices.csv", ["Ana,2026-01-02,2026-01-01"]))
     == "apprentices.csv:2: the due date is before the start"
 }
 
@@ -184,12 +170,12 @@ fn Entry.repeats(self, earlier: Entry) -> Bool {
 test "rows are refused only for a repeat, and otherwise load as they were written" (
   entries: [Entry; 6],
 ) {
-  rows = entries.map(entry => entry.row()).join("\n")
+  rows = entries.map(entry => entry.row())
   lines =
     List.filled_by(entries.size, at => 1 + entries[..at + 1].sum(entry => entry.row().lines().size))
   for at, entry in entries {
     if not entries[..at].any(earlier => entry.repeats(earlier)) { continue }
-    mistake = mistake_of(() => class_from(rows))
+    mistake = mistake_in(ana_and_bo.with_records(rows))
     expect any earlier in 0..at {
       entry.repeats(entries[earlier])
         and mistake.starts_with("records.csv:{lines[at]}: this repeats line {lines[earlier]} ")
@@ -206,28 +192,31 @@ test "rows are refused only for a repeat, and otherwise load as they were writte
       is_signed: entry.is_signed,
     })
   )
-  expect class_from(rows).map(person => person.work()) == expected
+  expect loaded(ana_and_bo.with_records(rows)).apprentices.map(person => person.work()) == expected
 }
 
 test "a name with nothing that can be seen is blank" {
   unseen = each("\u{200b}", "\u{200e}")
-  expect mistake_of(() => class_from("{shift}\n{shift.replace("Volt", unseen)}"))
+  expect mistake_in(ana_and_bo.with_records([shift, shift.replace("Volt", unseen)]))
     == `records.csv:3: "employer" is blank`
-  expect program_from(kind_rows: "A,Wiring;{unseen},").kinds[0].counts_toward == [0]
+  expect loaded(no_kinds.with_rows("kinds.csv", [
+    "A,Wiring;{unseen},",
+  ])).program.kinds[0].counts_toward == [0]
 }
 
 // The claim would also hold of a loader that refused too much.
 test "a row limit refuses just the class's rows that are above it" (limit: Hours, amount: Hours) {
   chosen = each(amount, limit, min(limit + 1, 1_000_000_00))
   row = "2026-02-01,Volt,Conduit,{hours.show(chosen).replace(",", "")},{each("yes", "no")}"
-  outcome = mistake_of(() => class_from("Ana,{row}", past_rows: "Zed,{row}", row_limit: limit))
+  outcome =
+    mistake_in(ana_and_bo.with_records(["Ana,{row}"]).with_past_records(["Zed,{row}"]), limit)
   expect if chosen > limit {
     outcome.starts_with("records.csv:2: the row has")
   } else {
     outcome == "none"
   }
 
-  expect class_from("", past_rows: "Zed,{row}", row_limit: limit) succeeds
+  expect loaded(ana_and_bo.with_past_records(["Zed,{row}"]), limit) succeeds
 }
 
 // A name is drawn from these, which have the marks that mean something in a file, and their like.
@@ -247,17 +236,16 @@ const name_pieces: [Str] = [
 test "any requirement that's accepted can be named in kinds.csv" (choices: List<u8>) {
   name = choices.map(choice => name_pieces[choice % name_pieces.size]).join("")
   cell = "\"{name.replace("\"", "\"\"")}\""
-  requirement_rows = "Wiring,10\n{cell},10"
-  mistake = mistake_of(() => program_from(requirement_rows, ""))
+  requirement_rows = ["Wiring,10", "{cell},10"]
+  mistake = mistake_in(Files(requirement_rows, []))
   if mistake == "none" {
-    expect program_from(requirement_rows, "Hoisting,{cell},").kinds[0].counts_toward == [1]
+    files = Files(requirement_rows, ["Hoisting,{cell},"])
+    expect loaded(files).program.kinds[0].counts_toward == [1]
   } else {
     expect mistake.starts_with("requirements.csv:3: ")
     expect name.has(';') or spelling.is_blank(name) or (name.has('\n') and name.has(','))
   }
 }
-
-const booking = "Ana,Volt,Conduit,2026-02-01,2026-02-28,100"
 
 test "placements go to their apprentices by first day and then by line, and aren't records" {
   rows = [
@@ -266,7 +254,7 @@ test "placements go to their apprentices by first day and then by line, and aren
     " ANA ,VOLT,inspection,2026-02-01,2026-03-31,1000000",
     booking,
   ]
-  found = class_from(shift, row_limit: 8_00, placement_rows: rows.join("\n"))
+  found = loaded(ana_and_bo.with_records([shift]).with_placements(rows), 8_00).apprentices
   expect found.map(person => person.records.size) == [1, 0]
   expect found.map(
     person => person.placements.map(
@@ -297,7 +285,7 @@ test "a placement with a mistake is refused" {
     ("02-28", "02-29", `"to" should be a date such as 2026-03-31, but is "2026-02-29"`),
     ("100", "", `"hours" should be hours from 0 to 1000000, with up to two decimals, but is ""`),
   )
-  expect mistake_of(() => class_from("", placement_rows: booking.replace(was, now)))
+  expect mistake_in(ana_and_bo.with_placements([booking.replace(was, now)]))
     == "placements.csv:2: {message}"
 }
 
@@ -334,17 +322,18 @@ fn Stint.overlaps(self, other: Stint) -> Bool {
 test "placements are refused only for a shared day, at the first line that has one" (
   stints: [Stint; 6],
 ) {
-  rows = stints.map(stint => stint.row()).join("\n")
+  rows = stints.map(stint => stint.row())
   for at, stint in stints {
     overlapped = List.filled_by(at, it => it).filter(it => stint.overlaps(stints[it]))
     named = overlapped.min_by(it => stints[it].first) else continue
-    mistake = mistake_of(() => class_from("", placement_rows: rows))
+    mistake = mistake_in(ana_and_bo.with_placements(rows))
     expect mistake.starts_with("placements.csv:{at + 2}: this shares a day with line {named + 2},")
     expect mistake.contains("time off") == (stint.is_time_off != stints[named].is_time_off)
     return
   }
 
-  expect class_from("", placement_rows: rows).sum(person => person.placements.size) == stints.size
+  expect loaded(ana_and_bo.with_placements(rows)).apprentices.sum(person => person.placements.size)
+    == stints.size
 }
 
 test "of the rows that one overlaps, it names the first to begin, and then the first in the file" {
@@ -355,81 +344,54 @@ test "of the rows that one overlaps, it names the first to begin, and then the f
   })
 
   last = "Ana,Amp,Conduit,2026-03-15,2026-03-15,{later}"
-  expect mistake_of(() => class_from("", placement_rows: rows.join("") + last)).starts_with(
+  expect mistake_in(ana_and_bo.with_placements([rows.join("") + last])).starts_with(
     "placements.csv:5: this shares a day with line {2 + (starts.find(10) else 0)}, and one"
   )
 }
 
 test "a placement doesn't change how an employer is spelled, in either file of records" {
-  sheets = Sheets {
-    requirements: requirement_sheet(requirements),
-    kinds: kind_sheet(kinds),
-    roster: Sheet { name: "apprentices.csv", text: "apprentice,start,due\n{roster}" },
-    records: record_sheet("records.csv", shift),
-    past: record_sheet("past.csv", "Zed,2025-02-01,Amp,Conduit,8,yes"),
-    placements: placement_sheet(
-      "{booking.replace("Volt", "VOLT")}\nBo,AMP,Conduit,2026-02-01,2026-02-01,8"
-    ),
-  }
-
-  found = read_all(sheets, Date.of(2026, 6, 30) else panic("that's a date"))
+  bookings = [booking.replace("Volt", "VOLT"), "Bo,AMP,Conduit,2026-02-01,2026-02-01,8"]
+  found = loaded(
+    ana_and_bo.with_records([shift])
+      .with_past_records(["Zed,2025-02-01,Amp,Conduit,8,yes"])
+      .with_placements(bookings)
+  )
   expect found.apprentices[0].records[0].employer == "Volt" and found.past[0].employer == "Amp"
   expect found.apprentices.map(person => person.placements[0].employer) == ["Volt", "Amp"]
 }
 
-// The cells are Ana's and Bo's other names.
-fn class_called(
-  cells: [Str; 2],
-  rows: Str = "",
-  past_rows: Str = "",
-  placement_rows: Str = "",
-) -> List<Apprentice> {
-  class_from(
-    rows,
-    "Ana,2026-01-01,2026-12-31,{cells[0]}\nBo,2026-01-01,2026-12-31,{cells[1]}",
-    past_rows,
-    placement_rows: placement_rows,
-    roster_headings: "apprentice,start,due, Other Names",
-  )
-}
-
 test "her other names are kept as first spelled, without blanks, repeats or her own name" {
-  found = class_called(["; ANA;Ana  Ito;;\u{200b};\u{a0}A. Ito ;ana ito; ", ""])
+  found = loaded(called("; ANA;Ana  Ito;;\u{200b};\u{a0}A. Ito ;ana ito; ", "")).apprentices
   expect found.map(person => person.name) == ["Ana", "Bo"]
   expect found.map(person => person.other_names) == [["Ana  Ito", "A. Ito"], []]
 }
 
 test "the column of other names may be left out, but can't be there twice" {
-  expect class_from("").all(person => person.other_names.is_empty())
+  expect loaded(ana_and_bo).apprentices.all(person => person.other_names.is_empty())
 
-  twice = mistake_of(() => class_from("", "", roster_headings: "apprentice,start,due,due"))
+  twice = mistake_in(nobody.with_column("apprentices.csv", "due"))
   headings = "other names,apprentice,start,due,OTHER NAMES"
   expect twice.starts_with("apprentices.csv:1: ")
-  expect mistake_of(() => class_from("", "", roster_headings: headings)) == twice
+  expect mistake_in(nobody.replacing("apprentices.csv", "apprentice,start,due", headings)) == twice
 }
-
-const also_called: [Str; 2] = ["Ana Ito; A. Ito", "Bob"]
 
 test "a record or a placement under one of her other names is hers" {
   name = each("Ana Ito", " a.\u{a0} ITO")
-  found = class_called(
-    also_called,
-    shift.replace("Ana", name),
-    placement_rows: booking.replace("Ana", name),
-  )
+  found = loaded(also_called.with_records([shift.replace("Ana", name)])
+    .with_placements([booking.replace("Ana", name)])).apprentices
   expect found.map(person => (person.records.size, person.placements.size)) == [(1, 1), (0, 0)]
 }
 
 test "nothing is guessed from part of a name, or from the whole cell" {
-  name = each("Ito", "A Ito", also_called[0])
-  expect mistake_of(() => class_called(also_called, shift.replace("Ana", name)))
+  name = each("Ito", "A Ito", "Ana Ito; A. Ito")
+  expect mistake_in(also_called.with_records([shift.replace("Ana", name)]))
     == "records.csv:2: there's no apprentice called \"{name}\""
 }
 
 test "a name that would mean two apprentices is refused, though no row gives it" {
   (anas, bos, name) =
     each(("", "ana", "ana"), ("BO", "", "Bo"), ("A. Ito", "Bob; a. ito", "a. ito"))
-  expect mistake_of(() => class_called([anas, bos]))
+  expect mistake_in(called(anas, bos))
     == "apprentices.csv:3: \"{name}\" is already a name of Ana. Two apprentices can't share a name"
 }
 
@@ -438,26 +400,26 @@ test "a shift can't be entered again under another of her names" {
   once = shift.replace("Ana", first)
   again = shift.replace("Ana", second)
   for row in [again, again.replace("yes", "no"), again.replace("Volt", "Amp")] {
-    expect mistake_of(() => class_called(also_called, "{once}\n{row}"))
+    expect mistake_in(also_called.with_records([once, row]))
       .starts_with("records.csv:3: this repeats line 2 of records.csv")
   }
 
-  expect mistake_of(() => class_called(also_called, once, past_rows: again))
-    .starts_with("past.csv:2: this repeats line 2 of records.csv")
+  expect mistake_in(also_called.with_records([once]).with_past_records([again]))
+    .starts_with("past_records.csv:2: this repeats line 2 of records.csv")
 }
 
 test "a past record under one of her other names is refused" {
-  expect mistake_of(() => class_called(also_called, past_rows: shift.replace("Ana", "a. ito")))
-    .starts_with(`past.csv:2: "a. ito" is in apprentices.csv.`)
+  expect mistake_in(also_called.with_past_records([shift.replace("Ana", "a. ito")]))
+    .starts_with(`past_records.csv:2: "a. ito" is in apprentices.csv.`)
 }
 
 test "a placement under another of her names can't overlap one of hers, or precede her start" {
   renamed = booking.replace("Ana", "A. Ito")
-  expect mistake_of(() => class_called(also_called, placement_rows: "{booking}\n{renamed}"))
+  expect mistake_in(also_called.with_placements([booking, renamed]))
     .starts_with("placements.csv:3: this shares a day with line 2,")
 
   early = renamed.replace("2026-02-01", "2025-12-31")
-  expect mistake_of(() => class_called(also_called, placement_rows: early))
+  expect mistake_in(also_called.with_placements([early]))
     .starts_with("placements.csv:2: the placement begins on 2025-12-31,")
 }
 
@@ -470,11 +432,11 @@ fn with_name(row: Str, choice: u8) -> Text {
 
 // Everyone's records and placements, apart from the names that they gave, or else the mistake.
 fn outcome_of(rows: [Text], placement_rows: [Text]) -> List<Text> {
-  class = class_called(also_called, rows.join("\n"), "", placement_rows.join("\n")) catch e {
+  found = loaded(also_called.with_records(rows).with_placements(placement_rows)) catch e {
     return ["{e}"]
   }
 
-  class.flat_map(person => [
+  found.apprentices.flat_map(person => [
     "{person.records.map(it => "{it.line} {it.date} {it.employer} {it.work}")}",
     "{person.placements.map(it => "{it.line} {it.employer} {it.kind} {it.from} {it.to} {it.hours}")}",
   ])
@@ -515,7 +477,7 @@ test "other names are refused only if they're shared, and are logged as first sp
   is_shared = [0, 1, 2, 3, 4].any(
     name => [0, 1].all(who => who == name or parts[who].any(at => at / 2 == name))
   )
-  mistake = mistake_of(() => class_called([cells[0], cells[1]]))
+  mistake = mistake_in(called(cells[0], cells[1]))
   if is_shared {
     expect mistake.starts_with("apprentices.csv:3: ") and mistake.ends_with("can't share a name")
     return
@@ -525,7 +487,8 @@ test "other names are refused only if they're shared, and are logged as first sp
   for who, cell in parts {
     for given, name in spellings[..10] {
       first = cell.first_where(at => at / 2 == given / 2) else continue
-      person = class_called([cells[0], cells[1]], shift.replace("Ana", name))[who]
+      person = loaded(called(cells[0], cells[1])
+        .with_records([shift.replace("Ana", name)])).apprentices[who]
       logged_as = person.records[0].other_name.map(at => person.other_names[at])
       expect if given / 2 == who { logged_as is none } else { logged_as == spellings[first] }
     }
