@@ -115,6 +115,14 @@ test "without --today, it goes by the computer's date" {
   expect main() == 0 and Stdout.out.contains("2027-03-01")
 }
 
+test "work that's dated after --today is refused" {
+  run_as_written()
+  Env.arguments = ["class", "--today", "2027-01-05"]
+  save(example.with_records(["Dev Patel,2027-01-06,Volt,Inspections,36,yes"]))
+  expect refusal()
+    == "hours: records.csv, line 53: the work is dated 2027-01-06, but today is 2027-01-05"
+}
+
 test "without a row limit, a row may have any hours" {
   run_as_written()
   save(example.with_records(["Dev Patel,2026-12-11,Volt,Inspections,1000000,yes"]))
@@ -211,6 +219,34 @@ test "a mistake is reported before the screen opens" {
   Fs.files["class/kinds.csv"] = copy "kind,counts toward,cap\nConduit,Plumbing,\n".bytes
   expect main() == 1 and Stdout.out.is_empty()
   expect Log.lines == [`hours: kinds.csv, line 2: there's no requirement called "Plumbing"`]
+}
+
+test "a record's mistakes are reported in the order of its cells" {
+  run_as_written()
+  (row, message) = each(
+    ("Nobody,2027-02-01,,Welding,x,maybe", `there's no apprentice called "Nobody"`),
+    ("Dev Patel,2027-02-01,,Welding,x,maybe", "the work is dated 2027-02-01,"),
+    ("Dev Patel,2027-01-06,,Welding,x,maybe", `"employer" is blank`),
+    ("Dev Patel,2027-01-06,Volt,Welding,x,maybe", `there's no kind of work called "Welding"`),
+    ("Dev Patel,2027-01-06,Volt,Conduit,x,maybe", `"hours" should be`),
+    ("Dev Patel,2027-01-06,Volt,Conduit,8,maybe", `"signed" should be`),
+  )
+  save(example.with_records([row]))
+  expect refusal().starts_with("hours: records.csv, line 53: {message}")
+}
+
+test "mistakes are reported in records.csv, then past_records.csv, and then placements.csv" {
+  run_as_written()
+  (current, past, place) = each(
+    ("Welding", "Welding", "records.csv, line 53"),
+    ("Conduit", "Welding", "past_records.csv, line 6"),
+    ("Conduit", "Conduit", "placements.csv, line 2"),
+  )
+  files = example.with_records(["Dev Patel,2027-01-06,Volt,{current},8,yes"])
+    .with_past_records(["Hugo Marsh,2024-12-11,Volt,{past},8,yes"])
+    .with_placements(["Ben Okafor,Volt,Welding,2027-02-01,2027-02-05,40"])
+  save(files)
+  expect refusal() == "hours: {place}: there's no kind of work called \"Welding\""
 }
 
 // Text that isn't UTF-8

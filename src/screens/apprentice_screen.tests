@@ -34,6 +34,14 @@ test "she's told what signatures would add" {
   expect not shows(carla, "would add")
 }
 
+test "work after the due date is credited, so a late finisher is complete" {
+  class = example.with_records(["Dev Patel,2027-01-06,Volt,Inspections,36,yes"]).class()
+  expect lines_after("{by_name("Dev")}\r", class)[2..4] == [
+    "Complete · from 2025-06-02 to 2026-12-18",
+    "2,000 signed hours = 2,000 credited + 0 unused",
+  ]
+}
+
 test "the fullest screen for an apprentice fits in 80 by 24" {
   known = example.with_placements(elin_booked).class()
   var program = copy known.program

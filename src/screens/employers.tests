@@ -1,4 +1,5 @@
 import ../testing/browsing { carla, down, lines_after, selected_after, shows }
+import ../testing/class_files { Files }
 import ../testing/example_files { example }
 import ../testing/samples { ana, class_of_one, flexible, logged }
 
@@ -27,6 +28,20 @@ test "a shortfall that nobody has offered says so" {
   newcomers = known.members.map(member => member.person).filter(person => person.records.is_empty())
   lines = lines_after(each("\r", "\r\r"), Class.new(known.program, newcomers, [], known.today))
   expect lines.has("No signed record shows an employer offering this work.")
+}
+
+test "an employer whose work would help only by freeing other hours isn't listed" {
+  kinds = ["Conduit,Wiring,", "Lab,Wiring;Safety,100"]
+  files = Files(["Wiring,100", "Safety,100"], kinds, ["Al,2026-10-01,2027-06-30"])
+    .with_records(["Al,2026-11-02,School,Lab,100,yes"])
+    .with_past_records(["Zed,2025-11-03,Volt,Conduit,50,yes"])
+  class = files.class()
+  expect shows("", "Al Needs placing", class)
+  expect lines_after("\r{down}", class).has("Offered by School (cap reached)")
+  expect not shows("\r{down}{each("", "\r")}", "Volt", class)
+
+  placed = files.with_placements(["Al,Volt,Conduit,2027-02-01,2027-02-28,100"])
+  expect shows("", "Al On track", placed.class())
 }
 
 test "a requirement that's met lists no employers" {

@@ -1,5 +1,6 @@
 // What the screens make of the example's forecasts, with and without placements.
 import ../testing/browsing { by_name, carla, down, lines_after, rows_after, short_when_due, shows }
+import ../testing/class_files { Files }
 import ../testing/example_files { ben_on_leave, carla_booked, elin_booked, example }
 
 fn expect_leeway(name: Str, placements: [Str], needed: Str, days: Size, given: Str) {
@@ -23,6 +24,14 @@ test "those figures aren't shown to someone complete, overdue or not started" {
   expect not shows("{by_name(each("Ana", "Dev", "Grace"))}\r", each("Still needs", "open day"))
 }
 
+test "someone exactly on pace can miss by a hundredth, since each kind is rounded down" {
+  files = Files(["All,400"], ["A,All,", "B,All,"], ["Al,2026-10-10,2027-02-06"])
+  records = ["Al,2026-11-02,Volt,A,100,yes", "Al,2026-12-02,Volt,B,200,yes"]
+  class = files.with_records(records).class()
+  expect lines_after("", class).has("Al Needs placing 2027-02-06 75% All 0.01")
+  expect shows("\r", each("Still needs 100 hours", "30 open days give 100 hours"), class)
+}
+
 test "planned hours count toward what she'll be short when due" {
   expect short_when_due("Carla", example.class()) == ["", "", "150", "", "200"]
   expect short_when_due("Carla", example.with_placements(carla_booked[..2]).class())
@@ -43,6 +52,30 @@ test "planned hours count toward what she'll be short when due" {
 test "someone who is booked for part of what she lacks can still need placing, or be behind" {
   expect shows("", "Carla Reyes Needs placing", example.with_placements(carla_booked[..2]).class())
   expect shows("", "Elin Berg Behind", example.with_placements(elin_booked).class())
+}
+
+test "a placement's days through today count for nothing until they're signed" {
+  files = example.with_placements([
+    "Carla Reyes,Delta Pump Works,Motor starters,2027-01-11,2027-02-07,150",
+    "Carla Reyes,Volt,Inspections,2027-02-08,2027-03-14,200",
+    "Carla Reyes,Volt,Conduit,2027-03-15,2027-04-30,250",
+  ])
+  keys = "{by_name("Carla")}\r"
+  for (today, standing, planned_hours, short) in [
+    ("2027-01-10", "On track", "600", ""),
+    ("2027-01-11", "Needs placing", "594.64", "5.36"),
+    ("2027-02-07", "Needs placing", "450", "150"),
+  ] {
+    class = files.class(today)
+    expect shows("", "Carla Reyes {standing}", class)
+    expect rows_after(keys, class).has("Planned hours {planned_hours}")
+    expect short_when_due("Carla", class) == ["", "", short, "", ""]
+  }
+
+  record = "Carla Reyes,2027-02-07,Delta Pump Works,Motor starters,150,yes"
+  signed = files.with_records([record]).class("2027-02-07")
+  expect shows("", "Carla Reyes On track", signed)
+  expect shows(keys, "1,966 signed hours = 1,620 credited + 346 unused", signed)
 }
 
 test "someone not started is shown what she'll be short of only if she has a placement" {
@@ -100,4 +133,15 @@ test "time off may begin on the day after her work ends" {
   expect rows_after(carla, class).has("Planned hours 410")
   expect_leeway("Carla", rows, "120", 104, "513.21")
   expect short_when_due("Carla", class) == ["", "1.31", "", "", ""]
+}
+
+test "days that two rows of time off share are taken from his open days once" {
+  rows: [Str] = [
+    "Ben Okafor,On leave,Conduit,2027-02-01,2027-02-10,0",
+    "Ben Okafor,On leave,Shop cleanup,2027-02-06,2027-02-15,0",
+  ]
+  class = example.with_placements(rows).class()
+  expect shows("", "Ben Okafor On track", class)
+  expect rows_after("{by_name("Ben")}\r", class).has("Planned hours")
+  expect_leeway("Ben", rows, "464.5", 159, "663.43")
 }

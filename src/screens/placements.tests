@@ -32,6 +32,23 @@ test "the selected placement is named in full, with its line, and opens no furth
   expect shows("{keys}{down}{left}\r", "placements.csv, line 2:", class)
 }
 
+test "an employer that's only in placements.csv is spelled as on its first line there" {
+  rows = [
+    "Ben Okafor,NEW VOLT,Conduit,2027-03-01,2027-03-05,40",
+    "Ben Okafor,New Volt,Conduit,2027-02-01,2027-02-05,40",
+  ]
+  class = example.with_placements(rows).class()
+  keys = "{by_name("Ben")}\r{planned}"
+  expect rows_after(keys, class).has("Planned hours 80")
+
+  lines = lines_after("{keys}\r", class)
+  expect lines[5..7] == [
+    "NEW VOLT Conduit 2027-02-01 2027-02-05 40 40",
+    "NEW VOLT Conduit 2027-03-01 2027-03-05 40 40",
+  ]
+  expect lines.has("placements.csv, line 3: NEW VOLT, Conduit")
+}
+
 test "someone with no placements is told so" {
   expect shows("{dev}{planned}\r\r", "There are no placements here.")
 }

@@ -1,5 +1,5 @@
 import ../testing/browsing {
-  carla, dev, down, left, lines_after, selected_after, shows, unsigned, unused,
+  carla, dev, down, end, left, lines_after, selected_after, shows, unsigned, unused,
 }
 import ../testing/samples { ana, class_of_one, flexible, logged }
 
@@ -35,4 +35,16 @@ test "a record that's split shows every part, down to a hundredth" {
 test "an unsigned record is credited nowhere" {
   expect shows("{dev}{unsigned}\r\r", "40 not credited: the record isn't signed")
   expect not shows("{dev}{unsigned}\r\r", "credited to")
+}
+
+test "a record of work that counts nowhere says so" {
+  lines = lines_after("{carla}{unused}\r{end}\r")
+  expect lines.has(
+    each(
+      "Date 2026-11-20",
+      "Qualifies for nothing",
+      "Source records.csv, line 43",
+      "36 unused: this work qualifies for no requirement",
+    )
+  )
 }

@@ -1,7 +1,8 @@
 import ../program { Kind }
 import ../testing/browsing {
-  carla, dev, down, elin, frame_after, lines_after, shows, unsigned, unused,
+  by_name, carla, dev, down, elin, frame_after, lines_after, shows, unsigned, unused,
 }
+import ../testing/example_files { example }
 import ../testing/samples { ana, class_of_one, flexible, logged }
 
 test "a requirement lists each qualifying record, and where its hours went" {
@@ -23,6 +24,13 @@ test "a short requirement gives its forecast, and marks unsigned records" {
   keys = "{elin}{down}{down}{down}\r"
   expect shows(keys, "110 of 300 hours · 190 short · at this pace, 77.15 short when due")
   expect shows(keys, "Service calls (cap of 400),") and shows(keys, "Motor starters 160 unsigned")
+}
+
+test "a requirement that no work qualifies for says so" {
+  class = example.with_rows("requirements.csv", ["Fire alarms,10"]).class()
+  expect shows("", "Ana Ito Behind 2027-03-31 99%", class)
+  expect lines_after("{by_name("Ana")}\r{down.repeat(5)}\r", class)[2..4]
+    == ["0 of 10 hours · 10 short · at this pace, 10 short when due", "No kind of work qualifies."]
 }
 
 test "unused hours are listed with their reasons" {
