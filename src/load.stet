@@ -100,9 +100,9 @@ pub fn read_all(sheets: Sheets, today: Date, row_limit: Hours? = none) -> Conten
     every person in result.apprentices { reading.keep_time_off_free(person.placements) }
   }
 
-  program = read_program(sheets.requirements, sheets.kinds)
+  (program, kinds) = read_program(sheets.requirements, sheets.kinds)
   (enrolled, directory) = read_roster(sheets.roster)
-  var apprentices = enrolled, reader = RecordReader.new(program, directory, today)
+  var apprentices = enrolled, reader = RecordReader { program, today, kinds, directory }
   spec before_class = reader
   reader.read_class(sheets.records, edit apprentices, row_limit)
   spec before_past = reader

@@ -1,28 +1,38 @@
 // Looks up the names that rows give.
 part of load
 
-// The positions of the names in one list, by their keys.
-type Names { noun: Text, positions: Map<Text, Size> = Map() }
+// What each name in one list means, by the name's key. The noun is for messages.
+type Names<T> { noun: Text, by_key: Map<Text, T> = Map() }
 
-fn Names.add(edit self, row: Row, name: Str) {
-  key = spelling.key(name)
-  if @positions.has(key) { fail row.mistake("the {@noun} \"{name}\" is listed twice") }
-  @positions[key] = @positions.size
+fn Names.add<T: Copy>(edit self, row: Row, name: Str, take meaning: T) {
+  if @add_if_new(name, meaning) is not none { fail @listed_twice(row, name) }
 }
 
-fn Names.find(self, row: Row, name: Str) -> Size {
-  @positions.get(spelling.key(name)) else fail row.mistake("there's no {@noun} called \"{name}\"")
+// If the name is taken, this returns what it already means.
+fn Names.add_if_new<T: Copy>(edit self, name: Str, take meaning: T) -> T? {
+  key = spelling.key(name)
+  if @by_key.get(key) is some(taken) { return taken }
+  @by_key[key] = meaning
+  none
+}
+
+fn Names.listed_twice(self, row: Row, name: Str) -> sheet.Mistake {
+  row.mistake("the {@noun} \"{name}\" is listed twice")
+}
+
+fn Names.find<T: Copy>(self, row: Row, name: Str) -> T {
+  @by_key.get(spelling.key(name)) else fail row.mistake("there's no {@noun} called \"{name}\"")
 }
 
 // Blanks and repeats are left out.
-fn Names.find_all(self, row: Row, names: [Str]) -> List<Size> {
-  claim if succeeds { @are_found(names, result) }
+fn find_all(known: Names<Size>, row: Row, names: [Str]) -> List<Size> {
+  claim if succeeds { are_found(known, names, result) }
 
   var found = List<Size>()
   for done, name in names {
-    invariant @are_found(names[..done], found)
+    invariant are_found(known, names[..done], found)
 
-    if not spelling.is_blank(name) { found.push_unique(@find(row, unicode.trim(name))) }
+    if not spelling.is_blank(name) { found.push_unique(known.find(row, unicode.trim(name))) }
   }
 
   found

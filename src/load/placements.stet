@@ -44,7 +44,7 @@ fn RecordReader.read_placements(
     invariant every own in placed { reading.have_no_overlap(own) }
     invariant every own in placed { reading.keep_time_off_free(own) }
 
-    owner = @directory.find(row, row.name("apprentice")).apprentice
+    owner = @directory.names.find(row, row.name("apprentice")).apprentice
     placement = @read_placement(row, edit employers)
     start = apprentices[owner].start
     if placement.from < start {

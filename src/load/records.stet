@@ -5,14 +5,14 @@ part of load
 type RecordReader {
   program: Program,
   today: Date,
-  kinds: Names,
+  kinds: Names<Size>,
   directory: Directory,
   // How each employer was first spelled, by its key.
   employers: Map<Text, Text> = Map(),
   // Where each record was first seen.
   seen: Map<Identity, (Text, Size)> = Map(),
 }
-  claim every key, at in @kinds.positions {
+  claim every key, at in @kinds.by_key {
     at < @program.kinds.size and spelling.key(@program.kinds[at].name) == key
   }
   claim every key, employer in @employers { spelling.key(employer) == key }
@@ -44,14 +44,6 @@ fn SignedLines.add(edit self, row: Row, apprentice: Size, record: Record) {
 }
 
 const record_columns: [Str] = ["apprentice", "date", "employer", "kind", "hours", "signed"]
-
-fn RecordReader.new(program: Program, take directory: Directory, today: Date) -> RecordReader {
-  claim result.program == program and identical(result.directory, old directory)
-
-  var kinds = Names { noun: "kind of work" }
-  for at, kind in program.kinds { kinds.positions[spelling.key(kind.name)] = at }
-  RecordReader { program, today, kinds, directory }
-}
 
 // Gives each apprentice her records.
 fn RecordReader.read_class(
@@ -88,7 +80,7 @@ fn RecordReader.read_class(
     invariant signed.has_read(@directory, @kinds, records, row.at + 1)
     invariant reading.are_within(row_limit, apprentices)
 
-    Listing { apprentice: owner, other_name } = @directory.find(row, row.name("apprentice"))
+    Listing { apprentice: owner, other_name } = @directory.names.find(row, row.name("apprentice"))
     record = Record { ..@read_record(row), other_name }
     if row_limit is some(limit) { check_row_limit(row, record.work.hours, limit) }
 

@@ -61,8 +61,8 @@ fn other_names(own_name: Str, parts: [Str]) -> List<Text> {
 // Whose a name is, and which of her other names it is, unless it's her own.
 data Listing { apprentice: Size, other_name: Size? = none }
 
-// Every name on the roster, by its key.
-type Directory { listings: Map<Text, Listing> = Map() }
+// Every name on the roster.
+type Directory { names: Names<Listing> = Names { noun: "apprentice" } }
 
 fn Directory.enroll(edit self, row: Row, earlier: [Apprentice], person: Apprentice) {
   proved require @is_of(earlier)
@@ -80,22 +80,11 @@ fn Directory.enroll(edit self, row: Row, earlier: [Apprentice], person: Apprenti
 
 // A shared name is refused, since a row that gave it could be credited to the wrong person.
 fn Directory.add(edit self, row: Row, earlier: [Apprentice], name: Str, other_name: Size?) {
-  key = spelling.key(name)
-  if @listings.get(key) is some(taken) {
-    if taken.other_name is none and other_name is none {
-      fail row.mistake("the apprentice \"{name}\" is listed twice")
-    }
-
-    fail row.mistake(
-      "\"{name}\" is already a name of {earlier[taken.apprentice].name}. Two apprentices can't share a name"
-    )
-  }
-
-  @listings[key] = Listing { apprentice: earlier.size, other_name }
-}
-
-fn Directory.find(self, row: Row, name: Str) -> Listing {
-  @listings.get(spelling.key(name)) else fail row.mistake("there's no apprentice called \"{name}\"")
+  taken = @names.add_if_new(name, Listing { apprentice: earlier.size, other_name }) else return
+  if taken.other_name is none and other_name is none { fail @names.listed_twice(row, name) }
+  fail row.mistake(
+    "\"{name}\" is already a name of {earlier[taken.apprentice].name}. Two apprentices can't share a name"
+  )
 }
 
 // Who did some work. Someone who isn't on the roster is known only by the key of her name.
@@ -103,5 +92,5 @@ type Worker = enrolled(Size) | former(Text)
 
 fn Directory.worker(self, name: Str) -> Worker {
   key = spelling.key(name)
-  if @listings.get(key) is some(listing) { :enrolled(listing.apprentice) } else { :former(key) }
+  if @names.by_key.get(key) is some(listing) { :enrolled(listing.apprentice) } else { :former(key) }
 }

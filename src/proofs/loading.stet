@@ -2,20 +2,20 @@
 part of load
 
 // These are the positions of just these names.
-spec fn Names.are_of(self, names: [Text]) -> Bool {
-  @positions.size == names.size
-    and (every key, at in @positions { at < names.size and spelling.key(names[at]) == key })
-    and every at, name in names { @positions.get(spelling.key(name)) == at }
+spec fn are_positions(known: Names<Size>, names: [Text]) -> Bool {
+  known.by_key.size == names.size
+    and (every key, at in known.by_key { at < names.size and spelling.key(names[at]) == key })
+    and every at, name in names { known.by_key.get(spelling.key(name)) == at }
 }
 
-spec fn Names.are_found(self, names: [Str], found: [Size]) -> Bool {
+spec fn are_found(known: Names<Size>, names: [Str], found: [Size]) -> Bool {
   (every name in names {
     spelling.is_blank(name)
-      or (@positions.get(spelling.key(unicode.trim(name))) is some(at) and found.has(at))
+      or (known.by_key.get(spelling.key(unicode.trim(name))) is some(at) and found.has(at))
   })
     and every at in found {
       any name in names {
-        not spelling.is_blank(name) and @positions.get(spelling.key(unicode.trim(name))) == at
+        not spelling.is_blank(name) and known.by_key.get(spelling.key(unicode.trim(name))) == at
       }
     }
 }
@@ -26,13 +26,13 @@ spec fn differ_only_in_records(apprentices: [Apprentice], before: [Apprentice]) 
   }
 }
 
-spec fn identity_of(directory: Directory, kinds: Names, sheet: Sheet, row: Int) -> Identity? {
+spec fn identity_of(directory: Directory, kinds: Names<Size>, sheet: Sheet, row: Int) -> Identity? {
   date = Date.read(sheet.cell(row, "date")) else return none
-  kind = kinds.positions.get(spelling.key(sheet.cell(row, "kind"))) else return none
+  kind = kinds.by_key.get(spelling.key(sheet.cell(row, "kind"))) else return none
   written = hours.parse(sheet.cell(row, "hours")) else return none
   key = spelling.key(sheet.cell(row, "apprentice"))
   Identity {
-    worker: if directory.listings.get(key) is some(it) {
+    worker: if directory.names.by_key.get(key) is some(it) {
       :enrolled(it.apprentice)
     } else {
       :former(key)
@@ -65,7 +65,12 @@ spec fn RecordReader.has_read(self, start: RecordReader, sheet: Sheet, count: In
   }
 }
 
-spec fn signed_work_of(directory: Directory, kinds: Names, sheet: Sheet, row: Int) -> SignedWork? {
+spec fn signed_work_of(
+  directory: Directory,
+  kinds: Names<Size>,
+  sheet: Sheet,
+  row: Int,
+) -> SignedWork? {
   identity = identity_of(directory, kinds, sheet, row) else return none
   :enrolled(apprentice) = identity.worker else return none
   SignedWork { apprentice, date: identity.date, kind: identity.kind, hours: identity.hours }
@@ -75,7 +80,7 @@ spec fn signed_work_of(directory: Directory, kinds: Names, sheet: Sheet, row: In
 spec fn SignedLines.has_read(
   self,
   directory: Directory,
-  kinds: Names,
+  kinds: Names<Size>,
   sheet: Sheet,
   count: Int,
 ) -> Bool {
@@ -96,7 +101,7 @@ proof fn one_more_row(
   before: SignedLines,
   after: SignedLines,
   directory: Directory,
-  kinds: Names,
+  kinds: Names<Size>,
   sheet: Sheet,
   row: Int,
 ) {

@@ -8,7 +8,7 @@ spec fn Directory.is_of(self, class: [Apprentice]) -> Bool {
 
 // Each listing leads to the name that it's listed under.
 spec fn Directory.lists_only(self, class: [Apprentice]) -> Bool {
-  every key, listing in @listings {
+  every key, listing in @names.by_key {
     listing.apprentice < class.size
       and is_her_key(class[listing.apprentice], listing.other_name, key)
   }
@@ -23,7 +23,7 @@ spec fn is_her_key(person: Apprentice, other_name: Size?, key: Str) -> Bool {
 }
 
 spec fn Directory.lists(self, apprentice: Int, name: Str) -> Bool {
-  @listings.get(spelling.key(name)) is some(listing) and listing.apprentice == apprentice
+  @names.by_key.get(spelling.key(name)) is some(listing) and listing.apprentice == apprentice
 }
 
 spec fn Directory.lists_all(self, apprentice: Int, own_name: Str, others: [Text]) -> Bool {
@@ -33,7 +33,7 @@ spec fn Directory.lists_all(self, apprentice: Int, own_name: Str, others: [Text]
 // None of the first `count` rows names anyone on the roster.
 spec fn Directory.lists_none_of(self, sheet: Sheet, count: Int) -> Bool {
   every row in 0..count {
-    not @listings.has(spelling.key(sheet.cell(row, "apprentice")))
+    not @names.by_key.has(spelling.key(sheet.cell(row, "apprentice")))
   }
 }
 
@@ -75,7 +75,7 @@ proof fn no_shift_is_shared(reader: RecordReader, class: [Apprentice], sheet: Sh
 proof fn no_signed_work_is_repeated(
   signed: SignedLines,
   directory: Directory,
-  kinds: Names,
+  kinds: Names<Size>,
   class: [Apprentice],
   sheet: Sheet,
 ) {
