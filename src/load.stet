@@ -102,16 +102,22 @@ pub fn read_all(sheets: Sheets, today: Date, row_limit: Hours? = none) -> Conten
 
   (program, kinds) = read_program(sheets.requirements, sheets.kinds)
   (enrolled, directory) = read_roster(sheets.roster)
-  var apprentices = enrolled, reader = RecordReader { program, today, kinds, directory }
-  spec before_class = reader
-  reader.read_class(sheets.records, edit apprentices, row_limit)
+  lookup = Lookup { program, kinds, directory }
+  var apprentices = enrolled, employers = Employers {}, reader = RecordReader { lookup, today }
+  spec before_current = reader
+  reader.read_current(sheets.records, edit employers, edit apprentices, row_limit)
   spec before_past = reader
-  past: List<Record> = if sheets.past is some(records) { reader.read_past(records) } else { [] }
-  if sheets.placements is some(bookings) {
-    place(edit apprentices, reader.read_placements(bookings, apprentices))
+  past: List<Record> = if sheets.past is some(records) {
+    reader.read_past(records, edit employers)
+  } else {
+    []
   }
 
-  proof no_shift_is_repeated(before_class, before_past, apprentices, sheets.records)
+  if sheets.placements is some(bookings) {
+    place(edit apprentices, read_placements(bookings, lookup, edit employers, apprentices))
+  }
+
+  proof no_shift_is_repeated(before_current, before_past, apprentices, sheets.records)
   proof past_is_apart(before_past, reader, apprentices, sheets)
   Contents { program, apprentices, past }
 }

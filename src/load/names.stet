@@ -37,3 +37,20 @@ fn find_all(known: Names<Size>, row: Row, names: [Str]) -> List<Size> {
 
   found
 }
+
+// The kinds of work and the apprentices that a record or a placement may name.
+type Lookup { program: Program, kinds: Names<Size>, directory: Directory }
+  claim every key, at in @kinds.by_key {
+    at < @program.kinds.size and spelling.key(@program.kinds[at].name) == key
+  }
+
+// No file lists the employers, so each is known by how it was first spelled.
+type Employers { by_key: Map<Text, Text> = Map() }
+  claim every key, name in @by_key { spelling.key(name) == key }
+
+data Employer { key: Text, name: Text }
+
+fn Employers.find_or_add(edit self, spelled: Str) -> Employer {
+  key = spelling.key(spelled)
+  Employer { name: @by_key.get_or_insert(key, spelled), key }
+}

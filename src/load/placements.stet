@@ -3,15 +3,17 @@ part of load
 
 // Returns each apprentice's placements. This comes after every record has been read, so that a
 // placement can't change how an employer is spelled in a list of employers.
-fn RecordReader.read_placements(
-  self,
+fn read_placements(
   bookings: Sheet,
+  lookup: Lookup,
+  edit employers: Employers,
   apprentices: [Apprentice],
 ) -> List<List<Placement>> {
-  proved require @directory.is_of(apprentices)
+  proved require lookup.directory.is_of(apprentices)
   claim if succeeds {
-    result.size == apprentices.size
-      and every at, own in result { reading.are_hers(@program, bookings, apprentices[at], own) }
+    result.size == apprentices.size and every at, own in result {
+      reading.are_hers(lookup.program, bookings, apprentices[at], own)
+    }
   }
 
   claim if succeeds {
@@ -26,13 +28,15 @@ fn RecordReader.read_placements(
     }
   }
 
-  var placed = List.filled(apprentices.size, List<Placement>()), employers = @employers
+  var placed = List.filled(apprentices.size, List<Placement>())
   var booked = BookedDays.new()
   var row = bookings.open(["apprentice", "employer", "kind", "from", "to", "hours"])
   while row.next() {
     invariant row.sheet == bookings and placed.size == apprentices.size
-    invariant every key, employer in employers { spelling.key(employer) == key }
-    invariant every at, own in placed { reading.are_hers(@program, bookings, apprentices[at], own) }
+    invariant every at, own in placed {
+      reading.are_hers(lookup.program, bookings, apprentices[at], own)
+    }
+
     invariant every at in 0..bookings.row_count() {
       reading.placements_from(placed, at) == Int(at <= row.at)
     }
@@ -44,8 +48,8 @@ fn RecordReader.read_placements(
     invariant every own in placed { reading.have_no_overlap(own) }
     invariant every own in placed { reading.keep_time_off_free(own) }
 
-    owner = @directory.names.find(row, row.name("apprentice")).apprentice
-    placement = @read_placement(row, edit employers)
+    owner = lookup.directory.names.find(row, row.name("apprentice")).apprentice
+    placement = read_placement(row, lookup, edit employers)
     start = apprentices[owner].start
     if placement.from < start {
       fail row.mistake("the placement begins on {placement.from}, before the start on {start}")
@@ -62,21 +66,19 @@ fn RecordReader.read_placements(
   placed
 }
 
-fn RecordReader.read_placement(self, row: Row, edit employers: Map<Text, Text>) -> Placement {
-  proved require row.is_found() and every key, known in employers { spelling.key(known) == key }
-  claim every key, known in employers { spelling.key(known) == key }
+fn read_placement(row: Row, lookup: Lookup, edit employers: Employers) -> Placement {
+  proved require row.is_found()
   claim if succeeds {
-    result.row == row.at and reading.is_as_booked(@program, row.sheet, result)
+    result.row == row.at and reading.is_as_booked(lookup.program, row.sheet, result)
   }
 
-  spelled = row.name("employer")
-  employer = employers.get_or_insert(spelling.key(spelled), spelled)
-  kind = @kinds.find(row, row.name("kind"))
+  employer = employers.find_or_add(row.name("employer"))
+  kind = lookup.kinds.find(row, row.name("kind"))
   (from, to) = (row.date("from"), row.date("to"))
   if to < from { fail row.mistake("the placement ends before it begins") }
   Placement {
     line: row.line(),
-    employer,
+    employer: employer.name,
     kind,
     from,
     to,

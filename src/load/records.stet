@@ -3,19 +3,11 @@ part of load
 
 // Reads sheets of work records, and remembers what it has seen in all of them.
 type RecordReader {
-  program: Program,
+  lookup: read Lookup,
   today: Date,
-  kinds: Names<Size>,
-  directory: Directory,
-  // How each employer was first spelled, by its key.
-  employers: Map<Text, Text> = Map(),
-  // Where each record was first seen.
+  // The file and the line at which each record was first seen.
   seen: Map<Identity, (Text, Size)> = Map(),
 }
-  claim every key, at in @kinds.by_key {
-    at < @program.kinds.size and spelling.key(@program.kinds[at].name) == key
-  }
-  claim every key, employer in @employers { spelling.key(employer) == key }
 
 // Two rows that agree on all of this are one record, even if only one of them is signed.
 data Identity { worker: Worker, date: Date, employer: Text, kind: Size, hours: Size }
@@ -45,19 +37,20 @@ fn SignedLines.add(edit self, row: Row, apprentice: Size, record: Record) {
 
 const record_columns: [Str] = ["apprentice", "date", "employer", "kind", "hours", "signed"]
 
-// Gives each apprentice her records.
-fn RecordReader.read_class(
+// Reads the records of this class, and gives each apprentice her own.
+fn RecordReader.read_current(
   edit self,
   records: Sheet,
+  edit employers: Employers,
   edit apprentices: List<Apprentice>,
   row_limit: Hours?,
 ) {
-  proved require @directory.is_of(apprentices)
+  proved require @lookup.directory.is_of(apprentices)
   proved require every person in apprentices { person.records.size == 0 }
   claim if succeeds { @has_read(old self, records, records.row_count()) }
   claim if succeeds { differ_only_in_records(apprentices, old apprentices) }
-  claim if succeeds { @directory.is_of(apprentices) }
-  claim if succeeds { reading.are_their_own(@program, records, apprentices) }
+  claim if succeeds { @lookup.directory.is_of(apprentices) }
+  claim if succeeds { reading.are_their_own(@lookup.program, records, apprentices) }
   claim if succeeds { reading.has_no_signed_repeats(apprentices, records) }
   claim if succeeds { reading.are_within(row_limit, apprentices) }
   claim if succeeds {
@@ -72,22 +65,23 @@ fn RecordReader.read_class(
   while row.next() {
     invariant row.sheet == records and @has_read(old self, records, row.at + 1)
     invariant differ_only_in_records(apprentices, old apprentices)
-    invariant reading.are_their_own(@program, records, apprentices)
+    invariant reading.are_their_own(@lookup.program, records, apprentices)
     invariant every at in 0..records.row_count() {
       reading.records_from(apprentices, at) == Int(at <= row.at)
     }
 
-    invariant signed.has_read(@directory, @kinds, records, row.at + 1)
+    invariant signed.has_read(@lookup, records, row.at + 1)
     invariant reading.are_within(row_limit, apprentices)
 
-    Listing { apprentice: owner, other_name } = @directory.names.find(row, row.name("apprentice"))
-    record = Record { ..@read_record(row), other_name }
+    Listing { apprentice: owner, other_name } =
+      @lookup.directory.names.find(row, row.name("apprentice"))
+    record = Record { ..@read_record(row, edit employers), other_name }
     if row_limit is some(limit) { check_row_limit(row, record.work.hours, limit) }
 
     spec before = signed
-    prove signed_work_of(@directory, @kinds, records, row.at) == SignedWork.of(owner, record)
+    prove signed_work_of(@lookup, records, row.at) == SignedWork.of(owner, record)
     signed.add(row, owner, record)
-    proof one_more_row(before, signed, @directory, @kinds, records, row.at)
+    proof one_more_row(before, signed, @lookup, records, row.at)
 
     apprentices[owner].records.push(record)
   }
@@ -95,7 +89,7 @@ fn RecordReader.read_class(
   for edit person in apprentices { person.records.sort_by(record => record.date) }
 
   prove differ_only_in_records(apprentices, old apprentices)
-  proof no_signed_work_is_repeated(signed, @directory, @kinds, apprentices, records)
+  proof no_signed_work_is_repeated(signed, @lookup, apprentices, records)
 }
 
 fn check_row_limit(row: Row, amount: Size, limit: Hours) {
@@ -107,10 +101,12 @@ fn check_row_limit(row: Row, amount: Size, limit: Hours) {
 }
 
 // Reads the records of earlier classes, whose apprentices aren't on the roster.
-fn RecordReader.read_past(edit self, records: Sheet) -> List<Record> {
+fn RecordReader.read_past(edit self, records: Sheet, edit employers: Employers) -> List<Record> {
   claim if succeeds { @has_read(old self, records, records.row_count()) }
-  claim if succeeds { reading.are_all_rows(@program, records, result) }
-  claim if succeeds { @directory.lists_none_of(records, records.row_count()) }
+  claim if succeeds { reading.are_all_rows(@lookup.program, records, result) }
+  claim if succeeds {
+    @lookup.directory.lists_none_of(records, records.row_count())
+  }
 
   var past = List<Record>()
   var row = records.open(record_columns)
@@ -119,11 +115,11 @@ fn RecordReader.read_past(edit self, records: Sheet) -> List<Record> {
       and @has_read(old self, records, row.at + 1)
       and past.size == row.at + 1
 
-    invariant @directory.lists_none_of(records, row.at + 1)
+    invariant @lookup.directory.lists_none_of(records, row.at + 1)
 
-    past.push(@read_record(row))
+    past.push(@read_record(row, edit employers))
     name = row.name("apprentice")
-    if @directory.worker(name) is :enrolled(_) {
+    if @lookup.directory.worker(name) is :enrolled(_) {
       fail row.mistake(
         "\"{name}\" is in apprentices.csv. If it's the same person, move this row to records.csv. Otherwise, change the name"
       )
@@ -133,7 +129,7 @@ fn RecordReader.read_past(edit self, records: Sheet) -> List<Record> {
   past
 }
 
-fn RecordReader.read_record(edit self, row: Row) -> Record {
+fn RecordReader.read_record(edit self, row: Row, edit employers: Employers) -> Record {
   proved require row.is_found()
   claim if succeeds {
     @continues(old self)
@@ -142,7 +138,7 @@ fn RecordReader.read_record(edit self, row: Row) -> Record {
   }
 
   claim if succeeds {
-    result.row == row.at and reading.is_as_written(@program, row.sheet, result)
+    result.row == row.at and reading.is_as_written(@lookup.program, row.sheet, result)
   }
 
   date = row.date("date")
@@ -150,19 +146,17 @@ fn RecordReader.read_record(edit self, row: Row) -> Record {
     fail row.mistake("the work is dated {date}, but today is {@today}")
   }
 
-  spelled = row.name("employer")
-  employer_key = spelling.key(spelled)
-  employer = @employers.get_or_insert(employer_key, spelled)
+  employer = employers.find_or_add(row.name("employer"))
   work = Work {
-    kind: @kinds.find(row, row.name("kind")),
+    kind: @lookup.kinds.find(row, row.name("kind")),
     hours: row.hours("hours"),
     is_signed: row.is_yes("signed"),
   }
 
   identity = Identity {
-    worker: @directory.worker(row.name("apprentice")),
+    worker: @lookup.directory.worker(row.name("apprentice")),
     date,
-    employer: employer_key,
+    employer: employer.key,
     kind: work.kind,
     hours: work.hours,
   }
@@ -174,5 +168,5 @@ fn RecordReader.read_record(edit self, row: Row) -> Record {
   }
 
   @seen[identity] = (row.sheet.name, row.line())
-  Record { line: row.line(), date, employer, work, row: proof_only(row.at) }
+  Record { line: row.line(), date, employer: employer.name, work, row: proof_only(row.at) }
 }

@@ -26,13 +26,13 @@ spec fn differ_only_in_records(apprentices: [Apprentice], before: [Apprentice]) 
   }
 }
 
-spec fn identity_of(directory: Directory, kinds: Names<Size>, sheet: Sheet, row: Int) -> Identity? {
+spec fn identity_of(lookup: Lookup, sheet: Sheet, row: Int) -> Identity? {
   date = Date.read(sheet.cell(row, "date")) else return none
-  kind = kinds.by_key.get(spelling.key(sheet.cell(row, "kind"))) else return none
+  kind = lookup.kinds.by_key.get(spelling.key(sheet.cell(row, "kind"))) else return none
   written = hours.parse(sheet.cell(row, "hours")) else return none
   key = spelling.key(sheet.cell(row, "apprentice"))
   Identity {
-    worker: if directory.names.by_key.get(key) is some(it) {
+    worker: if lookup.directory.names.by_key.get(key) is some(it) {
       :enrolled(it.apprentice)
     } else {
       :former(key)
@@ -45,52 +45,38 @@ spec fn identity_of(directory: Directory, kinds: Names<Size>, sheet: Sheet, row:
 }
 
 spec fn RecordReader.has_seen(self, sheet: Sheet, row: Int) -> Bool {
-  identity_of(@directory, @kinds, sheet, row) is some(identity) and @seen.has(identity)
+  identity_of(@lookup, sheet, row) is some(identity) and @seen.has(identity)
 }
 
 // This is the earlier reader, which has forgotten nothing.
 spec fn RecordReader.continues(self, earlier: RecordReader) -> Bool {
-  @program == earlier.program
-    and identical(@kinds, earlier.kinds)
-    and identical(@directory, earlier.directory)
-    and every identity, _ in earlier.seen { @seen.has(identity) }
+  identical(@lookup, earlier.lookup) and every identity, _ in earlier.seen { @seen.has(identity) }
 }
 
 // Since `start`, it has read the first `count` rows, and each was new to it.
 spec fn RecordReader.has_read(self, start: RecordReader, sheet: Sheet, count: Int) -> Bool {
   @continues(start) and every row in 0..count {
     @has_seen(sheet, row) and not start.has_seen(sheet, row) and every earlier in 0..row {
-      identity_of(@directory, @kinds, sheet, earlier) != identity_of(@directory, @kinds, sheet, row)
+      identity_of(@lookup, sheet, earlier) != identity_of(@lookup, sheet, row)
     }
   }
 }
 
-spec fn signed_work_of(
-  directory: Directory,
-  kinds: Names<Size>,
-  sheet: Sheet,
-  row: Int,
-) -> SignedWork? {
-  identity = identity_of(directory, kinds, sheet, row) else return none
+spec fn signed_work_of(lookup: Lookup, sheet: Sheet, row: Int) -> SignedWork? {
+  identity = identity_of(lookup, sheet, row) else return none
   :enrolled(apprentice) = identity.worker else return none
   SignedWork { apprentice, date: identity.date, kind: identity.kind, hours: identity.hours }
 }
 
 // It has each signed row among the first `count`, and none of those repeats another.
-spec fn SignedLines.has_read(
-  self,
-  directory: Directory,
-  kinds: Names<Size>,
-  sheet: Sheet,
-  count: Int,
-) -> Bool {
+spec fn SignedLines.has_read(self, lookup: Lookup, sheet: Sheet, count: Int) -> Bool {
   every row in 0..count {
     if reading.is_signed_on(sheet, row) {
-      signed_work_of(directory, kinds, sheet, row) is some(work)
+      signed_work_of(lookup, sheet, row) is some(work)
         and @lines.has(work)
         and every earlier in 0..row {
           not (reading.is_signed_on(sheet, earlier)
-            and signed_work_of(directory, kinds, sheet, earlier) == work)
+            and signed_work_of(lookup, sheet, earlier) == work)
         }
     }
   }
@@ -100,18 +86,17 @@ spec fn SignedLines.has_read(
 proof fn one_more_row(
   before: SignedLines,
   after: SignedLines,
-  directory: Directory,
-  kinds: Names<Size>,
+  lookup: Lookup,
   sheet: Sheet,
   row: Int,
 ) {
-  require row >= 0, before.has_read(directory, kinds, sheet, row)
+  require row >= 0, before.has_read(lookup, sheet, row)
   require every work, _ in before.lines { after.lines.has(work) }
   require if reading.is_signed_on(sheet, row) {
-    signed_work_of(directory, kinds, sheet, row) is some(work)
+    signed_work_of(lookup, sheet, row) is some(work)
       and after.lines.has(work)
       and not before.lines.has(work)
   }
 
-  claim after.has_read(directory, kinds, sheet, row + 1)
+  claim after.has_read(lookup, sheet, row + 1)
 }

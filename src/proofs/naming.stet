@@ -57,32 +57,31 @@ proof fn no_shift_is_repeated(
   class: [Apprentice],
   sheet: Sheet,
 ) {
-  require reader.directory.is_of(class), reader.has_read(start, sheet, sheet.row_count())
+  require reader.lookup.directory.is_of(class), reader.has_read(start, sheet, sheet.row_count())
   claim reading.has_no_repeats(class, sheet)
 
-  listed_if_hers(reader.directory, class)
+  listed_if_hers(reader.lookup.directory, class)
 }
 
 proof fn no_shift_is_shared(reader: RecordReader, class: [Apprentice], sheet: Sheet, later: Sheet) {
-  require reader.directory.is_of(class)
+  require reader.lookup.directory.is_of(class)
   require every row in 0..sheet.row_count() { reader.has_seen(sheet, row) }
   require every row in 0..later.row_count() { not reader.has_seen(later, row) }
   claim reading.share_no_shift(class, sheet, later)
 
-  listed_if_hers(reader.directory, class)
+  listed_if_hers(reader.lookup.directory, class)
 }
 
 proof fn no_signed_work_is_repeated(
   signed: SignedLines,
-  directory: Directory,
-  kinds: Names<Size>,
+  lookup: Lookup,
   class: [Apprentice],
   sheet: Sheet,
 ) {
-  require directory.is_of(class), signed.has_read(directory, kinds, sheet, sheet.row_count())
+  require lookup.directory.is_of(class), signed.has_read(lookup, sheet, sheet.row_count())
   claim reading.has_no_signed_repeats(class, sheet)
 
-  listed_if_hers(directory, class)
+  listed_if_hers(lookup.directory, class)
 }
 
 // `start` has read the class's records, and `reader` has gone on to read any past ones.
@@ -92,11 +91,11 @@ proof fn past_is_apart(
   class: [Apprentice],
   sheets: Sheets,
 ) {
-  require start.directory.is_of(class)
+  require start.lookup.directory.is_of(class)
   require every row in 0..sheets.records.row_count() { start.has_seen(sheets.records, row) }
   require if sheets.past is some(past) {
     reader.has_read(start, past, past.row_count())
-      and reader.directory.lists_none_of(past, past.row_count())
+      and reader.lookup.directory.lists_none_of(past, past.row_count())
   }
 
   claim if sheets.past is some(past) {
