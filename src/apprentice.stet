@@ -16,7 +16,7 @@ pub data Record {
   row: ProofOnly<Int> = proof_only(0),
 }
 
-// Work that's booked, from one day through another. With no hours, it's time off.
+// Work that's booked, from one day through another.
 pub data Placement {
   line: Size,
   employer: Text,
@@ -27,6 +27,8 @@ pub data Placement {
   // Which of the sheet's rows it was read from.
   row: ProofOnly<Int> = proof_only(0),
 } where from <= to
+
+pub fn Placement.is_time_off(self) -> Bool { @hours == 0 }
 
 // The records are in order of date, and the placements in order of first day and then of line.
 pub data Apprentice {

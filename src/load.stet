@@ -7,7 +7,7 @@ import time { Date }
 import unicode
 import ./allocation { Work }
 import ./apprentice { Apprentice, Placement, Record }
-import ./booked_days { BookedDays, Booking }
+import ./booked_days { BookedDays }
 import ./hours { Hours }
 import ./program { Kind, Program, Requirement }
 import ./reading

@@ -28,25 +28,17 @@ fn read_placements(
     }
   }
 
-  var placed = List.filled(apprentices.size, List<Placement>())
-  var booked = BookedDays.new()
+  var booked = List.filled_by(apprentices.size, _ => BookedDays.new())
   var row = bookings.open(["apprentice", "employer", "kind", "from", "to", "hours"])
   while row.next() {
-    invariant row.sheet == bookings and placed.size == apprentices.size
-    invariant every at, own in placed {
-      reading.are_hers(lookup.program, bookings, apprentices[at], own)
+    invariant row.sheet == bookings and booked.size == apprentices.size
+    invariant every at, own in booked {
+      reading.are_hers(lookup.program, bookings, apprentices[at], own.placements)
     }
 
     invariant every at in 0..bookings.row_count() {
-      reading.placements_from(placed, at) == Int(at <= row.at)
+      reading.placements_from(booked.map(own => own.placements), at) == Int(at <= row.at)
     }
-
-    invariant every at, own in placed {
-      every known in own { booked.has(booking_of(at, known)) }
-    }
-
-    invariant every own in placed { reading.have_no_overlap(own) }
-    invariant every own in placed { reading.keep_time_off_free(own) }
 
     owner = lookup.directory.names.find(row, row.name("apprentice")).apprentice
     placement = read_placement(row, lookup, edit employers)
@@ -55,12 +47,13 @@ fn read_placements(
       fail row.mistake("the placement begins on {placement.from}, before the start on {start}")
     }
 
-    added = booking_of(owner, placement)
-    if booked.add(added) is some(earlier) { fail row.mistake(clash_message(earlier, added)) }
-
-    placed[owner].push(placement)
+    is_time_off = placement.is_time_off()
+    if booked[owner].add(placement) is some(earlier) {
+      fail row.mistake(clash_message(earlier, is_time_off))
+    }
   }
 
+  var placed = placements_of(booked)
   for edit own in placed { own.sort_by(placement => (placement.from, placement.line)) }
 
   placed
@@ -87,25 +80,24 @@ fn read_placement(row: Row, lookup: Lookup, edit employers: Employers) -> Placem
   }
 }
 
-fn booking_of(owner: Size, placement: Placement) -> Booking {
-  claim never panics
-
-  Booking {
-    apprentice: owner,
-    is_time_off: placement.hours == 0,
-    kind: placement.kind,
-    first: placement.from.day_number(),
-    last: placement.to.day_number(),
-    line: placement.line,
-  }
-}
-
-fn clash_message(earlier: Booking, later: Booking) -> Text {
-  if earlier.is_time_off == later.is_time_off {
+fn clash_message(earlier: Placement, is_later_time_off: Bool) -> Text {
+  if earlier.is_time_off() == is_later_time_off {
     "this shares a day with line {earlier.line}, which has the same apprentice and kind. Remove one, or change its dates"
   } else {
     "this shares a day with line {earlier.line}, and one of them is time off. The work has to be moved, or split around the time off"
   }
+}
+
+fn placements_of(take booked: List<BookedDays>) -> List<List<Placement>> {
+  claim result == (old booked).map(own => own.placements)
+  claim every own in result {
+    reading.have_no_overlap(own) and reading.keep_time_off_free(own)
+  }
+
+  var placed = List<List<Placement>>()
+  for own in take booked { placed.push(own.into_placements()) }
+
+  placed
 }
 
 fn place(edit apprentices: List<Apprentice>, take placed: List<List<Placement>>) {

@@ -46,6 +46,11 @@ pub fn show(class: Class, edit app: App) {
 
   // The table may have cut the names short.
   selected = placements[app.placement_row]
-  work = if selected.hours == 0 { "time off" } else { class.program.kinds[selected.kind].name[..] }
+  work = if selected.is_time_off() {
+    "time off"
+  } else {
+    class.program.kinds[selected.kind].name[..]
+  }
+
   look.short_paragraph("placements.csv, line {selected.line}: {selected.employer}, {work}")
 }
