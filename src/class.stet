@@ -106,18 +106,18 @@ fn find_leads(
   claim result.size == program.requirements.size
   claim every at, found in result { are_leads(program, apprentices, old past, at, found) }
 
-  var placements = past
+  var records = past
   for at, person in apprentices {
     invariant every record: Record {
-      placements.has(record)
+      records.has(record)
         == ((old past).has(record)
           or any earlier in apprentices[..at] { earlier.records.has(record) })
     }
 
-    placements.extend(person.records)
+    records.extend(person.records)
   }
 
-  List.filled_by(program.requirements.size, at => leads.find(program, placements, at))
+  List.filled_by(program.requirements.size, at => leads.find(program, records, at))
 }
 
 fn assess_each(program: Program, take apprentices: List<Apprentice>, today: Date) -> List<Member> {

@@ -3,7 +3,7 @@ import time { Date }
 import ./apprentice { Record }
 import ./program { Program }
 
-// What one employer's placements have offered toward one requirement.
+// What the signed records show that one employer has offered toward one requirement.
 pub data Lead { employer: Text, kinds: List<Size> = [], hours: Size = 0, latest: Date }
 
 // The record shows that its employer has offered work that counts toward the requirement.
