@@ -1,13 +1,9 @@
 // Whether other work on her open days could still get an apprentice there.
 part proofs/finishing
 
-import time { Date }
 import ./allocation { Credit, Work, allocate }
-import ./apprentice { Apprentice }
-import ./pace
 import ./program { Program }
 import ./rules { Finish, from_record, is_permitted, kind_of, of_kind, total, toward }
-import ./schedule
 
 // What's left to do once her signed and planned hours are allocated, and the time that she has.
 pub data Leeway {
@@ -17,30 +13,10 @@ pub data Leeway {
   open_hours: i128,
 }
 
-pub fn leeway(person: Apprentice, today: Date, still_needs: Size) -> Leeway {
-  proved require person.start <= today
-  proved require person.records.sum(record => record.work.hours) <= Size.largest()
-  claim never panics
-  claim result.still_needs == still_needs
-    and result.open_days == pace.open_days(person, today)
-    and result.open_hours == pace.open_hours(person, today)
-
-  proof time.epoch_day_is_monotonic(today, person.start)
-  open_days = schedule.open_days(person, today)
-  days_so_far = time.days_between(person.start, today) + 1
-  worked = person.records.sum(record => if record.work.is_signed and record.date >= person.start {
-    record.work.hours
-  } else {
-    0
-  })
-
-  Leeway { still_needs, open_days, open_hours: i128(worked) * open_days / days_so_far }
-}
-
 // If any work could meet the requirements, then what she has booked can always be added to so that
 // every new hour is credited, even under caps. So there's no need to search for that work.
 pub fn Leeway.is_enough(self, program: Program) -> Bool {
-  proved require has_room(program)
+  proved require has_room(program, 0)
   claim never panics
   claim every records: List<Work> {
     if rules.is_greatest_total(program, records, rules.required_hours(program) - @still_needs) {
@@ -53,15 +29,16 @@ pub fn Leeway.is_enough(self, program: Program) -> Bool {
   @still_needs <= @open_hours and can_be_met(program)
 }
 
-// All that the program asks for could be done in each of its kinds, and still be added up.
-pub fn has_room(program: Program) -> Bool {
-  program.requirements.sum(requirement => i128(requirement.hours)) * (program.kinds.size + 1)
-    <= Size.largest()
+// All that the program asks for could be done in each of its kinds, on top of these hours, and
+// still be added up. A Size has room for 720 trillion hours.
+pub fn has_room(program: Program, hours: Size) -> Bool {
+  required = program.requirements.sum(requirement => i128(requirement.hours))
+  hours + required * (program.kinds.size + 1) <= Size.largest()
 }
 
 // Whether any work at all could meet every requirement.
 pub fn can_be_met(program: Program) -> Bool {
-  require has_room(program)
+  require has_room(program, 0)
   claim never panics
   claim result == rules.can_be_met(program)
 

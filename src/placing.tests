@@ -1,6 +1,8 @@
 // A slow model of the forecast that README.md describes. It goes through the days one by one, and
 // tries every choice of work. It shares only `allocate` with the code.
 import random
+import time { Date }
+import ./apprentice { Apprentice }
 import ./program { Kind, Requirement }
 import ./progress { Standing }
 import ./testing/samples { booked, day, logged, signed }

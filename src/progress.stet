@@ -4,6 +4,7 @@ part proofs/forecast
 import time { Date }
 import ./allocation { Allocation, Work, allocate }
 import ./apprentice { Apprentice }
+import ./current_pace { Pace }
 import ./pace { Plan }
 import ./placing { Leeway }
 import ./program { Program }
@@ -35,14 +36,14 @@ pub type Progress {
 }
 
 // Her work is of the program's kinds, and it can be added up along with the most that a forecast
-// could add. A Size has room for 720 trillion hours.
+// could add.
 pub fn can_assess(program: Program, person: Apprentice) -> Bool {
-  required = program.requirements.sum(requirement => i128(requirement.hours))
   logged = person.records.sum(record => i128(record.work.hours))
   booked = person.placements.sum(placement => i128(placement.hours))
   person.records.all(record => record.work.kind < program.kinds.size)
     and person.placements.all(placement => placement.kind < program.kinds.size)
-    and logged + booked + required * (program.kinds.size + 1) <= Size.largest()
+    and Size.of(logged + booked) is some(hours)
+    and placing.has_room(program, hours)
 }
 
 pub fn assess(program: Program, person: Apprentice, today: Date) -> Progress {
@@ -121,24 +122,31 @@ pub fn assess(program: Program, person: Apprentice, today: Date) -> Progress {
   credited = now.credited.sum()
   prove work == person.records.map(record => record.work)
 
-  when_due = forecast(program, person, today)
-  var leeway: Leeway? = none
+  booked = booked_work(proof_only(program), person, today)
+  so_far = current_pace.measure(program, person, today)
+  leeway: Leeway? = if so_far is some(known) and not now.is_complete() {
+    Leeway {
+      still_needs: still_needs(program, work, booked, credited),
+      open_days: known.open_days,
+      open_hours: known.open_hours(),
+    }
+  } else {
+    none
+  }
+
+  when_due = forecast(program, proof_only(person), proof_only(today), booked, so_far)
   standing: Standing = if now.is_complete() {
     :complete
   } else if today > person.due {
     :overdue
   } else if today < person.start {
     :not_started
+  } else if when_due.is_complete() {
+    :on_track
+  } else if leeway is some(left) and left.is_enough(program) {
+    :needs_placing
   } else {
-    left = placing.leeway(person, today, still_needs(program, person, today, credited))
-    leeway = left
-    if when_due.is_complete() {
-      :on_track
-    } else if left.is_enough(program) {
-      :needs_placing
-    } else {
-      :behind
-    }
+    :behind
   }
 
   // Signing takes nothing away, so the gain isn't negative.
@@ -153,23 +161,30 @@ pub fn assess(program: Program, person: Apprentice, today: Date) -> Progress {
   }
 }
 
-// What she lacks in all, once her signed and planned hours are allocated together. `credited` is
-// what her signed hours come to alone.
-fn still_needs(program: Program, person: Apprentice, today: Date, credited: Size) -> Size {
-  proved require can_assess(program, person) and credited <= rules.required_hours(program)
-  proved require rules.is_greatest_total(
-    program,
-    person.records.map(record => record.work),
-    credited,
-  )
+// All that she has logged, and then all that's planned.
+fn booked_work(program: ProofOnly<Program>, person: Apprentice, today: Date) -> List<Work> {
+  proved require can_assess(program, person)
   claim never panics
-  claim pace.is_still_needed(program, person, today, result)
+  claim result == pace.booked_work(person, today) and can_forecast(program, result)
+  claim if today >= person.due or person.placements.is_empty() { result == person.work() }
 
   planned = schedule.planned_work(person, today)
   proof can_be_added_up(program, person, planned)
-  if planned.is_empty() { return program.required_hours() - credited }
-  booked = person.work() + planned
-  prove booked == pace.booked_work(person, today)
+  person.work() + planned
+}
+
+// What she lacks in all, once her signed and planned hours are allocated together. `credited` is
+// what her logged work comes to alone.
+fn still_needs(program: Program, logged: [Work], booked: [Work], credited: Size) -> Size {
+  proved require can_forecast(program, booked)
+  proved require credited <= rules.required_hours(program) <= Size.largest()
+  proved require logged.size <= booked.size and booked[..logged.size] == logged
+  proved require rules.is_greatest_total(program, logged, credited)
+  claim never panics
+  claim rules.is_greatest_total(program, booked, rules.required_hours(program) - result)
+
+  // With nothing planned, this saves allocating the same work a second time.
+  if booked.size == logged.size { return program.required_hours() - credited }
   with_planned = allocate(program, booked)
   proof allocation.within_required_hours(
     program, booked, with_planned.credits, program.requirements.size,
@@ -191,14 +206,20 @@ fn credit_if_signed(program: Program, work: [Work]) -> Size {
 }
 
 // The allocation that she'd have on her due date, from her signed, planned and paced hours.
-fn forecast(program: Program, person: Apprentice, today: Date) -> Allocation {
-  proved require can_assess(program, person)
+fn forecast(
+  program: Program,
+  person: ProofOnly<Apprentice>,
+  today: ProofOnly<Date>,
+  take booked: List<Work>,
+  so_far: Pace?,
+) -> Allocation {
+  proved require can_assess(program, person) and can_forecast(program, booked)
+  proved require booked == pace.booked_work(person, today)
+  proved require current_pace.is_hers(program, person, today, so_far)
   claim never panics
   claim pace.is_best_outlook(program, person, today, result.lacking)
   claim result.is_complete() == pace.can_finish(program, person, today)
-  claim if today > person.due or (today < person.start and person.placements.is_empty()) {
-    result == allocate(program, person.work())
-  }
+  claim if today > person.due or today < person.start { result == allocate(program, old booked) }
 
   // More work never undoes what she has met.
   claim every credits: List<allocation.Credit> {
@@ -208,10 +229,8 @@ fn forecast(program: Program, person: Apprentice, today: Date) -> Allocation {
     }
   }
 
-  booked = person.work() + schedule.planned_work(person, today)
-  prove booked == pace.booked_work(person, today)
   spec work = booked
-  expected = expected_work(program, person, today)
+  expected = expected_work(program, person, today, so_far)
   spec added = expected
   proof sum_bounds(added, more => more.hours, 0, program.required_hours())
   when_due = allocate(program, booked + expected)
@@ -239,9 +258,14 @@ fn forecast(program: Program, person: Apprentice, today: Date) -> Allocation {
 }
 
 // The work that she'd add on her open days, if she kept up her signed hours per day in each kind.
-// Hours from before her start, such as earlier experience, say nothing about that pace.
-fn expected_work(program: Program, person: Apprentice, today: Date) -> List<Work> {
+fn expected_work(
+  program: Program,
+  person: ProofOnly<Apprentice>,
+  today: ProofOnly<Date>,
+  so_far: Pace?,
+) -> List<Work> {
   proved require can_assess(program, person)
+  proved require current_pace.is_hers(program, person, today, so_far)
   claim never panics
   claim pace.is_within_pace(program, person, today, result)
   claim result.size <= program.kinds.size
@@ -250,36 +274,13 @@ fn expected_work(program: Program, person: Apprentice, today: Date) -> List<Work
     if pace.is_within_pace(program, person, today, more) { covers(program, result, more) }
   }
 
-  if not person.start <= today <= person.due { return [] }
-  days_so_far = time.days_between(person.start, today) + 1
-  open_days = schedule.open_days(person, today)
-  proof time.epoch_day_is_monotonic(today, person.start)
-  prove days_so_far > 0
+  known = so_far else return []
   prove 0 <= program.requirements.sum(requirement => requirement.hours) <= Size.largest()
-  prove person.records.sum(record => record.work.hours) <= Size.largest()
-
-  var worked = List.filled(program.kinds.size, Size(0))
-  for at, record in person.records {
-    invariant every kind, hours in worked {
-      hours == pace.signed_since(person.start, person.records[..at], kind)
-    }
-
-    invariant worked.size == program.kinds.size
-    invariant every hours in worked {
-      hours <= person.records[..at].sum(earlier => earlier.work.hours)
-    }
-
-    prove person.records[..at + 1].sum(earlier => earlier.work.hours)
-      <= person.records.sum(earlier => earlier.work.hours)
-    if record.work.is_signed and record.date >= person.start {
-      worked[record.work.kind] += record.work.hours
-    }
-  }
 
   // More than the whole program asks for couldn't count, and might not fit in a Size.
   most = i128(program.required_hours())
-  List.filled_by(worked.size, kind => {
-    hours = min(i128(worked[kind]) * open_days / days_so_far, most)
+  List.filled_by(program.kinds.size, kind => {
+    hours = min(known.hours_of(kind), most)
     Work { kind, hours: Size(hours), is_signed: true }
   })
 }

@@ -36,6 +36,14 @@ proof fn permitted_with_more(
   claim rules.is_permitted(program, work + more, credits)
 }
 
+// The work is of the program's kinds, and leaves room for the most that a pace could add.
+spec fn can_forecast(program: Program, booked: [Work]) -> Bool {
+  (every work in booked { work.kind < program.kinds.size })
+    and booked.sum(work => work.hours) <= Size.largest()
+    and booked.sum(work => work.hours) + rules.required_hours(program) * program.kinds.size
+      <= Size.largest()
+}
+
 proof fn can_be_added_up(program: Program, person: Apprentice, planned: [Work]) {
   require can_assess(program, person)
   require planned.sum(work => work.hours) <= person.placements.sum(placement => placement.hours)
