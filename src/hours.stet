@@ -5,6 +5,9 @@ pub type Hours = Int where 0 <= it <= 1_000_000_00
 
 type Written = Decimal(2)
 
+// How a message describes what `parse` accepts.
+pub const accepted_form = "hours from 0 to 1000000, with up to two decimals"
+
 // Reads hours such as "7.5". It never rounds, so it refuses "7.125". It also refuses "1.200", whose
 // writer may mean 1,200, and "1e2", though a Decimal would read both.
 pub fn parse(text: Str) -> Hours? {

@@ -33,7 +33,7 @@ Options is cli.Cli {
 type RowLimit { hours: Hours }
 
 RowLimit is FromText {
-  misfit = "must be hours from 0 to 1000000, with up to two decimals"
+  misfit = "must be {hours.accepted_form}"
   fn read(text: Str) -> RowLimit? { RowLimit { hours: try hours.parse(text) } }
 }
 

@@ -89,11 +89,7 @@ pub fn Sheet.open(self, columns: [Str], optional: [Str] = []) -> Row {
   var reader = csv.reader(@text, ',')
   headings: List<Text> = if @read_filled_row(edit reader) {
     // Ditto marks here can add headings, so lines are measured by the columns that are required.
-    if has_row_in_a_cell(reader.row, reader.row.size)
-        or is_joined_by_dittos(reader.row, columns.size) {
-      fail @mistake(reader.line, joined_lines)
-    }
-
+    @check_not_joined(reader, reader.row.size, line_cells: columns.size)
     reader.row.map(heading => spelling.key(heading))
   } else {
     []
@@ -133,11 +129,7 @@ pub fn Row.next(edit self) -> Bool {
 
   if not @sheet.read_filled_row(edit @reader) { return false }
   @at += 1
-  if has_row_in_a_cell(@reader.row, @headings.size)
-      or is_joined_by_dittos(@reader.row, @headings.size) {
-    fail @mistake(joined_lines)
-  }
-
+  @sheet.check_not_joined(@reader, @headings.size, line_cells: @headings.size)
   if @reader.row.size != @headings.size {
     fail @sheet.malformed(csv.ParseError { line: @line(), kind: :wrong_cell_count })
   }
@@ -147,6 +139,14 @@ pub fn Row.next(edit self) -> Bool {
 
 // A `"` that's typed for "same as above" opens a cell, which runs on to the next `"`.
 const joined_lines = `a " may have joined lines into one row. Write out what the " stands for, or take the line break out of the cell`
+
+// Refuses the row that was just read if one cell could hold a row of `columns` cells, or if ditto
+// marks have joined lines that have at least `line_cells` each.
+fn Sheet.check_not_joined(self, reader: csv.Reader, columns: Size, line_cells: Size) {
+  if has_row_in_a_cell(reader.row, columns) or is_joined_by_dittos(reader.row, line_cells) {
+    fail @mistake(reader.line, joined_lines)
+  }
+}
 
 fn has_row_in_a_cell(cells: [Text], columns: Size) -> Bool {
   cells.any(cell => has_line_break(cell) and cell.count(",") >= columns - 1)
@@ -239,8 +239,7 @@ pub fn Row.name(self, column: Str) -> Str {
 }
 
 pub fn Row.hours(self, column: Str) -> Hours {
-  hours.parse(@text(column))
-    else fail @unreadable(column, "hours from 0 to 1000000, with up to two decimals")
+  hours.parse(@text(column)) else fail @unreadable(column, hours.accepted_form)
 }
 
 pub fn Row.date(self, column: Str) -> Date {
