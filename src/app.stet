@@ -2,13 +2,15 @@
 import ./class { Class, Member }
 import ./section { Section }
 
-pub type Level = class | apprentice | section | record
+// An apprentice opens into a section and then a record, or else into her placements.
+pub type Level = class | apprentice | section | record | placements
 
 // There's a selected row at each level, and those above the current level say what's open.
 pub data App {
   level: Level = :class,
   is_by_name: Bool = false,
   member_row: Size = 0,
+  // The row after the last section is for her placements.
   section_row: Size = 0,
   record_row: Size = 0,
   employer_row: Size = 0,
@@ -39,19 +41,22 @@ pub fn App.record(self, class: Class) -> Size {
   @section(class).records(class.program, @member(class))[@record_row]
 }
 
-// Opens the selected row. The caller has to know that there is one.
+// Opens the selected apprentice, section or record. The caller has to know that there is one.
 pub fn App.descend(edit self) {
   match @level {
     :class => (@level, @section_row) = (:apprentice, 0)
-    :apprentice => (@level, @record_row, @employer_row, @placement_row) = (:section, 0, 0, 0)
-    :section | :record => @level = :record
+    :apprentice => (@level, @record_row, @employer_row) = (:section, 0, 0)
+    :section => @level = :record
+    :record | :placements => {}
   }
 }
+
+pub fn App.open_placements(edit self) { (@level, @placement_row) = (:placements, 0) }
 
 pub fn App.go_back(edit self) {
   @level = match @level {
     :class | :apprentice => :class
-    :section => :apprentice
+    :section | :placements => :apprentice
     :record => :section
   }
 }

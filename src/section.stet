@@ -1,12 +1,11 @@
-// The parts that an apprentice's hours are divided into.
+// The headings that an apprentice's records are listed under.
 import ./class { Member }
 import ./program { Program }
 
-pub type Section = requirement(Size) | unused | unsigned | planned
+pub type Section = requirement(Size) | unused | unsigned
 
 pub fn all(program: Program) -> List<Section> {
-  List.filled_by(program.requirements.size, at => Section.requirement(at))
-    + [:unused, :unsigned, :planned]
+  List.filled_by(program.requirements.size, at => Section.requirement(at)) + [:unused, :unsigned]
 }
 
 pub fn Section.title(self, program: Program) -> Text {
@@ -14,7 +13,6 @@ pub fn Section.title(self, program: Program) -> Text {
     :requirement(at) => program.requirements[at].name
     :unused => "Unused hours"
     :unsigned => "Unsigned hours"
-    :planned => "Planned hours"
   }
 }
 
@@ -32,7 +30,6 @@ pub fn Section.records(self, program: Program, member: Member) -> List<Size> {
       :requirement(requirement) => program.qualifies(record.work.kind, requirement)
       :unused => member.progress.now.unused[at] > 0
       :unsigned => not record.work.is_signed
-      :planned => false
     }
 
     if belongs { found.push(at) }

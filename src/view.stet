@@ -5,6 +5,7 @@ import ./class { Class }
 import ./screens/apprentice_screen
 import ./screens/class_screen
 import ./screens/look
+import ./screens/placements_screen
 import ./screens/record_screen
 import ./screens/section_screen
 
@@ -22,6 +23,7 @@ pub fn show(class: Class, edit app: App) {
       :apprentice => apprentice_screen.show(class, edit app)
       :section => section_screen.show(class, edit app)
       :record => record_screen.show(class.program, app.member(class), app.record(class))
+      :placements => placements_screen.show(class, edit app)
     })
 
     ui.separator()
@@ -37,11 +39,13 @@ fn is_back_pressed() -> Bool {
 
 // The way down to what's open.
 fn trail(class: Class, app: App) -> Text {
-  var trail = "Class"
-  if app.level is :class { return trail }
-  trail.add(" › {app.member(class).person.name}")
-  if app.level is :apprentice { return trail }
-  trail.add(" › {app.section(class).title(class.program)}")
-  if app.level is :record { trail.add(" › Record") }
-  trail
+  below: Text = match app.level {
+    :class => return "Class"
+    :apprentice => ""
+    :section => " › {app.section(class).title(class.program)}"
+    :record => " › {app.section(class).title(class.program)} › Record"
+    :placements => " › {placements_screen.title}"
+  }
+
+  "Class › {app.member(class).person.name}{below}"
 }

@@ -1,4 +1,5 @@
-// One apprentice: her credit under each requirement, and the hours that aren't credited.
+// One apprentice: her credit under each requirement, the hours that aren't credited, and those that
+// are planned.
 import extra/term_ui as ui
 import ../app { App }
 import ../class { Class, Member }
@@ -8,6 +9,7 @@ import ../program { Program }
 import ../section { Section }
 import ./employers
 import ./look
+import ./placements_screen
 
 pub fn show(class: Class, edit app: App) {
   member = app.member(class)
@@ -25,16 +27,25 @@ pub fn show(class: Class, edit app: App) {
     look.hours_column("Short now", most_required),
     look.hours_column("Short when due", most_required, 14),
   ]
+
+  // Her planned hours have a row too, after the sections.
   app.section_row = ui.table_list(
     "sections",
     columns,
-    sections.size,
+    sections.size + 1,
     app.section_row,
-    (row, column) => { cell(class.program, member, sections[row], column) },
+    (row, column) => match sections.get(row) {
+      some(part) => section_cell(class.program, member, part, column)
+      none => planned_cell(member, column)
+    },
   )
 
-  if app.section(class).shortfall(member) is some(at) { employers.show_line(class, member, at) }
-  if look.is_open_pressed() { app.descend() }
+  if sections.get(app.section_row) is some(selected) {
+    if selected.shortfall(member) is some(at) { employers.show_line(class, member, at) }
+    if look.is_open_pressed() { app.descend() }
+  } else if look.is_open_pressed() {
+    app.open_placements()
+  }
 }
 
 fn summary(class: Class, member: Member) {
@@ -72,13 +83,20 @@ fn show_leeway(leeway: Leeway) {
   ui.text("{days} {hours.show(leeway.open_hours)} hours at the overall pace so far.")
 }
 
-fn cell(program: Program, member: Member, part: Section, column: Size) {
+fn section_cell(program: Program, member: Member, part: Section, column: Size) {
   match (part, column) {
     (:requirement(at), _) => requirement_cell(program, member, at, column)
     (_, 0) => ui.label(part.title(program), style: look.muted)
     (:unused, 2) => look.hours_cell(member.progress.now.unused.sum(), look.muted)
     (:unsigned, 2) => look.hours_cell(member.person.unsigned_hours(), look.muted)
-    (:planned, 2) => look.hours_cell(member.progress.planned.sum(), look.muted)
+    else => ui.label("")
+  }
+}
+
+fn planned_cell(member: Member, column: Size) {
+  match column {
+    0 => ui.label(placements_screen.title, style: look.muted)
+    2 => look.hours_cell(member.progress.planned.sum(), look.muted)
     else => ui.label("")
   }
 }

@@ -1,4 +1,4 @@
-// The records under one requirement, or those with unused or unsigned hours, or the placements.
+// The records under one requirement, or those with unused or unsigned hours.
 import extra/term_ui as ui
 import extra/tui { Run }
 import ../app { App }
@@ -9,7 +9,6 @@ import ../program { Program }
 import ../section { Section }
 import ./employers
 import ./look
-import ./placements
 
 // What a column of the table of records shows.
 type Field = date | employer | kind | hours | here(Size) | elsewhere(Size) | unused | why_unused
@@ -24,7 +23,6 @@ pub fn show(class: Class, edit app: App) {
     :unsigned => ui.text(
       "{hours.show(member.person.unsigned_hours())} hours can't be credited until they're signed."
     )
-    :planned => return placements.show(class, edit app)
   }
 
   record_table(class, edit app)
@@ -103,7 +101,7 @@ fn fields_of(part: Section) -> List<Field> {
   match part {
     :requirement(at) => common + [:here(at), :elsewhere(at), :unused]
     :unused => common + [:unused, :why_unused]
-    :unsigned | :planned => common
+    :unsigned => common
   }
 }
 

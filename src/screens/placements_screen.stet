@@ -5,6 +5,8 @@ import ../class { Class }
 import ../hours
 import ./look
 
+pub const title = "Planned hours"
+
 pub fn show(class: Class, edit app: App) {
   member = app.member(class)
   placements = member.person.placements
