@@ -54,11 +54,6 @@ pub fn allocate(program: Program, records: [Work]) -> Allocation {
   claim result.credited.sum() == total(result.credits)
 
   // No permitted allocation credits more.
-  claim every other: List<Credit> {
-    if is_permitted(program, records, other) { total(other) <= total(result.credits) }
-  }
-
-  // The same goes for the allocations that proofs build, which can be of any length.
   claim rules.none_credit_more(program, records, total(result.credits))
 
   // Nobody is short if some permitted allocation would meet every requirement.
@@ -81,14 +76,6 @@ pub fn allocate(program: Program, records: [Work]) -> Allocation {
 
   proof total_by_record(records, credits, unused, records.size)
   proof total_by_requirement(credits, credited, credited.size)
-  prove every other: List<Credit> {
-    if is_permitted(program, records, other) { total(other) <= total(credits) }
-  } by {
-    if is_permitted(program, records, other) {
-      none_credits_more(program, records, supplies, grid, sharing.last_search, credits, other)
-    }
-  }
-
   prove every other: rules.AnyCredits {
     if is_permitted(program, records, other.credits) { total(other.credits) <= total(credits) }
   } by {
