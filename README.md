@@ -1,13 +1,149 @@
 # Apprentice Hours Explorer
 
-A full-screen terminal program for a trade school coordinator. It reads a class's work records, credits each signed hour where it helps most, counts the placements that she has booked, and shows who will finish on time and what the others lack. She can go down from class to apprentice to requirement to record, and each shortfall lists the employers that have offered that work. It never changes her files.
+This is a full-screen terminal program for a trade school coordinator. It shows her which apprentices will finish on time, what the others lack, and which employers have offered that work.
 
-## Running it
+It reads a program's requirements and a class's work records from CSV files, which it never changes. One kind of work may count toward several requirements, and some kinds are capped, so it credits each signed hour where it helps most. The crediting and the forecast are [proved](#whats-proved), and the screens are [only tested](#whats-only-tested). Read the [limits](#limits) before you rely on a forecast.
+
+## A first look
+
+Build the program and open the class in example/, on a terminal of at least 80 by 24.
 
     stet build
     tmp/main example --today 2027-01-07
 
-Leave out `--today` to use the computer's date. The terminal should be at least 80 by 24.
+The class is listed with the most urgent first. Press Down twice to select Carla. (The screens here leave out some blank lines, and the later ones leave out the line of keys.)
+
+    Class                                                      Today is 2027-01-07
+    ──────────────────────────────────────────────────────────────────────────────
+    7 apprentices · 1 overdue · 1 behind · 1 needs placing · 1 not started
+    2 on track · 1 complete
+
+    Apprentice      Standing      Due        Done Hours short when due
+    Dev Patel       Overdue       2026-12-18  98% Safety and code 36
+    Elin Berg       Behind        2027-06-30  53% Safety and code 200 …
+    Carla Reyes     Needs placing 2027-06-30  73% Safety and code 200 …
+    Grace Liu       Not started   2028-07-28   0%
+    Ben Okafor      On track      2027-06-30  76%
+    Femi Adeyemi    On track      2027-12-17  40%
+    Ana Ito         Complete      2027-03-31 100%
+
+    At this pace, Carla Reyes will be short of these hours: Safety and code 200,
+    Motor controls 150.
+    ──────────────────────────────────────────────────────────────────────────────
+    enter open  s sort by name  q quit
+
+Carla "needs placing". She works enough hours to finish, but not at the right kinds of work. Press Enter to see her requirements, and then Down twice to select Motor controls.
+
+    Class › Carla Reyes                                        Today is 2027-01-07
+    ──────────────────────────────────────────────────────────────────────────────
+    Needs placing · from 2026-01-05 to 2027-06-30
+    1,816 signed hours = 1,470 credited + 346 unused
+    Still needs 530 hours, after signed and planned hours.
+    174 open days give 858.65 hours at the overall pace so far.
+
+    Requirement                           Hours Required Short now Short when due
+    Residential wiring    ███████████       600      600       met
+    Commercial wiring     ███████░░░░       420      600       180
+    Motor controls        █████░░░░░░       150      300       150            150
+    Troubleshooting       ███████████       300      300       met
+    Safety and code       ░░░░░░░░░░░         0      200       200            200
+    Unused hours                            346
+    Unsigned hours
+    Planned hours
+
+    Offered by Cascade Controls, Delta Pump Works, Northside Trade School (cap
+    reached)
+
+She's short of Commercial wiring now, but at her pace she'll make that up by her due date. She won't make up Motor controls. Press Enter to see her records of that work, and below them the employers that have offered it.
+
+    Class › Carla Reyes › Motor controls                       Today is 2027-01-07
+    ──────────────────────────────────────────────────────────────────────────────
+    150 of 300 hours · 150 short · at this pace, 150 short when due
+    Work that qualifies: Motor starters, Classroom lab (cap of 150 reached)
+
+    Date       Employer       Work              Hours     Here Elsewhere   Unused
+    2026-04-10 Northside Tra… Classroom lab       120      120
+    2026-09-18 Northside Tra… Classroom lab        60       30                 30
+
+    Offered by              Work                                 Hours Latest
+    Cascade Controls        Motor starters                       965.5 2026-12-18
+    Delta Pump Works        Motor starters                         620 2025-03-14
+    Northside Trade School  Classroom lab (cap reached)            725 2026-09-18
+
+More Classroom lab wouldn't help, since she has reached its cap, but Motor starters would. Press Down and then Enter to see where the hours of her second record went.
+
+    Class › Carla Reyes › Motor controls › Record              Today is 2027-01-07
+    ──────────────────────────────────────────────────────────────────────────────
+    Date           2026-09-18
+    Employer       Northside Trade School
+    Work           Classroom lab
+    Qualifies for  Motor controls, Safety and code
+    Cap            150 hours of this work in all
+    Hours          60
+    Signed         yes
+    Source         records.csv, line 32
+
+               30  credited to Motor controls
+               30  unused: the cap on this work is reached
+
+Esc goes back, and q quits.
+
+### Booking a placement
+
+A placement is work that's booked for an apprentice, from one day through another. These commands make a copy of the example, and book Carla for what she lacks.
+
+    cp -r example tmp/class
+    cat > tmp/class/placements.csv <<END
+    apprentice,employer,kind,from,to,hours
+    Carla Reyes,Delta Pump Works,Motor starters,2027-01-11,2027-02-07,150
+    Carla Reyes,Volt,Inspections,2027-02-08,2027-03-14,200
+    Carla Reyes,Volt,Conduit,2027-03-15,2027-04-30,250
+    END
+    tmp/main tmp/class --today 2027-01-07
+
+Carla is now on track. She's still 73% done, because planned hours are never credit. Select her and press Enter, and then End and Enter to open her "Planned hours".
+
+    Class › Carla Reyes › Planned hours                        Today is 2027-01-07
+    ──────────────────────────────────────────────────────────────────────────────
+    600 hours are planned after today and through 2027-06-30.
+
+    Employer            Work                From       To           Hours Planned
+    Delta Pump Works    Motor starters      2027-01-11 2027-02-07     150     150
+    Volt                Inspections         2027-02-08 2027-03-14     200     200
+    Volt                Conduit             2027-03-15 2027-04-30     250     250
+
+    placements.csv, line 2: Delta Pump Works, Motor starters
+
+### Listing another name
+
+Dev Patel is 36 hours short, and Volt has signed for 40 under the name Devendra Patel. The program would refuse that row, since nobody in the class has that name. These commands give the copy's apprentices.csv a column of other names, and add the record.
+
+    sed 's/$/,/; 1s/$/other names/; /^Dev/s/$/Devendra Patel; D. Patel/' \
+      example/apprentices.csv > tmp/class/apprentices.csv
+    echo 'Devendra Patel,2026-12-11,Volt,Inspections,40,yes' >> tmp/class/records.csv
+    tmp/main tmp/class --today 2027-01-07
+
+Dev is now complete. Open him, then Safety and code, and then the record of 2026-12-11.
+
+    Class › Dev Patel › Safety and code › Record               Today is 2027-01-07
+    ──────────────────────────────────────────────────────────────────────────────
+    Date           2026-12-11
+    Employer       Volt
+    Work           Inspections
+    Qualifies for  Troubleshooting, Safety and code
+    Hours          40
+    Signed         yes
+    Source         records.csv, line 53
+    Logged as      Devendra Patel
+
+               36  credited to Safety and code
+                4  unused: all that this work qualifies for is met
+
+## Running it on your class
+
+    tmp/main FOLDER [--today DATE] [--row-limit HOURS]
+
+Leave out `--today` to use the computer's date.
 
 Add `--row-limit HOURS` to catch a slip such as 800 for 8.00. A row of records.csv with more hours than that is refused, signed or not. HOURS is written like the hours in the files, and doesn't apply to past_records.csv or placements.csv.
 
@@ -20,19 +156,7 @@ Add `--row-limit HOURS` to catch a slip such as 800 for 8.00. A row of records.c
 | e, r or Tab | Moves between a shortfall's employers and its records |
 | q | Quits |
 
-Someone is **complete** if every requirement is met, and otherwise **overdue** after her due date and **not started** before her start. In between, the forecast decides:
-
-- She's **on track** if her signed hours, her planned hours and her pace on her open days would meet every requirement by the due date. Her pace is her signed hours per day so far, in each kind of work.
-- She **needs placing** if they wouldn't, but other work on her open days could. She has as many hours for it as her *overall pace* gives: her signed hours of every kind since her start, even unused ones, per day. Her placements stay as booked, and caps still apply.
-- Otherwise she's **behind**.
-
-A placement's hours are spread evenly over its calendar days. Those after today and through her due date are its *planned hours*, rounded down to a hundredth. Her *open days* are the days after today, from her start through her due date, that none of her placements covers. Planned hours are never credit.
-
-**List all the work on a day that a placement covers.** Her pace adds nothing on that day, in any kind of work, so a placement can make the forecast worse. If she'll do two kinds at once, give each its own row. A row with 0 hours is time off. Past time off still counts in the days that her pace is measured over, so her pace is lower after a leave.
-
-Her screen says what she still needs after her signed and planned hours, how many open days she has, and what her overall pace gives in them. Its "Planned hours" row opens her placements. Someone not started has no pace, so what she'll be short when due is shown only if she has a placement.
-
-## The files
+### The files
 
 The folder holds CSV files in UTF-8, with commas and a row of headings. example/ has one of each but placements.csv.
 
@@ -59,16 +183,47 @@ If employers write "Devendra Patel" for Dev Patel, or someone's name changes, li
 
 She's still shown and sorted by the name in `apprentice`. If a record's row gave another, its screen has a line "Logged as", with that name as apprentices.csv spells it, to help find the paper sheet.
 
-### Limits
+## How the forecast works
 
+An apprentice's *pace* is her signed hours per calendar day, from her start through today, in each kind of work. Her *overall pace* is the same for all kinds together. Both count unused hours too.
+
+A placement's hours are spread evenly over its calendar days. Those after today and through her due date are its *planned hours*, rounded down to a hundredth. Her *open days* are the days after today, from her start through her due date, that none of her placements covers. Planned hours are never credit.
+
+Someone is **complete** if every requirement is met, and otherwise **overdue** after her due date and **not started** before her start. In between, the forecast decides:
+
+- She's **on track** if her signed hours, her planned hours and her pace on her open days would meet every requirement by the due date.
+- She **needs placing** if they wouldn't, but other work on her open days could, at her overall pace. Her placements stay as booked, and caps still apply.
+- Otherwise she's **behind**.
+
+**List all the work on a day that a placement covers.** Her pace adds nothing on that day, in any kind of work, so a placement can make the forecast worse. If she'll do two kinds at once, give each its own row. A row with 0 hours is time off. Past time off still counts in the days that her pace is measured over, so her pace is lower after a leave.
+
+Her screen says what she still needs after her signed and planned hours, how many open days she has, and what her overall pace gives in them. Its "Planned hours" row opens her placements. Someone not started has no pace, so what she'll be short when due is shown only if she has a placement.
+
+## Limits
+
+- **A placement's days through today count for nothing until they're signed.** So someone can need placing for the very work that she's in. With the placements above, Carla is on track on 2027-01-10, and needs placing the next day, when the first one begins. Look at her "Planned hours" before you book that work again.
+- Someone exactly on pace can miss by a few hundredths of an hour, because what her pace adds is rounded down in each kind of work.
+- Someone who has stopped work can stay on track, because her pace is an average over all of her days so far.
+- Someone who finishes after her due date is simply complete. Nothing says that she was late.
+- An employer whose work would help only by freeing other hours isn't listed. Say that her Lab hours count toward Wiring, but could count toward Safety. More Conduit would free them, yet Safety doesn't list the employers that offer Conduit.
+- "Cap reached" goes by signed hours. An employer whose work she's already booked for, up to the cap, isn't marked.
+- A misspelled optional file or heading is taken as absent, with no warning. A file called placement.csv books nothing, and a column called `other name` gives nobody another name.
+- Only `;` separates other names. Two that have a comma or a line break between them are read as one name.
+- A file that's cut short may be accepted, without the rows that it has lost.
+- A placement's hours have no row limit, so 800 typed for 8.00 goes into the forecast.
+- In records.csv, a slip that's within the row limit isn't noticed. Without `--row-limit`, a row may have as many hours as a cell can hold.
 - A repeat with another date, kind or number of hours isn't noticed.
-- A slip that's within the row limit isn't noticed. Without `--row-limit`, a row may have as many hours as a cell can hold.
+- An unsigned repeat under another employer counts in what signatures would add, though it would be refused once it was signed.
 - Joined lines are found by counting commas. A line that has too few cells can still be lost between two `"`, and a real note of several lines is refused if it has enough commas for a row.
 - A file that's linked from outside the folder is refused. Copy it into the folder.
 
 ## What's proved
 
-**Reading the files** (`read_all` in src/load.stet, in the terms of src/reading.stet). Here, any of an apprentice's names counts as her. If the files are accepted:
+Stet's prover has checked that the statements in this section hold for every input. `stet prove --thorough` checks them again, and `stet test --thorough --scripts` runs the tests.
+
+### Reading the files
+
+The claims are on `read_all` in src/load.stet, in the terms of src/reading.stet. Here, any of an apprentice's names counts as her. If the files are accepted:
 
 - Each row of records.csv becomes exactly one record, of the apprentice that it names, with its own date, employer, kind, hours and signature. The record says which of her names the row gave. She has no other records, and hers are in order of date.
 - No row of past_records.csv names anyone on the roster, so every row of either file of records that names her is one of her records.
@@ -79,15 +234,19 @@ She's still shown and sorted by the name in `apprentice`. If a record's row gave
 - No two signed rows of records.csv have the same apprentice, date, kind and hours, whatever their employers.
 - With a row limit, no apprentice's record has more hours than the limit.
 
-**The allocation** (`allocate` in src/allocation.stet, in the terms of src/rules.stet).
+### The allocation
 
-- It always ends, and never panics.
+The claims are on `allocate` in src/allocation.stet, in the terms of src/rules.stet.
+
+- Allocating always ends, and never panics.
 - No hour of a record is credited twice, and unsigned hours are never credited.
 - Hours count only where they qualify, and never past a cap or past what a requirement asks.
 - No permitted allocation credits more in total.
 - Credited and unused hours add up exactly to the signed hours, for each record and in total.
 
-**Who will finish on time** (`assess` in src/progress.stet, with src/schedule.stet and src/placing.stet, in the terms of src/pace.stet).
+### Who will finish on time
+
+The claims are on `assess` in src/progress.stet and the code that it calls, in the terms of src/pace.stet.
 
 - Assessing an apprentice always ends, and never panics.
 - She's complete, with no requirement short, exactly when some permitted allocation meets every requirement.
@@ -102,7 +261,9 @@ She's still shown and sorted by the name in `apprentice`. If a record's row gave
 - The three figures for "signed hours = credited + unused" add up.
 - Her figures and her standing are the same whichever of her names each row gives. This is proved once her records and placements are loaded. It's only tested that they load the same, in the same order, under any name, and that she'll be short of the same requirements when due.
 
-**The class** (`Class` and `Class.new` in src/class.stet, with src/folder.stet, src/app.stet and `main`).
+### The class
+
+The claims are in src/class.stet, src/folder.stet, src/app.stet and src/main.stet.
 
 - The class that `main` opens is made of all that was loaded, and each apprentice has her own progress.
 - It finds that no work could ever meet the requirements exactly when that's so.
@@ -124,12 +285,15 @@ The allocation and the forecast need each record and placement to be of one of t
 
 ## What's only tested
 
-- Which of two competing requirements is filled first, and that the oldest records are credited first. The allocation is compared with a search of every allocation, and with the library's maximum flow.
-- That no single requirement is shorter in the forecast than it is now. The forecast is also compared with a model that tries every choice of work.
-- Reading the options, opening the right files, finding today's date, refusing work that's dated after it, and the wording and line numbers of mistakes and records.
-- That "Logged as" has the first spelling of a repeated name.
-- Which line is named when placements overlap, and that placements don't change how an employer is spelled.
-- Refusing a file that isn't UTF-8, or a requirement with `;` in its name.
-- The reasons for unused hours, which are compared with an allocation that has the cap lifted.
-- The employers' order, hours, kinds, dates and marks for a cap that's reached.
-- The screens and keys, and that no figure of hours is shown in part at 80 by 24 and up. test/large_class.py opens 200,000 records, and as many placements, rows of time off and other names, in the built program, which takes a few seconds.
+These are checked on examples and on generated inputs, and aren't proved.
+
+- The earlier of two competing requirements is filled first, and the oldest records are credited first. The allocation is compared with a search of every allocation, and with the library's maximum flow.
+- No single requirement is shorter in the forecast than it is now. The forecast is also compared with a model that tries every choice of work.
+- The program reads its options, opens the right files, finds today's date, and refuses work that's dated after it.
+- Mistakes are rightly worded, and they and the records have the right line numbers. When placements overlap, the right line is named.
+- "Logged as" has the first spelling of a repeated name, and placements don't change how an employer is spelled.
+- A file that isn't UTF-8 is refused, and so is a requirement with `;` in its name.
+- The reasons for unused hours are true. They're compared with an allocation that has the cap lifted.
+- The employers have the right order, hours, kinds, dates and marks for a cap that's reached.
+- The screens and keys work, and no figure of hours is shown in part at 80 by 24 and up.
+- A large class opens. test/large_class.py gives the built program 200,000 records, and as many placements, rows of time off and other names, which takes a few seconds.
