@@ -21,33 +21,30 @@
 18. At 80 columns and up, no figure of hours is shown in part.
 
 ## Other rules
-- A cap limits one kind of work across the whole program, under all requirements together. There's no cap under one requirement alone, or shared by several kinds.
-- "On time" goes by each apprentice's start and due date, by her placements, and on her open days by all of her signed hours so far, in the same mix of work. So someone whose rotation hasn't reached a required kind of work needs placing or is behind until it's booked, and someone who did a lot early and then stopped can stay on track.
-- Someone not started stays so even if her placements would meet every requirement. Any placement of hers, even time off, has what she'll be short when due shown.
-- If no work could meet the program's requirements, every apprentice's screen says so, whatever her standing.
-- A placement that overlaps several earlier rows names the one whose days come first, and of those that begin together, the one on the earliest line. The message speaks of time off if just one of those two rows has hours, even if they're of one kind.
-- The "Planned hours" row comes last on an apprentice's screen.
-- Records from after the due date are credited, so a late finisher is complete, with nothing to say that she was late.
-- When two requirements compete for the same hours, the one that's listed first is filled first.
-- A signature is a yes in a record's `signed` cell. The program doesn't know who may sign.
-- An employer has offered a kind of work if some apprentice, in this class or an earlier one, has signed hours of it there. A shortfall lists only those whose work qualifies for it, and not those whose work would help by freeing other hours.
-- Two rows with the same apprentice, date, employer, kind and hours are refused as one record entered twice, even if only one is signed or one is in past_records.csv. Two signed rows of records.csv are refused even if their employers differ. The later line is reported, and names the earlier. Equal shifts on one day go in one row.
-- A row of past_records.csv that repeats one of records.csv is reported as a repeat, and not as a row to move.
-- Rows that give different names of one apprentice repeat or overlap each other just as if they gave the same name.
-- An other name that's also another apprentice's name, or one of her other names, is refused even if no row gives it. The later line of apprentices.csv is reported, and names the earlier apprentice.
-- If a cell of `other names` has one name twice, "Logged as" has its first spelling. That line comes after "Source". Two columns called `other names` are refused.
-- A row that adds up several shifts is held to the row limit like any other.
-- Employers whose names don't match are different employers, such as "Volt" and "Volt Inc.", or "Café Volt" and "Cafe Volt".
-- A record is refused if it's dated after today, if its kind isn't in kinds.csv, or if it's in records.csv and its apprentice isn't on the roster. Work that counts for nothing is listed in kinds.csv with a blank `counts toward`.
-- A program with no requirements is refused, and so are a name that's listed twice and a due date before the start.
-- Names and headings match in any case, and without the spaces around them. Any run of spaces between two words, of any kind, counts as one space, and invisible characters such as a zero-width space are ignored. Curly and straight quotes and apostrophes are the same, and so are dashes and hyphens, and wide or joined letters and plain ones.
-- Other columns are ignored, whatever they're called, and so are empty rows, even above the headings. Any other row needs one cell for each heading.
-- An employer is shown as it was first spelled, in records.csv, then past_records.csv, then placements.csv.
-- Among records of one kind, the oldest are credited first, so the newest are the ones left unused.
-- Pace is signed hours per calendar day, from the start through today. Records from before the start are credited, but don't count toward the pace. Past days count even if they were booked as time off.
+
+### Credit and the forecast
+- A cap limits one kind of work, under all requirements together. There's no cap under one requirement alone, or shared by several kinds.
+- Records from before an apprentice's start are credited, though they don't count toward her pace.
 - Unused hours are "over the cap" if lifting that cap would add to her credit, even if only by freeing other hours. Otherwise they're "not needed", or "count nowhere".
 - Unsigned hours aren't "unused". They're listed apart, with the credit that signing them would add.
+- A row of time off is enough for someone not started to be shown what she'll be short when due.
+
+### The files
+- A program with no requirements is refused, and so are a name that's listed twice and a due date before the start.
+- A record is refused if it's dated after today, if its kind isn't in kinds.csv, or if it's in records.csv and its apprentice isn't on the roster. Work that counts for nothing is listed in kinds.csv with a blank `counts toward`.
+- The program doesn't know who may sign, so any `yes` is a signature.
+- Two rows with the same apprentice, date, employer, kind and hours are refused as one record entered twice, even if they aren't both signed, or either is in past_records.csv. A row there that repeats one of records.csv is reported as a repeat, and not as a row to move.
+- When two rows repeat, overlap or share a name, the later line is reported. It names the earlier line, or for a shared name the earlier apprentice. A shared name is refused even if no record or placement gives it.
+- A placement that overlaps several earlier rows names the one whose days come first, and of those that begin together, the one on the earliest line. The message speaks of time off if just one of those two rows has hours, even if they're of one kind.
+- A row that adds up several shifts is held to the row limit like any other.
+- Other columns are ignored, whatever they're called, and so are empty rows, even above the headings. Any other row needs one cell for each heading. Two columns called `other names` are refused.
+- Headings match as names do. In both, any run of spaces between two words, of any kind, counts as one space, and invisible characters such as a zero-width space are ignored. Curly and straight quotes and apostrophes are the same, and so are dashes and hyphens, and wide or joined letters and plain ones.
+- Employers whose names don't match are different employers, such as "Volt" and "Volt Inc.", or "Café Volt" and "Cafe Volt".
+
+### The screens
 - The class is sorted as overdue, behind, needs placing, not started, on track and complete, and then by due date and name. Names are sorted without their accents. Its percentages round down. A standing that nobody has is left out of its counts.
-- In a table, names are shortened to leave room for the figures. A paragraph of more than three lines is cut between words.
 - Under the class's "Hours short when due", the largest shortfall always has its figure, and its name is shortened if need be. The others follow, largest first, while they fit whole. If any are left out, the cell ends with a space and "…", which have to fit too.
+- If no work could meet the program's requirements, every apprentice's screen says so, whatever her standing.
 - Employers are listed by the qualifying hours that they've offered. One that has only offered work whose cap the apprentice has reached is marked, and comes last.
+- An employer is shown as it was first spelled, in records.csv, then past_records.csv, then placements.csv.
+- In a table, names are shortened to leave room for the figures. A paragraph of more than three lines is cut between words.

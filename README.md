@@ -197,7 +197,7 @@ Someone is **complete** if every requirement is met, and otherwise **overdue** a
 
 **List all the work on a day that a placement covers.** Her pace adds nothing on that day, in any kind of work, so a placement can make the forecast worse. If she'll do two kinds at once, give each its own row. A row with 0 hours is time off. Past time off still counts in the days that her pace is measured over, so her pace is lower after a leave.
 
-Her screen says what she still needs after her signed and planned hours, how many open days she has, and what her overall pace gives in them. Its "Planned hours" row opens her placements. Someone not started has no pace, so what she'll be short when due is shown only if she has a placement.
+Her screen says what she still needs after her signed and planned hours, how many open days she has, and what her overall pace gives in them. Its last row, "Planned hours", opens her placements. Someone not started has no pace, so what she'll be short when due is shown only if she has a placement.
 
 ## Limits
 
