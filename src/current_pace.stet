@@ -44,7 +44,6 @@ pub fn measure(program: Program, person: Apprentice, today: Date) -> Pace? {
       hours == pace.signed_since(person.start, person.records[..at], kind)
     }
 
-    invariant worked.size == program.kinds.size
     invariant every hours in worked {
       hours <= person.records[..at].sum(earlier => earlier.work.hours)
     }

@@ -116,7 +116,7 @@ pub fn assess(program: Program, person: Apprentice, today: Date) -> Progress {
   work = person.work()
   now = allocate(program, work)
   prove if person.records.all(record => record.work.is_signed) { rules.all_signed(work) == work }
-  proof can_be_added_up(program, person, [])
+  proof can_be_added_up(program, person)
   proof allocation.within_required_hours(program, work, now.credits, program.requirements.size)
   prove now.credited.sum() <= Size.largest()
   credited = now.credited.sum()
@@ -169,7 +169,6 @@ fn booked_work(program: ProofOnly<Program>, person: Apprentice, today: Date) -> 
   claim if today >= person.due or person.placements.is_empty() { result == person.work() }
 
   planned = schedule.planned_work(person, today)
-  proof can_be_added_up(program, person, planned)
   person.work() + planned
 }
 

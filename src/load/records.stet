@@ -64,7 +64,6 @@ fn RecordReader.read_current(
   var signed = SignedLines {}, row = records.open(record_columns)
   while row.next() {
     invariant row.sheet == records and @has_read(old self, records, row.at + 1)
-    invariant differ_only_in_records(apprentices, old apprentices)
     invariant reading.are_their_own(@lookup.program, records, apprentices)
     invariant every at in 0..records.row_count() {
       reading.records_from(apprentices, at) == Int(at <= row.at)

@@ -44,13 +44,8 @@ spec fn can_forecast(program: Program, booked: [Work]) -> Bool {
       <= Size.largest()
 }
 
-proof fn can_be_added_up(program: Program, person: Apprentice, planned: [Work]) {
+proof fn can_be_added_up(program: Program, person: Apprentice) {
   require can_assess(program, person)
-  require planned.sum(work => work.hours) <= person.placements.sum(placement => placement.hours)
   claim 0 <= rules.required_hours(program) <= Size.largest()
-  claim (person.records.map(record => record.work) + planned).sum(work => work.hours)
-      + rules.required_hours(program) * program.kinds.size
-    <= Size.largest()
-  claim (person.records.map(record => record.work) + planned).sum(work => work.hours)
-    <= Size.largest()
+  claim can_forecast(program, person.records.map(record => record.work))
 }
