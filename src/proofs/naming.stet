@@ -51,6 +51,20 @@ proof fn no_name_is_shared(directory: Directory, class: [Apprentice]) {
   claim reading.share_no_name(class)
 }
 
+// Rows that are for the same shift have the same identity.
+proof fn one_shift_has_one_identity(
+  lookup: Lookup,
+  class: [Apprentice],
+  sheet: Sheet,
+  row: Int,
+  other: Int,
+) {
+  require lookup.directory.is_of(class), reading.is_same_shift(class, sheet, row, sheet, other)
+  claim identity_of(lookup, sheet, row) == identity_of(lookup, sheet, other)
+
+  listed_if_hers(lookup.directory, class)
+}
+
 proof fn no_shift_is_repeated(
   start: RecordReader,
   reader: RecordReader,
@@ -60,7 +74,11 @@ proof fn no_shift_is_repeated(
   require reader.lookup.directory.is_of(class), reader.has_read(start, sheet, sheet.row_count())
   claim reading.has_no_repeats(class, sheet)
 
-  listed_if_hers(reader.lookup.directory, class)
+  prove every row in 0..sheet.row_count() {
+    every earlier in 0..row { not reading.is_same_shift(class, sheet, earlier, sheet, row) }
+  } by {
+    one_shift_has_one_identity(reader.lookup, class, sheet, earlier, row)
+  }
 }
 
 proof fn no_shift_is_shared(reader: RecordReader, class: [Apprentice], sheet: Sheet, later: Sheet) {
