@@ -38,7 +38,7 @@
 - A placement that overlaps several earlier rows names the one whose days come first, and of those that begin together, the one on the earliest line. The message speaks of time off if just one of those two rows has hours, even if they're of one kind.
 - A row that adds up several shifts is held to the row limit like any other.
 - Other columns are ignored, whatever they're called, and so are empty rows, even above the headings. Any other row needs one cell for each heading. Two columns called `other names` are refused.
-- Headings match as names do. In both, any run of spaces between two words, of any kind, counts as one space, and invisible characters such as a zero-width space are ignored. Curly and straight quotes and apostrophes are the same, and so are dashes and hyphens, and wide or joined letters and plain ones.
+- Names and headings match in any case, and without the spaces around them. Any run of spaces between two words, of any kind, counts as one space, and invisible characters such as a zero-width space are ignored. Curly and straight quotes and apostrophes are the same, and so are dashes and hyphens, and wide or joined letters and plain ones.
 - Employers whose names don't match are different employers, such as "Volt" and "Volt Inc.", or "Café Volt" and "Cafe Volt".
 
 ### The screens

@@ -181,13 +181,13 @@ Two signed rows of records.csv with the same apprentice, date, kind and hours ar
 
 If employers write "Devendra Patel" for Dev Patel, or someone's name changes, list it under `other names`, as in `Devendra Patel; D. Patel`. A row of records.csv or placements.csv that gives one of her other names is hers, and is checked for repeats and overlaps with all of her rows. Names match in any case and spacing, and nothing is guessed from part of one. Empty parts, repeats and her own name are ignored. A name that two apprentices would share is refused.
 
-She's still shown and sorted by the name in `apprentice`. If a record's row gave another, its screen has a line "Logged as", with that name as apprentices.csv spells it, to help find the paper sheet.
+She's still shown and sorted by the name in `apprentice`. If a record's row gave another, its screen has a line "Logged as" after "Source", with that name as apprentices.csv first spells it, to help find the paper sheet.
 
 ## How the forecast works
 
 An apprentice's *pace* is her signed hours per calendar day, from her start through today, in each kind of work. Her *overall pace* is the same for all kinds together. Both count unused hours too.
 
-A placement's hours are spread evenly over its calendar days. Those after today and through her due date are its *planned hours*, rounded down to a hundredth. Her *open days* are the days after today, from her start through her due date, that none of her placements covers. Planned hours are never credit.
+A placement's hours are spread evenly over its calendar days. Those after today and through her due date are its *planned hours*, rounded down to a hundredth. Her *open days* are the days after today, from her start through her due date, that none of her placements covers. Planned hours are never credit, and only signed records, of this class or an earlier one, show that an employer has offered some work.
 
 Someone is **complete** if every requirement is met, and otherwise **overdue** after her due date and **not started** before her start. In between, the forecast decides:
 

@@ -38,7 +38,8 @@ fn find_all(known: Names<Size>, row: Row, names: [Str]) -> List<Size> {
   found
 }
 
-// The kinds of work and the apprentices that a record or a placement may name.
+// The kinds of work and the apprentices that a record or a placement may name. The program is here
+// for the claims, which say which kind each position is.
 type Lookup { program: Program, kinds: Names<Size>, directory: Directory }
   claim every key, at in @kinds.by_key {
     at < @program.kinds.size and spelling.key(@program.kinds[at].name) == key
