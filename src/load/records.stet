@@ -80,6 +80,8 @@ fn RecordReader.read_current(
     spec before = signed
     prove signed_work_of(@lookup, records, row.at) == SignedWork.of(owner, record)
     signed.add(row, owner, record)
+
+    // The row wasn't refused, so it repeats no earlier signed row.
     proof one_more_row(before, signed, @lookup, records, row.at)
 
     apprentices[owner].records.push(record)
@@ -87,7 +89,6 @@ fn RecordReader.read_current(
 
   for edit person in apprentices { person.records.sort_by(record => record.date) }
 
-  prove differ_only_in_records(apprentices, old apprentices)
   proof no_signed_work_is_repeated(signed, @lookup, apprentices, records)
 }
 

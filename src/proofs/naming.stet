@@ -61,8 +61,6 @@ proof fn one_shift_has_one_identity(
 ) {
   require lookup.directory.is_of(class), reading.is_same_shift(class, sheet, row, sheet, other)
   claim identity_of(lookup, sheet, row) == identity_of(lookup, sheet, other)
-
-  listed_if_hers(lookup.directory, class)
 }
 
 proof fn no_shift_is_repeated(
